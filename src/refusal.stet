@@ -2,4 +2,9 @@
 pub table Refusal | explanation: Str {
   unknown_command | "there is no such command"
   bad_arguments   | "those aren't the arguments that this command takes"
+  bad_list        | "a list is lines of COUNT PATH, and then a line that says end"
+  bad_count       | "a count is a whole number from 0 to 10000000000"
+  bad_path        | "a path is at most 1024 bytes of printable UTF-8"
+  repeated_path   | "a path is listed twice"
+  inconsistent    | "the counts, the cutoff and the total can't all be true"
 }
