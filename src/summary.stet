@@ -1,0 +1,65 @@
+// Bounds on the count of every possible path. A report, a minute and a window each have a summary.
+import ./bounds { Bounds }
+import ./report { Report }
+
+pub const max_total = 1 << 60
+
+// A path's upper bound is stored as its `surplus` over the summary's ceiling, which may be
+// negative. So a merge raises the upper bounds of all the paths that it doesn't visit.
+data Tally { lower: Int = 0, surplus: Int = 0 }
+
+// `total` counts all requests, and `ceiling` is the upper bound of each path that has no tally.
+pub type Summary {
+  pub readonly total: Int = 0,
+  pub readonly ceiling: Int = 0,
+  tallies: Map<Text, Tally> = Map(),
+}
+  claim 0 <= @ceiling <= @total <= max_total
+  claim every _, tally in @tallies { 0 <= tally.lower <= @ceiling + tally.surplus <= @total }
+
+pub spec fn Summary.lower(self, path: Text) -> Int { @tallies.get(path)?.lower else 0 }
+
+pub spec fn Summary.upper(self, path: Text) -> Int {
+  @ceiling + (@tallies.get(path)?.surplus else 0)
+}
+
+pub fn Summary.new() -> Summary { Summary {} }
+
+pub fn Summary.of(report: Report) -> Summary {
+  claim result.total == report.total
+  claim every path: Text {
+    result.lower(path) == report.least(path) and result.upper(path) == report.most(path)
+  }
+
+  var tallies = Map<Text, Tally>()
+  for path, count in report.counts {
+    tallies[path] = Tally { lower: count, surplus: count - report.cutoff }
+  }
+
+  Summary { total: report.total, ceiling: report.cutoff, tallies }
+}
+
+pub fn Summary.bounds(self, path: Str) -> Bounds {
+  claim result.lower == @lower(path) and result.upper == @upper(path)
+  claim 0 <= result.lower <= result.upper <= @total
+
+  tally = @tallies.get(path) else return Bounds { lower: 0, upper: @ceiling }
+  Bounds { lower: tally.lower, upper: @ceiling + tally.surplus }
+}
+
+// Adds the other summary's requests to this one's. No precision is lost.
+pub fn Summary.merge(edit self, other: Summary) {
+  proved require @total + other.total <= max_total
+  claim @total == old @total + other.total
+  claim every path: Text { @lower(path) == (old self).lower(path) + other.lower(path) }
+  claim every path: Text { @upper(path) == (old self).upper(path) + other.upper(path) }
+
+  for path, added in other.tallies {
+    edit tally = @tallies.get_or_insert(path, Tally {})
+    tally.lower += added.lower
+    tally.surplus += added.surplus
+  }
+
+  @total += other.total
+  @ceiling += other.ceiling
+}
