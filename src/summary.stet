@@ -1,4 +1,5 @@
 // Bounds on the count of every possible path. A report, a minute and a window each have a summary.
+import sorted
 import ./bounds { Bounds }
 import ./report { Report }
 
@@ -39,6 +40,9 @@ pub fn Summary.of(report: Report) -> Summary {
   Summary { total: report.total, ceiling: report.cutoff, tallies }
 }
 
+// The number of paths that it stores.
+pub fn Summary.size(self) -> Size { @tallies.size }
+
 pub fn Summary.bounds(self, path: Str) -> Bounds {
   claim result.lower == @lower(path) and result.upper == @upper(path)
   claim 0 <= result.lower <= result.upper <= @total
@@ -62,4 +66,40 @@ pub fn Summary.merge(edit self, other: Summary) {
 
   @total += other.total
   @ceiling += other.ceiling
+}
+
+// Forgets the paths with the lowest upper bounds, and raises the ceiling to cover them. As in the
+// Space-Saving algorithm, all that this ever adds to the ceiling is at most total / (capacity + 1).
+pub fn Summary.shrink(edit self, capacity: Size) {
+  claim @size() == min((old self).size(), capacity) and @total == old @total
+  claim every path: Text { @lower(path) <= (old self).lower(path) }
+  claim every path: Text { @upper(path) >= (old self).upper(path) }
+  claim if (old self).size() <= capacity { identical(self, old self) }
+
+  if @tallies.size <= capacity { return }
+  var lift = 0
+  for path in weakest(@tallies, @tallies.size - capacity) {
+    lift = max(lift, @tallies[path].surplus)
+    @tallies.swap_remove(path)
+  }
+
+  @ceiling += lift
+  for _, edit tally in @tallies { tally.surplus -= lift }
+}
+
+fn weakest(tallies: Map<Text, Tally>, count: Int) -> List<Text> {
+  require 0 < count <= tallies.size
+  claim result.size == count and result.all_distinct(path => path)
+  claim every path in result { tallies.has(path) }
+
+  var order = List.filled_by(tallies.size, at => at)
+  sorted.select_nth(edit order, count - 1, (a, b) => {
+    tallies.value_at(a).is_weaker_than(tallies.value_at(b))
+  })
+
+  order[..count].map(at => copy tallies.key_at(at))
+}
+
+fn Tally.is_weaker_than(self, other: Tally) -> Bool {
+  (@surplus, @lower) < (other.surplus, other.lower)
 }

@@ -15,3 +15,33 @@ test "a path's upper bound includes the cutoff of each list that it isn't on" {
 test "a listed count that is below the cutoff is still exact" {
   expect Summary.of(listing([("/a", 2)], cutoff: 10)).bounds("/a") == between(2, 2)
 }
+
+test "shrinking covers the paths that it forgets, and leaves the others as they were" {
+  var summary = Summary.of(listing([("/a", 50), ("/b", 20), ("/c", 30), ("/d", 12)], cutoff: 10))
+  summary.shrink(2)
+
+  expect summary.size() == 2
+  expect summary.bounds("/a") == between(50, 50) and summary.bounds("/c") == between(30, 30)
+  expect summary.bounds("/b") == between(0, 20) and summary.bounds("/d") == between(0, 20)
+
+  // A path that comes back may have had what was forgotten.
+  summary.merge(Summary.of(listing([("/b", 100)])))
+  expect summary.bounds("/b") == between(100, 120)
+}
+
+test "when all paths tie, shrinking forgets no more than it has to" {
+  var summary = Summary.of(listing([("/a", 5), ("/b", 5), ("/c", 5)], cutoff: 5))
+  summary.shrink(2)
+  expect summary.size() == 2 and summary.ceiling == 5
+}
+
+test "a steady path outlasts a flood of paths that are each seen once" {
+  var summary = Summary()
+  for host in 0..200 {
+    summary.merge(Summary.of(listing([("/steady", 5), ("/a{host}", 8), ("/b{host}", 7)])))
+    summary.shrink(10)
+    expect summary.ceiling <= summary.total / 11
+  }
+
+  expect summary.bounds("/steady") == between(1000, 1000)
+}
