@@ -7,4 +7,6 @@ pub table Refusal | explanation: Str {
   bad_path        | "a path is at most 1024 bytes of printable UTF-8"
   repeated_path   | "a path is listed twice"
   inconsistent    | "the counts, the cutoff and the total can't all be true"
+  in_future       | "that minute hasn't begun"
+  too_old         | "that reaches back further than the history that is kept"
 }
