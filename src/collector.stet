@@ -2,6 +2,7 @@
 import ./minute { Minute, Received, max_hosts }
 import ./refusal { Refusal }
 import ./report { Report }
+import ./summary { Summary }
 
 pub const max_history = 1440
 
@@ -10,6 +11,12 @@ pub type ClockMinute = Int where -(1 << 40) <= it <= 1 << 40
 
 pub type History = Int where 1 <= it <= max_history
 pub type Receipt = counted | duplicate
+
+// A run of minutes, which stops just before `end`.
+pub data Window { first: Int, end: Int } where 1 <= end - first <= max_history + 1
+
+// A host, and the number of minutes in a window that it has no report for.
+pub data Absence { host: Text, minutes: Int }
 
 // There is a slot for each finished minute in the history, and one for the current minute, since a
 // host's clock may be a little fast. Only a report reuses a slot. So if this machine's clock is
@@ -84,4 +91,120 @@ pub fn Collector.accept(
   if slot.has_reported[host] { return :duplicate }
   slot.add(host, report, @capacity)
   :counted
+}
+
+// Returns the window of `size` minutes that ends with `last`. One that reaches outside the history
+// is refused, since its bounds would leave out reports that were received and have expired.
+pub fn Collector.window(self, last: Int, size: Int, now: ClockMinute) -> Window fails Refusal {
+  require size >= 1
+  claim succeeds == (now - @history <= last - size + 1 and last <= now)
+  claim if succeeds { result.first == last - size + 1 and result.end == last + 1 }
+
+  oldest = now - @history
+  if last > now { fail :in_future }
+  if last < oldest or size - 1 > last - oldest { fail :too_old }
+  Window { first: last - size + 1, end: last + 1 }
+}
+
+pub spec fn Window.minutes(self) -> [Int] { range_list(@first, @end) }
+
+// The fewest and the most requests for a path that the reports in a window allow.
+pub spec fn Collector.least(self, window: Window, path: Text) -> Int {
+  window.minutes().sum(number => minute.least(@reports(number), path))
+}
+
+pub spec fn Collector.most(self, window: Window, path: Text) -> Int {
+  window.minutes().sum(number => minute.most(@reports(number), path))
+}
+
+pub fn Collector.summarize(self, window: Window) -> Summary {
+  claim every path: Text { result.lower(path) <= @least(window, path) }
+  claim every path: Text { result.upper(path) >= @most(window, path) }
+
+  var merged = Summary()
+  for number in window.first..window.end {
+    invariant every path: Text {
+      merged.lower(path)
+        <= range_list(window.first, number).sum(done => minute.least(@reports(done), path))
+    }
+
+    invariant every path: Text {
+      merged.upper(path)
+        >= range_list(window.first, number).sum(done => minute.most(@reports(done), path))
+    }
+
+    slot = @slots[@slot_for(number)]
+    if slot.number == number { merged.merge(slot.summary) }
+  }
+
+  merged
+}
+
+// Whatever counts the hosts really had for a path, they add up to something between `least` and
+// `most`, as long as each report was honest. `true_count` takes a host and a minute.
+pub proof fn honest_counts_are_admitted(
+  collector: Collector,
+  window: Window,
+  path: Text,
+  true_count: fn(Int, Int) -> Int,
+) {
+  require every number in window.minutes() {
+    every each in collector.reports(number) {
+      if each.report.counts.get(path) is some(listed) {
+        true_count(each.host, number) == listed
+      } else {
+        0 <= true_count(each.host, number) <= each.report.cutoff
+      }
+    }
+  }
+
+  claim collector.least(window, path)
+    <= window.minutes()
+      .sum(number => collector.reports(number).sum(each => true_count(each.host, number)))
+    <= collector.most(window, path)
+}
+
+pub spec fn Collector.minutes_missed(self, host: Int, window: Window) -> Int {
+  window.minutes().count(number => not @has_report(host, number))
+}
+
+// Every host that failed to report is named, and no other.
+pub spec fn Collector.are_absences(self, window: Window, absences: [Absence]) -> Bool {
+  every host, name in @hosts {
+    @minutes_missed(host, window) == 0 or any absence in absences { absence.host == name }
+  }
+    and every absence in absences {
+      any host, name in @hosts {
+        absence.host == name
+          and absence.minutes == @minutes_missed(host, window)
+          and absence.minutes > 0
+      }
+    }
+}
+
+pub fn Collector.absences(self, window: Window) -> List<Absence> {
+  claim @are_absences(window, result)
+
+  var absences = List<Absence>()
+  for host, name in @hosts {
+    minutes = @count_missed(host, window)
+    if minutes > 0 { absences.push(Absence { host: name, minutes }) }
+  }
+
+  absences
+}
+
+fn Collector.count_missed(self, host: Size, window: Window) -> Int {
+  require host < @hosts.size
+  claim result == @minutes_missed(host, window)
+
+  var missed = 0
+  for number in window.first..window.end {
+    invariant missed == range_list(window.first, number).count(done => not @has_report(host, done))
+
+    slot = @slots[@slot_for(number)]
+    if slot.number != number or not slot.has_reported[host] { missed += 1 }
+  }
+
+  missed
 }

@@ -28,3 +28,32 @@ test "a slot that is reused starts empty" {
   expect collector.accept(0, 103, listing([("/x", 1)]), now: 104) == :counted
   expect collector.slots[collector.slot_for(99)].summary.bounds("/x") == between(1, 1)
 }
+
+test "a window adds up its own minutes, and names who is missing from them" {
+  var collector = two_hosts()
+  _ = collector.accept(0, 97, listing([("/x", 100)]), now: 100)
+  _ = collector.accept(0, 98, listing([("/x", 20)]), now: 100)
+  _ = collector.accept(0, 99, listing([("/y", 9)], cutoff: 3), now: 100)
+  _ = collector.accept(1, 99, listing([("/x", 1)]), now: 100)
+
+  window = collector.window(last: 99, size: 2, now: 100)
+  expect collector.summarize(window).bounds("/x") == between(21, 24)
+  expect collector.absences(window) == [Absence { host: "b", minutes: 1 }]
+  expect collector.absences(collector.window(last: 99, size: 1, now: 100)).is_empty()
+}
+
+test "an expired minute isn't taken for the one that shares its slot" {
+  var collector = two_hosts()
+  _ = collector.accept(0, 99, listing([("/x", 5)]), now: 100)
+
+  window = collector.window(last: 104, size: 4, now: 104)
+  expect collector.summarize(window).bounds("/x") == between(0, 0)
+  expect collector.absences(window).map(absence => absence.minutes) == [4, 4]
+}
+
+test "a window can't reach outside the history" {
+  collector = two_hosts()
+  expect collector.window(last: 99, size: each(4, Int.max_value()), now: 100) fails :too_old
+  expect collector.window(last: Int.min_value(), size: 9, now: 100) fails :too_old
+  expect collector.window(last: 101, size: 1, now: 100) fails :in_future
+}
