@@ -19,6 +19,9 @@ pub fn from_environment() -> Access {
   Access { hosts, operators }
 }
 
+// The hosts that are expected to report, in order of name.
+pub fn Access.fleet(self) -> List<Text> { @hosts.names() }
+
 pub fn Access.identify(self, token: Str) -> Caller? {
   if token.size < min_token_size { return none }
   if auth.verify_token_text(token, @hosts) is some(host) { return :host(host.subject) }

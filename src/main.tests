@@ -1,5 +1,8 @@
 // These tests run the real main on a simulated network and clock.
-import server/scenarios { checkpoint, send_sigterm, udp_connect_to, write_bytes }
+import tasks
+import server/scenarios {
+  checkpoint, kill, move_clock, send_sigterm, start, udp_connect_to, write_bytes,
+}
 
 with scenarios
 
@@ -22,6 +25,21 @@ fn send_raw(caller: Str, datagram: [u8]) -> Text {
 }
 
 fn send(caller: Str, request: Str) -> Text { send_raw(caller, "{token(caller)} {request}") }
+
+fn minutes_ago(count: Int) -> Int { Clock.now().seconds() / 60 - count }
+
+// Sends a report, which has to be counted. `rest` begins with its total and its cutoff.
+fn report(host: Str, age: Int, rest: Str) {
+  expect send(host, "report {minutes_ago(age)} {rest}\nend\n") == "ok counted {minutes_ago(age)}\n"
+}
+
+// Returns an answer's lines, without the one for its window and the one that ends it.
+fn ask(question: Str) -> List<Text> {
+  text = send("ann", question)
+  expect text.starts_with("ok minutes ") and text.ends_with("\nend\n")
+  lines = text.lines()
+  lines[1..lines.size - 1].map(line => copy line)
+}
 
 test "hosts and operators can ask which minute it is" {
   with_server(() => {
@@ -48,5 +66,80 @@ test "SIGTERM stops the server cleanly" {
     since = checkpoint()
     send_sigterm()
     expect since.exit_codes() == [0]
+  })
+}
+
+test "a path's count has bounds, and comes with the hosts that failed to report" {
+  with_server(() => {
+    report("web1", age: 2, "30 0\n30 /a")
+    report("web1", age: 1, "100 10\n60 /a")
+    report("web2", age: 1, "50 7\n40 /b")
+    expect send("ann", "count /a minutes=2") == """
+      ok minutes {minutes_ago(2)} {minutes_ago(1)}
+      requests 180
+      missing web2:1 web3:2
+      count 90 97 /a
+      end
+
+      """
+    expect ask("count /unlisted").last() == "count 0 17 /unlisted"
+    expect ask("count /a minutes=1 until={minutes_ago(2)}").last() == "count 30 30 /a"
+  })
+}
+
+test "the window slides, and a clock that was wrong for a while loses nothing" {
+  with_server(() => {
+    report("web1", age: 1, "30 0\n30 /a")
+    move_clock(4m)
+    expect ask("count /a").last() == "count 30 30 /a"
+    move_clock(1m)
+    expect ask("count /a").last() == "count 0 0 /a"
+    move_clock(1000h)
+    expect ask("count /a minutes=120").last() == "count 0 0 /a"
+    move_clock(-1000h)
+    expect ask("count /a minutes=120").last() == "count 30 30 /a"
+  })
+}
+
+test "hosts that send at once, and send again, are each counted once" {
+  with_server(() => {
+    request = "report {minutes_ago(1)} 5 0\n5 /a\nend"
+    for i in 0..6 { udp_connect_to("socket{i}", 8090) }
+    replies = simulate(only: [], () => {
+      tasks.map_index(6, i => send_raw("socket{i}", "{token("web{i % 3 + 1}")} {request}"))
+    })
+
+    expect replies.count(text => text.starts_with("ok counted ")) == 3
+    expect replies.count(text => text.starts_with("ok duplicate ")) == 3
+    expect ask("count /a minutes=1") == ["requests 15", "missing", "count 15 15 /a"]
+  })
+}
+
+test "after a restart, a host is named as missing until it sends its report again" {
+  with_server(() => {
+    report("web1", age: 1, "5 0\n5 /a")
+    kill()
+    start([])
+    expect ask("count /a minutes=1")[1..] == ["missing web1:1 web2:1 web3:1", "count 0 0 /a"]
+    report("web1", age: 1, "5 0\n5 /a")
+    expect ask("count /a minutes=1")[1..] == ["missing web2:1 web3:1", "count 5 5 /a"]
+  })
+}
+
+test "a refused request says why, and leaves its host free to try again" {
+  with_server(() => {
+    last = minutes_ago(1)
+    expect send("ann", "report {last} 0 0\nend").starts_with("error forbidden ")
+    expect send("web1", "count /a").starts_with("error forbidden ")
+    expect send("web1", "report {last} 0\nend").starts_with("error bad_arguments ")
+    expect send("web1", "report {last + 2} 0 0\nend").starts_with("error in_future ")
+    expect send("web1", "report {last - 120} 0 0\nend").starts_with("error too_old ")
+    expect send("web1", "report {last} 4 0\n5 /a\nend").starts_with("error inconsistent ")
+    expect send("ann", "count /a minutes=121").starts_with("error too_old ")
+    for rest in ["", "/a /b", "/a minutes=0", "/a minutes=x", "/a hours=1"] {
+      expect send("ann", "count {rest}").starts_with("error bad_arguments ")
+    }
+
+    report("web1", age: 1, "5 0\n5 /a")
   })
 }

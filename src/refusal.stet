@@ -1,6 +1,7 @@
 // Why a request was refused. A client is sent the case's name and its explanation.
 pub table Refusal | explanation: Str {
   unknown_command | "there is no such command"
+  forbidden       | "only hosts may report, and only operators may ask"
   bad_arguments   | "those aren't the arguments that this command takes"
   bad_list        | "a list is lines of COUNT PATH, and then a line that says end"
   bad_count       | "a count is a whole number from 0 to 10000000000"

@@ -1,9 +1,41 @@
-// Writes replies. Each is one datagram of text.
+// Writes replies. Each is one datagram of text, so an answer can't arrive without its missing
+// hosts.
+import ./answer { Answer }
+import ./bounds { Entry }
+import ./collector { Receipt }
 import ./refusal { Refusal }
+
+// The part of a datagram that is set aside for naming missing hosts.
+const max_missing_size = 48_000
 
 // This is shorter than any request that gets it, so forging a sender can't amplify a flood.
 pub const bad_token = "error bad_token\n"
 
+// Whether an answer has room to name all of these hosts at once.
+pub fn can_name(hosts: [Text]) -> Bool {
+  hosts.map(host => " {host}:1441").join("").size <= max_missing_size
+}
+
 pub fn refused(refusal: Refusal) -> Text { "error {refusal.name} {refusal.explanation}\n" }
 
 pub fn now(minute: Int) -> Text { "ok now {minute}\n" }
+
+pub fn received(receipt: Receipt, minute: Int) -> Text { "ok {receipt.name} {minute}\n" }
+
+pub fn answered(found: Answer) -> Text {
+  var text = "ok minutes {found.window.first} {found.window.end - 1}\n"
+  text.add("requests {found.requests}\nmissing")
+  for absence in found.missing { text.add(" {absence.host}:{absence.minutes}") }
+  text.add("\n")
+
+  match found.findings {
+    :count(entry) => text.add(entry_line("count", entry))
+  }
+
+  text.add("end\n")
+  text
+}
+
+fn entry_line(label: Str, entry: Entry) -> Text {
+  "{label} {entry.bounds.lower} {entry.bounds.upper} {entry.path}\n"
+}

@@ -1,5 +1,4 @@
 // Bounds on the count of every possible path. A report, a minute and a window each have a summary.
-import sorted
 import ./bounds { Bounds }
 import ./report { Report }
 
@@ -78,7 +77,10 @@ pub fn Summary.shrink(edit self, capacity: Size) {
 
   if @tallies.size <= capacity { return }
   var lift = 0
-  for path in weakest(@tallies, @tallies.size - capacity) {
+  forgotten = weakest(@tallies, @tallies.size - capacity)
+  for at, path in forgotten {
+    invariant every later in at..forgotten.size { @tallies.has(forgotten[later]) }
+
     lift = max(lift, @tallies[path].surplus)
     @tallies.swap_remove(path)
   }
@@ -87,19 +89,15 @@ pub fn Summary.shrink(edit self, capacity: Size) {
   for _, edit tally in @tallies { tally.surplus -= lift }
 }
 
+// A tally, and its position in the map.
+data Candidate { tally: Tally, at: Int }
+
 fn weakest(tallies: Map<Text, Tally>, count: Int) -> List<Text> {
   require 0 < count <= tallies.size
   claim result.size == count and result.all_distinct(path => path)
   claim every path in result { tallies.has(path) }
 
-  var order = List.filled_by(tallies.size, at => at)
-  sorted.select_nth(edit order, count - 1, (a, b) => {
-    tallies.value_at(a).is_weaker_than(tallies.value_at(b))
-  })
-
-  order[..count].map(at => copy tallies.key_at(at))
-}
-
-fn Tally.is_weaker_than(self, other: Tally) -> Bool {
-  (@surplus, @lower) < (other.surplus, other.lower)
+  var order = List.filled_by(tallies.size, at => Candidate { tally: tallies.value_at(at), at })
+  order.sort_by(each => (each.tally.surplus, each.tally.lower))
+  order[..count].map(each => copy tallies.key_at(each.at))
 }

@@ -1,0 +1,31 @@
+// Answers an operator's question. The claims here tie what is stated to the reports received.
+import ./bounds { Bounds, Entry }
+import ./collector { Absence, ClockMinute, Collector, Window }
+import ./question { Question }
+import ./refusal { Refusal }
+
+pub type Findings = count(Entry)
+
+// `requests` is the total of the window's reports.
+pub data Answer { window: Window, requests: Int, missing: List<Absence>, findings: Findings }
+
+// The bounds admit every count for the path that the window's reports allow.
+pub spec fn admits_count(bounds: Bounds, state: Collector, window: Window, path: Text) -> Bool {
+  bounds.lower <= state.least(window, path) and state.most(window, path) <= bounds.upper
+}
+
+pub fn to(asked: Question, state: Collector, now: ClockMinute) -> Answer fails Refusal {
+  claim if succeeds { state.are_absences(result.window, result.missing) }
+  claim if succeeds { now - state.history <= result.window.first }
+  claim if succeeds and result.findings is :count(entry) {
+    admits_count(entry.bounds, state, result.window, entry.path)
+  }
+
+  window = state.window(asked.scope.until else (now - 1), asked.scope.minutes, now)
+  summary = state.summarize(window)
+  findings: Findings = match asked.topic {
+    :count(path) => :count(Entry { path, bounds: summary.bounds(path) })
+  }
+
+  Answer { window, requests: summary.total, missing: state.absences(window), findings }
+}

@@ -1,0 +1,37 @@
+// What an operator can ask.
+import ./refusal { Refusal }
+import ./report { max_path_size }
+
+pub type SitePath = Text where it.size <= max_path_size
+pub type Topic = count(SitePath)
+
+// The window has `minutes` minutes. Its last is `until`, or else the one that just finished.
+pub data Scope { minutes: Int = 5, until: Int? = none } where minutes >= 1
+
+pub data Question { topic: Topic, scope: Scope }
+
+pub fn parse_count(arguments: [Str]) -> Question fails Refusal {
+  [path, ..] = arguments else fail :bad_arguments
+  Question { topic: :count(parse_path(path)), scope: parse_scope(arguments[1..]) }
+}
+
+fn parse_path(word: Str) -> SitePath fails Refusal {
+  if report.is_path(word) { word } else { fail :bad_path }
+}
+
+// Each option is NAME=NUMBER.
+fn parse_scope(options: [Str]) -> Scope fails Refusal {
+  var scope = Scope {}
+  for option in options {
+    (name, digits) = option.cut('=')
+    number = digits?.parse_digits(10) else fail :bad_arguments
+    value = Int.of(number) else fail :bad_arguments
+    match name {
+      "minutes" if value >= 1 => scope.minutes = value
+      "until" => scope.until = value
+      else => fail :bad_arguments
+    }
+  }
+
+  scope
+}
