@@ -1,10 +1,11 @@
 // Answers an operator's question. The claims here tie what is stated to the reports received.
-import ./bounds { Bounds, Entry }
+import ./bounds { Bounds, Entry, Order }
 import ./collector { Absence, ClockMinute, Collector, Window }
 import ./question { Question }
 import ./refusal { Refusal }
+import ./summary { Summary }
 
-pub type Findings = count(Entry)
+pub type Findings = count(Entry) | compare(Entry, Entry, Order)
 
 // `requests` is the total of the window's reports.
 pub data Answer { window: Window, requests: Int, missing: List<Absence>, findings: Findings }
@@ -21,11 +22,25 @@ pub fn to(asked: Question, state: Collector, now: ClockMinute) -> Answer fails R
     admits_count(entry.bounds, state, result.window, entry.path)
   }
 
+  claim if succeeds and result.findings is :compare(left, right, order) {
+    admits_count(left.bounds, state, result.window, left.path)
+      and admits_count(right.bounds, state, result.window, right.path)
+      and (order == :ahead) == (left.bounds.lower > right.bounds.upper)
+      and (order == :behind) == (right.bounds.lower > left.bounds.upper)
+  }
+
   window = state.window(asked.scope.until else (now - 1), asked.scope.minutes, now)
   summary = state.summarize(window)
   findings: Findings = match asked.topic {
-    :count(path) => :count(Entry { path, bounds: summary.bounds(path) })
+    :count(path) => :count(entry_for(summary, path))
+    :compare(left_path, right_path) => {
+      left = entry_for(summary, left_path)
+      right = entry_for(summary, right_path)
+      :compare(left, right, left.bounds.compare(right.bounds))
+    }
   }
 
   Answer { window, requests: summary.total, missing: state.absences(window), findings }
 }
+
+fn entry_for(counts: Summary, path: Str) -> Entry { Entry { path, bounds: counts.bounds(path) } }

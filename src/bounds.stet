@@ -8,3 +8,22 @@ pub spec fn Bounds.covers(self, inner: Bounds) -> Bool {
 }
 
 pub data Entry { path: Text, bounds: Bounds }
+
+pub type Order = ahead | behind | overlap
+
+pub fn Bounds.is_ahead_of(self, other: Bounds) -> Bool { @lower > other.upper }
+
+pub fn Bounds.compare(self, other: Bounds) -> Order {
+  claim (result == :overlap) == (@lower <= other.upper and other.lower <= @upper)
+
+  // Whatever the true values are, an order that is declared is right.
+  claim every mine: Int {
+    every theirs: Int {
+      if @has(mine) and other.has(theirs) {
+        (result != :ahead or mine > theirs) and (result != :behind or mine < theirs)
+      }
+    }
+  }
+
+  if @is_ahead_of(other) { :ahead } else if other.is_ahead_of(self) { :behind } else { :overlap }
+}

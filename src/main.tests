@@ -143,3 +143,17 @@ test "a refused request says why, and leaves its host free to try again" {
     report("web1", age: 1, "5 0\n5 /a")
   })
 }
+
+test "one path is ahead of another only when their bounds don't even touch" {
+  with_server(() => {
+    report("web1", age: 1, "200 10\n41 /clear\n40 /touching\n30 /base")
+    report("web2", age: 1, "50 10")
+    expect ask("compare /clear /base")[1..]
+      == ["missing web1:4 web2:4 web3:5", "count 41 51 /clear", "count 30 40 /base", "order ahead"]
+    expect ask("compare /base /clear").last() == "order behind"
+    expect ask("compare /touching /base").last() == "order overlap"
+    expect ask("compare /base /base").last() == "order overlap"
+    expect ask("compare /base /unlisted minutes=1").last() == "order ahead"
+    expect send("ann", "compare /base").starts_with("error bad_arguments ")
+  })
+}

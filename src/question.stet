@@ -3,7 +3,7 @@ import ./refusal { Refusal }
 import ./report { max_path_size }
 
 pub type SitePath = Text where it.size <= max_path_size
-pub type Topic = count(SitePath)
+pub type Topic = count(SitePath) | compare(SitePath, SitePath)
 
 // The window has `minutes` minutes. Its last is `until`, or else the one that just finished.
 pub data Scope { minutes: Int = 5, until: Int? = none } where minutes >= 1
@@ -13,6 +13,12 @@ pub data Question { topic: Topic, scope: Scope }
 pub fn parse_count(arguments: [Str]) -> Question fails Refusal {
   [path, ..] = arguments else fail :bad_arguments
   Question { topic: :count(parse_path(path)), scope: parse_scope(arguments[1..]) }
+}
+
+pub fn parse_compare(arguments: [Str]) -> Question fails Refusal {
+  [left, right, ..] = arguments else fail :bad_arguments
+  topic = Topic.compare(parse_path(left), parse_path(right))
+  Question { topic, scope: parse_scope(arguments[2..]) }
 }
 
 fn parse_path(word: Str) -> SitePath fails Refusal {

@@ -30,6 +30,9 @@ pub fn answered(found: Answer) -> Text {
 
   match found.findings {
     :count(entry) => text.add(entry_line("count", entry))
+    :compare(left, right, order) => {
+      text.add("{entry_line("count", left)}{entry_line("count", right)}order {order.name}\n")
+    }
   }
 
   text.add("end\n")

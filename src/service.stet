@@ -31,6 +31,7 @@ fn Service.run(edit self, caller: Caller, asked: Request, now: ClockMinute) -> T
     (:report, :host(name)) => @take_report(name, asked, now)
     (:report, :operator) | (_, :host(_)) => fail :forbidden
     (:count, :operator) => @ask(question.parse_count(asked.arguments), now)
+    (:compare, :operator) => @ask(question.parse_compare(asked.arguments), now)
   }
 }
 
