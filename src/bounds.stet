@@ -27,3 +27,8 @@ pub fn Bounds.compare(self, other: Bounds) -> Order {
 
   if @is_ahead_of(other) { :ahead } else if other.is_ahead_of(self) { :behind } else { :overlap }
 }
+
+// Bounds for every path. `rest` is for each one that isn't `known`.
+pub data Estimates { known: Map<Text, Bounds>, rest: Bounds }
+
+pub spec fn Estimates.for_path(self, path: Text) -> Bounds { @known.get(path) else @rest }

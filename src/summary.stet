@@ -1,5 +1,5 @@
 // Bounds on the count of every possible path. A report, a minute and a window each have a summary.
-import ./bounds { Bounds }
+import ./bounds { Bounds, Estimates }
 import ./report { Report }
 
 pub const max_total = 1 << 60
@@ -48,6 +48,19 @@ pub fn Summary.bounds(self, path: Str) -> Bounds {
 
   tally = @tallies.get(path) else return Bounds { lower: 0, upper: @ceiling }
   Bounds { lower: tally.lower, upper: @ceiling + tally.surplus }
+}
+
+pub fn Summary.estimates(self) -> Estimates {
+  claim every path: Text {
+    result.for_path(path).lower == @lower(path) and result.for_path(path).upper == @upper(path)
+  }
+
+  var known = Map<Text, Bounds>()
+  for path, tally in @tallies {
+    known[path] = Bounds { lower: tally.lower, upper: @ceiling + tally.surplus }
+  }
+
+  Estimates { known, rest: Bounds { lower: 0, upper: @ceiling } }
 }
 
 // Adds the other summary's requests to this one's. No precision is lost.

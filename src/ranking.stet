@@ -1,0 +1,94 @@
+// Picks the leading paths, and says how certain the place of each one is.
+import ./bounds { Bounds, Entry, Estimates }
+
+// The places that a path could really have, counting from 1. It has no `worst` if a path that isn't
+// shown could match it, since there may be any number of those.
+pub data Rank { best: Int, worst: Int? }
+
+// `others` is for each path that isn't a leader.
+pub data Ranking { leaders: List<Entry>, others: Bounds }
+
+// Takes the `limit` paths with the highest lower bounds.
+pub fn Ranking.of(take estimates: Estimates, limit: Size) -> Ranking {
+  claim result.leaders.size == min(limit, estimates.known.size)
+  claim result.leaders.all_distinct(leader => leader.path)
+  claim every leader in result.leaders { estimates.known.get(leader.path) == leader.bounds }
+  claim every path: Text {
+    result.shows(path) or result.others.covers(estimates.for_path(path))
+  }
+
+  claim every path, bounds in estimates.known {
+    result.shows(path) or every leader in result.leaders { leader.bounds.lower >= bounds.lower }
+  }
+
+  Estimates { known, rest } = take estimates
+  var others = rest
+  var entries = in_order(known)
+  shown = min(limit, entries.size)
+  for at in shown..entries.size {
+    invariant others.covers(rest)
+    invariant every done in shown..at { others.covers(entries[done].bounds) }
+
+    others.lower = min(others.lower, entries[at].bounds.lower)
+    others.upper = max(others.upper, entries[at].bounds.upper)
+  }
+
+  entries.truncate(shown)
+  Ranking { leaders: entries, others }
+}
+
+fn in_order(take known: Map<Text, Bounds>) -> List<Entry> {
+  claim result.size == known.size and result.all_distinct(entry => entry.path)
+  claim every entry in result { known.get(entry.path) == entry.bounds }
+  claim every path, _ in known {
+    any entry in result { entry.path == path }
+  }
+
+  claim every at, entry in result {
+    every above in 0..at { result[above].bounds.lower >= entry.bounds.lower }
+  }
+
+  var entries = List<Entry>()
+  for (path, bounds) in take known.into_list() { entries.push(Entry { path, bounds }) }
+  entries.sort_with((a, b) => {
+    (b.bounds.lower, b.bounds.upper, a.path[..]) < (a.bounds.lower, a.bounds.upper, b.path[..])
+  })
+
+  entries
+}
+
+pub spec fn Ranking.shows(self, path: Text) -> Bool {
+  any leader in @leaders { leader.path == path }
+}
+
+// Returns the rank of a leader that has these bounds.
+pub fn Ranking.rank(self, own: Bounds) -> Rank {
+  ahead = @leaders.count(other => other.bounds.is_ahead_of(own))
+  not_behind = @leaders.count(other => not own.is_ahead_of(other.bounds))
+  Rank { best: ahead + 1, worst: if own.is_ahead_of(@others) { not_behind } else { none } }
+}
+
+// Whatever the true values are, and however ties are broken, a leader's place is within its rank.
+pub proof fn ranks_hold(ranking: Ranking, leader: Entry, value: fn(Text) -> Int) {
+  require ranking.leaders.has(leader)
+  require every other in ranking.leaders { other.bounds.has(value(other.path)) }
+  require every path: Text { ranking.shows(path) or ranking.others.has(value(path)) }
+
+  claim ranking.rank(leader.bounds).best
+    <= 1 + ranking.leaders.count(other => value(other.path) > value(leader.path))
+  claim if ranking.rank(leader.bounds).worst is some(worst) {
+    ranking.leaders.count(other => value(other.path) >= value(leader.path)) <= worst
+      and every path: Text { ranking.shows(path) or value(path) < value(leader.path) }
+  }
+}
+
+// Ranks never put one leader ahead of another whose bounds overlap its own.
+pub proof fn ranks_overlap_when_bounds_do(ranking: Ranking, first: Entry, second: Entry) {
+  require ranking.leaders.has(first) and ranking.leaders.has(second)
+  require every leader in ranking.leaders { leader.bounds.lower <= leader.bounds.upper }
+
+  claim if ranking.rank(first.bounds).worst is some(worst)
+      and worst < ranking.rank(second.bounds).best {
+    first.bounds.lower > second.bounds.upper
+  }
+}
