@@ -2,10 +2,11 @@
 import ./bounds { Bounds, Entry, Order }
 import ./collector { Absence, ClockMinute, Collector, Window }
 import ./question { Question }
+import ./ranking { Ranking }
 import ./refusal { Refusal }
 import ./summary { Summary }
 
-pub type Findings = count(Entry) | compare(Entry, Entry, Order)
+pub type Findings = count(Entry) | compare(Entry, Entry, Order) | top(Ranking)
 
 // `requests` is the total of the window's reports.
 pub data Answer { window: Window, requests: Int, missing: List<Absence>, findings: Findings }
@@ -29,6 +30,15 @@ pub fn to(asked: Question, state: Collector, now: ClockMinute) -> Answer fails R
       and (order == :behind) == (right.bounds.lower > left.bounds.upper)
   }
 
+  claim if succeeds and result.findings is :top(ranked) {
+    (every leader in ranked.leaders {
+      admits_count(leader.bounds, state, result.window, leader.path)
+    })
+      and every path: Text {
+        ranked.shows(path) or admits_count(ranked.others, state, result.window, path)
+      }
+  }
+
   window = state.window(asked.scope.until else (now - 1), asked.scope.minutes, now)
   summary = state.summarize(window)
   findings: Findings = match asked.topic {
@@ -38,6 +48,7 @@ pub fn to(asked: Question, state: Collector, now: ClockMinute) -> Answer fails R
       right = entry_for(summary, right_path)
       :compare(left, right, left.bounds.compare(right.bounds))
     }
+    :top => :top(Ranking.of(summary.estimates(), asked.scope.limit))
   }
 
   Answer { window, requests: summary.total, missing: state.absences(window), findings }

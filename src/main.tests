@@ -157,3 +157,42 @@ test "one path is ahead of another only when their bounds don't even touch" {
     expect send("ann", "compare /base").starts_with("error bad_arguments ")
   })
 }
+
+test "the leaders come with bounds, and say which places are certain" {
+  with_server(() => {
+    report("web1", age: 1, "1000 40\n500 /home\n200 /cart\n120 /search\n45 /help")
+    report("web2", age: 1, "800 30\n400 /home\n100 /search")
+    expect ask("top minutes=1") == [
+      "requests 1800",
+      "missing web3:1",
+      "1 certain 900 900 /home",
+      "2-3 unsure 220 220 /search",
+      "2-3 unsure 200 230 /cart",
+      "4+ unsure 45 75 /help",
+      "others 0 70",
+    ]
+    expect ask("top limit=2")[3..] == ["2+ unsure 220 220 /search", "others 0 230"]
+    expect send("ann", "top limit={each(0, 1001)}").starts_with("error bad_arguments ")
+  })
+}
+
+test "no leader is certain if a path that is on no list could be busier" {
+  with_server(() => {
+    for host in ["web1", "web2", "web3"] { report(host, age: 1, "19 9\n10 /{host}") }
+    expect ask("top minutes=1 limit=1")[1..] == ["missing", "1+ unsure 10 28 /web1", "others 0 28"]
+  })
+}
+
+test "with no reports there are no leaders, and every host is missing" {
+  with_server(() => {
+    expect ask("top") == ["requests 0", "missing web1:5 web2:5 web3:5", "others 0 0"]
+  })
+}
+
+test "an answer that is too large is refused, and not cut short" {
+  with_server(() => {
+    for age in 1..=70 { report("web1", age, "1 0\n1 /{"{age}".pad_end(1000, 'x')}") }
+    expect send("ann", "top minutes=99 limit=70").starts_with("error too_large ")
+    expect ask("top minutes=99 limit=50").size == 53
+  })
+}

@@ -3,10 +3,12 @@ import ./refusal { Refusal }
 import ./report { max_path_size }
 
 pub type SitePath = Text where it.size <= max_path_size
-pub type Topic = count(SitePath) | compare(SitePath, SitePath)
+pub type Topic = count(SitePath) | compare(SitePath, SitePath) | top
+pub type Limit = Int where 1 <= it <= 1000
 
 // The window has `minutes` minutes. Its last is `until`, or else the one that just finished.
-pub data Scope { minutes: Int = 5, until: Int? = none } where minutes >= 1
+// A ranking shows at most `limit` paths.
+pub data Scope { minutes: Int = 5, until: Int? = none, limit: Limit = 10 } where minutes >= 1
 
 pub data Question { topic: Topic, scope: Scope }
 
@@ -21,12 +23,16 @@ pub fn parse_compare(arguments: [Str]) -> Question fails Refusal {
   Question { topic, scope: parse_scope(arguments[2..]) }
 }
 
+pub fn parse_ranking(take topic: Topic, arguments: [Str]) -> Question fails Refusal {
+  Question { topic, scope: parse_scope(arguments, has_limit: true) }
+}
+
 fn parse_path(word: Str) -> SitePath fails Refusal {
   if report.is_path(word) { word } else { fail :bad_path }
 }
 
 // Each option is NAME=NUMBER.
-fn parse_scope(options: [Str]) -> Scope fails Refusal {
+fn parse_scope(options: [Str], has_limit: Bool = false) -> Scope fails Refusal {
   var scope = Scope {}
   for option in options {
     (name, digits) = option.cut('=')
@@ -35,6 +41,7 @@ fn parse_scope(options: [Str]) -> Scope fails Refusal {
     match name {
       "minutes" if value >= 1 => scope.minutes = value
       "until" => scope.until = value
+      "limit" if has_limit => scope.limit = Limit.of(value) else fail :bad_arguments
       else => fail :bad_arguments
     }
   }

@@ -10,4 +10,5 @@ pub table Refusal | explanation: Str {
   inconsistent    | "the counts, the cutoff and the total can't all be true"
   in_future       | "that minute hasn't begun"
   too_old         | "that reaches back further than the history that is kept"
+  too_large       | "the answer doesn't fit in a datagram, so ask with a lower limit"
 }

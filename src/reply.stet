@@ -3,7 +3,10 @@
 import ./answer { Answer }
 import ./bounds { Entry }
 import ./collector { Receipt }
+import ./ranking { Rank, Ranking }
 import ./refusal { Refusal }
+
+const max_datagram_size = 65_507
 
 // The part of a datagram that is set aside for naming missing hosts.
 const max_missing_size = 48_000
@@ -22,7 +25,7 @@ pub fn now(minute: Int) -> Text { "ok now {minute}\n" }
 
 pub fn received(receipt: Receipt, minute: Int) -> Text { "ok {receipt.name} {minute}\n" }
 
-pub fn answered(found: Answer) -> Text {
+pub fn answered(found: Answer) -> Text fails Refusal {
   var text = "ok minutes {found.window.first} {found.window.end - 1}\n"
   text.add("requests {found.requests}\nmissing")
   for absence in found.missing { text.add(" {absence.host}:{absence.minutes}") }
@@ -33,12 +36,24 @@ pub fn answered(found: Answer) -> Text {
     :compare(left, right, order) => {
       text.add("{entry_line("count", left)}{entry_line("count", right)}order {order.name}\n")
     }
+    :top(ranked) => text.add(ranking_lines(ranked))
   }
 
   text.add("end\n")
+  if text.size > max_datagram_size { fail :too_large }
   text
 }
 
 fn entry_line(label: Str, entry: Entry) -> Text {
   "{label} {entry.bounds.lower} {entry.bounds.upper} {entry.path}\n"
+}
+
+fn ranking_lines(ranked: Ranking) -> Text {
+  rows = ranked.leaders.map(leader => entry_line(rank_label(ranked.rank(leader.bounds)), leader))
+  "{rows.join("")}others {ranked.others.lower} {ranked.others.upper}\n"
+}
+
+fn rank_label(rank: Rank) -> Text {
+  worst = rank.worst else return "{rank.best}+ unsure"
+  if worst == rank.best { "{worst} certain" } else { "{rank.best}-{worst} unsure" }
 }

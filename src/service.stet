@@ -32,6 +32,7 @@ fn Service.run(edit self, caller: Caller, asked: Request, now: ClockMinute) -> T
     (:report, :operator) | (_, :host(_)) => fail :forbidden
     (:count, :operator) => @ask(question.parse_count(asked.arguments), now)
     (:compare, :operator) => @ask(question.parse_compare(asked.arguments), now)
+    (:top, :operator) => @ask(question.parse_ranking(:top, asked.arguments), now)
   }
 }
 
