@@ -6,7 +6,7 @@ import ./ranking { Ranking }
 import ./refusal { Refusal }
 import ./summary { Summary }
 
-pub type Findings = count(Entry) | compare(Entry, Entry, Order) | top(Ranking)
+pub type Findings = count(Entry) | compare(Entry, Entry, Order) | top(Ranking) | risers(Ranking)
 
 // `requests` is the total of the window's reports.
 pub data Answer { window: Window, requests: Int, missing: List<Absence>, findings: Findings }
@@ -14,6 +14,22 @@ pub data Answer { window: Window, requests: Int, missing: List<Absence>, finding
 // The bounds admit every count for the path that the window's reports allow.
 pub spec fn admits_count(bounds: Bounds, state: Collector, window: Window, path: Text) -> Bool {
   bounds.lower <= state.least(window, path) and state.most(window, path) <= bounds.upper
+}
+
+// The bounds admit every rise that the reports allow, from the window's first `minutes` minutes to
+// its last.
+pub spec fn admits_rise(
+  bounds: Bounds,
+  state: Collector,
+  window: Window,
+  minutes: Int,
+  path: Text,
+) -> Bool {
+  if minutes < 1 or window.end - window.first != 2 * minutes { return false }
+  earlier = window.head(minutes)
+  later = window.tail(minutes)
+  bounds.lower <= state.least(later, path) - state.most(earlier, path)
+    and state.most(later, path) - state.least(earlier, path) <= bounds.upper
 }
 
 pub fn to(asked: Question, state: Collector, now: ClockMinute) -> Answer fails Refusal {
@@ -39,8 +55,23 @@ pub fn to(asked: Question, state: Collector, now: ClockMinute) -> Answer fails R
       }
   }
 
-  window = state.window(asked.scope.until else (now - 1), asked.scope.minutes, now)
-  summary = state.summarize(window)
+  claim if succeeds and result.findings is :risers(ranked) {
+    (every leader in ranked.leaders {
+      admits_rise(leader.bounds, state, result.window, asked.scope.minutes, leader.path)
+    })
+      and every path: Text {
+        ranked.shows(path)
+          or admits_rise(ranked.others, state, result.window, asked.scope.minutes, path)
+      }
+  }
+
+  // Risers compare the latest minutes with as many before them. A host that is missing from either
+  // half distorts them, so the window covers both.
+  minutes = asked.scope.minutes
+  size = if asked.topic is :risers { minutes.checked_mul(2) else fail :too_old } else { minutes }
+  window = state.window(asked.scope.until else (now - 1), size, now)
+  summary = state.summarize(window.tail(minutes))
+  var requests = summary.total
   findings: Findings = match asked.topic {
     :count(path) => :count(entry_for(summary, path))
     :compare(left_path, right_path) => {
@@ -49,9 +80,14 @@ pub fn to(asked: Question, state: Collector, now: ClockMinute) -> Answer fails R
       :compare(left, right, left.bounds.compare(right.bounds))
     }
     :top => :top(Ranking.of(summary.estimates(), asked.scope.limit))
+    :risers => {
+      earlier = state.summarize(window.head(minutes))
+      requests += earlier.total
+      :risers(Ranking.of(summary.rises_since(earlier), asked.scope.limit))
+    }
   }
 
-  Answer { window, requests: summary.total, missing: state.absences(window), findings }
+  Answer { window, requests, missing: state.absences(window), findings }
 }
 
 fn entry_for(counts: Summary, path: Str) -> Entry { Entry { path, bounds: counts.bounds(path) } }

@@ -106,6 +106,19 @@ pub fn Collector.window(self, last: Int, size: Int, now: ClockMinute) -> Window 
   Window { first: last - size + 1, end: last + 1 }
 }
 
+// The first and the last `size` minutes of a window.
+pub fn Window.head(self, size: Int) -> Window {
+  require 1 <= size <= @end - @first
+
+  Window { first: @first, end: @first + size }
+}
+
+pub fn Window.tail(self, size: Int) -> Window {
+  require 1 <= size <= @end - @first
+
+  Window { first: @end - size, end: @end }
+}
+
 pub spec fn Window.minutes(self) -> [Int] { range_list(@first, @end) }
 
 // The fewest and the most requests for a path that the reports in a window allow.

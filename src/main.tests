@@ -196,3 +196,21 @@ test "an answer that is too large is refused, and not cut short" {
     expect ask("top minutes=99 limit=50").size == 53
   })
 }
+
+test "risers are ranked by how much they have surely grown" {
+  with_server(() => {
+    report("web1", age: 2, "1000 10\n500 /home\n300 /old")
+    report("web1", age: 1, "1000 20\n510 /home\n200 /new")
+    report("web2", age: 1, "0 0")
+    expect ask("risers minutes=1") == [
+      "requests 2000",
+      "missing web2:1 web3:2",
+      "1 certain 190 200 /new",
+      "2+ unsure 10 10 /home",
+      "3+ unsure -300 -280 /old",
+      "others -10 20",
+    ]
+    expect ask("risers minutes=60 limit=1")[2] == "1 certain 1010 1010 /home"
+    expect send("ann", "risers minutes={each(61, Int.max_value())}").starts_with("error too_old ")
+  })
+}

@@ -3,7 +3,7 @@ import ./refusal { Refusal }
 import ./report { max_path_size }
 
 pub type SitePath = Text where it.size <= max_path_size
-pub type Topic = count(SitePath) | compare(SitePath, SitePath) | top
+pub type Topic = count(SitePath) | compare(SitePath, SitePath) | top | risers
 pub type Limit = Int where 1 <= it <= 1000
 
 // The window has `minutes` minutes. Its last is `until`, or else the one that just finished.

@@ -1,6 +1,6 @@
 // Reads requests. Each is one datagram of text, whose first line is `TOKEN COMMAND ARGUMENTS`.
 
-pub type Command = now | report | count | compare | top
+pub type Command = now | report | count | compare | top | risers
 
 // The parts that every request has. `body` is whatever follows the first line.
 pub data Request { token: Str, command: Command?, arguments: List<Str>, body: [u8] }

@@ -33,6 +33,7 @@ fn Service.run(edit self, caller: Caller, asked: Request, now: ClockMinute) -> T
     (:count, :operator) => @ask(question.parse_count(asked.arguments), now)
     (:compare, :operator) => @ask(question.parse_compare(asked.arguments), now)
     (:top, :operator) => @ask(question.parse_ranking(:top, asked.arguments), now)
+    (:risers, :operator) => @ask(question.parse_ranking(:risers, asked.arguments), now)
   }
 }
 

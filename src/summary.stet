@@ -114,3 +114,25 @@ fn weakest(tallies: Map<Text, Tally>, count: Int) -> List<Text> {
   order.sort_by(each => (each.tally.surplus, each.tally.lower))
   order[..count].map(each => copy tallies.key_at(each.at))
 }
+
+// Bounds on how much each path's count has grown since `earlier`.
+pub fn Summary.rises_since(self, earlier: Summary) -> Estimates {
+  claim every path: Text {
+    result.for_path(path).lower == @lower(path) - earlier.upper(path)
+  }
+
+  claim every path: Text {
+    result.for_path(path).upper == @upper(path) - earlier.lower(path)
+  }
+
+  var known = Map<Text, Bounds>()
+  for path, _ in @tallies { known[path] = @rise_of(path, earlier) }
+  for path, _ in earlier.tallies { known[path] = @rise_of(path, earlier) }
+  Estimates { known, rest: Bounds { lower: -earlier.ceiling, upper: @ceiling } }
+}
+
+fn Summary.rise_of(self, path: Str, earlier: Summary) -> Bounds {
+  from = earlier.bounds(path)
+  to = @bounds(path)
+  Bounds { lower: to.lower - from.upper, upper: to.upper - from.lower }
+}
