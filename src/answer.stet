@@ -1,7 +1,7 @@
 // Answers an operator's question. The claims here tie what is stated to the reports received.
 import ./bounds { Bounds, Entry, Order }
 import ./collector { Absence, ClockMinute, Collector, Window }
-import ./question { Question }
+import ./question { Question, Topic }
 import ./ranking { Ranking }
 import ./refusal { Refusal }
 import ./summary { Summary }
@@ -10,6 +10,15 @@ pub type Findings = count(Entry) | compare(Entry, Entry, Order) | top(Ranking) |
 
 // `requests` is the total of the window's reports.
 pub data Answer { window: Window, requests: Int, missing: List<Absence>, findings: Findings }
+
+pub spec fn Findings.are_about(self, topic: Topic) -> Bool {
+  match topic {
+    :count(path) => self is :count(entry) and entry.path == path
+    :compare(a, b) => self is :compare(left, right, _) and left.path == a and right.path == b
+    :top => self is :top(_)
+    :risers => self is :risers(_)
+  }
+}
 
 // The bounds admit every count for the path that the window's reports allow.
 pub spec fn admits_count(bounds: Bounds, state: Collector, window: Window, path: Text) -> Bool {
@@ -33,8 +42,17 @@ pub spec fn admits_rise(
 }
 
 pub fn to(asked: Question, state: Collector, now: ClockMinute) -> Answer fails Refusal {
+  // The answer is to the question that was asked, and is given whenever the history allows.
+  spec last = asked.scope.until else (now - 1)
+  spec first = last + 1 - asked.scope.minutes * (if asked.topic is :risers { 2 } else { 1 })
+  claim succeeds == (now - state.history <= first and last <= now)
+  claim if succeeds {
+    result.window.first == first and result.window.end == last + 1
+  }
+
+  claim if succeeds { result.findings.are_about(asked.topic) }
+
   claim if succeeds { state.are_absences(result.window, result.missing) }
-  claim if succeeds { now - state.history <= result.window.first }
   claim if succeeds and result.findings is :count(entry) {
     admits_count(entry.bounds, state, result.window, entry.path)
   }

@@ -11,10 +11,10 @@ fn token(caller: Str) -> Text { "{caller}-0123456789abcdef" }
 fn tokens(callers: [Str]) -> Text { callers.map(caller => "{caller}:{token(caller)}").join(",") }
 
 // The fleet is web1, web2 and web3, and ann is an operator.
-fn with_server(scenario: fn()) {
+fn with_server(options: [Str] = [], scenario: fn()) {
   hosts = "HOST_TOKENS={tokens(["web1", "web2", "web3"])}"
   operators = "OPERATOR_TOKENS={tokens(["ann"])},bob:easy-to-guess"
-  scenarios.run(main, settings: ["--listen", "127.0.0.1:8090", hosts, operators], () => {
+  scenarios.run(main, settings: ["--listen", "127.0.0.1:8090", hosts, operators] + options, () => {
     for caller in ["web1", "web2", "web3", "ann", "stranger"] { udp_connect_to(caller, 8090) }
     scenario()
   })
@@ -212,5 +212,85 @@ test "risers are ranked by how much they have surely grown" {
     ]
     expect ask("risers minutes=60 limit=1")[2] == "1 certain 1010 1010 /home"
     expect send("ann", "risers minutes={each(61, Int.max_value())}").starts_with("error too_old ")
+  })
+}
+
+// The rest of this file makes up traffic, and checks the server's replies against the true counts.
+const site = ["/a", "/b", "/c", "/d", "/e", "/f"]
+const fleet = ["web1", "web2", "web3"]
+
+type HostIndex = Int where 0 <= it < 3
+type Age = Int where 1 <= it <= 4
+type ListSize = Int where 0 <= it <= 6
+
+// What a host really served in a minute, and how many paths it can afford to report.
+data Traffic { host: HostIndex, age: Age, counts: [u8; 6], listed: ListSize }
+
+fn Traffic.shortened(self) -> Text {
+  busiest = List.filled_by(6, i => (Int(@counts[i]), i)).sorted().reversed()
+  cutoff = if @listed < 6 { busiest[@listed].0 } else { 0 }
+  list = busiest[..@listed].map(((count, i)) => "{count} {site[i]}\n").join("")
+  "report {minutes_ago(@age)} {busiest.sum(item => item.0)} {cutoff}\n{list}end"
+}
+
+fn true_counts(received: [Traffic], youngest: Int, oldest: Int) -> List<Int> {
+  within = received.filter(traffic => youngest <= traffic.age <= oldest)
+  List.filled_by(6, i => within.sum(traffic => Int(traffic.counts[i])))
+}
+
+fn missing_line(received: [Traffic], minutes: Int) -> Text {
+  var line = "missing"
+  for host, name in fleet {
+    missed = minutes - received.count(traffic => traffic.host == host and traffic.age <= minutes)
+    if missed > 0 { line.add(" {name}:{missed}") }
+  }
+
+  line
+}
+
+fn number(word: Str) -> Int { word.to_int() else panic("{word} isn't a number") }
+
+fn check_ranking(lines: [Text], truth: [Int]) {
+  var shown = Set<Int>()
+  for line in lines[..lines.size - 1] {
+    [rank, certainty, lower, upper, path] = line.words().list()[..] else panic("a bad row")
+    i = site.find(path) else panic("an unknown path")
+    expect shown.add(i) and number(lower) <= truth[i] <= number(upper)
+
+    (best, worst) = rank.trim_suffix("+").cut('-')
+    expect number(best) <= 1 + truth.count(value => value > truth[i])
+    expect rank.ends_with("+") or truth.count(value => value >= truth[i]) <= number(worst else best)
+    expect (certainty == "certain") == (rank == best)
+  }
+
+  ["others", lower, upper] = lines[lines.size - 1].words().list()[..] else panic("no others")
+  for i, value in truth {
+    expect shown.has(i) or number(lower) <= value <= number(upper)
+  }
+}
+
+test "replies agree with the true traffic" (
+  sent: [Traffic; 10],
+  is_cramped: Bool,
+  limit: ListSize,
+) {
+  with_server(["--history", "4", "--paths", if is_cramped { "2" } else { "6" }], () => {
+    var received = List<Traffic>()
+    for traffic in sent {
+      is_new =
+        not received.any(earlier => earlier.host == traffic.host and earlier.age == traffic.age)
+      receipt = if is_new { "counted" } else { "duplicate" }
+      expect send(fleet[traffic.host], traffic.shortened()).starts_with("ok {receipt} ")
+      if is_new { received.push(traffic) }
+    }
+
+    top = ask("top minutes=3 limit={limit + 1}")
+    expect top[..2] == ["requests {true_counts(received, 1, 3).sum()}", missing_line(received, 3)]
+    check_ranking(top[2..], true_counts(received, 1, 3))
+
+    risers = ask("risers minutes=2 limit={limit + 1}")
+    expect risers[1] == missing_line(received, 4)
+    (before, after) = (true_counts(received, 3, 4), true_counts(received, 1, 2))
+    check_ranking(risers[2..], List.filled_by(6, i => after[i] - before[i]))
   })
 }
