@@ -61,7 +61,10 @@ fn main() -> u8 {
   var server = new_service(options)
   _serving = serving.begin()
   socket = net.listen_udp(options.listen.host, options.listen.port)
-  Console.line("listening on {options.listen}")
+  bound = Datagrams.local_address(socket)?.endpoint()
+    else return io.report(1, "busiest: the socket has no address")
+
+  Console.line("listening on {options.listen.line_with_port(bound.port)}")
   was_told_to_stop = tasks.cancel_when(
     () => {
       serve(socket, edit server)

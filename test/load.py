@@ -1,0 +1,122 @@
+#!/usr/bin/env python3
+"""Runs the built server with bad settings, and at its largest sizes."""
+import contextlib
+import os
+import random
+import socket
+import subprocess
+import time
+
+COMMAND = [os.environ["PROGRAM"], "--listen", "127.0.0.1:0"]
+
+
+def token(name):
+    return name.ljust(16, "-")
+
+
+def environment(hosts):
+    pairs = ",".join(f"{host}:{token(host).replace(' ', '-')}" for host in hosts)
+    return {**os.environ, "HOST_TOKENS": pairs, "OPERATOR_TOKENS": f"ann:{token('ann')}"}
+
+
+class Server:
+    def __init__(self, process):
+        self.process = process
+        self.socket = socket.socket(socket.AF_INET, socket.SOCK_DGRAM)
+        self.socket.settimeout(60)
+        self.socket.connect(("127.0.0.1", int(process.stdout.readline().split(":")[-1])))
+        self.now = int(self.send("ann", "now").split()[-1])
+
+    def send(self, caller, request):
+        self.socket.send(f"{token(caller)} {request}".encode())
+        return self.socket.recv(65536).decode()
+
+    def report(self, host, age, counts, cutoff=0):
+        lines = "".join(f"{count} {path}\n" for path, count in counts.items())
+        head = f"report {self.now - age} {sum(counts.values()) + cutoff} {cutoff}"
+        reply = self.send(host, f"{head}\n{lines}end\n")
+        assert reply == f"ok counted {self.now - age}\n", reply
+
+    def ask(self, question):
+        started = time.monotonic()
+        lines = self.send("ann", f"{question} until={self.now}").splitlines()
+        print(f"{question}: {time.monotonic() - started:.3f} s")
+        return lines
+
+    def peak_megabytes(self):
+        with open(f"/proc/{self.process.pid}/status") as status:
+            return int(status.read().split("VmHWM:")[1].split()[0]) / 1024
+
+
+@contextlib.contextmanager
+def running(hosts, *options):
+    with subprocess.Popen(
+        [*COMMAND, *options], env=environment(hosts), stdout=subprocess.PIPE, text=True
+    ) as process:
+        try:
+            yield Server(process)
+            process.terminate()
+            assert process.wait(10) == 0
+        finally:
+            process.kill()
+
+
+def fleet(size):
+    return [f"web-{i:06}" for i in range(size)]
+
+
+def bad_settings_are_refused():
+    for hosts, reason in [
+        (fleet(3001), "wouldn't all fit"),
+        (["web 1"], "has a space"),
+        (["ann"], "share a token"),
+        ([], "HOST_TOKENS"),
+    ]:
+        ended = subprocess.run(
+            COMMAND, env=environment(hosts), capture_output=True, text=True, timeout=10
+        )
+        assert ended.returncode == 2 and reason in ended.stderr, ended
+
+
+def the_largest_fleet_is_named_in_full():
+    hosts = fleet(3000)
+    with running(hosts, "--history", "1440") as server:
+        for i, host in enumerate(hosts):
+            server.report(host, 0, {f"/{i % 15}".ljust(1024, "x"): 10**10})
+        lines = server.ask("top minutes=1400 limit=15")
+        assert lines[1] == f"requests {3000 * 10**10}"
+        assert lines[2].split()[1:] == [f"{host}:1399" for host in hosts]
+        assert len(lines) == 20
+
+
+def the_largest_datagram_is_counted():
+    with running(["web"]) as server:
+        request = f"report {server.now} 9000 0\n" + "".join(f"1 {i}\n" for i in range(9000)) + "end"
+        assert server.send("web", request.ljust(65507 - 17)).startswith("ok counted")
+        lines = server.ask("top minutes=1 limit=1000")
+        assert len(lines) == 1005 and lines[-2] == "others 0 1"
+
+
+def memory_stops_growing():
+    """Every path but one is new, and as long as it may be."""
+    hosts = fleet(200)
+    draw = random.Random(1)
+    with running(hosts) as server:
+        for i, host in enumerate(hosts):
+            if i == 40:
+                once_full = server.peak_megabytes()
+            for age in range(10):
+                paths = [f"/{host}/{age}/{n}".ljust(1024, "x") for n in range(60)]
+                counts = {path: draw.randint(5, 50) for path in paths}
+                server.report(host, age, {"/steady": 30, **counts}, cutoff=5)
+        at_end = server.peak_megabytes()
+        print(f"{once_full:.0f} MB once full, and {at_end:.0f} MB after five times the paths")
+        assert at_end < once_full + 5
+        assert server.ask("top minutes=10")[3] == "1 certain 60000 60000 /steady"
+
+
+if __name__ == "__main__":
+    bad_settings_are_refused()
+    the_largest_fleet_is_named_in_full()
+    the_largest_datagram_is_counted()
+    memory_stops_growing()
