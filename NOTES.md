@@ -15,3 +15,23 @@
 4. A report that arrives twice is counted once.
 5. Memory is fixed, however many different paths are reported and however long the server runs.
 6. No datagram can crash the server.
+
+## Other rules
+- A host's first report for a minute stands, even if a later one differs.
+- Reports are taken in any order, for any minute in the history and for the current one, since a
+  host's clock may be a little fast.
+- A report is refused whole if it lists a path twice, if its counts and its cutoff add up to more
+  than its total, or if it leaves requests out and has a cutoff of 0.
+- A host that served nothing still has to report, with a total of 0, or it's named as missing.
+- Paths are compared byte for byte.
+- Bounds that only touch do overlap, so neither of two tied paths is ahead.
+- Rows with the same lower bound are sorted by upper bound, highest first, and then by path.
+- `risers` ranks by growth in requests, and not by percentage. A path has surely risen only if its
+  lower bound is above 0, and those that fell come last, with negative numbers.
+- A window that reaches outside the history is refused, and never shortened.
+- An answer of over 65,507 bytes is refused as `too_large`. A limit of 15 or less always fits.
+- The server doesn't start unless one answer can name the whole fleet. That allows 48,000 bytes,
+  at 6 more than its name for each host, or 3,000 hosts with 10-byte names.
+- A request with a wrong token gets `error bad_token`, if that's shorter than the request. Anything
+  else from a stranger gets no reply.
+- The exit code is 0 after SIGTERM, and 2 for a bad setting.
