@@ -94,12 +94,28 @@ pub fn Summary.shrink(edit self, capacity: Size) {
   for at, path in forgotten {
     invariant every later in at..forgotten.size { @tallies.has(forgotten[later]) }
 
+    // Each path is either untouched, or will be under the new ceiling.
+    invariant lift >= 0 and every other: Text {
+      if @tallies.has(other) {
+        @tallies.get(other) == (old @tallies).get(other)
+      } else {
+        (old self).upper(other) <= @ceiling + lift
+      }
+    }
+
     lift = max(lift, @tallies[path].surplus)
     @tallies.swap_remove(path)
   }
 
+  spec kept = @tallies
   @ceiling += lift
   for _, edit tally in @tallies { tally.surplus -= lift }
+
+  // The paths that were kept have the same upper bounds as before.
+  prove every path: Text { @tallies.has(path) == kept.has(path) }
+  prove every path: Text {
+    if kept.has(path) { @tallies[path].surplus == kept[path].surplus - lift }
+  }
 }
 
 // A tally, and its position in the map.
