@@ -28,6 +28,8 @@
 - Rows with the same lower bound are sorted by upper bound, highest first, and then by path.
 - `risers` ranks by growth in requests, and not by percentage. A path has surely risen only if its
   lower bound is above 0, and those that fell come last, with negative numbers.
+- A rank's best place counts only the rows that are surely ahead. So a path that fell can be `1+`
+  among the risers, though every path that nobody asked for did better.
 - A window that reaches outside the history is refused, and never shortened.
 - An answer of over 65,507 bytes is refused as `too_large`. A limit of 15 or less always fits.
 - The server doesn't start unless one answer can name the whole fleet. That allows 48,000 bytes,

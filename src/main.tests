@@ -3,6 +3,7 @@ import tasks
 import server/scenarios {
   checkpoint, kill, move_clock, send_sigterm, start, udp_connect_to, write_bytes,
 }
+import ./model { Fact, Model, Traffic, exact_ranking, fleet, history, site }
 
 with scenarios
 
@@ -215,82 +216,128 @@ test "risers are ranked by how much they have surely grown" {
   })
 }
 
-// The rest of this file makes up traffic, and checks the server's replies against the true counts.
-const site = ["/a", "/b", "/c", "/d", "/e", "/f"]
-const fleet = ["web1", "web2", "web3"]
+// The rest of this file makes up traffic, and checks the server's replies against model.tests.
+type Age = Int where 0 <= it <= history
+type Span = Int where 1 <= it <= history + 1
+type PathIndex = Int where 0 <= it < 7
+type PathCount = Int where 1 <= it <= 7
 
-type HostIndex = Int where 0 <= it < 3
-type Age = Int where 1 <= it <= 4
-type ListSize = Int where 0 <= it <= 6
-
-// What a host really served in a minute, and how many paths it can afford to report.
-data Traffic { host: HostIndex, age: Age, counts: [u8; 6], listed: ListSize }
-
-fn Traffic.shortened(self) -> Text {
-  busiest = List.filled_by(6, i => (Int(@counts[i]), i)).sorted().reversed()
-  cutoff = if @listed < 6 { busiest[@listed].0 } else { 0 }
-  list = busiest[..@listed].map(((count, i)) => "{count} {site[i]}\n").join("")
-  "report {minutes_ago(@age)} {busiest.sum(item => item.0)} {cutoff}\n{list}end"
+// Some reports arrive, and then an operator asks every kind of question.
+data Round {
+  sent: [(Age, Traffic); 5],
+  minutes: Span,
+  until: Age,
+  limit: PathCount,
+  compared: (PathIndex, PathIndex),
 }
 
-fn true_counts(received: [Traffic], youngest: Int, oldest: Int) -> List<Int> {
-  within = received.filter(traffic => youngest <= traffic.age <= oldest)
-  List.filled_by(6, i => within.sum(traffic => Int(traffic.counts[i])))
-}
-
-fn missing_line(received: [Traffic], minutes: Int) -> Text {
-  var line = "missing"
-  for host, name in fleet {
-    missed = minutes - received.count(traffic => traffic.host == host and traffic.age <= minutes)
-    if missed > 0 { line.add(" {name}:{missed}") }
-  }
-
-  line
-}
+data Row { lower: Int, upper: Int, path: Int }
 
 fn number(word: Str) -> Int { word.to_int() else panic("{word} isn't a number") }
 
-fn check_ranking(lines: [Text], truth: [Int]) {
-  var shown = Set<Int>()
-  for line in lines[..lines.size - 1] {
-    [rank, certainty, lower, upper, path] = line.words().list()[..] else panic("a bad row")
-    i = site.find(path) else panic("an unknown path")
-    expect shown.add(i) and number(lower) <= truth[i] <= number(upper)
+// Reads the `LOWER UPPER PATH` that ends a line, and checks it against what is known of that path.
+fn checked_row(line: Str, facts: [Fact], widest: Int) -> Row {
+  [lower, upper, path] = line.words().list().last_items(3) else panic("a bad row")
+  at = site.find(path) else panic("an unknown path")
+  row = Row { lower: number(lower), upper: number(upper), path: at }
+  expect row.lower <= facts[at].least <= facts[at].truth <= facts[at].most <= row.upper
+  expect row.upper - row.lower <= widest
+  row
+}
 
+// Checks what has to hold even if paths were forgotten.
+fn checked_ranking(lines: [Text], facts: [Fact], widest: Int) -> List<Row> {
+  var rows = List<Row>(), shown = Set<Int>()
+  for line in lines[..lines.size - 1] {
+    [rank, certainty, _, _, _] = line.words().list()[..] else panic("a bad row")
+    row = checked_row(line, facts, widest)
+    expect shown.add(row.path) and facts[row.path].is_listed
+    rows.push(row)
+
+    truth = facts[row.path].truth
     (best, worst) = rank.trim_suffix("+").cut('-')
-    expect number(best) <= 1 + truth.count(value => value > truth[i])
-    expect rank.ends_with("+") or truth.count(value => value >= truth[i]) <= number(worst else best)
+    expect number(best) <= 1 + facts.count(fact => fact.truth > truth)
+    expect rank.ends_with("+")
+      or facts.count(fact => fact.truth >= truth) <= number(worst else best)
     expect (certainty == "certain") == (rank == best)
   }
 
+  expect rows == rows.sorted_by(row => (-row.lower, -row.upper, row.path))
   ["others", lower, upper] = lines[lines.size - 1].words().list()[..] else panic("no others")
-  for i, value in truth {
-    expect shown.has(i) or number(lower) <= value <= number(upper)
+  for path, fact in facts {
+    expect shown.has(path)
+      or number(lower) <= fact.least <= fact.truth <= fact.most <= number(upper)
+  }
+
+  rows
+}
+
+// Returns the lines between an answer's heading and its end.
+fn findings(question: Str, heading: Str) -> List<Text> {
+  text = send("ann", question)
+  expect text.first_bytes(heading.size) == heading and text.ends_with("\nend\n")
+  text.trim_prefix(heading).trim_suffix("end\n").lines().map(line => copy line)
+}
+
+// Asks `count`, `compare` and `top`, which also have to agree with each other.
+fn check_counts(expected: Model, round: Round, capacity: Int) {
+  last = minutes_ago(min(round.until, history + 1 - round.minutes))
+  first = last - round.minutes + 1
+  scope = "minutes={round.minutes} until={last}"
+  heading = expected.heading(first, last)
+  facts = expected.counts(first, last)
+  widest = expected.widest(first, last, capacity)
+
+  lines = site.flat_map(path => findings("count {path} {scope}", heading))
+  counts = lines.map(line => checked_row(line, facts, widest))
+  expect counts.map(row => row.path) == [0, 1, 2, 3, 4, 5, 6]
+
+  (left, right) = round.compared
+  var order = "order overlap"
+  if counts[left].lower > counts[right].upper { order = "order ahead" }
+  if counts[left].upper < counts[right].lower { order = "order behind" }
+  expect findings("compare {site[left]} {site[right]} {scope}", heading)
+    == [lines[left], lines[right], order]
+
+  top = findings("top limit={round.limit} {scope}", heading)
+  rows = checked_ranking(top, facts, widest)
+  expect rows.size <= round.limit and rows.all(row => counts.has(row))
+  for other in counts.filter(row => row.lower > 0 and not rows.has(row)) {
+    expect rows.size == round.limit and rows.all(row => row.lower >= other.lower)
+  }
+
+  if expected.fits(first, last, capacity) {
+    expect counts.map(row => (row.lower, row.upper)) == facts.map(fact => (fact.least, fact.most))
+    expect top == exact_ranking(facts, round.limit)
   }
 }
 
-test "replies agree with the true traffic" (
-  sent: [Traffic; 10],
-  is_cramped: Bool,
-  limit: ListSize,
-) {
-  with_server(["--history", "4", "--paths", if is_cramped { "2" } else { "6" }], () => {
-    var received = List<Traffic>()
-    for traffic in sent {
-      is_new =
-        not received.any(earlier => earlier.host == traffic.host and earlier.age == traffic.age)
-      receipt = if is_new { "counted" } else { "duplicate" }
-      expect send(fleet[traffic.host], traffic.shortened()).starts_with("ok {receipt} ")
-      if is_new { received.push(traffic) }
+fn check_risers(expected: Model, round: Round, capacity: Int) {
+  minutes = 1 + round.minutes % 2
+  last = minutes_ago(min(round.until, history + 1 - 2 * minutes))
+  first = last - 2 * minutes + 1
+  facts = expected.rises(first, last)
+
+  question = "risers limit={round.limit} minutes={minutes} until={last}"
+  risers = findings(question, expected.heading(first, last))
+  rows = checked_ranking(risers, facts, expected.widest(first, last, capacity))
+  expect rows.size <= round.limit
+  if expected.fits(first, last, capacity) { expect risers == exact_ranking(facts, round.limit) }
+}
+
+test "replies agree with the true traffic" (rounds: [Round; 6], is_cramped: Bool, room: PathCount) {
+  capacity = if is_cramped { room } else { 6 }
+  with_server(["--history", "{history}", "--paths", "{capacity}"], () => {
+    var expected = Model {}
+    for round in rounds {
+      for (age, traffic) in round.sent {
+        reply = expected.receive(traffic, minutes_ago(age), now: minutes_ago(0))
+        request = traffic.request(minutes_ago(age))
+        expect send(fleet[traffic.host], request).first_bytes(reply.size) == reply
+      }
+
+      check_counts(expected, round, capacity)
+      check_risers(expected, round, capacity)
     }
-
-    top = ask("top minutes=3 limit={limit + 1}")
-    expect top[..2] == ["requests {true_counts(received, 1, 3).sum()}", missing_line(received, 3)]
-    check_ranking(top[2..], true_counts(received, 1, 3))
-
-    risers = ask("risers minutes=2 limit={limit + 1}")
-    expect risers[1] == missing_line(received, 4)
-    (before, after) = (true_counts(received, 3, 4), true_counts(received, 1, 2))
-    check_ranking(risers[2..], List.filled_by(6, i => after[i] - before[i]))
   })
 }

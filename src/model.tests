@@ -1,0 +1,137 @@
+// A slow, plain model of the server, for main.tests. It keeps every report beside the true traffic
+// behind it, and shares no code with the server.
+
+// No host ever serves the last of these.
+pub const site = ["/a", "/b", "/c", "/d", "/e", "/f", "/never"]
+pub const fleet = ["web1", "web2", "web3"]
+pub const history = 4
+
+pub type HostIndex = Int where 0 <= it < 3
+pub type ListSize = Int where 0 <= it <= 6
+
+// What a host really served in a minute, and how many paths it can afford to report. If it
+// `skips_busiest`, as it does when it can't send that path, its cutoff is above its listed counts.
+pub data Traffic { host: HostIndex, counts: [u8; 6], listed: ListSize, skips_busiest: Bool }
+
+fn Traffic.count(self, path: Int) -> Int { Int(@counts.get(path) else 0) }
+
+fn Traffic.total(self) -> Int { @counts.sum(count => Int(count)) }
+
+fn Traffic.list(self) -> List<Int> {
+  busiest = List.filled_by(6, path => path).sorted_by(path => -@count(path))
+  copy busiest[Int(@skips_busiest)..].first_items(@listed)
+}
+
+fn Traffic.cutoff(self) -> Int {
+  list = @list()
+  List.filled_by(6, path => if list.has(path) { 0 } else { @count(path) }).max() else 0
+}
+
+pub fn Traffic.request(self, minute: Int) -> Text {
+  lines = @list().map(path => "{@count(path)} {site[path]}\n").join("")
+  "report {minute} {@total()} {@cutoff()}\n{lines}end"
+}
+
+// A path's true count or rise, and the least and the most that the reports allow it to be.
+pub data Fact { truth: Int, least: Int, most: Int, is_listed: Bool }
+
+pub data Filed { minute: Int, traffic: Traffic }
+pub data Model { filed: List<Filed> = [] }
+
+// Returns how the server's reply should begin.
+pub fn Model.receive(edit self, traffic: Traffic, minute: Int, now: Int) -> Text {
+  if minute > now { return "error in_future " }
+  if minute < now - history { return "error too_old " }
+  if @during(minute, minute).any(earlier => earlier.host == traffic.host) {
+    return "ok duplicate {minute}\n"
+  }
+
+  @filed.push(Filed { minute, traffic })
+  "ok counted {minute}\n"
+}
+
+fn Model.during(self, first: Int, last: Int) -> List<Traffic> {
+  @filed.filter(each => first <= each.minute <= last).map(each => each.traffic)
+}
+
+// The three lines that begin every answer.
+pub fn Model.heading(self, first: Int, last: Int) -> Text {
+  received = @during(first, last)
+  var missing = "missing"
+  for host, name in fleet {
+    missed = last - first + 1 - received.count(traffic => traffic.host == host)
+    if missed > 0 { missing.add(" {name}:{missed}") }
+  }
+
+  "ok minutes {first} {last}\nrequests {received.sum(traffic => traffic.total())}\n{missing}\n"
+}
+
+// There is a fact for each path of `site`.
+pub fn Model.counts(self, first: Int, last: Int) -> List<Fact> {
+  received = @during(first, last)
+  List.filled_by(site.size, path => {
+    listing = received.filter(traffic => traffic.list().has(path))
+    silent = received.filter(traffic => not traffic.list().has(path))
+    least = listing.sum(traffic => traffic.count(path))
+    Fact {
+      truth: received.sum(traffic => traffic.count(path)),
+      least,
+      most: least + silent.sum(traffic => traffic.cutoff()),
+      is_listed: not listing.is_empty(),
+    }
+  })
+}
+
+// The growth from the first half of these minutes to the second.
+pub fn Model.rises(self, first: Int, last: Int) -> List<Fact> {
+  middle = (first + last) / 2
+  (before, after) = (@counts(first, middle), @counts(middle + 1, last))
+  List.filled_by(site.size, path => Fact {
+    truth: after[path].truth - before[path].truth,
+    least: after[path].least - before[path].most,
+    most: after[path].most - before[path].least,
+    is_listed: after[path].is_listed or before[path].is_listed,
+  })
+}
+
+// Whether a server that keeps `capacity` paths a minute had room for all that were listed.
+pub fn Model.fits(self, first: Int, last: Int, capacity: Int) -> Bool {
+  every minute in first..=last {
+    @counts(minute, minute).count(fact => fact.is_listed) <= capacity
+  }
+}
+
+// How far apart a path's bounds may be, however much was forgotten.
+pub fn Model.widest(self, first: Int, last: Int, capacity: Int) -> Int {
+  received = @during(first, last)
+  received.sum(traffic => traffic.cutoff())
+    + received.sum(traffic => traffic.total()) / (capacity + 1)
+}
+
+// The rows and the `others` line of a ranking, if nothing was forgotten.
+pub fn exact_ranking(facts: [Fact], limit: Int) -> List<Text> {
+  paths = List.filled_by(site.size, path => path)
+  listed = paths.filter(path => facts[path].is_listed)
+  in_order = listed.sorted_by(path => (-facts[path].least, -facts[path].most, path))
+  shown = in_order.first_items(limit)
+  others = paths.filter(path => not shown.has(path)).map(path => facts[path])
+  lowest = others.map(fact => fact.least).min() else panic("/never has a row")
+  highest = others.map(fact => fact.most).max() else panic("/never has a row")
+
+  rows = shown.map(path => {
+    own = facts[path]
+    best = 1 + facts.count(other => other.is_listed and other.least > own.most)
+    worst = facts.count(other => other.most >= own.least)
+    rank = if highest >= own.least {
+      "{best}+ unsure"
+    } else if best == worst {
+      "{best} certain"
+    } else {
+      "{best}-{worst} unsure"
+    }
+
+    "{rank} {own.least} {own.most} {site[path]}"
+  })
+
+  rows + ["others {lowest} {highest}"]
+}
