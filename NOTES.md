@@ -6,6 +6,9 @@
   tokens are the fleet.
 - The spec asks for fixed memory and doesn't mention saving. Nothing is saved, so after a restart
   every host is named as missing for the earlier minutes, until it sends those reports again.
+- The spec doesn't mention the clock. Minutes that are a multiple of `history` + 1 apart share
+  their memory, so if reports arrive on both sides of a jump in the clock, one minute has to go.
+  The other rules say which. Its hosts are then named as missing, as after a restart.
 
 ## Rules that must always hold
 1. For the reports received, a path's true count always lies within its stated bounds, even if no
@@ -20,6 +23,9 @@
 - A host's first report for a minute stands, even if a later one differs.
 - Reports are taken in any order, for any minute in the history and for the current one, since a
   host's clock may be a little fast.
+- A minute that was replaced by the one `history` + 1 later stays `too_old` if the clock steps
+  back, unless it becomes the current or the last finished minute. In every other case, a report
+  that is counted erases the minute that shared its memory.
 - A report is refused whole if it lists a path twice, if its counts and its cutoff add up to more
   than its total, or if it leaves requests out and has a cutoff of 0.
 - A host that served nothing still has to report, with a total of 0, or it's named as missing.

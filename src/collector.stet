@@ -20,7 +20,7 @@ pub data Absence { host: Text, minutes: Int }
 
 // There is a slot for each finished minute in the history, and one for the current minute, since a
 // host's clock may be a little fast. Only a report reuses a slot. So if this machine's clock is
-// wrong for a while, the counts are still there once it's put right.
+// wrong for a while, it loses at most one minute's counts for each wrong minute that was reported.
 pub type Collector {
   pub readonly hosts: List<Text>,
   pub readonly history: History,
@@ -54,6 +54,13 @@ pub spec fn Collector.has_report(self, host: Int, number: Int) -> Bool {
   @reports(number).count(each => each.host == host) > 0
 }
 
+// A minute that gave up its slot stays expired if the clock then steps back, or one late report
+// would erase the whole fleet's newest counts. But the clock may have been fast, and be right now.
+// So a report that is on time always gets its slot, as does one whose slot is further ahead still.
+pub spec fn Collector.has_expired(self, number: Int, now: Int) -> Bool {
+  number < now - @history or (number < now - 1 and @reports(number + @history + 1).size > 0)
+}
+
 // Counts a host's report for the minute `number`. `now` is the current minute.
 pub fn Collector.accept(
   edit self,
@@ -63,7 +70,7 @@ pub fn Collector.accept(
   now: ClockMinute,
 ) -> Receipt fails Refusal {
   require host < @hosts.size
-  claim succeeds == (now - @history <= number <= now)
+  claim succeeds == (number <= now and not (old self).has_expired(number, now))
   claim @hosts == old @hosts and @history == old @history and @capacity == old @capacity
 
   // A host's first report for a minute is counted, and anything else changes nothing.
@@ -77,8 +84,12 @@ pub fn Collector.accept(
     identical(self, old self)
   }
 
-  // No other minute in the history gains or loses a report.
-  claim every other in now - @history..=now {
+  // Whatever the clock did before, a report that is on time isn't refused.
+  claim if now - 1 <= number <= now { succeeds }
+
+  // No other minute in the history gains or loses a report, and nor does one that the clock has
+  // stepped back from, by less than the history.
+  claim every other in now - @history..now + @history {
     other == number or identical(@reports(other), (old self).reports(other))
   }
 
@@ -87,7 +98,12 @@ pub fn Collector.accept(
 
   at = @slot_for(number)
   edit slot = @slots[at]
-  if slot.number != number { slot = Minute(number, @hosts.size) }
+  if slot.number != number {
+    was_reused = slot.number == number + @history + 1 and slot.has_reported.has(true)
+    if was_reused and number < now - 1 { fail :too_old }
+    slot = Minute(number, @hosts.size)
+  }
+
   if slot.has_reported[host] { return :duplicate }
   slot.add(host, report, @capacity)
   :counted

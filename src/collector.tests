@@ -29,6 +29,18 @@ test "a slot that is reused starts empty" {
   expect collector.slots[collector.slot_for(99)].summary.bounds("/x") == between(1, 1)
 }
 
+test "once a fast clock is put right, reports that are on time get their slots back" {
+  var collector = two_hosts()
+  for number in 101..=104 { _ = collector.accept(0, number, listing([]), now: 104) }
+  expect collector.accept(0, each(97, 98), listing([]), now: 100) fails :too_old
+  expect collector.accept(0, each(99, 100), listing([]), now: 100) == :counted
+}
+
+test "a slot that was never used holds no report back, even if the clock says 1969" {
+  var collector = two_hosts()
+  expect collector.accept(0, -4, listing([]), now: -1) == :counted
+}
+
 test "a window adds up its own minutes, and names who is missing from them" {
   var collector = two_hosts()
   _ = collector.accept(0, 97, listing([("/x", 100)]), now: 100)

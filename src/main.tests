@@ -102,6 +102,48 @@ test "the window slides, and a clock that was wrong for a while loses nothing" {
   })
 }
 
+test "while only the server's clock is wrong, reports are refused and nothing is lost" {
+  (error, reason) = each((1000h, "too_old"), (-1000h, "in_future"))
+  with_server(() => {
+    report("web1", age: 1, "30 0\n30 /a")
+    request = "report {minutes_ago(1)} 5 0\n5 /a\nend"
+    move_clock(error)
+    expect send("web2", request).starts_with("error {reason} ")
+    move_clock(-error)
+    expect send("web1", request).starts_with("ok duplicate ")
+    expect send("web2", request).starts_with("ok counted ")
+    expect ask("count /a minutes=1") == ["requests 35", "missing web3:1", "count 35 35 /a"]
+  })
+}
+
+test "a report that is dated by a wrong clock costs one minute, whose hosts are then named" {
+  error = each(1000h, -1000h)
+  with_server(["--history", "4"], () => {
+    for age in 1..=3 { report("web1", age, "30 0\n30 /a") }
+    move_clock(error)
+    report("web2", age: 2, "7 0\n7 /a")
+    move_clock(-error)
+    expect ask("count /a minutes=3")
+      == ["requests 60", "missing web1:1 web2:3 web3:3", "count 60 60 /a"]
+    report("web1", age: 2, "30 0\n30 /a")
+    expect ask("count /a minutes=3") == ["requests 90", "missing web2:3 web3:3", "count 90 90 /a"]
+  })
+}
+
+test "after the clock steps back, a report that had expired doesn't erase the newest minute" {
+  with_server(["--history", "4"], () => {
+    stale = "report {minutes_ago(4)} 5 0\n5 /a\nend"
+    expect send("web1", stale).starts_with("ok counted ")
+    move_clock(2m)
+    for host in fleet { report(host, age: 1, "30 0\n30 /a") }
+    move_clock(-2m)
+    expect send("web1", stale).starts_with("error too_old ")
+    report("web1", age: 2, "1 0\n1 /a")
+    move_clock(2m)
+    expect ask("count /a minutes=1") == ["requests 90", "missing", "count 90 90 /a"]
+  })
+}
+
 test "hosts that send at once, and send again, are each counted once" {
   with_server(() => {
     request = "report {minutes_ago(1)} 5 0\n5 /a\nend"
@@ -222,9 +264,23 @@ type Span = Int where 1 <= it <= history + 1
 type PathIndex = Int where 0 <= it < 7
 type PathCount = Int where 1 <= it <= 7
 
-// Some reports arrive, and then an operator asks every kind of question.
+// A report may also be a minute too early or too late.
+type ReportAge = Int where -1 <= it <= history + 1
+
+table ClockChange | minutes: Int {
+  stay            | 0
+  tick            | 1
+  skip            | 3
+  leap            | 11
+  slip_back       | -1
+  step_back       | -4
+  leap_back       | -11
+}
+
+// The clock changes, some reports arrive, and then an operator asks every kind of question.
 data Round {
-  sent: [(Age, Traffic); 5],
+  clock: ClockChange,
+  sent: [(ReportAge, Traffic); 8],
   minutes: Span,
   until: Age,
   limit: PathCount,
@@ -330,6 +386,7 @@ test "replies agree with the true traffic" (rounds: [Round; 6], is_cramped: Bool
   with_server(["--history", "{history}", "--paths", "{capacity}"], () => {
     var expected = Model {}
     for round in rounds {
+      move_clock(1m * round.clock.minutes)
       for (age, traffic) in round.sent {
         reply = expected.receive(traffic, minutes_ago(age), now: minutes_ago(0))
         request = traffic.request(minutes_ago(age))

@@ -32,6 +32,7 @@ pub type Minute {
     @reports.count(each => each.host == host) == Int(is_marked)
   }
 
+  claim @reports.size == @has_reported.count(is_marked => is_marked)
   claim @summary.total == @reports.sum(each => each.report.total)
   claim @has_reported.size <= max_hosts
   claim @summary.total <= @has_reported.count(is_marked => is_marked) * max_count

@@ -46,6 +46,13 @@ pub fn Model.receive(edit self, traffic: Traffic, minute: Int, now: Int) -> Text
     return "ok duplicate {minute}\n"
   }
 
+  // Minutes that are a whole number of laps apart can't both be kept. NOTES.md says which one is.
+  lap = history + 1
+  if minute < now - 1 and not @during(minute + lap, minute + lap).is_empty() {
+    return "error too_old "
+  }
+
+  @filed.retain(each => each.minute == minute or (each.minute - minute) % lap != 0)
   @filed.push(Filed { minute, traffic })
   "ok counted {minute}\n"
 }
