@@ -92,7 +92,8 @@ minute). `top` and `risers` also take `limit=N` (10 by default, and up to 1,000)
 - An answer names every host that has no report for some minute of its window, and no other.
 - A host's first report for a minute that has begun and hasn't expired is counted, and a second
   changes nothing. Neither changes another minute that is less than `history` from the clock.
-- Between requests, at most `paths` paths are stored for each of `history` + 1 minutes.
+- Between requests, at most `paths` paths, of at most 1,024 bytes, are stored for each of
+  `history` + 1 minutes.
 - No input makes the server panic, and no sum overflows.
 
 Those proofs start at a parsed request and end at the answer's values. Reading and writing the

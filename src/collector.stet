@@ -33,6 +33,12 @@ pub type Collector {
     slot.summary.size() <= @capacity and slot.has_reported.size == @hosts.size
   }
 
+// The stored paths are limited in bytes too. The 1,024 is the protocol's, and not the code's.
+pub proof fn stored_bytes_are_limited(collector: Collector) {
+  claim collector.slots.sum(slot => slot.summary.path_bytes())
+    <= (collector.history + 1) * collector.capacity * 1024
+}
+
 // `capacity` is the number of paths to keep for each minute.
 pub fn Collector.new(take hosts: List<Text>, history: History, capacity: Size) -> Collector {
   require hosts.size <= max_hosts

@@ -1,6 +1,6 @@
 // Bounds on the count of every possible path. A report, a minute and a window each have a summary.
 import ./bounds { Bounds, Estimates }
-import ./report { Report }
+import ./report { Report, max_path_size }
 
 pub const max_total = 1 << 60
 
@@ -16,6 +16,7 @@ pub type Summary {
 }
   claim 0 <= @ceiling <= @total <= max_total
   claim every _, tally in @tallies { 0 <= tally.lower <= @ceiling + tally.surplus <= @total }
+  claim every path, _ in @tallies { path.size <= max_path_size }
 
 pub spec fn Summary.lower(self, path: Text) -> Int { @tallies.get(path)?.lower else 0 }
 
@@ -41,6 +42,13 @@ pub fn Summary.of(report: Report) -> Summary {
 
 // The number of paths that it stores.
 pub fn Summary.size(self) -> Size { @tallies.size }
+
+// The length of all those paths together.
+pub spec fn Summary.path_bytes(self) -> Int {
+  claim result <= @size() * max_path_size
+
+  @tallies.entry_list().sum(entry => entry.key.size)
+}
 
 pub fn Summary.bounds(self, path: Str) -> Bounds {
   claim result.lower == @lower(path) and result.upper == @upper(path)
