@@ -90,6 +90,7 @@ minute). `top` and `risers` also take `limit=N` (10 by default, and up to 1,000)
 - Neither `compare` nor a rank puts one path ahead of another whose bounds overlap its own. A path's
   real place is within its rank.
 - An answer names every host that has no report for some minute of its window, and no other.
+  Its `requests` is the sum of the totals in that window's reports.
 - A host's first report for a minute that has begun and hasn't expired is counted, and a second
   changes nothing. Neither changes another minute that is less than `history` from the clock.
 - Between requests, at most `paths` paths, of at most 1,024 bytes, are stored for each of

@@ -52,6 +52,7 @@ pub fn to(asked: Question, state: Collector, now: ClockMinute) -> Answer fails R
 
   claim if succeeds { result.findings.are_about(asked.topic) }
 
+  claim if succeeds { result.requests == state.requests(result.window) }
   claim if succeeds { state.are_absences(result.window, result.missing) }
   claim if succeeds and result.findings is :count(entry) {
     admits_count(entry.bounds, state, result.window, entry.path)
@@ -101,6 +102,7 @@ pub fn to(asked: Question, state: Collector, now: ClockMinute) -> Answer fails R
     :risers => {
       earlier = state.summarize(window.head(minutes))
       requests += earlier.total
+      proof collector.halves_add_up(state, window, window.head(minutes), window.tail(minutes))
       :risers(Ranking.of(summary.rises_since(earlier), asked.scope.limit))
     }
   }

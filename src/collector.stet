@@ -152,12 +152,27 @@ pub spec fn Collector.most(self, window: Window, path: Text) -> Int {
   window.minutes().sum(number => minute.most(@reports(number), path))
 }
 
+pub spec fn Collector.requests(self, window: Window) -> Int {
+  window.minutes().sum(number => minute.requests(@reports(number)))
+}
+
+pub proof fn halves_add_up(collector: Collector, whole: Window, head: Window, tail: Window) {
+  require whole.first == head.first, head.end == tail.first, tail.end == whole.end
+  claim collector.requests(whole) == collector.requests(head) + collector.requests(tail)
+
+  prove whole.minutes() == head.minutes() + tail.minutes()
+}
+
 pub fn Collector.summarize(self, window: Window) -> Summary {
+  claim result.total == @requests(window)
   claim every path: Text { result.lower(path) <= @least(window, path) }
   claim every path: Text { result.upper(path) >= @most(window, path) }
 
   var merged = Summary()
   for number in window.first..window.end {
+    invariant merged.total
+      == range_list(window.first, number).sum(done => minute.requests(@reports(done)))
+
     invariant every path: Text {
       merged.lower(path)
         <= range_list(window.first, number).sum(done => minute.least(@reports(done), path))

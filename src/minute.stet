@@ -16,6 +16,8 @@ pub spec fn most(reports: [Received], path: Text) -> Int {
   reports.sum(each => each.report.most(path))
 }
 
+pub spec fn requests(reports: [Received]) -> Int { reports.sum(each => each.report.total) }
+
 // `number` counts minutes from 1970. The reports themselves are kept only in proofs.
 pub type Minute {
   pub readonly number: Int,
@@ -33,7 +35,7 @@ pub type Minute {
   }
 
   claim @reports.size == @has_reported.count(is_marked => is_marked)
-  claim @summary.total == @reports.sum(each => each.report.total)
+  claim @summary.total == requests(@reports)
   claim @has_reported.size <= max_hosts
   claim @summary.total <= @has_reported.count(is_marked => is_marked) * max_count
 
