@@ -115,6 +115,9 @@ pub fn Summary.shrink(edit self, capacity: Size) {
     @tallies.swap_remove(path)
   }
 
+  // Otherwise each minute would keep the room that its longest report needed.
+  if forgotten.size > capacity { @tallies.shrink_to_fit() }
+
   spec kept = @tallies
   @ceiling += lift
   for _, edit tally in @tallies { tally.surplus -= lift }

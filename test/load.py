@@ -115,8 +115,22 @@ def memory_stops_growing():
         assert server.ask("top minutes=10")[3] == "1 certain 60000 60000 /steady"
 
 
+def long_lists_leave_no_memory_behind():
+    """A minute that keeps 10 paths mustn't hold on to the room that it needed for 9,000."""
+    counts = {str(i): 1 for i in range(9000)}
+    with running(["web"], "--paths", "10") as server:
+        for age in range(100):
+            if age == 10:
+                early = server.peak_megabytes()
+            server.report("web", age, counts)
+        at_end = server.peak_megabytes()
+        print(f"{early:.0f} MB after 10 minutes of long lists, and {at_end:.0f} MB after 100")
+        assert at_end < early + 5
+
+
 if __name__ == "__main__":
     bad_settings_are_refused()
     the_largest_fleet_is_named_in_full()
     the_largest_datagram_is_counted()
     memory_stops_growing()
+    long_lists_leave_no_memory_behind()
