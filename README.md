@@ -87,6 +87,8 @@ minute). `top` and `risers` also take `limit=N` (10 by default, and up to 1,000)
 - For the reports received, every path's true count and true rise lie within the bounds that an
   answer gives it, whether it was listed, cut by a host or forgotten here. This assumes that the
   reports are honest.
+- If no minute's reports list more than `paths` different paths, the bounds are exactly what the
+  reports allow. That goes for `others` too.
 - Neither `compare` nor a rank puts one path ahead of another whose bounds overlap its own. A path's
   real place is within its rank.
 - An answer names every host that has no report for some minute of its window, and no other.

@@ -1,6 +1,7 @@
 // Answers an operator's question. The claims here tie what is stated to the reports received.
 import ./bounds { Bounds, Entry, Order }
 import ./collector { Absence, ClockMinute, Collector, Window }
+import ./measure { Measure }
 import ./question { Question, Topic }
 import ./ranking { Ranking }
 import ./refusal { Refusal }
@@ -39,6 +40,46 @@ pub spec fn admits_rise(
   later = window.tail(minutes)
   bounds.lower <= state.least(later, path) - state.most(earlier, path)
     and state.most(later, path) - state.least(earlier, path) <= bounds.upper
+}
+
+// The paths that are named, each with its bounds.
+pub spec fn Findings.rows(self) -> [Entry] {
+  match self {
+    :count(entry) => [entry]
+    :compare(left, right, _) => [left, right]
+    :top(ranked) | :risers(ranked) => ranked.leaders
+  }
+}
+
+pub spec fn Findings.ranking(self) -> Ranking? {
+  match self {
+    :count(_) | :compare(_, _, _) => none
+    :top(ranked) | :risers(ranked) => ranked
+  }
+}
+
+// What an answer's bounds are about.
+pub spec fn Answer.measure(self, state: Collector) -> Measure {
+  if @findings is not :risers(_) { return Measure { state, later: @window, earlier: none } }
+  half = (@window.end - @window.first + 1) / 2
+  Measure { state, later: @window.tail(half), earlier: @window.head(half) }
+}
+
+// The reports allow both ends of each row's bounds.
+pub spec fn are_exact(rows: [Entry], reported: Measure) -> Bool {
+  every row in rows {
+    row.bounds.lower == reported.least(row.path) and row.bounds.upper == reported.most(row.path)
+  }
+}
+
+// They allow each end of `others` for some path that has no row.
+pub spec fn has_exact_others(ranked: Ranking, reported: Measure) -> Bool {
+  (ranked.others.lower == reported.least_unlisted() or any path: Text {
+    not ranked.shows(path) and ranked.others.lower == reported.least(path)
+  })
+    and (ranked.others.upper == reported.most_unlisted() or any path: Text {
+      not ranked.shows(path) and ranked.others.upper == reported.most(path)
+    })
 }
 
 pub fn to(asked: Question, state: Collector, now: ClockMinute) -> Answer fails Refusal {
@@ -82,6 +123,15 @@ pub fn to(asked: Question, state: Collector, now: ClockMinute) -> Answer fails R
         ranked.shows(path)
           or admits_rise(ranked.others, state, result.window, asked.scope.minutes, path)
       }
+  }
+
+  // If no path had to be forgotten, the bounds are exactly what the reports allow.
+  claim if succeeds and result.measure(state).fits() {
+    are_exact(result.findings.rows(), result.measure(state))
+  }
+
+  claim if succeeds and result.measure(state).fits() and result.findings.ranking() is some(ranked) {
+    has_exact_others(ranked, result.measure(state))
   }
 
   // Risers compare the latest minutes with as many before them. A host that is missing from either

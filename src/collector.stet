@@ -32,6 +32,7 @@ pub type Collector {
   claim every slot in @slots {
     slot.summary.size() <= @capacity and slot.has_reported.size == @hosts.size
   }
+  claim every slot in @slots { slot.capacity == @capacity }
 
 // The stored paths are limited in bytes too. The 1,024 is the protocol's, and not the code's.
 pub proof fn stored_bytes_are_limited(collector: Collector) {
@@ -44,7 +45,7 @@ pub fn Collector.new(take hosts: List<Text>, history: History, capacity: Size) -
   require hosts.size <= max_hosts
   claim every number: Int { result.reports(number) == [] }
 
-  slots = List.filled(history + 1, Minute(0, hosts.size))
+  slots = List.filled(history + 1, Minute(0, hosts.size, capacity))
   Collector { hosts, history, capacity, slots }
 }
 
@@ -107,11 +108,11 @@ pub fn Collector.accept(
   if slot.number != number {
     was_reused = slot.number == number + @history + 1 and slot.has_reported.has(true)
     if was_reused and number < now - 1 { fail :too_old }
-    slot = Minute(number, @hosts.size)
+    slot = Minute(number, @hosts.size, @capacity)
   }
 
   if slot.has_reported[host] { return :duplicate }
-  slot.add(host, report, @capacity)
+  slot.add(host, report)
   :counted
 }
 
@@ -156,6 +157,15 @@ pub spec fn Collector.requests(self, window: Window) -> Int {
   window.minutes().sum(number => minute.requests(@reports(number)))
 }
 
+pub spec fn Collector.cutoffs(self, window: Window) -> Int {
+  window.minutes().sum(number => minute.cutoffs(@reports(number)))
+}
+
+// No minute's reports list more different paths than the collector keeps.
+pub spec fn Collector.fits(self, window: Window) -> Bool {
+  every number in window.first..window.end { minute.fits(@reports(number), @capacity) }
+}
+
 pub proof fn halves_add_up(collector: Collector, whole: Window, head: Window, tail: Window) {
   require whole.first == head.first, head.end == tail.first, tail.end == whole.end
   claim collector.requests(whole) == collector.requests(head) + collector.requests(tail)
@@ -167,6 +177,11 @@ pub fn Collector.summarize(self, window: Window) -> Summary {
   claim result.total == @requests(window)
   claim every path: Text { result.lower(path) <= @least(window, path) }
   claim every path: Text { result.upper(path) >= @most(window, path) }
+  claim if @fits(window) {
+    result.ceiling == @cutoffs(window)
+      and (every path: Text { result.lower(path) == @least(window, path) })
+      and (every path: Text { result.upper(path) == @most(window, path) })
+  }
 
   var merged = Summary()
   for number in window.first..window.end {
@@ -181,6 +196,24 @@ pub fn Collector.summarize(self, window: Window) -> Summary {
     invariant every path: Text {
       merged.upper(path)
         >= range_list(window.first, number).sum(done => minute.most(@reports(done), path))
+    }
+
+    invariant if @fits(window) {
+      merged.ceiling == range_list(window.first, number).sum(done => minute.cutoffs(@reports(done)))
+    }
+
+    invariant if @fits(window) {
+      every path: Text {
+        merged.lower(path)
+          == range_list(window.first, number).sum(done => minute.least(@reports(done), path))
+      }
+    }
+
+    invariant if @fits(window) {
+      every path: Text {
+        merged.upper(path)
+          == range_list(window.first, number).sum(done => minute.most(@reports(done), path))
+      }
     }
 
     slot = @slots[@slot_for(number)]

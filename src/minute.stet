@@ -18,9 +18,28 @@ pub spec fn most(reports: [Received], path: Text) -> Int {
 
 pub spec fn requests(reports: [Received]) -> Int { reports.sum(each => each.report.total) }
 
-// `number` counts minutes from 1970. The reports themselves are kept only in proofs.
+pub spec fn cutoffs(reports: [Received]) -> Int { reports.sum(each => each.report.cutoff) }
+
+pub spec fn is_listed(reports: [Received], path: Text) -> Bool {
+  any each in reports { each.report.counts.has(path) }
+}
+
+pub spec fn lists_only(reports: [Received], paths: [Text]) -> Bool {
+  every path: Text { not is_listed(reports, path) or paths.has(path) }
+}
+
+// The reports list at most `capacity` different paths, so none has to be forgotten.
+pub spec fn fits(reports: [Received], capacity: Int) -> Bool {
+  opaque
+
+  any paths: List<Text> { paths.size <= capacity and lists_only(reports, paths) }
+}
+
+// `number` counts minutes from 1970, and `capacity` is the number of paths to keep. The reports
+// themselves are kept only in proofs.
 pub type Minute {
   pub readonly number: Int,
+  pub readonly capacity: Size,
   pub readonly summary: Summary,
   pub readonly has_reported: List<Bool>,
   pub readonly reports: ProofOnly<List<Received>>,
@@ -28,6 +47,15 @@ pub type Minute {
   // The bounds admit every count that the reports allow.
   claim every path: Text { @summary.lower(path) <= least(@reports, path) }
   claim every path: Text { @summary.upper(path) >= most(@reports, path) }
+
+  // It keeps only paths that were listed. If they all fit, the bounds are no wider than need be.
+  claim every path: Text { not @summary.keeps(path) or is_listed(@reports, path) }
+  claim if fits(@reports, @capacity) {
+    @summary.ceiling == cutoffs(@reports)
+      and (every path: Text { @summary.lower(path) == least(@reports, path) })
+      and (every path: Text { @summary.upper(path) == most(@reports, path) })
+      and (every path: Text { @summary.keeps(path) == is_listed(@reports, path) })
+  }
 
   // Each host that is marked has exactly one report, and the others have none.
   claim every host, is_marked in @has_reported {
@@ -39,23 +67,41 @@ pub type Minute {
   claim @has_reported.size <= max_hosts
   claim @summary.total <= @has_reported.count(is_marked => is_marked) * max_count
 
-pub fn Minute.new(number: Int, hosts: Size) -> Minute {
+pub fn Minute.new(number: Int, hosts: Size, capacity: Size) -> Minute {
   require hosts <= max_hosts
-  claim result.number == number and result.has_reported.size == hosts
+  claim result.number == number
+    and result.capacity == capacity
+    and result.has_reported.size == hosts
   claim result.reports == [] and result.summary.size() == 0
 
   has_reported = List.filled(hosts, false)
-  Minute { number, summary: Summary(), has_reported, reports: proof_only([]) }
+  Minute { number, capacity, summary: Summary(), has_reported, reports: proof_only([]) }
 }
 
-pub fn Minute.add(edit self, host: Size, report: Report, capacity: Size) {
+pub fn Minute.add(edit self, host: Size, report: Report) {
   require host < @has_reported.size and not @has_reported[host]
   claim identical(@reports, old @reports + [Received { host, report }])
   claim @number == old @number and @has_reported.size == old @has_reported.size
-  claim @summary.size() <= capacity
+  claim @capacity == old @capacity and @summary.size() <= @capacity
 
   @summary.merge(Summary.of(report))
-  @summary.shrink(capacity)
+  proof nothing_to_forget(@summary, @reports, Received { host, report }, @capacity)
+  @summary.shrink(@capacity)
   @has_reported[host] = true
   @reports = proof_only(@reports + [Received { host, report }])
+}
+
+proof fn nothing_to_forget(merged: Summary, earlier: [Received], added: Received, capacity: Int) {
+  require every path: Text { not merged.keeps(path) or is_listed(earlier + [added], path) }
+  claim if fits(earlier + [added], capacity) {
+    fits(earlier, capacity) and merged.size() <= capacity
+  }
+
+  prove every paths: List<Text> {
+    if lists_only(earlier + [added], paths) {
+      lists_only(earlier, paths) and merged.size() <= paths.size
+    }
+  } by {
+    summary.size_is_at_most(merged, paths)
+  }
 }

@@ -17,6 +17,15 @@ pub fn Ranking.of(take estimates: Estimates, limit: Size) -> Ranking {
     result.shows(path) or result.others.covers(estimates.for_path(path))
   }
 
+  // `others` is no wider than it has to be.
+  claim result.others.lower == estimates.rest.lower or any path, bounds in estimates.known {
+    not result.shows(path) and result.others.lower == bounds.lower
+  }
+
+  claim result.others.upper == estimates.rest.upper or any path, bounds in estimates.known {
+    not result.shows(path) and result.others.upper == bounds.upper
+  }
+
   claim every path, bounds in estimates.known {
     result.shows(path) or every leader in result.leaders { leader.bounds.lower >= bounds.lower }
   }
@@ -28,6 +37,10 @@ pub fn Ranking.of(take estimates: Estimates, limit: Size) -> Ranking {
   for at in shown..entries.size {
     invariant others.covers(rest)
     invariant every done in shown..at { others.covers(entries[done].bounds) }
+    invariant others.lower == rest.lower
+      or any done in shown..at { others.lower == entries[done].bounds.lower }
+    invariant others.upper == rest.upper
+      or any done in shown..at { others.upper == entries[done].bounds.upper }
 
     others.lower = min(others.lower, entries[at].bounds.lower)
     others.upper = max(others.upper, entries[at].bounds.upper)

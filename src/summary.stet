@@ -24,10 +24,13 @@ pub spec fn Summary.upper(self, path: Text) -> Int {
   @ceiling + (@tallies.get(path)?.surplus else 0)
 }
 
+pub spec fn Summary.keeps(self, path: Text) -> Bool { @tallies.has(path) }
+
 pub fn Summary.new() -> Summary { Summary {} }
 
 pub fn Summary.of(report: Report) -> Summary {
-  claim result.total == report.total
+  claim result.total == report.total and result.ceiling == report.cutoff
+  claim every path: Text { result.keeps(path) == report.counts.has(path) }
   claim every path: Text {
     result.lower(path) == report.least(path) and result.upper(path) == report.most(path)
   }
@@ -42,6 +45,15 @@ pub fn Summary.of(report: Report) -> Summary {
 
 // The number of paths that it stores.
 pub fn Summary.size(self) -> Size { @tallies.size }
+
+pub proof fn size_is_at_most(summary: Summary, paths: [Text]) {
+  require every path: Text { not summary.keeps(path) or paths.has(path) }
+  claim summary.size() <= paths.size
+
+  prove every path, _ in summary.tallies { summary.keeps(path) }
+
+  pigeonhole(summary.tallies.entry_list(), entry => entry.key, paths)
+}
 
 // The length of all those paths together.
 pub spec fn Summary.path_bytes(self) -> Int {
@@ -59,6 +71,7 @@ pub fn Summary.bounds(self, path: Str) -> Bounds {
 }
 
 pub fn Summary.estimates(self) -> Estimates {
+  claim result.rest.lower == 0 and result.rest.upper == @ceiling
   claim every path: Text {
     result.for_path(path).lower == @lower(path) and result.for_path(path).upper == @upper(path)
   }
@@ -74,7 +87,11 @@ pub fn Summary.estimates(self) -> Estimates {
 // Adds the other summary's requests to this one's. No precision is lost.
 pub fn Summary.merge(edit self, other: Summary) {
   proved require @total + other.total <= max_total
-  claim @total == old @total + other.total
+  claim @total == old @total + other.total and @ceiling == old @ceiling + other.ceiling
+  claim every path: Text {
+    @keeps(path) == ((old self).keeps(path) or other.keeps(path))
+  }
+
   claim every path: Text { @lower(path) == (old self).lower(path) + other.lower(path) }
   claim every path: Text { @upper(path) == (old self).upper(path) + other.upper(path) }
 
@@ -94,6 +111,7 @@ pub fn Summary.shrink(edit self, capacity: Size) {
   claim @size() == min((old self).size(), capacity) and @total == old @total
   claim every path: Text { @lower(path) <= (old self).lower(path) }
   claim every path: Text { @upper(path) >= (old self).upper(path) }
+  claim every path: Text { not @keeps(path) or (old self).keeps(path) }
   claim if (old self).size() <= capacity { identical(self, old self) }
 
   if @tallies.size <= capacity { return }
@@ -144,6 +162,7 @@ fn weakest(tallies: Map<Text, Tally>, count: Int) -> List<Text> {
 
 // Bounds on how much each path's count has grown since `earlier`.
 pub fn Summary.rises_since(self, earlier: Summary) -> Estimates {
+  claim result.rest.lower == -earlier.ceiling and result.rest.upper == @ceiling
   claim every path: Text {
     result.for_path(path).lower == @lower(path) - earlier.upper(path)
   }
