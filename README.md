@@ -89,6 +89,8 @@ minute). `top` and `risers` also take `limit=N` (10 by default, and up to 1,000)
   reports are honest.
 - If no minute's reports list more than `paths` different paths, the bounds are exactly what the
   reports allow. That goes for `others` too.
+- However much is forgotten, a path's bounds in a row or a `count` are no further apart than the sum
+  of the window's cutoffs, plus `requests` / (`paths` + 1).
 - Neither `compare` nor a rank puts one path ahead of another whose bounds overlap its own. A path's
   real place is within its rank.
 - An answer names every host that has no report for some minute of its window, and no other.

@@ -134,6 +134,13 @@ pub fn to(asked: Question, state: Collector, now: ClockMinute) -> Answer fails R
     has_exact_others(ranked, result.measure(state))
   }
 
+  // However much was forgotten, there's a limit to how wide a row's bounds are.
+  claim if succeeds {
+    every row in result.findings.rows() {
+      0 <= row.bounds.upper - row.bounds.lower <= result.measure(state).widest()
+    }
+  }
+
   // Risers compare the latest minutes with as many before them. A host that is missing from either
   // half distorts them, so the window covers both.
   minutes = asked.scope.minutes
@@ -141,6 +148,7 @@ pub fn to(asked: Question, state: Collector, now: ClockMinute) -> Answer fails R
   window = state.window(asked.scope.until else (now - 1), size, now)
   summary = state.summarize(window.tail(minutes))
   var requests = summary.total
+  spec var earlier_ceiling = 0
   findings: Findings = match asked.topic {
     :count(path) => :count(entry_for(summary, path))
     :compare(left_path, right_path) => {
@@ -152,12 +160,15 @@ pub fn to(asked: Question, state: Collector, now: ClockMinute) -> Answer fails R
     :risers => {
       earlier = state.summarize(window.head(minutes))
       requests += earlier.total
+      spec earlier_ceiling = earlier.ceiling
       proof collector.halves_add_up(state, window, window.head(minutes), window.tail(minutes))
       :risers(Ranking.of(summary.rises_since(earlier), asked.scope.limit))
     }
   }
 
-  Answer { window, requests, missing: state.absences(window), findings }
+  found = Answer { window, requests, missing: state.absences(window), findings }
+  proof measure.ceilings_are_limited(found.measure(state), summary.ceiling, earlier_ceiling)
+  found
 }
 
 fn entry_for(counts: Summary, path: Str) -> Entry { Entry { path, bounds: counts.bounds(path) } }

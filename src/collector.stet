@@ -177,6 +177,7 @@ pub fn Collector.summarize(self, window: Window) -> Summary {
   claim result.total == @requests(window)
   claim every path: Text { result.lower(path) <= @least(window, path) }
   claim every path: Text { result.upper(path) >= @most(window, path) }
+  claim (result.ceiling - @cutoffs(window)) * (@capacity + 1) <= @requests(window)
   claim if @fits(window) {
     result.ceiling == @cutoffs(window)
       and (every path: Text { result.lower(path) == @least(window, path) })
@@ -197,6 +198,10 @@ pub fn Collector.summarize(self, window: Window) -> Summary {
       merged.upper(path)
         >= range_list(window.first, number).sum(done => minute.most(@reports(done), path))
     }
+
+    invariant (
+      merged.ceiling - range_list(window.first, number).sum(done => minute.cutoffs(@reports(done)))
+    ) * (@capacity + 1) <= merged.total
 
     invariant if @fits(window) {
       merged.ceiling == range_list(window.first, number).sum(done => minute.cutoffs(@reports(done)))

@@ -26,3 +26,26 @@ pub spec fn Measure.most_unlisted(self) -> Int { @state.cutoffs(@later) }
 pub spec fn Measure.fits(self) -> Bool {
   @state.fits(@later) and if @earlier is some(earlier) { @state.fits(earlier) } else { true }
 }
+
+// How far apart a path's bounds may be: what the hosts cut, and what forgetting can add to that.
+pub spec fn Measure.widest(self) -> Int {
+  opaque
+
+  before = if @earlier is some(earlier) { @state.requests(earlier) } else { 0 }
+  @most_unlisted() - @least_unlisted() + (before + @state.requests(@later)) / (@state.capacity + 1)
+}
+
+// `later` and `earlier` are the ceilings of the windows' summaries.
+pub proof fn ceilings_are_limited(reported: Measure, later: Int, earlier: Int) {
+  spec state = reported.state
+  spec shares = state.capacity + 1
+
+  require (later - state.cutoffs(reported.later)) * shares <= state.requests(reported.later)
+  require if reported.earlier is some(window) {
+    (earlier - state.cutoffs(window)) * shares <= state.requests(window)
+  } else {
+    earlier == 0
+  }
+
+  claim later + earlier <= reported.widest()
+}

@@ -57,6 +57,10 @@ pub type Minute {
       and (every path: Text { @summary.keeps(path) == is_listed(@reports, path) })
   }
 
+  // Forgetting has added at most total / (capacity + 1) to the ceiling.
+  claim (@summary.ceiling - cutoffs(@reports)) * (@capacity + 1)
+    <= @summary.total - @summary.excess()
+
   // Each host that is marked has exactly one report, and the others have none.
   claim every host, is_marked in @has_reported {
     @reports.count(each => each.host == host) == Int(is_marked)

@@ -14,6 +14,7 @@ pub type Report {
   pub readonly counts: Map<Text, Count>,
 }
   claim @cutoff <= @total
+  claim @counts.entry_list().sum(entry => entry.value) <= @total
   claim every path, count in @counts { count <= @total and path.size <= max_path_size }
 
 // The fewest and the most requests that the host can have had for a path.

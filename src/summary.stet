@@ -16,20 +16,36 @@ pub type Summary {
 }
   claim 0 <= @ceiling <= @total <= max_total
   claim every _, tally in @tallies { 0 <= tally.lower <= @ceiling + tally.surplus <= @total }
+  claim every _, tally in @tallies { tally.surplus <= tally.lower }
   claim every path, _ in @tallies { path.size <= max_path_size }
 
 pub spec fn Summary.lower(self, path: Text) -> Int { @tallies.get(path)?.lower else 0 }
 
 pub spec fn Summary.upper(self, path: Text) -> Int {
+  claim @lower(path) <= result <= @lower(path) + @ceiling
+
   @ceiling + (@tallies.get(path)?.surplus else 0)
 }
 
 pub spec fn Summary.keeps(self, path: Text) -> Bool { @tallies.has(path) }
 
+// How far the upper bounds stand above the ceiling, in all. Each request adds at most 1 to this,
+// and raising the ceiling uses it up, which is why forgetting can only cost so much.
+pub spec fn Summary.excess(self) -> Int {
+  claim result >= 0
+
+  excess_of(@tallies)
+}
+
+spec fn excess_of(tallies: Map<Text, Tally>) -> Int {
+  tallies.entry_list().sum(entry => max(entry.value.surplus, 0))
+}
+
 pub fn Summary.new() -> Summary { Summary {} }
 
 pub fn Summary.of(report: Report) -> Summary {
   claim result.total == report.total and result.ceiling == report.cutoff
+  claim result.excess() <= report.total
   claim every path: Text { result.keeps(path) == report.counts.has(path) }
   claim every path: Text {
     result.lower(path) == report.least(path) and result.upper(path) == report.most(path)
@@ -37,6 +53,8 @@ pub fn Summary.of(report: Report) -> Summary {
 
   var tallies = Map<Text, Tally>()
   for path, count in report.counts {
+    invariant excess_of(tallies) + _rest.entry_list().sum(entry => entry.value) <= report.total
+
     tallies[path] = Tally { lower: count, surplus: count - report.cutoff }
   }
 
@@ -88,6 +106,7 @@ pub fn Summary.estimates(self) -> Estimates {
 pub fn Summary.merge(edit self, other: Summary) {
   proved require @total + other.total <= max_total
   claim @total == old @total + other.total and @ceiling == old @ceiling + other.ceiling
+  claim @excess() <= (old self).excess() + other.excess()
   claim every path: Text {
     @keeps(path) == ((old self).keeps(path) or other.keeps(path))
   }
@@ -96,6 +115,19 @@ pub fn Summary.merge(edit self, other: Summary) {
   claim every path: Text { @upper(path) == (old self).upper(path) + other.upper(path) }
 
   for path, added in other.tallies {
+    invariant excess_of(@tallies) + _rest.entry_list().sum(entry => max(entry.value.surplus, 0))
+      <= (old self).excess() + other.excess()
+    invariant every each: Text {
+      if other.tallies.get(each) is some(theirs) and not _rest.has(each) {
+        mine = (old @tallies).get(each) else Tally {}
+        @tallies.get(each) is some(sum)
+          and sum.lower == mine.lower + theirs.lower
+          and sum.surplus == mine.surplus + theirs.surplus
+      } else {
+        @tallies.get(each) == (old @tallies).get(each)
+      }
+    }
+
     edit tally = @tallies.get_or_insert(path, Tally {})
     tally.lower += added.lower
     tally.surplus += added.surplus
@@ -112,6 +144,7 @@ pub fn Summary.shrink(edit self, capacity: Size) {
   claim every path: Text { @lower(path) <= (old self).lower(path) }
   claim every path: Text { @upper(path) >= (old self).upper(path) }
   claim every path: Text { not @keeps(path) or (old self).keeps(path) }
+  claim (@ceiling - old @ceiling) * (capacity + 1) <= (old self).excess() - @excess()
   claim if (old self).size() <= capacity { identical(self, old self) }
 
   if @tallies.size <= capacity { return }
@@ -129,6 +162,14 @@ pub fn Summary.shrink(edit self, capacity: Size) {
       }
     }
 
+    // The path that set the lift is gone, and those that will be kept are at least as strong.
+    invariant excess_of(@tallies) + lift <= (old self).excess()
+    invariant every other, tally in @tallies {
+      forgotten.has(other) or lift <= max(tally.surplus, 0)
+    }
+
+    invariant every done in 0..at { not @tallies.has(forgotten[done]) }
+
     lift = max(lift, @tallies[path].surplus)
     @tallies.swap_remove(path)
   }
@@ -137,14 +178,26 @@ pub fn Summary.shrink(edit self, capacity: Size) {
   if forgotten.size > capacity { @tallies.shrink_to_fit() }
 
   spec kept = @tallies
+  prove every _, tally in kept { lift <= max(tally.surplus, 0) }
   @ceiling += lift
   for _, edit tally in @tallies { tally.surplus -= lift }
+  proof lowering_uses_excess(kept, @tallies, lift)
 
   // The paths that were kept have the same upper bounds as before.
   prove every path: Text { @tallies.has(path) == kept.has(path) }
   prove every path: Text {
     if kept.has(path) { @tallies[path].surplus == kept[path].surplus - lift }
   }
+}
+
+proof fn lowering_uses_excess(before: Map<Text, Tally>, after: Map<Text, Tally>, lift: Int) {
+  require lift >= 0, after.size == before.size
+  require every at, entry in before.entry_list() {
+    lift <= max(entry.value.surplus, 0)
+      and after.entry_list()[at].value.surplus == entry.value.surplus - lift
+  }
+
+  claim excess_of(after) == excess_of(before) - lift * before.size
 }
 
 // A tally, and its position in the map.
@@ -154,6 +207,9 @@ fn weakest(tallies: Map<Text, Tally>, count: Int) -> List<Text> {
   require 0 < count <= tallies.size
   claim result.size == count and result.all_distinct(path => path)
   claim every path in result { tallies.has(path) }
+  claim every other, tally in tallies {
+    result.has(other) or every path in result { tallies[path].surplus <= tally.surplus }
+  }
 
   var order = List.filled_by(tallies.size, at => Candidate { tally: tallies.value_at(at), at })
   order.sort_by(each => (each.tally.surplus, each.tally.lower))
