@@ -90,7 +90,11 @@ minute). `top` and `risers` also take `limit=N` (10 by default, and up to 1,000)
 - If no minute's reports list more than `paths` different paths, the bounds are exactly what the
   reports allow. That goes for `others` too.
 - However much is forgotten, a path's bounds in a row or a `count` are no further apart than the sum
-  of the window's cutoffs, plus `requests` / (`paths` + 1).
+  of the window's cutoffs, plus `requests` / (`paths` + 1). Call that the margin.
+- A ranking's rows are different paths that some host listed, in order. They're the strongest of
+  those stored, and as many as `limit` allows. If the paths fit, that's the strongest of all that
+  were listed. If they don't, the upper bound of `others` is still at most the margin above zero,
+  or above the lower bound of the last of `limit` rows.
 - Neither `compare` nor a rank puts one path ahead of another whose bounds overlap its own. A path's
   real place is within its rank.
 - An answer names every host that has no report for some minute of its window, and no other.

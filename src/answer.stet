@@ -82,6 +82,29 @@ pub spec fn has_exact_others(ranked: Ranking, reported: Measure) -> Bool {
     })
 }
 
+// A listed path has no row only if the rows are full. If no path had to be forgotten, every row is
+// also at least as strong.
+pub spec fn leaves_out_fairly(ranked: Ranking, reported: Measure, limit: Int) -> Bool {
+  every path: Text {
+    if reported.is_listed(path) and not ranked.shows(path) {
+      if reported.fits() {
+        ranked.leaders.size == limit
+          and every leader in ranked.leaders { leader.bounds.lower >= reported.least(path) }
+      } else {
+        ranked.leaders.size >= min(limit, reported.state.capacity)
+      }
+    }
+  }
+}
+
+// A path that has no row is at most `widest` above zero, or above the weakest of `limit` rows.
+pub spec fn hides_nothing_large(ranked: Ranking, reported: Measure, limit: Int) -> Bool {
+  ranked.others.upper <= reported.widest()
+    or (ranked.leaders.size == limit and every leader in ranked.leaders {
+      ranked.others.upper <= leader.bounds.lower + reported.widest()
+    })
+}
+
 pub fn to(asked: Question, state: Collector, now: ClockMinute) -> Answer fails Refusal {
   // The answer is to the question that was asked, and is given whenever the history allows.
   spec last = asked.scope.until else (now - 1)
@@ -139,6 +162,33 @@ pub fn to(asked: Question, state: Collector, now: ClockMinute) -> Answer fails R
     every row in result.findings.rows() {
       0 <= row.bounds.upper - row.bounds.lower <= result.measure(state).widest()
     }
+  }
+
+  // A ranking's rows are different paths, in order, and each was on some host's list.
+  claim if succeeds and result.findings.ranking() is some(ranked) {
+    ranked.leaders.all_distinct(leader => leader.path)
+      and ranking.are_in_order(ranked.leaders)
+      and every leader in ranked.leaders { result.measure(state).is_listed(leader.path) }
+  }
+
+  // They're the strongest of the paths that are stored, and as many as the limit allows.
+  claim if succeeds and result.findings is :top(ranked) {
+    ranked.has_strongest(state.summarize(result.window).estimates(), asked.scope.limit)
+  }
+
+  claim if succeeds and result.findings is :risers(ranked) {
+    before = state.summarize(result.window.head(asked.scope.minutes))
+    after = state.summarize(result.window.tail(asked.scope.minutes))
+    ranked.has_strongest(after.rises_since(before), asked.scope.limit)
+  }
+
+  // What is stored could be the wrong paths, so the reports have to bear the ranking out too.
+  claim if succeeds and result.findings.ranking() is some(ranked) {
+    leaves_out_fairly(ranked, result.measure(state), asked.scope.limit)
+  }
+
+  claim if succeeds and result.findings.ranking() is some(ranked) {
+    hides_nothing_large(ranked, result.measure(state), asked.scope.limit)
   }
 
   // Risers compare the latest minutes with as many before them. A host that is missing from either

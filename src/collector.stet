@@ -161,6 +161,10 @@ pub spec fn Collector.cutoffs(self, window: Window) -> Int {
   window.minutes().sum(number => minute.cutoffs(@reports(number)))
 }
 
+pub spec fn Collector.is_listed(self, window: Window, path: Text) -> Bool {
+  any number in window.first..window.end { minute.is_listed(@reports(number), path) }
+}
+
 // No minute's reports list more different paths than the collector keeps.
 pub spec fn Collector.fits(self, window: Window) -> Bool {
   every number in window.first..window.end { minute.fits(@reports(number), @capacity) }
@@ -178,6 +182,11 @@ pub fn Collector.summarize(self, window: Window) -> Summary {
   claim every path: Text { result.lower(path) <= @least(window, path) }
   claim every path: Text { result.upper(path) >= @most(window, path) }
   claim (result.ceiling - @cutoffs(window)) * (@capacity + 1) <= @requests(window)
+  claim every path: Text { not result.keeps(path) or @is_listed(window, path) }
+  claim if @fits(window) or result.size() < @capacity {
+    every path: Text { result.keeps(path) or not @is_listed(window, path) }
+  }
+
   claim if @fits(window) {
     result.ceiling == @cutoffs(window)
       and (every path: Text { result.lower(path) == @least(window, path) })
@@ -202,6 +211,19 @@ pub fn Collector.summarize(self, window: Window) -> Summary {
     invariant (
       merged.ceiling - range_list(window.first, number).sum(done => minute.cutoffs(@reports(done)))
     ) * (@capacity + 1) <= merged.total
+
+    invariant every path: Text {
+      not merged.keeps(path)
+        or any done in window.first..number { minute.is_listed(@reports(done), path) }
+    }
+
+    invariant if @fits(window) or merged.size() < @capacity {
+      every done in window.first..number {
+        every path: Text {
+          merged.keeps(path) or not minute.is_listed(@reports(done), path)
+        }
+      }
+    }
 
     invariant if @fits(window) {
       merged.ceiling == range_list(window.first, number).sum(done => minute.cutoffs(@reports(done)))

@@ -22,6 +22,10 @@ pub spec fn Measure.least_unlisted(self) -> Int {
 
 pub spec fn Measure.most_unlisted(self) -> Int { @state.cutoffs(@later) }
 
+pub spec fn Measure.is_listed(self, path: Text) -> Bool {
+  @state.is_listed(@later, path) or (@earlier is some(earlier) and @state.is_listed(earlier, path))
+}
+
 // No path had to be forgotten.
 pub spec fn Measure.fits(self) -> Bool {
   @state.fits(@later) and if @earlier is some(earlier) { @state.fits(earlier) } else { true }

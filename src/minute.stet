@@ -48,8 +48,12 @@ pub type Minute {
   claim every path: Text { @summary.lower(path) <= least(@reports, path) }
   claim every path: Text { @summary.upper(path) >= most(@reports, path) }
 
-  // It keeps only paths that were listed. If they all fit, the bounds are no wider than need be.
+  // It keeps only paths that were listed, and forgets none until it's full.
   claim every path: Text { not @summary.keeps(path) or is_listed(@reports, path) }
+  claim @summary.size() >= @capacity
+    or every path: Text { @summary.keeps(path) == is_listed(@reports, path) }
+
+  // If they all fit, the bounds are no wider than need be.
   claim if fits(@reports, @capacity) {
     @summary.ceiling == cutoffs(@reports)
       and (every path: Text { @summary.lower(path) == least(@reports, path) })

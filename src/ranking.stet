@@ -8,11 +8,35 @@ pub data Rank { best: Int, worst: Int? }
 // `others` is for each path that isn't a leader.
 pub data Ranking { leaders: List<Entry>, others: Bounds }
 
+// By lower bound and then by upper bound, highest first, and then by path.
+pub spec fn are_in_order(entries: [Entry]) -> Bool {
+  every at, entry in entries {
+    every above in entries[..at] {
+      if above.bounds.lower != entry.bounds.lower {
+        above.bounds.lower > entry.bounds.lower
+      } else if above.bounds.upper != entry.bounds.upper {
+        above.bounds.upper > entry.bounds.upper
+      } else {
+        above.path <= entry.path
+      }
+    }
+  }
+}
+
+// The leaders are the known paths with the highest lower bounds, and as many as the limit allows.
+pub spec fn Ranking.has_strongest(self, estimates: Estimates, limit: Int) -> Bool {
+  @leaders.size == min(limit, estimates.known.size)
+    and (every leader in @leaders { estimates.known.get(leader.path) == leader.bounds })
+    and every path, bounds in estimates.known {
+      @shows(path) or every leader in @leaders { leader.bounds.lower >= bounds.lower }
+    }
+}
+
 // Takes the `limit` paths with the highest lower bounds.
 pub fn Ranking.of(take estimates: Estimates, limit: Size) -> Ranking {
-  claim result.leaders.size == min(limit, estimates.known.size)
-  claim result.leaders.all_distinct(leader => leader.path)
-  claim every leader in result.leaders { estimates.known.get(leader.path) == leader.bounds }
+  claim result.has_strongest(estimates, limit)
+  claim result.leaders.all_distinct(leader => leader.path) and are_in_order(result.leaders)
+  claim result.leaders.size == limit or every path, _ in estimates.known { result.shows(path) }
   claim every path: Text {
     result.shows(path) or result.others.covers(estimates.for_path(path))
   }
@@ -24,10 +48,6 @@ pub fn Ranking.of(take estimates: Estimates, limit: Size) -> Ranking {
 
   claim result.others.upper == estimates.rest.upper or any path, bounds in estimates.known {
     not result.shows(path) and result.others.upper == bounds.upper
-  }
-
-  claim every path, bounds in estimates.known {
-    result.shows(path) or every leader in result.leaders { leader.bounds.lower >= bounds.lower }
   }
 
   Estimates { known, rest } = take estimates
@@ -57,9 +77,7 @@ fn in_order(take known: Map<Text, Bounds>) -> List<Entry> {
     any entry in result { entry.path == path }
   }
 
-  claim every at, entry in result {
-    every above in 0..at { result[above].bounds.lower >= entry.bounds.lower }
-  }
+  claim are_in_order(result)
 
   var entries = List<Entry>()
   for (path, bounds) in take known.into_list() { entries.push(Entry { path, bounds }) }

@@ -90,6 +90,8 @@ pub fn Summary.bounds(self, path: Str) -> Bounds {
 
 pub fn Summary.estimates(self) -> Estimates {
   claim result.rest.lower == 0 and result.rest.upper == @ceiling
+  claim result.known.size == @size()
+  claim every path: Text { result.known.has(path) == @keeps(path) }
   claim every path: Text {
     result.for_path(path).lower == @lower(path) and result.for_path(path).upper == @upper(path)
   }
@@ -106,6 +108,7 @@ pub fn Summary.estimates(self) -> Estimates {
 pub fn Summary.merge(edit self, other: Summary) {
   proved require @total + other.total <= max_total
   claim @total == old @total + other.total and @ceiling == old @ceiling + other.ceiling
+  claim @size() >= max((old self).size(), other.size())
   claim @excess() <= (old self).excess() + other.excess()
   claim every path: Text {
     @keeps(path) == ((old self).keeps(path) or other.keeps(path))
@@ -133,8 +136,14 @@ pub fn Summary.merge(edit self, other: Summary) {
     tally.surplus += added.surplus
   }
 
+  prove every path: Text {
+    @tallies.has(path) == ((old self).keeps(path) or other.keeps(path))
+  }
+
   @total += other.total
   @ceiling += other.ceiling
+  prove @tallies.size >= (old self).size() by { size_is_at_most(old self, @tallies.keys()) }
+  prove @tallies.size >= other.size() by { size_is_at_most(other, @tallies.keys()) }
 }
 
 // Forgets the paths with the lowest upper bounds, and raises the ceiling to cover them. As in the
@@ -219,6 +228,11 @@ fn weakest(tallies: Map<Text, Tally>, count: Int) -> List<Text> {
 // Bounds on how much each path's count has grown since `earlier`.
 pub fn Summary.rises_since(self, earlier: Summary) -> Estimates {
   claim result.rest.lower == -earlier.ceiling and result.rest.upper == @ceiling
+  claim result.known.size >= max(@size(), earlier.size())
+  claim every path: Text {
+    result.known.has(path) == (@keeps(path) or earlier.keeps(path))
+  }
+
   claim every path: Text {
     result.for_path(path).lower == @lower(path) - earlier.upper(path)
   }
@@ -230,6 +244,8 @@ pub fn Summary.rises_since(self, earlier: Summary) -> Estimates {
   var known = Map<Text, Bounds>()
   for path, _ in @tallies { known[path] = @rise_of(path, earlier) }
   for path, _ in earlier.tallies { known[path] = @rise_of(path, earlier) }
+  proof size_is_at_most(self, known.keys())
+  proof size_is_at_most(earlier, known.keys())
   Estimates { known, rest: Bounds { lower: -earlier.ceiling, upper: @ceiling } }
 }
 
