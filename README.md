@@ -95,8 +95,8 @@ minute). `top` and `risers` also take `limit=N` (10 by default, and up to 1,000)
   those stored, and as many as `limit` allows. If the paths fit, that's the strongest of all that
   were listed. If they don't, the upper bound of `others` is still at most the margin above zero,
   or above the lower bound of the last of `limit` rows.
-- Neither `compare` nor a rank puts one path ahead of another whose bounds overlap its own. A path's
-  real place is within its rank.
+- Neither `compare` nor a rank puts one path ahead of another whose bounds overlap its own, and a row
+  that overlaps nothing is `certain`. Given honest reports, a row's real place is within its rank.
 - An answer names every host that has no report for some minute of its window, and no other.
   Its `requests` is the sum of the totals in that window's reports.
 - A host's first report for a minute that has begun and hasn't expired is counted, and a second

@@ -1,4 +1,6 @@
 // Answers an operator's question. The claims here tie what is stated to the reports received.
+part truth
+
 import ./bounds { Bounds, Entry, Order }
 import ./collector { Absence, ClockMinute, Collector, Window }
 import ./measure { Measure }
@@ -222,3 +224,15 @@ pub fn to(asked: Question, state: Collector, now: ClockMinute) -> Answer fails R
 }
 
 fn entry_for(counts: Summary, path: Str) -> Entry { Entry { path, bounds: counts.bounds(path) } }
+
+// An answer's ranks declare no order across bounds that overlap, and a row that overlaps nothing is
+// certain of its place. Both hold even if the reports are dishonest.
+pub proof fn ranks_follow_bounds(asked: Question, state: Collector, now: ClockMinute) {
+  claim if to(asked, state, now) returns found and found.findings.ranking() is some(ranked) {
+    ranked.orders_no_overlap() and ranked.declares_clear_places()
+  }
+
+  if to(asked, state, now) returns found and found.findings.ranking() is some(ranked) {
+    ranking.ranks_follow_bounds(ranked)
+  }
+}

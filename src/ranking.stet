@@ -1,4 +1,6 @@
 // Picks the leading paths, and says how certain the place of each one is.
+part rank_proofs
+
 import ./bounds { Bounds, Entry, Estimates }
 
 // The places that a path could really have, counting from 1. It has no `worst` if a path that isn't
@@ -97,29 +99,4 @@ pub fn Ranking.rank(self, own: Bounds) -> Rank {
   ahead = @leaders.count(other => other.bounds.is_ahead_of(own))
   not_behind = @leaders.count(other => not own.is_ahead_of(other.bounds))
   Rank { best: ahead + 1, worst: if own.is_ahead_of(@others) { not_behind } else { none } }
-}
-
-// Whatever the true values are, and however ties are broken, a leader's place is within its rank.
-pub proof fn ranks_hold(ranking: Ranking, leader: Entry, value: fn(Text) -> Int) {
-  require ranking.leaders.has(leader)
-  require every other in ranking.leaders { other.bounds.has(value(other.path)) }
-  require every path: Text { ranking.shows(path) or ranking.others.has(value(path)) }
-
-  claim ranking.rank(leader.bounds).best
-    <= 1 + ranking.leaders.count(other => value(other.path) > value(leader.path))
-  claim if ranking.rank(leader.bounds).worst is some(worst) {
-    ranking.leaders.count(other => value(other.path) >= value(leader.path)) <= worst
-      and every path: Text { ranking.shows(path) or value(path) < value(leader.path) }
-  }
-}
-
-// Ranks never put one leader ahead of another whose bounds overlap its own.
-pub proof fn ranks_overlap_when_bounds_do(ranking: Ranking, first: Entry, second: Entry) {
-  require ranking.leaders.has(first) and ranking.leaders.has(second)
-  require every leader in ranking.leaders { leader.bounds.lower <= leader.bounds.upper }
-
-  claim if ranking.rank(first.bounds).worst is some(worst)
-      and worst < ranking.rank(second.bounds).best {
-    first.bounds.lower > second.bounds.upper
-  }
 }

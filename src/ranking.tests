@@ -36,3 +36,8 @@ test "an exact tie is shown in order of path, with neither ahead" {
   ranking = Ranking.of(Estimates { known, rest: between(0, 0) }, 2)
   expect ranking.leaders[0].path == "/a" and ranking.ranks() == [(1, 2), (1, 2)]
 }
+
+test "a path that fell is never certain, since any number of unlisted paths didn't" {
+  known: Map<Text, Bounds> = Map.of_pairs([("/a", between(-1, -1))])
+  expect Ranking.of(Estimates { known, rest: between(0, 0) }, 1).ranks() == [(1, none)]
+}
