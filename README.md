@@ -99,8 +99,12 @@ minute). `top` and `risers` also take `limit=N` (10 by default, and up to 1,000)
   that overlaps nothing is `certain`. Given honest reports, a row's real place is within its rank.
 - An answer names every host that has no report for some minute of its window, and no other.
   Its `requests` is the sum of the totals in that window's reports.
+- A report is filed under the host whose token it carries, and for the minute that it names. Its
+  reply names that minute, and nothing but a counted report changes what's stored.
 - A host's first report for a minute that has begun and hasn't expired is counted, and a second
   changes nothing. Neither changes another minute that is less than `history` from the clock.
+- Only an operator's token gets an answer. Any other reply is the minute, a receipt or one of the
+  fixed refusals, and a stranger's is shorter than its request.
 - Between requests, at most `paths` paths, of at most 1,024 bytes, are stored for each of
   `history` + 1 minutes.
 - No input makes the server panic, and no sum overflows.

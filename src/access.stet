@@ -23,6 +23,19 @@ pub fn from_environment() -> Access {
 pub fn Access.fleet(self) -> List<Text> { @hosts.names() }
 
 pub fn Access.identify(self, token: Str) -> Caller? {
+  // A host is the one that HOST_TOKENS names for this token, and an operator is in OPERATOR_TOKENS.
+  claim if result is some(:host(name)) {
+    any auth.verify_token_text(text, all) returned some(host) {
+      text == token and identical(all, @hosts) and host.subject == name
+    }
+  }
+
+  claim if result is some(:operator) {
+    any auth.verify_token_text(text, all) returned some(_) {
+      text == token and identical(all, @operators)
+    }
+  }
+
   if token.size < min_token_size { return none }
   if auth.verify_token_text(token, @hosts) is some(host) { return :host(host.subject) }
   if auth.verify_token_text(token, @operators) is none { none } else { :operator }

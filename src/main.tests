@@ -62,6 +62,29 @@ test "a stranger gets at most a short refusal" {
   })
 }
 
+test "only an operator can tell what another host reported" {
+  var heard = List<List<Text>>()
+  for list in ["0 0", "900 7\n800 /private"] {
+    with_server(["--paths", "1"], () => {
+      report("web1", age: 1, list)
+      own = "report {minutes_ago(1)} 5 0\n5 /a\nend"
+      requests = [
+        "now",
+        "top",
+        "risers",
+        "count /private",
+        "compare /private /a",
+        "dance",
+        own,
+        own,
+      ]
+      heard.push(["web2", "stranger"].flat_map(caller => requests.map(each => send(caller, each))))
+    })
+  }
+
+  expect heard[0] == heard[1]
+}
+
 test "SIGTERM stops the server cleanly" {
   with_server(() => {
     since = checkpoint()
@@ -155,6 +178,19 @@ test "hosts that send at once, and send again, are each counted once" {
     expect replies.count(text => text.starts_with("ok counted ")) == 3
     expect replies.count(text => text.starts_with("ok duplicate ")) == 3
     expect ask("count /a minutes=1") == ["requests 15", "missing", "count 15 15 /a"]
+  })
+}
+
+test "a report belongs to the host whose token it carries, wherever it comes from" {
+  hosts = "HOST_TOKENS={tokens(["web3", "web1", "web2"])},web3:{token("spare")}"
+  operators = "OPERATOR_TOKENS={tokens(["ann"])}"
+  scenarios.run(main, settings: ["--listen", "127.0.0.1:8090", hosts, operators], () => {
+    for caller in ["web1", "web3", "ann"] { udp_connect_to(caller, 8090) }
+    request = "report {minutes_ago(1)} 5 0\n5 /a\nend"
+    expect send_raw("web1", "{token("spare")} {request}").starts_with("ok counted ")
+    expect send_raw("web1", "{token("stranger")} {request}") == "error bad_token\n"
+    expect send("web3", request).starts_with("ok duplicate ")
+    expect ask("count /a minutes=1") == ["requests 5", "missing web1:1 web2:1", "count 5 5 /a"]
   })
 }
 

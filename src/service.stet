@@ -2,6 +2,7 @@
 import ./access { Access, Caller }
 import ./answer
 import ./collector { ClockMinute, Collector }
+import ./minute { Received }
 import ./question { Question }
 import ./refusal { Refusal }
 import ./reply
@@ -12,6 +13,74 @@ pub data Service { callers: Access, state: Collector }
 
 // `now` is the current minute. Returns none if the datagram gets no reply.
 pub fn Service.respond(edit self, datagram: [u8], now: ClockMinute) -> Text? {
+  // What is filed is the datagram's own report, under the host whose token it carries, and for the
+  // minute that it names.
+  claim before Collector.accept(state, host, number, filed, at) {
+    request.parse(datagram) is some(asked)
+      and asked.command == :report
+      and (any Access.identify(callers, token) returned some(:host(name)) {
+        identical(callers, old @callers) and token == asked.token and state.hosts.get(host) == name
+      })
+      and asked.arguments[..] is [minute, total, cutoff]
+      and minute.to_int() == number
+      and report.parse(total, cutoff, asked.body) returns sent
+      and identical(sent, filed)
+      and identical(state, old @state)
+      and at == now
+  }
+
+  // A host's well-formed report always reaches the collector.
+  claim after Access.identify(_, _) returned some(:host(name)) {
+    if request.parse(datagram) is some(asked)
+        and asked.command == :report
+        and (old @state).hosts.has(name)
+        and asked.arguments[..] is [minute, total, cutoff]
+        and minute.to_int() is not none
+        and report.parse(total, cutoff, asked.body) returns _ {
+      Collector.accept called
+    }
+  }
+
+  // A report that was counted is in the state, and nothing else changes that.
+  claim Collector.accept.calls.size <= 1
+  claim every Collector.accept(_, host, number, filed, _) returned receipt {
+    receipt == :duplicate
+      or identical(
+        @state.reports(number),
+        (old @state).reports(number) + [Received { host, report: filed }],
+      )
+  }
+
+  claim Collector.accept returned :counted or identical(@state, old @state)
+
+  // The host is told which minute was filed, and whether this was its first report for that minute.
+  claim every Collector.accept(_, _, number, _, _) returned receipt {
+    result == "ok {receipt.name} {number}\n"
+  }
+
+  // Only an operator's token gets an answer. Other replies are the minute, a refusal or a receipt.
+  claim before answer.to(_, state, at) {
+    request.parse(datagram) is some(asked)
+      and Access.identify(token: asked.token) returned some(:operator)
+      and identical(state, old @state)
+      and at == now
+  }
+
+  claim if result is some(text) {
+    text == reply.bad_token
+      or text == "ok now {now}\n"
+      or (any reason: Refusal { text == "error {reason.name} {reason.explanation}\n" })
+      or Collector.accept returned _
+      or any answer.to(_, _, _) returned found {
+        reply.answered(found) returns sent and text == sent
+      }
+  }
+
+  // A stranger who forges a sender's address can't amplify a flood.
+  claim if result is some(text) and not Access.identify returned some(_) {
+    text == reply.bad_token and text.size < datagram.size
+  }
+
   asked = try request.parse(datagram)
   caller = @callers.identify(asked.token) else {
     // Two servers that replied to each other's errors would never stop.
