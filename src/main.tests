@@ -62,7 +62,7 @@ test "a stranger gets at most a short refusal" {
   })
 }
 
-test "only an operator can tell what another host reported" {
+test "only an operator can tell what another host reported, and no refusal repeats a token" {
   var heard = List<List<Text>>()
   for list in ["0 0", "900 7\n800 /private"] {
     with_server(["--paths", "1"], () => {
@@ -82,7 +82,7 @@ test "only an operator can tell what another host reported" {
     })
   }
 
-  expect heard[0] == heard[1]
+  expect heard[0] == heard[1] and not heard[0].any(text => text.contains(token("")))
 }
 
 test "SIGTERM stops the server cleanly" {
