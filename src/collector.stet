@@ -1,7 +1,7 @@
 // The server's whole state, which is a ring of the latest minutes.
 import ./minute { Minute, Received, max_hosts }
 import ./refusal { Refusal }
-import ./report { Report }
+import ./report { Report, max_count }
 import ./summary { Summary }
 
 pub const max_history = 1440
@@ -195,6 +195,8 @@ pub fn Collector.summarize(self, window: Window) -> Summary {
 
   var merged = Summary()
   for number in window.first..window.end {
+    // A whole fleet's whole history fits in a summary.
+    invariant merged.total <= (number - window.first) * max_hosts * max_count
     invariant merged.total
       == range_list(window.first, number).sum(done => minute.requests(@reports(done)))
 
@@ -272,6 +274,13 @@ pub proof fn honest_counts_are_admitted(
     <= window.minutes()
       .sum(number => collector.reports(number).sum(each => true_count(each.host, number)))
     <= collector.most(window, path)
+
+  // It holds for each minute, and so for their sum.
+  prove every number in window.minutes() {
+    minute.least(collector.reports(number), path)
+      <= collector.reports(number).sum(each => true_count(each.host, number))
+      <= minute.most(collector.reports(number), path)
+  }
 }
 
 pub spec fn Collector.minutes_missed(self, host: Int, window: Window) -> Int {
