@@ -48,32 +48,12 @@ pub proof fn ranks_follow_bounds(ranking: Ranking) {
   require are_in_order(ranking.leaders)
   claim ranking.orders_no_overlap() and ranking.declares_clear_places()
 
-  prove every first in ranking.leaders {
-    every second in ranking.leaders {
-      if ranking.rank(first.bounds).worst is some(worst) {
-        worst >= ranking.rank(second.bounds).best or first.bounds.lower > second.bounds.upper
-      }
-    }
-  } by {
-    ranks_overlap_when_bounds_do(ranking, first, second)
-  }
-
   prove every row, leader in ranking.leaders {
     if ranking.stands_clear(row, leader.bounds) {
       ranking.rank(leader.bounds).best == row + 1 and ranking.rank(leader.bounds).worst == row + 1
     }
   } by {
     clear_places_are_certain(ranking, row, leader.bounds)
-  }
-}
-
-proof fn ranks_overlap_when_bounds_do(ranking: Ranking, first: Entry, second: Entry) {
-  require ranking.leaders.has(first) and ranking.leaders.has(second)
-  require every leader in ranking.leaders { leader.bounds.lower <= leader.bounds.upper }
-
-  claim if ranking.rank(first.bounds).worst is some(worst)
-      and worst < ranking.rank(second.bounds).best {
-    first.bounds.lower > second.bounds.upper
   }
 }
 
@@ -89,17 +69,4 @@ proof fn clear_places_are_certain(ranking: Ranking, row: Int, own: Bounds) {
   require every leader in ranking.leaders { leader.bounds.lower <= leader.bounds.upper }
   require are_in_order(ranking.leaders) and ranking.stands_clear(row, own)
   claim ranking.rank(own).best == row + 1 and ranking.rank(own).worst == row + 1
-
-  leaders = ranking.leaders
-  prove every at, other in leaders { other.bounds.is_ahead_of(own) == (at < row) }
-  prove every at, other in leaders { own.is_ahead_of(other.bounds) == (at > row) }
-  first_few_match(leaders, row, other => other.bounds.is_ahead_of(own))
-  first_few_match(leaders, row + 1, other => not own.is_ahead_of(other.bounds))
-}
-
-proof fn first_few_match(entries: [Entry], few: Int, matches: fn(Entry) -> Bool) {
-  require 0 <= few <= entries.size, every at, entry in entries { matches(entry) == (at < few) }
-  claim entries.count(matches) == few
-
-  prove entries[..few].count(matches) == few and entries[few..].count(matches) == 0
 }

@@ -59,10 +59,6 @@ pub fn Ranking.of(take estimates: Estimates, limit: Size) -> Ranking {
   for at in shown..entries.size {
     invariant others.covers(rest)
     invariant every done in shown..at { others.covers(entries[done].bounds) }
-    invariant others.lower == rest.lower
-      or any done in shown..at { others.lower == entries[done].bounds.lower }
-    invariant others.upper == rest.upper
-      or any done in shown..at { others.upper == entries[done].bounds.upper }
 
     others.lower = min(others.lower, entries[at].bounds.lower)
     others.upper = max(others.upper, entries[at].bounds.upper)

@@ -68,8 +68,6 @@ pub proof fn size_is_at_most(summary: Summary, paths: [Text]) {
   require every path: Text { not summary.keeps(path) or paths.has(path) }
   claim summary.size() <= paths.size
 
-  prove every path, _ in summary.tallies { summary.keeps(path) }
-
   pigeonhole(summary.tallies.entry_list(), entry => entry.key, paths)
 }
 
