@@ -84,32 +84,45 @@ minute). `top` and `risers` also take `limit=N` (10 by default, and up to 1,000)
 
 ## What's proved
 
-- For the reports received, every path's true count and true rise lie within the bounds that an
-  answer gives it, whether it was listed, cut by a host or forgotten here. This assumes that the
-  reports are honest.
-- If no minute's reports list more than `paths` different paths, the bounds are exactly what the
-  reports allow. That goes for `others` too.
-- However much is forgotten, a path's bounds in a row or a `count` are no further apart than the sum
-  of the window's cutoffs, plus `requests` / (`paths` + 1). Call that the margin.
-- A ranking's rows are different paths that some host listed, in order. They're the strongest of
-  those stored, and as many as `limit` allows. If the paths fit, that's the strongest of all that
-  were listed. If they don't, the upper bound of `others` is still at most the margin above zero,
-  or above the lower bound of the last of `limit` rows.
-- Neither `compare` nor a rank puts one path ahead of another whose bounds overlap its own, and a row
-  that overlaps nothing is `certain`. Given honest reports, a row's real place is within its rank.
-- An answer names every host that has no report for some minute of its window, and no other.
-  Its `requests` is the sum of the totals in that window's reports.
-- A report is filed under the host whose token it carries, and for the minute that it names. Its
-  reply names that minute, and nothing but a counted report changes what's stored.
-- A host's first report for a minute that has begun and hasn't expired is counted, and a second
-  changes nothing. Neither changes another minute that is less than `history` from the clock.
+These are about the reports that the server holds. One that was lost to a restart, or to a jump in
+the clock (see NOTES.md), counts as missing. The paths *fit* if no minute of the window has more
+than `paths` different ones on its lists. The *margin* is the sum of the window's cutoffs, plus
+`requests` / (`paths` + 1).
+
+Of every answer, from the parsed question to the values that are printed:
+
+- If the reports are honest, every path's true count or rise lies within its bounds, whether it was
+  listed, cut by a host or forgotten here, and every row's true place is within its rank.
+- If the paths fit, all bounds are exactly what the reports allow, including `others`.
+- Even if they don't, a named path's bounds are at most the margin apart. The upper bound of
+  `others` is at most the margin above zero, or above the lower bound of the last of `limit` rows.
+- Rows are in order, and are different paths that some host listed. They're the stored paths with
+  the highest lower bounds, and as many as `limit` allows. If the paths fit, all are stored.
+- Neither `compare` nor a rank puts one path ahead of another whose bounds overlap its own. Without
+  an overlap, `compare` gives the order, and a row that is also ahead of `others` is `certain`.
+- It names every host that has no report for some minute of its window, and no other. `requests` is
+  the sum of the totals in that window's reports.
+
+Of every datagram:
+
+- A well-formed report is filed under the host whose token it carries, for the minute that it
+  names, unless that minute hasn't begun or has expired. The reply names that minute.
+- A host's first report for a minute is counted. Nothing else changes what's stored, and it doesn't
+  change any other minute that is less than `history` from the clock's.
 - Only an operator's token gets an answer. Any other reply is the minute, a receipt or one of the
   fixed refusals, and a stranger's is shorter than its request.
-- Between requests, at most `paths` paths, of at most 1,024 bytes, are stored for each of
-  `history` + 1 minutes.
-- No input makes the server panic, and no sum overflows.
+- Afterwards, at most `paths` paths, of at most 1,024 bytes, are stored for each of `history` + 1
+  minutes.
+- It doesn't make the server panic, and no sum overflows.
 
-Those proofs start at a parsed request and end at the answer's values. Reading and writing the
-text, checking tokens, and the choice of which paths to forget are only tested. The tests compare
-the server's replies with made-up true traffic, and test/load.py checks the built server's memory
-and its largest sizes.
+## What's only tested
+
+- Reading a request's command, a report's list and counts, and a question's options. A report's
+  numbers and paths are checked as each one arrives.
+- Printing an answer, and sending it to whoever asked.
+- Reading the settings and the clock, and looking a token up, which a library does.
+- That the choice of refusal tells a host or a stranger nothing about the counts.
+- The memory that the process really takes, and the largest sizes, in test/load.py.
+
+src/main.tests also runs the server on made-up traffic while its clock jumps both ways, and checks
+every kind of answer against the plain model in src/model.tests.
