@@ -1,7 +1,7 @@
 // These tests run the real main on a simulated network and clock.
 import tasks
 import server/scenarios {
-  checkpoint, kill, move_clock, send_sigterm, start, udp_connect_to, write_bytes,
+  checkpoint, kill, move_clock, send_sigterm, start, start_command, udp_connect_to, write_bytes,
 }
 import ./model { Fact, Model, Traffic, exact_ranking, fleet, history, site }
 
@@ -83,6 +83,37 @@ test "only an operator can tell what another host reported, and no refusal repea
   }
 
   expect heard[0] == heard[1] and not heard[0].any(text => text.contains(token("")))
+}
+
+// Starts the server with these tokens, and runs the scenario unless they're refused.
+fn starts_with_tokens(hosts: Str, operators: Str, scenario: fn()) -> Bool {
+  var has_started = false
+  settings = ["HOST_TOKENS={hosts}", "OPERATOR_TOKENS={operators}"]
+  scenarios.run(main, autostart: false, settings: settings, () => {
+    server = start_command("--listen 127.0.0.1:8090")
+    scenarios.wait(1s)
+    if server.exit_code() is some(code) {
+      expect code == 2 and not server.stderr().contains("0123456")
+    } else {
+      has_started = true
+      udp_connect_to("ann", 8090)
+      scenario()
+    }
+  })
+
+  has_started
+}
+
+test "the server doesn't start if a comma is missing, or a token could never be used" {
+  wrong = each(
+    "web1:{token("web1")} web2:{token("web2")}",
+    "web1:{token("web1")};web2:{token("web2")}",
+    "web1:0123456789abcde",
+    "web1:0123456789 abcdef",
+    `{"0123456789abcde":"web1"}`,
+  )
+  expect not starts_with_tokens(wrong, tokens(["ann"]), () => {})
+  expect not starts_with_tokens(tokens(["web3"]), wrong, () => {})
 }
 
 test "SIGTERM stops the server cleanly" {
