@@ -1,4 +1,5 @@
 // These tests run the real main on a simulated network and clock.
+import json
 import tasks
 import server/scenarios {
   checkpoint, kill, move_clock, send_sigterm, start, start_command, udp_connect_to, write_bytes,
@@ -114,6 +115,49 @@ test "the server doesn't start if a comma is missing, or a token could never be 
   )
   expect not starts_with_tokens(wrong, tokens(["ann"]), () => {})
   expect not starts_with_tokens(tokens(["web3"]), wrong, () => {})
+}
+
+table Mark  | text: Str {
+  nothing   | ""
+  comma     | ","
+  space     | " "
+  tab       | "\t"
+  semicolon | ";"
+  colon     | ":"
+  bar       | "|"
+  accent    | "é"
+}
+
+// The second of three callers has a token of about the shortest size, with a mark inside or after.
+test "if the server starts, every caller that was listed can call, and every host is in the fleet" {
+  are_hosts = each(true, false)
+  is_json = each(false, true)
+  inside = each(Mark.all)
+  between = if is_json or inside != :nothing { Mark.comma } else { each(Mark.all) }
+  odd = "0123456{inside.text}".pad_end(each(15, 16), 'x')
+  listed = if is_json {
+    json.encode(Map.of_pairs([(token("a"), "a"), (odd, "b"), (token("c"), "c")]))
+  } else {
+    "a:{token("a")},b:{odd}{between.text}c:{token("c")}"
+  }
+
+  (hosts, operators) = if are_hosts {
+    (listed, tokens(["ann"]))
+  } else {
+    (tokens(["web1"]), listed)
+  }
+
+  has_started = starts_with_tokens(hosts, operators, () => {
+    for each_token in [token("a"), odd, token("c")] {
+      expect send_raw("ann", "{each_token} now").starts_with("ok now ")
+    }
+
+    if are_hosts { expect ask("top")[1] == "missing a:5 b:5 c:5" }
+  })
+
+  is_plain =
+    inside is :nothing | :semicolon | :bar | :accent or (is_json and inside is :comma | :colon)
+  expect has_started == (odd.size >= 16 and is_plain and between == :comma)
 }
 
 test "SIGTERM stops the server cleanly" {
