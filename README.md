@@ -45,8 +45,8 @@ web2 didn't list /cart, but may have had 30 requests for it, so it could be seco
 | `--history 120` | How many finished minutes to keep, up to 1,440 |
 | `--paths 1000` | How many paths to keep for each minute, up to 100,000 |
 
-Use random tokens of at least 16 characters, with no spaces. They travel unencrypted, so keep the
-server on a network that you trust.
+Use random tokens of at least 16 bytes, with no spaces or colons, or the server won't start. They
+travel unencrypted, so keep the server on a network that you trust.
 
 A full minute forgets its weakest paths, and widens their bounds to match. At the default settings
 and with every path different, the server took 18 MB for 40-byte paths and 130 MB for the longest.

@@ -15,7 +15,7 @@ fn tokens(callers: [Str]) -> Text { callers.map(caller => "{caller}:{token(calle
 // The fleet is web1, web2 and web3, and ann is an operator.
 fn with_server(options: [Str] = [], scenario: fn()) {
   hosts = "HOST_TOKENS={tokens(["web1", "web2", "web3"])}"
-  operators = "OPERATOR_TOKENS={tokens(["ann"])},bob:easy-to-guess"
+  operators = "OPERATOR_TOKENS={tokens(["ann"])}"
   scenarios.run(main, settings: ["--listen", "127.0.0.1:8090", hosts, operators] + options, () => {
     for caller in ["web1", "web2", "web3", "ann", "stranger"] { udp_connect_to(caller, 8090) }
     scenario()
