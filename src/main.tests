@@ -298,6 +298,14 @@ test "a refused request says why, and leaves its host free to try again" {
   })
 }
 
+test "a question's second line is refused, and not ignored" {
+  with_server(() => {
+    expect send("ann", "top\nminutes=60").starts_with("error bad_arguments ")
+    expect send("ann", "count /a\n minutes=60\n").starts_with("error bad_arguments ")
+    expect send("ann", "top minutes=60\r\n\r\n").starts_with("ok minutes ")
+  })
+}
+
 test "one path is ahead of another only when their bounds don't even touch" {
   with_server(() => {
     report("web1", age: 1, "200 10\n41 /clear\n40 /touching\n30 /base")
