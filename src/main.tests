@@ -5,6 +5,7 @@ import server/scenarios {
   checkpoint, kill, move_clock, send_sigterm, start, start_command, udp_connect_to, write_bytes,
 }
 import ./model { Fact, Model, Traffic, exact_ranking, fleet, history, site }
+import ./request { Command }
 
 with scenarios
 
@@ -303,6 +304,30 @@ test "a question's second line is refused, and not ignored" {
     expect send("ann", "top\nminutes=60").starts_with("error bad_arguments ")
     expect send("ann", "count /a\n minutes=60\n").starts_with("error bad_arguments ")
     expect send("ann", "top minutes=60\r\n\r\n").starts_with("ok minutes ")
+  })
+}
+
+test "a request with a stray word anywhere after its command is refused" {
+  with_server(() => {
+    for command in Command.all {
+      (caller, arguments) = match command {
+        :now => ("ann", "")
+        :report => ("web1", " {minutes_ago(1)} 5 0\n5 /a\nend")
+        :count => ("ann", " /a minutes=2")
+        :compare => ("ann", " /a /b minutes=2")
+        :top | :risers => ("ann", " limit=3 minutes=2")
+      }
+
+      for at in 0..=arguments.size {
+        if arguments.get(at) is some(next) and not next.is_space() { continue }
+        for gap in [" ", "\t", "\r", "\n", "\r\n", "\n\n"] {
+          request = "{command.name}{arguments[..at]}{gap}stray{arguments[at..]}"
+          expect send(caller, request).starts_with("error ")
+        }
+      }
+
+      expect send(caller, "{command.name}{arguments}").starts_with("ok ")
+    }
   })
 }
 
