@@ -95,6 +95,7 @@ fn Service.run(edit self, caller: Caller, asked: Request, now: ClockMinute) -> T
   claim if fails or caller is :operator { identical(@state, old @state) }
 
   command = asked.command else fail :unknown_command
+  if command != :report and not asked.body.trim().is_empty() { fail :bad_arguments }
   match (command, caller) {
     (:now, _) => if asked.arguments.is_empty() { reply.now(now) } else { fail :bad_arguments }
     (:report, :host(name)) => @take_report(name, asked, now)
