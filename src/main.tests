@@ -53,6 +53,14 @@ test "hosts and operators can ask which minute it is" {
   })
 }
 
+test "a caller is told why its request is refused, even if that isn't UTF-8 or has no command" {
+  with_server(() => {
+    latin1 = concat(["{token("ann")} count /caf", [0xe9]])
+    expect send_raw("ann", latin1).starts_with("error bad_path ")
+    expect send("web1", "\nnow").starts_with("error unknown_command ")
+  })
+}
+
 test "a stranger gets at most a short refusal" {
   with_server(() => {
     expect send("stranger", "now") == "error bad_token\n"
