@@ -76,6 +76,13 @@ pub fn Service.respond(edit self, datagram: [u8], now: ClockMinute) -> Text? {
       }
   }
 
+  // Whatever follows a known token, there's a reply. Silence would look like a lost datagram.
+  claim if datagram.cut('\n').0.word_list().first() is some(word) and word.utf8() is some(first) {
+    Access.identify(token: first) called
+  }
+
+  claim if Access.identify returned some(_) { result is not none }
+
   // A stranger who forges a sender's address can't amplify a flood.
   claim if result is some(text) and not Access.identify returned some(_) {
     text == reply.bad_token and text.size < datagram.size
