@@ -12,27 +12,27 @@ pub data Scope { minutes: Int = 5, until: Int? = none, limit: Limit = 10 } where
 
 pub data Question { topic: Topic, scope: Scope }
 
-pub fn parse_count(arguments: [Str]) -> Question fails Refusal {
+pub fn parse_count(arguments: [[u8]]) -> Question fails Refusal {
   [path, ..] = arguments else fail :bad_arguments
   Question { topic: :count(parse_path(path)), scope: parse_scope(arguments[1..]) }
 }
 
-pub fn parse_compare(arguments: [Str]) -> Question fails Refusal {
+pub fn parse_compare(arguments: [[u8]]) -> Question fails Refusal {
   [left, right, ..] = arguments else fail :bad_arguments
   topic = Topic.compare(parse_path(left), parse_path(right))
   Question { topic, scope: parse_scope(arguments[2..]) }
 }
 
-pub fn parse_ranking(take topic: Topic, arguments: [Str]) -> Question fails Refusal {
+pub fn parse_ranking(take topic: Topic, arguments: [[u8]]) -> Question fails Refusal {
   Question { topic, scope: parse_scope(arguments, has_limit: true) }
 }
 
-fn parse_path(word: Str) -> SitePath fails Refusal {
-  if report.is_path(word) { word } else { fail :bad_path }
+fn parse_path(word: [u8]) -> SitePath fails Refusal {
+  if word.utf8() is some(path) and report.is_path(path) { path } else { fail :bad_path }
 }
 
 // Each option is NAME=NUMBER.
-fn parse_scope(options: [Str], has_limit: Bool = false) -> Scope fails Refusal {
+fn parse_scope(options: [[u8]], has_limit: Bool = false) -> Scope fails Refusal {
   var scope = Scope {}
   for option in options {
     (name, digits) = option.cut('=')

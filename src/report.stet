@@ -44,13 +44,13 @@ pub fn is_path(word: Str) -> Bool {
   word.size <= max_path_size and not word.chars.any(c => c.is_unsafe_to_print())
 }
 
-fn parse_count(word: Str) -> Count fails Refusal {
+fn parse_count(word: [u8]) -> Count fails Refusal {
   Count.of(word.parse_digits(10) else fail :bad_count) else fail :bad_count
 }
 
 // `list` has a line of `COUNT PATH` for each path, and then `end`. Without that, a list that lost
 // its tail would pass for a whole one, and its cutoff would be too low for the paths that it lost.
-pub fn parse(total: Str, cutoff: Str, list: [u8]) -> Report fails Refusal {
+pub fn parse(total: [u8], cutoff: [u8], list: [u8]) -> Report fails Refusal {
   var lines = (list.utf8() else fail :bad_path).trim_end().lines()
   if lines.pop()?.trim() != "end" { fail :bad_list }
 

@@ -2,26 +2,26 @@
 
 pub type Command = now | report | count | compare | top | risers
 
-// The parts that every request has. `body` is whatever follows the first line.
-pub data Request { token: Str, command: Command?, arguments: List<Str>, body: [u8] }
+// The parts that every request has. `body` is whatever follows the first line. It and the arguments
+// may be any bytes, so that a caller with a token can be told what's wrong with them.
+pub data Request { token: Str, command: Command?, arguments: List<[u8]>, body: [u8] }
 
 pub fn parse(datagram: [u8]) -> Request? {
+  spec head = datagram.cut('\n').0.word_list()
+  claim (result is not none) == (head.size > 0 and head[0].utf8() is not none)
   claim if result is some(asked) {
-    (head, tail) = datagram.cut('\n')
-    words = head.word_list()
-    words.size == 2 + asked.arguments.size
-      and asked.token == words[0]
-      and every at, argument in asked.arguments { argument == words[2 + at] }
-      and asked.body == (tail else [])
+    asked.arguments.size == max(head.size - 2, 0)
+      and asked.token == head[0]
+      and every at, argument in asked.arguments { argument == head[2 + at] }
+      and asked.body == (datagram.cut('\n').1 else [])
   }
 
   (first_line, body) = datagram.cut('\n')
-  words = (try first_line.utf8()).words().list()
-  [token, name, ..] = words[..] else return none
+  words = first_line.words().list()
   Request {
-    token,
-    command: Command.from_name(name),
-    arguments: copy words[2..],
+    token: try words.first()?.utf8(),
+    command: if words.get(1)?.utf8() is some(name) { Command.from_name(name) } else { none },
+    arguments: copy words[min(2, words.size)..],
     body: body else [],
   }
 }
