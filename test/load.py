@@ -47,6 +47,10 @@ class Server:
         with open(f"/proc/{self.process.pid}/status") as status:
             return int(status.read().split("VmHWM:")[1].split()[0]) / 1024
 
+    def cpu_ticks(self):
+        with open(f"/proc/{self.process.pid}/stat") as stat:
+            return sum(map(int, stat.read().split()[13:15]))
+
 
 @contextlib.contextmanager
 def running(hosts, *options):
@@ -128,9 +132,26 @@ def long_lists_leave_no_memory_behind():
         assert at_end < early + 5
 
 
+def a_large_minute_keeps_up():
+    """It may take one pass over its paths for each report, but not a sort of them all."""
+    hosts = fleet(400)
+    draw = random.Random(1)
+    with running(hosts) as usual, running(hosts, "--paths", "100000") as large:
+        for i, host in enumerate(hosts):
+            if i == 100:
+                once_full = large.cpu_ticks(), usual.cpu_ticks()
+            counts = {f"/{i}/{n}".ljust(40, "x"): draw.randint(5, 5000) for n in range(1000)}
+            usual.report(host, 0, counts, cutoff=5)
+            large.report(host, 0, counts, cutoff=5)
+        ratio = (large.cpu_ticks() - once_full[0]) / (usual.cpu_ticks() - once_full[1])
+        print(f"a report takes {ratio:.1f} times the work at 100 times the paths")
+        assert ratio < 9, ratio
+
+
 if __name__ == "__main__":
     bad_settings_are_refused()
     the_largest_fleet_is_named_in_full()
     the_largest_datagram_is_counted()
     memory_stops_growing()
     long_lists_leave_no_memory_behind()
+    a_large_minute_keeps_up()
