@@ -136,16 +136,23 @@ def a_large_minute_keeps_up():
     """It may take one pass over its paths for each report, but not a sort of them all."""
     hosts = fleet(400)
     draw = random.Random(1)
-    with running(hosts) as usual, running(hosts, "--paths", "100000") as large:
-        for i, host in enumerate(hosts):
-            if i == 100:
-                once_full = large.cpu_ticks(), usual.cpu_ticks()
-            counts = {f"/{i}/{n}".ljust(40, "x"): draw.randint(5, 5000) for n in range(1000)}
-            usual.report(host, 0, counts, cutoff=5)
-            large.report(host, 0, counts, cutoff=5)
-        ratio = (large.cpu_ticks() - once_full[0]) / (usual.cpu_ticks() - once_full[1])
-        print(f"a report takes {ratio:.1f} times the work at 100 times the paths")
-        assert ratio < 9, ratio
+    for shape, count in {
+        "tied": lambda i, n: 5,
+        "rising": lambda i, n: 5 + 1000 * i + n,
+        "falling": lambda i, n: 10**6 - 1000 * i - n,
+        "long-tailed": lambda i, n: 5 + 200_000 // (n + 1),
+        "random": lambda i, n: draw.randint(5, 5000),
+    }.items():
+        with running(hosts) as usual, running(hosts, "--paths", "100000") as large:
+            for i, host in enumerate(hosts):
+                if i == 100:
+                    once_full = large.cpu_ticks(), usual.cpu_ticks()
+                counts = {f"/{i}/{n}".ljust(40, "x"): count(i, n) for n in range(1000)}
+                usual.report(host, 0, counts, cutoff=5)
+                large.report(host, 0, counts, cutoff=5)
+            ratio = (large.cpu_ticks() - once_full[0]) / (usual.cpu_ticks() - once_full[1])
+            print(f"{shape} counts take {ratio:.1f} times the work at 100 times the paths")
+            assert ratio < 9, (shape, ratio)
 
 
 if __name__ == "__main__":
