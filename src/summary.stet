@@ -1,5 +1,6 @@
 // Bounds on the count of every possible path. A report, a minute and a window each have a summary.
 import ./bounds { Bounds, Estimates }
+import ./partial_sort { sort_first }
 import ./report { Report, max_path_size }
 
 pub const max_total = 1 << 60
@@ -219,7 +220,10 @@ fn weakest(tallies: Map<Text, Tally>, count: Int) -> List<Text> {
   }
 
   var order = List.filled_by(tallies.size, at => Candidate { tally: tallies.value_at(at), at })
-  order.sort_by(each => (each.tally.surplus, each.tally.lower))
+  sort_first(edit order, count, (a, b) => {
+    (a.tally.surplus, a.tally.lower, a.at) < (b.tally.surplus, b.tally.lower, b.at)
+  })
+
   order[..count].map(each => copy tallies.key_at(each.at))
 }
 
