@@ -2,6 +2,7 @@
 part rank_proofs
 
 import ./bounds { Bounds, Entry, Estimates }
+import ./partial_sort { sort_first }
 
 // The places that a path could really have, counting from 1. It has no `worst` if a path that isn't
 // shown could match it, since there may be any number of those.
@@ -54,7 +55,7 @@ pub fn Ranking.of(take estimates: Estimates, limit: Size) -> Ranking {
 
   Estimates { known, rest } = take estimates
   var others = rest
-  var entries = in_order(known)
+  var entries = leaders_first(known, limit)
   shown = min(limit, entries.size)
   for at in shown..entries.size {
     invariant others.covers(rest)
@@ -68,18 +69,21 @@ pub fn Ranking.of(take estimates: Estimates, limit: Size) -> Ranking {
   Ranking { leaders: entries, others }
 }
 
-fn in_order(take known: Map<Text, Bounds>) -> List<Entry> {
+fn leaders_first(take known: Map<Text, Bounds>, limit: Size) -> List<Entry> {
   claim result.size == known.size and result.all_distinct(entry => entry.path)
   claim every entry in result { known.get(entry.path) == entry.bounds }
   claim every path, _ in known {
     any entry in result { entry.path == path }
   }
 
-  claim are_in_order(result)
+  claim are_in_order(result[..min(limit, result.size)])
+  claim every at, entry in result {
+    every above in 0..min(at, limit) { result[above].bounds.lower >= entry.bounds.lower }
+  }
 
   var entries = List<Entry>()
   for (path, bounds) in take known.into_list() { entries.push(Entry { path, bounds }) }
-  entries.sort_with((a, b) => {
+  sort_first(edit entries, limit, (a, b) => {
     (b.bounds.lower, b.bounds.upper, a.path[..]) < (a.bounds.lower, a.bounds.upper, b.path[..])
   })
 
