@@ -155,6 +155,18 @@ def a_large_minute_keeps_up():
             assert ratio < 9, (shape, ratio)
 
 
+def a_question_about_named_paths_is_cheap():
+    with running(["web"], "--history", "500") as server:
+        for age in range(400):
+            server.report("web", age, {f"/{age}/{n}".ljust(40, "x"): 5 for n in range(1000)})
+        memory, ticks = server.peak_megabytes(), server.cpu_ticks()
+        for _ in range(5):
+            assert server.ask("count /a minutes=400")[3] == "count 0 0 /a"
+            assert server.ask("compare /a /b minutes=400")[5] == "order overlap"
+        assert server.peak_megabytes() < memory + 5
+        assert server.cpu_ticks() - ticks < ticks / 2
+
+
 if __name__ == "__main__":
     bad_settings_are_refused()
     the_largest_fleet_is_named_in_full()
@@ -162,3 +174,4 @@ if __name__ == "__main__":
     memory_stops_growing()
     long_lists_leave_no_memory_behind()
     a_large_minute_keeps_up()
+    a_question_about_named_paths_is_cheap()
