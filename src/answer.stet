@@ -193,6 +193,9 @@ pub fn to(asked: Question, state: Collector, now: ClockMinute) -> Answer fails R
     hides_nothing_large(ranked, result.measure(state), asked.scope.limit)
   }
 
+  // Reports wait while a question is answered, so only a ranking may merge a window's paths.
+  claim asked.topic is :top | :risers or Summary.merge never called
+
   // Risers compare the latest minutes with as many before them. A host that is missing from either
   // half distorts them, so the window covers both.
   minutes = asked.scope.minutes
