@@ -201,32 +201,42 @@ pub fn to(asked: Question, state: Collector, now: ClockMinute) -> Answer fails R
   minutes = asked.scope.minutes
   size = if asked.topic is :risers { minutes.checked_mul(2) else fail :too_old } else { minutes }
   window = state.window(asked.scope.until else (now - 1), size, now)
-  summary = state.summarize(window.tail(minutes))
-  var requests = summary.total
-  spec var earlier_ceiling = 0
   findings: Findings = match asked.topic {
-    :count(path) => :count(entry_for(summary, path))
+    :count(path) => :count(entry_for(state, window, path))
     :compare(left_path, right_path) => {
-      left = entry_for(summary, left_path)
-      right = entry_for(summary, right_path)
+      left = entry_for(state, window, left_path)
+      right = entry_for(state, window, right_path)
       :compare(left, right, left.bounds.compare(right.bounds))
     }
-    :top => :top(Ranking.of(summary.estimates(), asked.scope.limit))
+    :top => {
+      summary = state.summarize(window)
+      spec reported = Measure { state, later: window, earlier: none }
+      proof measure.ceilings_are_limited(reported, summary.ceiling, 0)
+      :top(Ranking.of(summary.estimates(), asked.scope.limit))
+    }
     :risers => {
       earlier = state.summarize(window.head(minutes))
-      requests += earlier.total
-      spec earlier_ceiling = earlier.ceiling
-      proof collector.halves_add_up(state, window, window.head(minutes), window.tail(minutes))
-      :risers(Ranking.of(summary.rises_since(earlier), asked.scope.limit))
+      later = state.summarize(window.tail(minutes))
+      spec reported = Measure { state, later: window.tail(minutes), earlier: window.head(minutes) }
+      proof measure.ceilings_are_limited(reported, later.ceiling, earlier.ceiling)
+      :risers(Ranking.of(later.rises_since(earlier), asked.scope.limit))
     }
   }
 
-  found = Answer { window, requests, missing: state.absences(window), findings }
-  proof measure.ceilings_are_limited(found.measure(state), summary.ceiling, earlier_ceiling)
-  found
+  Answer {
+    window,
+    requests: state.count_requests(window),
+    missing: state.absences(window),
+    findings,
+  }
 }
 
-fn entry_for(counts: Summary, path: Str) -> Entry { Entry { path, bounds: counts.bounds(path) } }
+fn entry_for(state: Collector, window: Window, path: Text) -> Entry {
+  found = state.bounds(window, path)
+  spec reported = Measure { state, later: window, earlier: none }
+  proof measure.ceilings_are_limited(reported, found.upper - found.lower, 0)
+  Entry { path, bounds: found }
+}
 
 // An answer's ranks declare no order across bounds that overlap, and a row that overlaps nothing is
 // certain of its place. Both hold even if the reports are dishonest.

@@ -1,4 +1,5 @@
 // The server's whole state, which is a ring of the latest minutes.
+import ./bounds { Bounds }
 import ./minute { Minute, Received, max_hosts }
 import ./refusal { Refusal }
 import ./report { Report, max_count }
@@ -170,11 +171,59 @@ pub spec fn Collector.fits(self, window: Window) -> Bool {
   every number in window.first..window.end { minute.fits(@reports(number), @capacity) }
 }
 
-pub proof fn halves_add_up(collector: Collector, whole: Window, head: Window, tail: Window) {
-  require whole.first == head.first, head.end == tail.first, tail.end == whole.end
-  claim collector.requests(whole) == collector.requests(head) + collector.requests(tail)
+pub fn Collector.count_requests(self, window: Window) -> Int {
+  claim result == @requests(window)
 
-  prove whole.minutes() == head.minutes() + tail.minutes()
+  var total = 0
+  for number in window.first..window.end {
+    invariant 0 <= total <= (number - window.first) * max_hosts * max_count
+    invariant total == range_list(window.first, number).sum(done => minute.requests(@reports(done)))
+
+    slot = @slots[@slot_for(number)]
+    if slot.number == number { total += slot.summary.total }
+  }
+
+  total
+}
+
+// Looks one path up in each minute, which is far cheaper than a summary of them all.
+pub fn Collector.bounds(self, window: Window, path: Text) -> Bounds {
+  claim result.lower <= @least(window, path) and @most(window, path) <= result.upper
+  claim result.lower <= result.upper
+  claim (result.upper - result.lower - @cutoffs(window)) * (@capacity + 1) <= @requests(window)
+  claim if @fits(window) {
+    result.lower == @least(window, path) and result.upper == @most(window, path)
+  }
+
+  var lower = 0, upper = 0
+  for number in window.first..window.end {
+    invariant 0 <= lower <= upper <= (number - window.first) * max_hosts * max_count
+    invariant lower
+      <= range_list(window.first, number).sum(done => minute.least(@reports(done), path))
+    invariant upper
+      >= range_list(window.first, number).sum(done => minute.most(@reports(done), path))
+
+    invariant (
+      upper - lower - range_list(window.first, number).sum(done => minute.cutoffs(@reports(done)))
+    ) * (@capacity + 1)
+      <= range_list(window.first, number).sum(done => minute.requests(@reports(done)))
+
+    invariant if @fits(window) {
+      lower == range_list(window.first, number).sum(done => minute.least(@reports(done), path))
+        and upper == range_list(window.first, number).sum(done => minute.most(@reports(done), path))
+    }
+
+    slot = @slots[@slot_for(number)]
+    if slot.number != number { continue }
+    found = slot.summary.bounds(path)
+    prove (found.upper - found.lower - minute.cutoffs(slot.reports)) * (@capacity + 1)
+      <= minute.requests(slot.reports)
+
+    lower += found.lower
+    upper += found.upper
+  }
+
+  Bounds { lower, upper }
 }
 
 pub fn Collector.summarize(self, window: Window) -> Summary {

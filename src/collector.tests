@@ -50,6 +50,8 @@ test "a window adds up its own minutes, and names who is missing from them" {
 
   window = collector.window(last: 99, size: 2, now: 100)
   expect collector.summarize(window).bounds("/x") == between(21, 24)
+  expect collector.bounds(window, "/x") == between(21, 24)
+  expect collector.count_requests(window) == 33
   expect collector.absences(window) == [Absence { host: "b", minutes: 1 }]
   expect collector.absences(collector.window(last: 99, size: 1, now: 100)).is_empty()
 }
@@ -60,6 +62,7 @@ test "an expired minute isn't taken for the one that shares its slot" {
 
   window = collector.window(last: 104, size: 4, now: 104)
   expect collector.summarize(window).bounds("/x") == between(0, 0)
+  expect collector.bounds(window, "/x") == between(0, 0) and collector.count_requests(window) == 0
   expect collector.absences(window).map(absence => absence.minutes) == [4, 4]
 }
 
