@@ -9,6 +9,17 @@
 - The spec doesn't mention the clock. Minutes that are a multiple of `history` + 1 apart share
   their memory, so if reports arrive on both sides of a jump in the clock, one minute has to go.
   The other rules say which. Its hosts are then named as missing, as after a restart.
+- Should a second, different report for a minute be flagged? Today it gets `ok duplicate`. If the
+  server's clock is ten minutes fast and hosts date their reports by `now`, they use up minutes that
+  haven't come yet. Once the clock is put right, their real reports for those minutes are dropped,
+  and answers show the earlier traffic with nobody missing. Keeping a hash of each report would let
+  the server refuse the second as a conflict, and name its host.
+- Should `risers` count only the hosts that reported in both windows? Today it counts every report,
+  so a steady path can be `1 certain` after an outage or a restart. The hosts are named, but not the
+  window that they missed. Leaving them out would take memory for each host's own counts.
+- Should a long ranking be allowed to hold up reports? Today `top` and `risers` merge their whole
+  window at once, however long that takes (README.md has figures), and hosts have to send again. A
+  limit on a ranking's minutes would bound that pause, and the memory that it takes.
 
 ## Rules that must always hold
 1. For the reports received, a path's true count always lies within its stated bounds, even if no
@@ -29,7 +40,9 @@
 - A report is refused whole if it lists a path twice, if its counts and its cutoff add up to more
   than its total, or if it leaves requests out and has a cutoff of 0.
 - A host that served nothing still has to report, with a total of 0, or it's named as missing.
-- Paths are compared byte for byte.
+- Paths are compared byte for byte. A question's first words are always its paths, so
+  `compare /a minutes=60` compares /a with a path called `minutes=60`.
+- If a question repeats an option, the last one counts.
 - Bounds that only touch do overlap, so neither of two tied paths is ahead.
 - Rows with the same lower bound are sorted by upper bound, highest first, and then by path.
 - `risers` ranks by growth in requests, and not by percentage. A path has surely risen only if its

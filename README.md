@@ -50,8 +50,13 @@ travel unencrypted, so keep the server on a network that you trust.
 
 A full minute forgets its weakest paths, and widens their bounds to match. At the default settings
 and with every path different, the server took 18 MB for 40-byte paths and 130 MB for the longest.
-A question about that whole history tripled those figures, and took up to a quarter of a second.
-Both grow with `history` × `paths`, and reports wait while a question is answered.
+`top` or `risers` over that whole history tripled those figures, and took up to a quarter of a
+second. Both grow with the window's minutes × `paths`: two hours of 100,000 paths took 12 seconds.
+`count` and `compare` are quick at any size. A report of 1,000 paths took 1 ms, and 5 ms with
+`--paths 100000`.
+
+The server does one thing at a time. About 1 MB of datagrams can wait their turn, and any more are
+lost. So hosts should spread their reports over the minute, and have to send them again.
 
 ## Protocol
 
@@ -68,16 +73,18 @@ down. A refusal is `error CODE explanation`, and changes nothing.
 | `TOKEN now` | either | `ok now MINUTE`, by the server's clock |
 
 CUTOFF is the largest count that the host left out, or 0 if it left out nothing. A path is up to
-1,024 bytes of printable UTF-8 without spaces. A host should escape or shorten any other, or leave
-it out and raise its cutoff. It should send a report again, after a random pause, until it gets a
-reply.
+1,024 bytes of printable UTF-8 without spaces. A host should escape or shorten any other before it
+counts requests, or leave it out and raise its cutoff. It should send a report again, after a random
+pause, until it gets a reply.
 
-A question may end with `minutes=N` (5 by default) and `until=MINUTE` (by default, the last finished
-minute). `top` and `risers` also take `limit=N` (10 by default, and up to 1,000). In its answer:
+A question is one line. It may end with `minutes=N` (5 by default) and `until=MINUTE` (by default,
+the last finished minute). `top` and `risers` also take `limit=N` (10 by default, and up to 1,000).
+In its answer:
 
 - `ok minutes FIRST LAST`, `requests` and `missing` cover the window, or both windows for `risers`.
   `missing` has `HOST:N` for each host that has no report for N of those minutes. **Bounds and
-  ranks say nothing about the reports that are missing.**
+  ranks say nothing about the reports that are missing.** So a path can seem to have risen, even
+  with a `certain` rank, just because some hosts' earlier reports are missing.
 - A row is `RANK certain|unsure LOWER UPPER PATH`. Rows are sorted by lower bound, but only RANK
   declares an order: `1` is that place, `2-3` is any of those, and `4+` is fourth at best.
 - `others LOWER UPPER` bounds each path that has no row.
@@ -85,9 +92,10 @@ minute). `top` and `risers` also take `limit=N` (10 by default, and up to 1,000)
 ## What's proved
 
 These are about the reports that the server holds. One that was lost to a restart, or to a jump in
-the clock (see NOTES.md), counts as missing. The paths *fit* if no minute of the window has more
-than `paths` different ones on its lists. The *margin* is the sum of the window's cutoffs, plus
-`requests` / (`paths` + 1).
+the clock (see NOTES.md), counts as missing. A report is *honest* if its counts and its cutoff are
+true of the minute that it names, which takes a clock that is right. The paths *fit* if no minute of
+the window has more than `paths` different ones on its lists. The *margin* is the sum of the
+window's cutoffs, plus `requests` / (`paths` + 1).
 
 Of every answer, from the parsed question to the values that are printed:
 
@@ -109,6 +117,7 @@ Of every datagram:
   names, unless that minute hasn't begun or has expired. The reply names that minute.
 - A host's first report for a minute is counted. Nothing else changes what's stored, and it doesn't
   change any other minute that is less than `history` from the clock's.
+- If its first word is a known token, it gets a reply.
 - Only an operator's token gets an answer. Any other reply is the minute, a receipt or one of the
   fixed refusals, and a stranger's is shorter than its request.
 - Afterwards, at most `paths` paths, of at most 1,024 bytes, are stored for each of `history` + 1
@@ -119,10 +128,10 @@ Of every datagram:
 
 - Reading a request's command, a report's list and counts, and a question's options. A report's
   numbers and paths are checked as each one arrives.
-- Printing an answer, and sending it to whoever asked.
+- Printing an answer, and sending each reply to whoever asked.
 - Reading the settings and the clock, and looking a token up, which a library does.
 - That the choice of refusal tells a host or a stranger nothing about the counts.
-- The memory that the process really takes, and the largest sizes, in test/load.py.
+- The memory and the time that the process really takes, and the largest sizes, in test/load.py.
 
 src/main.tests also runs the server on made-up traffic while its clock jumps both ways, and checks
 every kind of answer against the plain model in src/model.tests.
