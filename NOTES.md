@@ -42,6 +42,8 @@
 - A host that served nothing still has to report, with a total of 0, or it's named as missing.
 - Paths are compared byte for byte. A question's first words are always its paths, so
   `compare /a minutes=60` compares /a with a path called `minutes=60`.
+- The default window is 5 minutes even if `history` is shorter, so with a short history a question
+  has to give `minutes`.
 - If a question repeats an option, the last one counts.
 - Bounds that only touch do overlap, so neither of two tied paths is ahead.
 - Rows with the same lower bound are sorted by upper bound, highest first, and then by path.
