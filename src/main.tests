@@ -13,14 +13,18 @@ fn token(caller: Str) -> Text { "{caller}-0123456789abcdef" }
 
 fn tokens(callers: [Str]) -> Text { callers.map(caller => "{caller}:{token(caller)}").join(",") }
 
-// The fleet is web1, web2 and web3, and ann is an operator.
-fn with_server(options: [Str] = [], scenario: fn()) {
-  hosts = "HOST_TOKENS={tokens(["web1", "web2", "web3"])}"
+// ann is an operator.
+fn with_fleet(names: [Str], options: [Str] = [], scenario: fn()) {
+  hosts = "HOST_TOKENS={tokens(names)}"
   operators = "OPERATOR_TOKENS={tokens(["ann"])}"
   scenarios.run(main, settings: ["--listen", "127.0.0.1:8090", hosts, operators] + options, () => {
-    for caller in ["web1", "web2", "web3", "ann", "stranger"] { udp_connect_to(caller, 8090) }
+    for caller in names + ["ann", "stranger"] { udp_connect_to(caller, 8090) }
     scenario()
   })
+}
+
+fn with_server(options: [Str] = [], scenario: fn()) {
+  with_fleet(["web1", "web2", "web3"], options, scenario)
 }
 
 fn send_raw(caller: Str, datagram: [u8]) -> Text {
@@ -407,6 +411,72 @@ test "risers are ranked by how much they have surely grown" {
     ]
     expect ask("risers minutes=60 limit=1")[2] == "1 certain 1010 1010 /home"
     expect send("ann", "risers minutes={each(61, Int.max_value())}").starts_with("error too_old ")
+  })
+}
+
+test "a second, different report isn't counted, and its host is told and is named in answers" {
+  with_fleet(["web1", "web2"], () => {
+    last = minutes_ago(1)
+    resend = "report {last} 20 2\n  6 /b\n  10 /a\nend"
+    top = "top minutes=1 until={last}"
+    heading = "ok minutes {last} {last}\nrequests 25\nmissing"
+    rows = "1 certain 11 11 /b\n2 certain 10 10 /a\nothers 0 2\nend\n"
+
+    report("web1", age: 1, "20 2\n10 /a\n6 /b")
+    report("web2", age: 1, "5 0\n5 /b")
+    expect send("web1", resend) == "ok duplicate {last}\n"
+    expect send("ann", top) == "{heading}\n{rows}"
+
+    expect send("web1", "report {last} 20 2\n30 /a\nend").starts_with("error inconsistent ")
+    expect send("ann", top) == "{heading}\n{rows}"
+
+    expect send("web1", "report {last} 20 2\n6 /a\n10 /b\nend") == "ok conflict {last}\n"
+    expect send("ann", top) == "{heading} web1:1\nconflicts 1 web1\n{rows}"
+
+    expect send("web1", "report {last} 20 2\n10 /a\n6 /b\nend") == "ok duplicate {last}\n"
+    expect send("web1", "report {last} 21 2\n10 /a\n6 /b\nend") == "ok conflict {last}\n"
+    expect send("web1", "report {last} 20 3\n10 /a\n6 /b\nend") == "ok conflict {last}\n"
+    expect send("ann", top) == "{heading} web1:1\nconflicts 1 web1\n{rows}"
+
+    report("web2", age: 2, "4 0\n4 /b")
+    expect send("ann", "count /b minutes=1 until={last - 1}")
+      == "ok minutes {last - 1} {last - 1}\nrequests 4\nmissing web1:1\ncount 4 4 /b\nend\n"
+    expect send("ann", "count /b minutes=2 until={last}") == """
+      ok minutes {last - 1} {last}
+      requests 29
+      missing web1:2
+      conflicts 1 web1
+      count 15 15 /b
+      end
+
+      """
+  })
+}
+
+test "an answer counts every conflict in both windows, and names the first three hosts" {
+  hosts: [Str] = ["web1", "web2", "web3", "web4", "web5"]
+  with_fleet(hosts, () => {
+    last = minutes_ago(1)
+    for host in hosts {
+      report(host, age: 2, "1 0\n1 /a")
+      report(host, age: 1, "3 0\n3 /a")
+    }
+
+    for host in ["web5", "web4", "web3", "web2"] {
+      expect send(host, "report {last - 1} 0 0\nend") == "ok conflict {last - 1}\n"
+    }
+
+    expect send("web2", "report {last} 0 0\nend") == "ok conflict {last}\n"
+    expect send("ann", "risers minutes=1 until={last}") == """
+      ok minutes {last - 1} {last}
+      requests 20
+      missing web2:2 web3:1 web4:1 web5:1
+      conflicts 5 web2 web3 web4
+      1 certain 10 10 /a
+      others 0 0
+      end
+
+      """
   })
 }
 
