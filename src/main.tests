@@ -480,6 +480,62 @@ test "an answer counts every conflict in both windows, and names the first three
   })
 }
 
+// Returns a report's total and cutoff, and its lines. No two numbers below 48 give the same report.
+fn small_report(index: Int) -> (Text, List<Text>) {
+  var lines = List<Text>(), total = 0
+  for (path, count) in [("/a", index % 4), ("/b", index / 4 % 4)] {
+    if count == 3 { continue }
+    lines.push("{count} {path}\n")
+    total += count
+  }
+
+  (unlisted, cutoff) = [(1, 1), (2, 1), (2, 2)][index / 16]
+  ("{total + unlisted} {cutoff}", lines)
+}
+
+// The server keeps only one path, so it can't tell by its counts.
+test "of any two small reports, the second is a conflict unless it's the same as the first" {
+  first = each(0..48)
+  with_fleet(["web1"], ["--paths", "1"], () => {
+    for second in 0..48 {
+      minute = minutes_ago(second)
+      (numbers, lines) = small_report(first)
+      expect send("web1", "report {minute} {numbers}\n{lines.join("")}end")
+        == "ok counted {minute}\n"
+      question = "top minutes=1 until={minute}"
+      before = send("ann", question)
+
+      (later_numbers, later_lines) = small_report(second)
+      later = "report  {minute}\t{later_numbers}\r\n {later_lines.reversed().join("\t0")}end\n"
+      if first == second {
+        expect send("web1", later) == "ok duplicate {minute}\n"
+        expect send("ann", question) == before
+      } else {
+        expect send("web1", later) == "ok conflict {minute}\n"
+        expect send("ann", question)
+          == before.replace("missing\n", "missing web1:1\nconflicts 1 web1\n")
+      }
+    }
+  })
+}
+
+test "of machines that share a token and send at once, one is counted and the others conflict" {
+  with_fleet(["web1"], () => {
+    last = minutes_ago(1)
+    for i in 0..3 { udp_connect_to("socket{i}", 8090) }
+    replies = simulate(only: [], () => {
+      tasks.map_index(3, i => {
+        send_raw("socket{i}", "{token("web1")} report {last} {i} 0\n{i} /a\nend")
+      })
+    })
+
+    winner = replies.find("ok counted {last}\n") else panic("none was counted")
+    expect replies.count(text => text == "ok conflict {last}\n") == 2
+    expect ask("count /a minutes=1")
+      == ["requests {winner}", "missing web1:1", "conflicts 1 web1", "count {winner} {winner} /a"]
+  })
+}
+
 // The rest of this file makes up traffic, and checks the server's replies against model.tests.
 type Age = Int where 0 <= it <= history
 type Span = Int where 1 <= it <= history + 1
@@ -499,7 +555,8 @@ table ClockChange | minutes: Int {
   leap_back       | -11
 }
 
-// The clock changes, some reports arrive, and then an operator asks every kind of question.
+// The clock changes, some reports arrive, and then an operator asks every kind of question. The
+// first three reports arrive a second time, laid out differently.
 data Round {
   clock: ClockChange,
   sent: [(ReportAge, Traffic); 8],
@@ -609,9 +666,9 @@ test "replies agree with the true traffic" (rounds: [Round; 6], is_cramped: Bool
     var expected = Model {}
     for round in rounds {
       move_clock(1m * round.clock.minutes)
-      for (age, traffic) in round.sent {
+      for at, (age, traffic) in round.sent[..] + round.sent[..3] {
         reply = expected.receive(traffic, minutes_ago(age), now: minutes_ago(0))
-        request = traffic.request(minutes_ago(age))
+        request = traffic.request(minutes_ago(age), is_rearranged: at >= round.sent.size)
         expect send(fleet[traffic.host], request).first_bytes(reply.size) == reply
       }
 

@@ -27,23 +27,34 @@ fn Traffic.cutoff(self) -> Int {
   List.filled_by(6, path => if list.has(path) { 0 } else { @count(path) }).max() else 0
 }
 
-pub fn Traffic.request(self, minute: Int) -> Text {
-  lines = @list().map(path => "{@count(path)} {site[path]}\n").join("")
-  "report {minute} {@total()} {@cutoff()}\n{lines}end"
+pub fn Traffic.request(self, minute: Int, is_rearranged: Bool) -> Text {
+  lines = @list().map(path => "{@count(path)} {site[path]}\n")
+  list = if is_rearranged { lines.reversed().join("  ") } else { lines.join("") }
+  "report {minute} {@total()} {@cutoff()}\n{list}end"
+}
+
+fn Traffic.has_same_report(self, other: Traffic) -> Bool {
+  @total() == other.total()
+    and @cutoff() == other.cutoff()
+    and @list().sorted() == other.list().sorted()
+    and @list().all(path => @count(path) == other.count(path))
 }
 
 // A path's true count or rise, and the least and the most that the reports allow it to be.
 pub data Fact { truth: Int, least: Int, most: Int, is_listed: Bool }
 
-pub data Filed { minute: Int, traffic: Traffic }
+pub data Filed { minute: Int, traffic: Traffic, is_in_conflict: Bool = false }
 pub data Model { filed: List<Filed> = [] }
 
 // Returns how the server's reply should begin.
 pub fn Model.receive(edit self, traffic: Traffic, minute: Int, now: Int) -> Text {
   if minute > now { return "error in_future " }
   if minute < now - history { return "error too_old " }
-  if @during(minute, minute).any(earlier => earlier.host == traffic.host) {
-    return "ok duplicate {minute}\n"
+  for edit earlier in @filed {
+    if earlier.minute != minute or earlier.traffic.host != traffic.host { continue }
+    if earlier.traffic.has_same_report(traffic) { return "ok duplicate {minute}\n" }
+    earlier.is_in_conflict = true
+    return "ok conflict {minute}\n"
   }
 
   // Minutes that are a whole number of laps apart can't both be kept. NOTES.md says which one is.
@@ -61,13 +72,20 @@ fn Model.during(self, first: Int, last: Int) -> List<Traffic> {
   @filed.filter(each => first <= each.minute <= last).map(each => each.traffic)
 }
 
-// The three lines that begin every answer.
+// The lines that begin every answer.
 pub fn Model.heading(self, first: Int, last: Int) -> Text {
   received = @during(first, last)
-  var missing = "missing"
+  in_conflict = @filed.filter(each => first <= each.minute <= last and each.is_in_conflict)
+  var missing = "missing", concerned = List<Text>()
   for host, name in fleet {
-    missed = last - first + 1 - received.count(traffic => traffic.host == host)
+    conflicts = in_conflict.count(each => each.traffic.host == host)
+    missed = last - first + 1 - received.count(traffic => traffic.host == host) + conflicts
     if missed > 0 { missing.add(" {name}:{missed}") }
+    if conflicts > 0 { concerned.push(name) }
+  }
+
+  if not in_conflict.is_empty() {
+    missing.add("\nconflicts {in_conflict.size} {concerned.first_items(3).join(" ")}")
   }
 
   "ok minutes {first} {last}\nrequests {received.sum(traffic => traffic.total())}\n{missing}\n"
