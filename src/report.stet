@@ -1,4 +1,5 @@
 // One host's shortened top list for one minute, and what it implies about every path.
+import siphash
 import ./refusal { Refusal }
 
 // This is over 100 million requests a second, and a whole fleet's day of it still fits in an Int.
@@ -37,6 +38,26 @@ pub fn Report.new(total: Count, cutoff: Count, take counts: Map<Text, Count>) ->
 
   if cutoff > unlisted or (cutoff == 0 and unlisted > 0) { fail :inconsistent }
   Report { total, cutoff, counts }
+}
+
+pub spec fn Report.is_same_as(self, other: Report) -> Bool {
+  @total == other.total and @cutoff == other.cutoff and @counts == other.counts
+}
+
+// Stands for a report that there's no room to keep. The hashes of its parts are added up, so their
+// order doesn't matter. No path has a tab, so none can pass for the total or the cutoff.
+pub fn Report.fingerprint(self) -> u64 {
+  listed = @counts.map((path, count) => hash(count, path)).sum()
+  u64.wrap(listed + hash(@total, "\ttotal") + hash(@cutoff, "\tcutoff"))
+}
+
+// The key needn't be secret. This catches mistakes, and a host that wants to deceive can just lie.
+fn hash(count: Count, label: Str) -> i128 { siphash.siphash13([0; 16], u64(count), label) }
+
+pub proof fn same_reports_match(first: Report, later: Report) {
+  claim if first.is_same_as(later) { first.fingerprint() == later.fingerprint() }
+
+  if first.is_same_as(later) { permutation_of_equal_maps(first.counts, later.counts) }
 }
 
 // A site's visitors choose its paths, and operators read them in a terminal.

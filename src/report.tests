@@ -40,3 +40,27 @@ test "counts and paths may reach their limits, and no further" {
   expect parse("10000000001", "1", "end") fails :bad_count
   expect parse("1", "0", "1 {path}x\nend") fails :bad_path
 }
+
+fn fingerprint_of(lines: [Text]) -> u64 {
+  parse("10000000000", "1", "{lines.join("\n")}\nend").fingerprint()
+}
+
+test "a fingerprint depends on every line of a long list, but not on their order" {
+  lines = List.filled_by(100, at => "{at} /{at}")
+  var seen = Set.of([fingerprint_of(lines)])
+  expect seen.has(fingerprint_of(lines.reversed()))
+  for at in 0..lines.size {
+    for changed in [["{at + 1} /{at}"], ["{at + (1 << 32)} /{at}"], ["{at} /{at}/"], []] {
+      expect seen.add(fingerprint_of(lines[..at] + changed + lines[at + 1..]))
+    }
+  }
+}
+
+test "a fingerprint depends on every byte of a path, and on where its count ends" {
+  var seen = Set<u64>()
+  for at in 0..1024 {
+    expect seen.add(fingerprint_of(["1 {"x".repeat(at)}X{"x".repeat(1023 - at)}"]))
+  }
+
+  expect fingerprint_of(["12 3"]) != fingerprint_of(["1 23"])
+}
