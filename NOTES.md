@@ -9,11 +9,6 @@
 - The spec doesn't mention the clock. Minutes that are a multiple of `history` + 1 apart share
   their memory, so if reports arrive on both sides of a jump in the clock, one minute has to go.
   The other rules say which. Its hosts are then named as missing, as after a restart.
-- Should a second, different report for a minute be flagged? Today it gets `ok duplicate`. If the
-  server's clock is ten minutes fast and hosts date their reports by `now`, they use up minutes that
-  haven't come yet. Once the clock is put right, their real reports for those minutes are dropped,
-  and answers show the earlier traffic with nobody missing. Keeping a hash of each report would let
-  the server refuse the second as a conflict, and name its host.
 - Should `risers` count only the hosts that reported in both windows? Today it counts every report,
   so a steady path can be `1 certain` after an outage or a restart. The hosts are named, but not the
   window that they missed. Leaving them out would take memory for each host's own counts.
@@ -26,12 +21,17 @@
    host listed it, or the collector had to forget it.
 2. One path is declared ahead of another only when their bounds don't overlap.
 3. Hosts that failed to report are named with the answer.
-4. A report that arrives twice is counted once.
+4. A report that arrives twice is counted once. One that is only sent again changes no answer, and
+   is never called a conflict.
 5. Memory is fixed, however many different paths are reported and however long the server runs.
 6. No datagram can crash the server.
+7. If a host sent two different reports for a minute, every answer that covers that minute names the
+   host. That lasts as long as the minute is kept, and README.md gives the odds of missing one.
 
 ## Other rules
-- A host's first report for a minute stands, even if a later one differs.
+- When a minute is lost to a restart or erased, so are its conflicts. Each host's next report for
+  that minute is then its first.
+- A path that is listed with a count of 0 is part of its report, so a report without it differs.
 - Reports are taken in any order, for any minute in the history and for the current one, since a
   host's clock may be a little fast.
 - A minute that was replaced by the one `history` + 1 later stays `too_old` if the clock steps
@@ -54,7 +54,8 @@
 - A window that reaches outside the history is refused, and never shortened.
 - An answer of over 65,507 bytes is refused as `too_large`. A limit of 15 or less always fits.
 - The server doesn't start unless one answer can name the whole fleet. That allows 48,000 bytes,
-  at 6 more than its name for each host, or 3,000 hosts with 10-byte names.
+  at 6 more than its name for each host, or 3,000 hosts with 10-byte names. A name can have at
+  most 255 bytes.
 - Either token setting may also be JSON, as in `{"TOKEN":"NAME"}`. Only there can a token or a name
   hold a colon.
 - A request with a wrong token gets `error bad_token`, if that's shorter than the request. Anything

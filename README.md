@@ -53,7 +53,7 @@ and with every path different, the server took 18 MB for 40-byte paths and 130 M
 `top` or `risers` over that whole history tripled those figures, and took up to a quarter of a
 second. Both grow with the window's minutes × `paths`: two hours of 100,000 paths took 12 seconds.
 `count` and `compare` are quick at any size. A report of 1,000 paths took 1 ms, and 5 ms with
-`--paths 100000`.
+`--paths 100000`. Each host also takes 9 bytes a minute, which is 39 MB for 3,000 hosts over a day.
 
 The server does one thing at a time. About 1 MB of datagrams can wait their turn, and any more are
 lost. So hosts should spread their reports over the minute, and have to send them again.
@@ -65,7 +65,7 @@ down. A refusal is `error CODE explanation`, and changes nothing.
 
 | Request | Who | Reply |
 |-|-|-|
-| `TOKEN report MINUTE TOTAL CUTOFF`, then lines of `COUNT PATH`, then `end` | host | `ok counted MINUTE`, or `ok duplicate MINUTE` |
+| `TOKEN report MINUTE TOTAL CUTOFF`, then lines of `COUNT PATH`, then `end` | host | `ok counted MINUTE`, `ok duplicate MINUTE` or `ok conflict MINUTE` |
 | `TOKEN top` | operator | The leaders |
 | `TOKEN risers` | operator | The same for growth: the latest minutes, less as many before them |
 | `TOKEN count PATH` | operator | `count LOWER UPPER PATH` |
@@ -77,14 +77,24 @@ CUTOFF is the largest count that the host left out, or 0 if it left out nothing.
 counts requests, or leave it out and raise its cutoff. It should send a report again, after a random
 pause, until it gets a reply.
 
+Only a host's first report for a minute is counted. A later one is a `duplicate`, and changes
+nothing, if it has the same total, cutoff, paths and counts, in any order and with any spacing. Any
+other is a `conflict`, as when two machines share a token or a host restarts in mid-minute. The
+first report stands, but that host's minute is in conflict for as long as the minute is kept.
+Reports are compared by a 64-bit fingerprint, so the odds that a different one passes as a duplicate
+by chance are 1 in 2^64, or about 18 billion billion. A host could craft such a pair on purpose.
+
 A question is one line. It may end with `minutes=N` (5 by default) and `until=MINUTE` (by default,
 the last finished minute). `top` and `risers` also take `limit=N` (10 by default, and up to 1,000).
 In its answer:
 
 - `ok minutes FIRST LAST`, `requests` and `missing` cover the window, or both windows for `risers`.
-  `missing` has `HOST:N` for each host that has no report for N of those minutes. **Bounds and
-  ranks say nothing about the reports that are missing.** So a path can seem to have risen, even
-  with a `certain` rank, just because some hosts' earlier reports are missing.
+  `missing` has `HOST:N` for each host that has no report, or is in conflict, for N of those
+  minutes. **Bounds and ranks say nothing about the reports that are missing or weren't counted.**
+  So a path can seem to have risen, even with a `certain` rank, just because some hosts' earlier
+  reports are missing.
+- `conflicts N HOST...` comes next, if those minutes have any. N counts the pairs of a host and a
+  minute that are in conflict. The first three of those hosts are named, in the order of `missing`.
 - A row is `RANK certain|unsure LOWER UPPER PATH`. Rows are sorted by lower bound, but only RANK
   declares an order: `1` is that place, `2-3` is any of those, and `4+` is fourth at best.
 - `others LOWER UPPER` bounds each path that has no row.
@@ -108,15 +118,19 @@ Of every answer, from the parsed question to the values that are printed:
   the highest lower bounds, and as many as `limit` allows. If the paths fit, all are stored.
 - Neither `compare` nor a rank puts one path ahead of another whose bounds overlap its own. Without
   an overlap, `compare` gives the order, and a row that is also ahead of `others` is `certain`.
-- It names every host that has no report for some minute of its window, and no other. `requests` is
-  the sum of the totals in that window's reports.
+- It names every host that has no report, or is in conflict, for some minute of its window, and no
+  other. It counts each of that window's conflicts once. `requests` is the sum of the totals in that
+  window's counted reports.
 
 Of every datagram:
 
 - A well-formed report is filed under the host whose token it carries, for the minute that it
   names, unless that minute hasn't begun or has expired. The reply names that minute.
-- A host's first report for a minute is counted. Nothing else changes what's stored, and it doesn't
-  change any other minute that is less than `history` from the clock's.
+- A host's first report for a minute is counted. A later one is a conflict exactly if its
+  fingerprint differs, and the same report always has the same fingerprint.
+- A conflict marks that host's minute and changes no count. Nothing but a first report or a conflict
+  changes what's stored. Of the minutes that are less than `history` from the clock's, a report
+  changes only its own, and clears no conflict.
 - If its first word is a known token, it gets a reply.
 - Only an operator's token gets an answer. Any other reply is the minute, a receipt or one of the
   fixed refusals, and a stranger's is shorter than its request.
@@ -128,7 +142,9 @@ Of every datagram:
 
 - Reading a request's command, a report's list and counts, and a question's options. A report's
   numbers and paths are checked as each one arrives.
-- Printing an answer, and sending each reply to whoever asked.
+- That different reports have different fingerprints.
+- Printing an answer, which includes picking the hosts for `conflicts`, and sending each reply to
+  whoever asked.
 - Reading the settings and the clock, and looking a token up, which a library does.
 - That the choice of refusal tells a host or a stranger nothing about the counts.
 - The memory and the time that the process really takes, and the largest sizes, in test/load.py.

@@ -238,6 +238,25 @@ fn entry_for(state: Collector, window: Window, path: Text) -> Entry {
   Entry { path, bounds: found }
 }
 
+// Nobody reads an answer without hearing of a host whose reports differed in one of its minutes.
+pub proof fn conflicts_are_named(
+  asked: Question,
+  state: Collector,
+  now: ClockMinute,
+  host: Size,
+  number: Int,
+) {
+  require host < state.hosts.size and state.has_conflict(host, number)
+  claim if to(asked, state, now) returns found and found.window.first <= number < found.window.end {
+    any absence in found.missing { absence.host == state.hosts[host] }
+  }
+
+  if to(asked, state, now) returns found and found.window.first <= number < found.window.end {
+    prove found.window.minutes()[number - found.window.first] == number
+    prove state.minutes_missed(host, found.window) > 0
+  }
+}
+
 // An answer's ranks declare no order across bounds that overlap, and a row that overlaps nothing is
 // certain of its place. Both hold even if the reports are dishonest.
 pub proof fn ranks_follow_bounds(asked: Question, state: Collector, now: ClockMinute) {

@@ -11,13 +11,14 @@ pub const max_history = 1440
 pub type ClockMinute = Int where -(1 << 40) <= it <= 1 << 40
 
 pub type History = Int where 1 <= it <= max_history
-pub type Receipt = counted | duplicate
+pub type Receipt = counted | duplicate | conflict
 
 // A run of minutes, which stops just before `end`.
 pub data Window { first: Int, end: Int } where 1 <= end - first <= max_history + 1
 
-// A host, and the number of minutes in a window that it has no report for.
-pub data Absence { host: Text, minutes: Int }
+// A host, and the number of minutes in a window for which some of its traffic may be left out. In
+// `conflicts` of those its reports differed, and for the rest it has no report.
+pub data Absence { host: Text, minutes: Int, conflicts: Int }
 
 // There is a slot for each finished minute in the history, and one for the current minute, since a
 // host's clock may be a little fast. Only a report reuses a slot. So if this machine's clock is
@@ -31,7 +32,7 @@ pub type Collector {
   // Memory is fixed.
   claim @slots.size == @history + 1 and @hosts.size <= max_hosts
   claim every slot in @slots {
-    slot.summary.size() <= @capacity and slot.has_reported.size == @hosts.size
+    slot.summary.size() <= @capacity and slot.statuses.size == @hosts.size
   }
   claim every slot in @slots { slot.capacity == @capacity }
 
@@ -45,6 +46,9 @@ pub proof fn stored_bytes_are_limited(collector: Collector) {
 pub fn Collector.new(take hosts: List<Text>, history: History, capacity: Size) -> Collector {
   require hosts.size <= max_hosts
   claim every number: Int { result.reports(number) == [] }
+  claim every host in 0..hosts.size {
+    every number: Int { not result.has_conflict(host, number) }
+  }
 
   slots = List.filled(history + 1, Minute(0, hosts.size, capacity))
   Collector { hosts, history, capacity, slots }
@@ -60,6 +64,20 @@ pub spec fn Collector.reports(self, number: Int) -> [Received] {
 
 pub spec fn Collector.has_report(self, host: Int, number: Int) -> Bool {
   @reports(number).count(each => each.host == host) > 0
+}
+
+pub spec fn Collector.has_conflict(self, host: Int, number: Int) -> Bool {
+  slot = @slots[number.floor_mod(@history + 1)]
+  slot.number == number and slot.statuses.get(host) == :in_conflict
+}
+
+// The two hold the same reports and the same counts, and can differ only in their conflicts.
+pub spec fn Collector.has_same_counts(self, other: Collector) -> Bool {
+  @slots.size == other.slots.size and every at, slot in @slots {
+    slot.number == other.slots[at].number
+      and identical(slot.reports, other.slots[at].reports)
+      and identical(slot.summary, other.slots[at].summary)
+  }
 }
 
 // A minute that gave up its slot stays expired if the clock then steps back, or one late report
@@ -81,15 +99,31 @@ pub fn Collector.accept(
   claim succeeds == (number <= now and not (old self).has_expired(number, now))
   claim @hosts == old @hosts and @history == old @history and @capacity == old @capacity
 
-  // A host's first report for a minute is counted, and anything else changes nothing.
-  claim if succeeds {
-    (result == :duplicate) == (old self).has_report(host, number)
-  }
+  // A host's first report for a minute is counted, and no other changes any count.
+  claim if succeeds { (result != :counted) == (old self).has_report(host, number) }
 
   claim if succeeds and result == :counted {
     identical(@reports(number), (old self).reports(number) + [Received { host, report }])
+  } else if succeeds and result == :conflict {
+    @has_same_counts(old self)
   } else {
     identical(self, old self)
+  }
+
+  // A later one is a conflict exactly if its fingerprint isn't the first's.
+  claim every first in (old self).reports(number) {
+    if succeeds and first.host == host {
+      (result == :conflict) == (first.report.fingerprint() != report.fingerprint())
+    }
+  }
+
+  // A conflict marks just that host's minute, and no report clears a mark in the history.
+  claim every other in now - @history..now + @history {
+    every each in 0..@hosts.size {
+      @has_conflict(each, other)
+        == ((old self).has_conflict(each, other)
+          or (succeeds and result == :conflict and each == host and other == number))
+    }
   }
 
   // Whatever the clock did before, a report that is on time isn't refused.
@@ -107,14 +141,20 @@ pub fn Collector.accept(
   at = @slot_for(number)
   edit slot = @slots[at]
   if slot.number != number {
-    was_reused = slot.number == number + @history + 1 and slot.has_reported.has(true)
+    was_reused =
+      slot.number == number + @history + 1 and slot.statuses.any(status => status != :absent)
     if was_reused and number < now - 1 { fail :too_old }
     slot = Minute(number, @hosts.size, @capacity)
   }
 
-  if slot.has_reported[host] { return :duplicate }
-  slot.add(host, report)
-  :counted
+  if slot.statuses[host] == :absent {
+    slot.add(host, report)
+    return :counted
+  }
+
+  if slot.fingerprints[host] == report.fingerprint() { return :duplicate }
+  slot.mark_conflict(host)
+  :conflict
 }
 
 // Returns the window of `size` minutes that ends with `last`. One that reaches outside the history
@@ -333,10 +373,15 @@ pub proof fn honest_counts_are_admitted(
 }
 
 pub spec fn Collector.minutes_missed(self, host: Int, window: Window) -> Int {
-  window.minutes().count(number => not @has_report(host, number))
+  window.minutes().count(number => not @has_report(host, number) or @has_conflict(host, number))
 }
 
-// Every host that failed to report is named, and no other.
+pub spec fn Collector.minutes_in_conflict(self, host: Int, window: Window) -> Int {
+  window.minutes().count(number => @has_conflict(host, number))
+}
+
+// Every host that failed to report or is in conflict is named, and no other. Each conflict counts
+// once.
 pub spec fn Collector.are_absences(self, window: Window, absences: [Absence]) -> Bool {
   every host, name in @hosts {
     @minutes_missed(host, window) == 0 or any absence in absences { absence.host == name }
@@ -345,9 +390,12 @@ pub spec fn Collector.are_absences(self, window: Window, absences: [Absence]) ->
       any host, name in @hosts {
         absence.host == name
           and absence.minutes == @minutes_missed(host, window)
+          and absence.conflicts == @minutes_in_conflict(host, window)
           and absence.minutes > 0
       }
     }
+    and absences.sum(absence => absence.conflicts)
+      == range_list(0, @hosts.size).sum(host => @minutes_in_conflict(host, window))
 }
 
 pub fn Collector.absences(self, window: Window) -> List<Absence> {
@@ -355,24 +403,32 @@ pub fn Collector.absences(self, window: Window) -> List<Absence> {
 
   var absences = List<Absence>()
   for host, name in @hosts {
-    minutes = @count_missed(host, window)
-    if minutes > 0 { absences.push(Absence { host: name, minutes }) }
+    invariant absences.sum(absence => absence.conflicts)
+      == range_list(0, host).sum(done => @minutes_in_conflict(done, window))
+
+    (minutes, conflicts) = @count_missed(host, window)
+    if minutes > 0 { absences.push(Absence { host: name, minutes, conflicts }) }
   }
 
   absences
 }
 
-fn Collector.count_missed(self, host: Size, window: Window) -> Int {
+// Returns the minutes that were missed, and how many of them are in conflict.
+fn Collector.count_missed(self, host: Size, window: Window) -> (Int, Int) {
   require host < @hosts.size
-  claim result == @minutes_missed(host, window)
+  claim result.0 == @minutes_missed(host, window) and result.1 == @minutes_in_conflict(host, window)
 
-  var missed = 0
+  var missed = 0, conflicts = 0
   for number in window.first..window.end {
-    invariant missed == range_list(window.first, number).count(done => not @has_report(host, done))
+    invariant missed == range_list(window.first, number)
+      .count(done => not @has_report(host, done) or @has_conflict(host, done))
+    invariant conflicts == range_list(window.first, number).count(done => @has_conflict(host, done))
 
     slot = @slots[@slot_for(number)]
-    if slot.number != number or not slot.has_reported[host] { missed += 1 }
+    status = if slot.number == number { slot.statuses[host] } else { :absent }
+    if status != :reported { missed += 1 }
+    if status == :in_conflict { conflicts += 1 }
   }
 
-  missed
+  (missed, conflicts)
 }

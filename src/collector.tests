@@ -5,14 +5,15 @@ fn two_hosts() -> Collector { Collector(["a", "b"], history: 3, capacity: 10) }
 test "a host's first report for a minute stands" {
   var collector = two_hosts()
   expect collector.accept(0, 99, listing([("/x", 5)]), now: 100) == :counted
-  expect collector.accept(0, 99, listing([("/x", 7)]), now: 100) == :duplicate
+  expect collector.accept(0, 99, listing([("/x", 7)]), now: 100) == :conflict
+  expect collector.accept(0, 99, listing([("/x", 5)]), now: 100) == :duplicate
   expect collector.accept(1, 99, listing([("/x", 1)]), now: 100) == :counted
   expect collector.slots[collector.slot_for(99)].summary.bounds("/x") == between(6, 6)
 }
 
 test "reports are taken for the history and the current minute, in any order" {
   var collector = two_hosts()
-  for receipt in Receipt.all {
+  for receipt in [Receipt.counted, :duplicate] {
     for number in [100, 97, 99, 98] {
       expect collector.accept(0, number, listing([]), now: 100) == receipt
     }
@@ -27,6 +28,22 @@ test "a slot that is reused starts empty" {
   expect collector.accept(0, 99, listing([("/x", 5)]), now: 100) == :counted
   expect collector.accept(0, 103, listing([("/x", 1)]), now: 104) == :counted
   expect collector.slots[collector.slot_for(99)].summary.bounds("/x") == between(1, 1)
+}
+
+test "a conflict lasts as long as its minute, and doesn't pass to the next one in its slot" {
+  var collector = two_hosts()
+  for host in 0..2 { _ = collector.accept(host, 99, listing([]), now: 100) }
+  expect collector.accept(0, 99, listing([("/x", 5)]), now: 100) == :conflict
+  expect collector.absences(collector.window(last: 99, size: 1, now: 102))
+    == [Absence { host: "a", minutes: 1, conflicts: 1 }]
+
+  next = collector.window(last: 103, size: 1, now: 104)
+  expect collector.absences(next).map(absence => absence.conflicts) == [0, 0]
+  for host in 0..2 {
+    expect collector.accept(host, 103, listing([]), now: 104) == :counted
+  }
+
+  expect collector.absences(next).is_empty()
 }
 
 test "once a fast clock is put right, reports that are on time get their slots back" {
@@ -52,7 +69,7 @@ test "a window adds up its own minutes, and names who is missing from them" {
   expect collector.summarize(window).bounds("/x") == between(21, 24)
   expect collector.bounds(window, "/x") == between(21, 24)
   expect collector.count_requests(window) == 33
-  expect collector.absences(window) == [Absence { host: "b", minutes: 1 }]
+  expect collector.absences(window) == [Absence { host: "b", minutes: 1, conflicts: 0 }]
   expect collector.absences(collector.window(last: 99, size: 1, now: 100)).is_empty()
 }
 

@@ -221,9 +221,10 @@ test "while only the server's clock is wrong, reports are refused and nothing is
     move_clock(error)
     expect send("web2", request).starts_with("error {reason} ")
     move_clock(-error)
-    expect send("web1", request).starts_with("ok duplicate ")
+    expect send("web1", "report {minutes_ago(1)} 30 0\n30 /a\nend").starts_with("ok duplicate ")
     expect send("web2", request).starts_with("ok counted ")
     expect ask("count /a minutes=1") == ["requests 35", "missing web3:1", "count 35 35 /a"]
+    expect send("web1", request).starts_with("ok conflict ")
   })
 }
 

@@ -7,6 +7,10 @@ pub const max_hosts = 10_000
 // `host` is a position in the fleet.
 pub data Received { host: Int, report: Report }
 
+// A host is `in_conflict` once it has sent a second report that differs from the one that's
+// counted.
+pub type Status = absent | reported | in_conflict
+
 // The fewest and the most requests for a path that these reports allow.
 pub spec fn least(reports: [Received], path: Text) -> Int {
   reports.sum(each => each.report.least(path))
@@ -36,12 +40,13 @@ pub spec fn fits(reports: [Received], capacity: Int) -> Bool {
 }
 
 // `number` counts minutes from 1970, and `capacity` is the number of paths to keep. The reports
-// themselves are kept only in proofs.
+// themselves are kept only in proofs. Each host has a status, and its counted report's fingerprint.
 pub type Minute {
   pub readonly number: Int,
   pub readonly capacity: Size,
   pub readonly summary: Summary,
-  pub readonly has_reported: List<Bool>,
+  pub readonly statuses: List<Status>,
+  pub readonly fingerprints: List<u64>,
   pub readonly reports: ProofOnly<List<Received>>,
 }
   // The bounds admit every count that the reports allow.
@@ -65,38 +70,57 @@ pub type Minute {
   claim (@summary.ceiling - cutoffs(@reports)) * (@capacity + 1)
     <= @summary.total - @summary.excess()
 
-  // Each host that is marked has exactly one report, and the others have none.
-  claim every host, is_marked in @has_reported {
-    @reports.count(each => each.host == host) == Int(is_marked)
+  // A host that is absent has no report, and the others have exactly one.
+  claim every host, status in @statuses {
+    @reports.count(each => each.host == host) == Int(status != :absent)
   }
 
-  claim @reports.size == @has_reported.count(is_marked => is_marked)
+  claim @fingerprints.size == @statuses.size
+  claim every each in @reports { @fingerprints.get(each.host) == each.report.fingerprint() }
+
+  claim @reports.size == @statuses.count(status => status != :absent)
   claim @summary.total == requests(@reports)
-  claim @has_reported.size <= max_hosts
-  claim @summary.total <= @has_reported.count(is_marked => is_marked) * max_count
+  claim @statuses.size <= max_hosts
+  claim @summary.total <= @statuses.count(status => status != :absent) * max_count
 
 pub fn Minute.new(number: Int, hosts: Size, capacity: Size) -> Minute {
   require hosts <= max_hosts
-  claim result.number == number
-    and result.capacity == capacity
-    and result.has_reported.size == hosts
+  claim result.number == number and result.capacity == capacity and result.statuses.size == hosts
   claim result.reports == [] and result.summary.size() == 0
+  claim every status in result.statuses { status == :absent }
 
-  has_reported = List.filled(hosts, false)
-  Minute { number, capacity, summary: Summary(), has_reported, reports: proof_only([]) }
+  statuses = List.filled(hosts, Status.absent)
+  fingerprints = List.filled(hosts, u64(0))
+  Minute { number, capacity, summary: Summary(), statuses, fingerprints, reports: proof_only([]) }
 }
 
 pub fn Minute.add(edit self, host: Size, report: Report) {
-  require host < @has_reported.size and not @has_reported[host]
+  require host < @statuses.size and @statuses[host] == :absent
   claim identical(@reports, old @reports + [Received { host, report }])
-  claim @number == old @number and @has_reported.size == old @has_reported.size
+  claim @number == old @number and @statuses.size == old @statuses.size
+  claim every each, status in @statuses {
+    status == if each == host { :reported } else { (old @statuses)[each] }
+  }
+
   claim @capacity == old @capacity and @summary.size() <= @capacity
 
   @summary.merge(Summary.of(report))
   proof nothing_to_forget(@summary, @reports, Received { host, report }, @capacity)
   @summary.shrink(@capacity)
-  @has_reported[host] = true
+  @statuses[host] = :reported
+  @fingerprints[host] = report.fingerprint()
   @reports = proof_only(@reports + [Received { host, report }])
+}
+
+pub fn Minute.mark_conflict(edit self, host: Size) {
+  require host < @statuses.size and @statuses[host] != :absent
+  claim identical(self, Minute { ..old self, statuses: @statuses })
+  claim @statuses.size == old @statuses.size
+  claim every each, status in @statuses {
+    status == if each == host { :in_conflict } else { (old @statuses)[each] }
+  }
+
+  @statuses[host] = :in_conflict
 }
 
 proof fn nothing_to_forget(merged: Summary, earlier: [Received], added: Received, capacity: Int) {

@@ -2,13 +2,14 @@
 // hosts.
 import ./answer { Answer }
 import ./bounds { Entry }
-import ./collector { Receipt }
+import ./collector { Absence, Receipt }
 import ./ranking { Rank, Ranking }
 import ./refusal { Refusal }
 
 const max_datagram_size = 65_507
 
-// The part of a datagram that is set aside for naming missing hosts.
+// The part of a datagram that is set aside for naming missing hosts. The rest holds 15 of the
+// longest rows, and a `conflicts` line with three of the longest names, which have 255 bytes.
 const max_missing_size = 48_000
 
 // This is shorter than any request that gets it, so forging a sender can't amplify a flood.
@@ -29,7 +30,7 @@ pub fn answered(found: Answer) -> Text fails Refusal {
   var text = "ok minutes {found.window.first} {found.window.end - 1}\n"
   text.add("requests {found.requests}\nmissing")
   for absence in found.missing { text.add(" {absence.host}:{absence.minutes}") }
-  text.add("\n")
+  text.add("\n{conflicts_line(found.missing)}")
 
   match found.findings {
     :count(entry) => text.add(entry_line("count", entry))
@@ -42,6 +43,13 @@ pub fn answered(found: Answer) -> Text fails Refusal {
   text.add("end\n")
   if text.size > max_datagram_size { fail :too_large }
   text
+}
+
+fn conflicts_line(missing: [Absence]) -> Text {
+  concerned = missing.filter(absence => absence.conflicts > 0)
+  if concerned.is_empty() { return "" }
+  names = concerned.first_items(3).map(absence => absence.host).join(" ")
+  "conflicts {concerned.sum(absence => i128(absence.conflicts))} {names}\n"
 }
 
 fn entry_line(label: Str, entry: Entry) -> Text {

@@ -47,6 +47,8 @@ pub spec fn Report.is_same_as(self, other: Report) -> Bool {
 // Stands for a report that there's no room to keep. The hashes of its parts are added up, so their
 // order doesn't matter. No path has a tab, so none can pass for the total or the cutoff.
 pub fn Report.fingerprint(self) -> u64 {
+  claim never panics
+
   listed = @counts.map((path, count) => hash(count, path)).sum()
   u64.wrap(listed + hash(@total, "\ttotal") + hash(@cutoff, "\tcutoff"))
 }
@@ -54,6 +56,7 @@ pub fn Report.fingerprint(self) -> u64 {
 // The key needn't be secret. This catches mistakes, and a host that wants to deceive can just lie.
 fn hash(count: Count, label: Str) -> i128 { siphash.siphash13([0; 16], u64(count), label) }
 
+// So a report that is only sent again is never taken for a conflict.
 pub proof fn same_reports_match(first: Report, later: Report) {
   claim if first.is_same_as(later) { first.fingerprint() == later.fingerprint() }
 

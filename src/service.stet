@@ -41,19 +41,26 @@ pub fn Service.respond(edit self, datagram: [u8], now: ClockMinute) -> Text? {
     }
   }
 
-  // A report that was counted is in the state, and nothing else changes that.
+  // A report that was counted is in the state, and so is a conflict. Nothing else changes that.
   claim Collector.accept.calls.size <= 1
   claim every Collector.accept(_, host, number, filed, _) returned receipt {
-    receipt == :duplicate
+    receipt != :counted
       or identical(
         @state.reports(number),
         (old @state).reports(number) + [Received { host, report: filed }],
       )
   }
 
-  claim Collector.accept returned :counted or identical(@state, old @state)
+  claim every Collector.accept(_, host, number, _, _) returned receipt {
+    receipt != :conflict
+      or (@state.has_conflict(host, number) and @state.has_same_counts(old @state))
+  }
 
-  // The host is told which minute was filed, and whether this was its first report for that minute.
+  claim Collector.accept returned :counted
+    or Collector.accept returned :conflict
+    or identical(@state, old @state)
+
+  // The host is told which minute was filed, and what became of its report.
   claim every Collector.accept(_, _, number, _, _) returned receipt {
     result == "ok {receipt.name} {number}\n"
   }

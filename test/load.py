@@ -3,6 +3,7 @@
 import contextlib
 import os
 import random
+import re
 import socket
 import subprocess
 import time
@@ -11,7 +12,7 @@ COMMAND = [os.environ["PROGRAM"], "--listen", "127.0.0.1:0"]
 
 
 def token(name):
-    return name.ljust(16, "-")
+    return name.ljust(16, "-")[:16]
 
 
 def environment(hosts):
@@ -31,11 +32,11 @@ class Server:
         self.socket.send(f"{token(caller)} {request}".encode())
         return self.socket.recv(65536).decode()
 
-    def report(self, host, age, counts, cutoff=0):
+    def report(self, host, age, counts, cutoff=0, receipt="counted"):
         lines = "".join(f"{count} {path}\n" for path, count in counts.items())
         head = f"report {self.now - age} {sum(counts.values()) + cutoff} {cutoff}"
         reply = self.send(host, f"{head}\n{lines}end\n")
-        assert reply == f"ok counted {self.now - age}\n", reply
+        assert reply == f"ok {receipt} {self.now - age}\n", reply
 
     def ask(self, question):
         started = time.monotonic()
@@ -73,6 +74,7 @@ def bad_settings_are_refused():
     for hosts, reason in [
         (fleet(3001), "wouldn't all fit"),
         (["web 1"], "has a space"),
+        (["w" * 256], "255 bytes"),
         (["ann"], "share a token"),
         ([], "HOST_TOKENS"),
     ]:
@@ -93,10 +95,30 @@ def the_largest_fleet_is_named_in_full():
         assert len(lines) == 20
 
 
+def fifteen_rows_fit_beside_the_longest_conflicts():
+    """The names take all of their 48,000 bytes, and the first three are as long as any can be."""
+    hosts = [letter * 255 for letter in "abc"] + fleet(2950) + ["z" * 11]
+    assert sum(len(host) + 6 for host in hosts) == 48_000
+    with running(hosts, "--history", "1440") as server:
+        for i, host in enumerate(hosts):
+            server.report(host, 0, {f"/{i % 15}".ljust(1024, "x"): 10**10})
+            server.report(host, 0, {}, receipt="conflict")
+        for question in ["top minutes=1400", "risers minutes=700"]:
+            lines = server.ask(f"{question} limit=15")
+            assert lines[2].split()[1:] == [f"{host}:1400" for host in hosts]
+            assert lines[3].split() == ["conflicts", str(len(hosts)), *hosts[:3]]
+            assert len(lines) == 21
+
+            # It would still fit with the longest ranks, and if every number took 20 bytes.
+            widest = [re.sub(r"^\S+ (certain|unsure)", "14-15 unsure", line) for line in lines]
+            assert len(re.sub(r" \d+(?=\s)", " " * 21, "\n".join(widest) + "\n")) <= 65507
+
+
 def the_largest_datagram_is_counted():
     with running(["web"]) as server:
         request = f"report {server.now} 9000 0\n" + "".join(f"1 {i}\n" for i in range(9000)) + "end"
         assert server.send("web", request.ljust(65507 - 17)).startswith("ok counted")
+        assert server.send("web", request).startswith("ok duplicate")
         lines = server.ask("top minutes=1 limit=1000")
         assert len(lines) == 1005 and lines[-2] == "others 0 1"
 
@@ -170,6 +192,7 @@ def a_question_about_named_paths_is_cheap():
 if __name__ == "__main__":
     bad_settings_are_refused()
     the_largest_fleet_is_named_in_full()
+    fifteen_rows_fit_beside_the_longest_conflicts()
     the_largest_datagram_is_counted()
     memory_stops_growing()
     long_lists_leave_no_memory_behind()
