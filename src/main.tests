@@ -199,6 +199,43 @@ test "a path's count has bounds, and comes with the hosts that failed to report"
   })
 }
 
+test "a path's query string is part of it" {
+  with_fleet(["web1", "web2"], () => {
+    last = minutes_ago(1)
+    report("web1", age: 1, "10 0\n7 /s?q=é\n3 /s")
+    expect send("ann", "count /s?q=é minutes=1 until={last}")
+      == "ok minutes {last} {last}\nrequests 10\nmissing web2:1\ncount 7 7 /s?q=é\nend\n"
+  })
+}
+
+// Paths that would be confused if any were cut, decoded or tidied.
+fn lookalike_paths() -> List<Text> {
+  ascii = List.filled_by(94, at => "{Char(u8(33 + at))}")
+  var paths: List<Text> = ["/a", "/ab", "/%61", "/b/../a", "end", "minutes=1", "http://site/a"]
+  for mark in ascii + ["é", "É", "e\u{301}", "\u{a0}", "\u{feff}", "😀"] {
+    for path in [mark, "{mark}/a", "/a{mark}", "/a{mark}b", "/a{mark}{mark}b"] {
+      paths.push_unique(path)
+    }
+  }
+
+  paths + ["/".repeat(1023), "/".repeat(1024)]
+}
+
+test "each path that was reported has its own count, and is printed as it was sent" {
+  paths = lookalike_paths()
+  lines = List.filled_by(paths.size, at => "{at + 1} {paths[at]}")
+  with_server(() => {
+    report("web1", age: 1, "{paths.size * (paths.size + 1) / 2} 0\n{lines.join("\n")}")
+    leaders = ask("top limit=1000")
+    for at, path in paths {
+      row = "{at + 1} {lines[at]}"
+      expect ask("count {path}")[2..] == ["count {row}"]
+      expect ask("compare {path} {path}")[2..] == ["count {row}", "count {row}", "order overlap"]
+      expect leaders.has("{paths.size - at} certain {row}")
+    }
+  })
+}
+
 test "the window slides, and a clock that was wrong for a while loses nothing" {
   with_server(() => {
     report("web1", age: 1, "30 0\n30 /a")

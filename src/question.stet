@@ -1,6 +1,7 @@
 // What an operator can ask.
 import ./refusal { Refusal }
 import ./report { max_path_size }
+import ./request { Command }
 
 pub type SitePath = Text where it.size <= max_path_size
 pub type Topic = count(SitePath) | compare(SitePath, SitePath) | top | risers
@@ -11,6 +12,19 @@ pub type Limit = Int where 1 <= it <= 1000
 pub data Scope { minutes: Int = 5, until: Int? = none, limit: Limit = 10 } where minutes >= 1
 
 pub data Question { topic: Topic, scope: Scope }
+
+// The topic is the command's, and its paths are the first arguments, byte for byte.
+pub spec fn Topic.is_named_by(self, command: Command?, arguments: [[u8]]) -> Bool {
+  match self {
+    :count(path) => command == :count and arguments.size >= 1 and arguments[0] == path.bytes
+    :compare(left, right) => command == :compare
+      and arguments.size >= 2
+      and arguments[0] == left.bytes
+      and arguments[1] == right.bytes
+    :top => command == :top
+    :risers => command == :risers
+  }
+}
 
 pub fn parse_count(arguments: [[u8]]) -> Question fails Refusal {
   [path, ..] = arguments else fail :bad_arguments

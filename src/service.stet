@@ -83,6 +83,12 @@ pub fn Service.respond(edit self, datagram: [u8], now: ClockMinute) -> Text? {
       }
   }
 
+  // An answer is about exactly the paths that the datagram names.
+  claim before answer.to(read, _, _) {
+    request.parse(datagram) is some(asked)
+      and read.topic.is_named_by(asked.command, asked.arguments)
+  }
+
   // Whatever follows a known token, there's a reply. Silence would look like a lost datagram.
   claim if datagram.cut('\n').0.word_list().first() is some(word) and word.utf8() is some(first) {
     Access.identify(token: first) called
