@@ -413,6 +413,16 @@ test "the leaders come with bounds, and say which places are certain" {
   })
 }
 
+test "a ranking has ten rows by default" {
+  with_fleet(["web1", "web2"], () => {
+    list = List.filled_by(12, at => "{at + 1} /p{at + 1}").join("\n")
+    report("web1", age: 1, "78 0\n{list}")
+    rows = List.filled_by(10, at => "{at + 1} certain {12 - at} {12 - at} /p{12 - at}")
+    question = "{each("top", "risers")} minutes=1 until={minutes_ago(1)}"
+    expect ask(question)[2..] == rows + ["others 0 2"]
+  })
+}
+
 test "no leader is certain if a path that is on no list could be busier" {
   with_server(() => {
     for host in ["web1", "web2", "web3"] { report(host, age: 1, "19 9\n10 /{host}") }

@@ -26,6 +26,26 @@ pub spec fn Topic.is_named_by(self, command: Command?, arguments: [[u8]]) -> Boo
   }
 }
 
+// The number in the last option that has this name.
+pub spec fn option_value(options: [[u8]], name: [u8]) -> Int? {
+  last = try options.last()
+  if last.cut('=').0 == name { return last.cut('=').1?.parse_digits(10) }
+  option_value(options[..options.size - 1], name)
+}
+
+// The defaults here are the protocol's, and not the code's.
+pub spec fn Scope.is_set_by(self, options: [[u8]]) -> Bool {
+  @minutes == (option_value(options, "minutes") else 5)
+    and @until == option_value(options, "until")
+    and @limit == (option_value(options, "limit") else 10)
+}
+
+// The arguments that follow a command's paths.
+pub spec fn options_of(command: Command?, arguments: [[u8]]) -> [[u8]] {
+  paths = if command == :count { 1 } else if command == :compare { 2 } else { 0 }
+  arguments[min(paths, arguments.size)..]
+}
+
 pub fn parse_count(arguments: [[u8]]) -> Question fails Refusal {
   [path, ..] = arguments else fail :bad_arguments
   Question { topic: :count(parse_path(path)), scope: parse_scope(arguments[1..]) }
@@ -47,8 +67,12 @@ fn parse_path(word: [u8]) -> SitePath fails Refusal {
 
 // Each option is NAME=NUMBER.
 fn parse_scope(options: [[u8]], has_limit: Bool = false) -> Scope fails Refusal {
+  claim if succeeds { result.is_set_by(options) }
+
   var scope = Scope {}
-  for option in options {
+  for at, option in options {
+    invariant scope.is_set_by(options[..at])
+
     (name, digits) = option.cut('=')
     number = digits?.parse_digits(10) else fail :bad_arguments
     value = Int.of(number) else fail :bad_arguments

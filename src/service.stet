@@ -83,10 +83,11 @@ pub fn Service.respond(edit self, datagram: [u8], now: ClockMinute) -> Text? {
       }
   }
 
-  // An answer is about exactly the paths that the datagram names.
+  // An answer is about exactly the paths that the datagram names, and follows its options.
   claim before answer.to(read, _, _) {
     request.parse(datagram) is some(asked)
       and read.topic.is_named_by(asked.command, asked.arguments)
+      and read.scope.is_set_by(question.options_of(asked.command, asked.arguments))
   }
 
   // Whatever follows a known token, there's a reply. Silence would look like a lost datagram.
