@@ -1,6 +1,6 @@
 // What an operator can ask.
 import ./refusal { Refusal }
-import ./report { max_path_size }
+import ./report { Report, max_path_size }
 import ./request { Command }
 
 pub type SitePath = Text where it.size <= max_path_size
@@ -46,6 +46,39 @@ pub spec fn options_of(command: Command?, arguments: [[u8]]) -> [[u8]] {
   arguments[min(paths, arguments.size)..]
 }
 
+spec fn is_reportable(word: [u8]) -> Bool { word.utf8() is some(path) and report.is_path(path) }
+
+spec fn are_options(options: [[u8]], has_limit: Bool) -> Bool {
+  every option in options {
+    name = option.cut('=').0
+    option.cut('=').1?.parse_digits(10) is some(value)
+      and ((name == "minutes" and value >= 1)
+        or name == "until"
+        or (name == "limit" and has_limit and 1 <= value <= 1000))
+  }
+}
+
+// The words are a question, by the protocol.
+pub spec fn is_well_formed(command: Command?, arguments: [[u8]]) -> Bool {
+  options = options_of(command, arguments)
+  known = command else return false
+  match known {
+    :count => arguments is [path, ..] and is_reportable(path) and are_options(options, false)
+    :compare => arguments is [left, right, ..]
+      and is_reportable(left)
+      and is_reportable(right)
+      and are_options(options, false)
+    :top | :risers => are_options(options, true)
+    :now | :report => false
+  }
+}
+
+// Any path that a host can report can be asked about.
+pub proof fn reported_paths_can_be_named(sent: Report, left: Text, right: Text) {
+  require sent.counts.has(left), sent.counts.has(right)
+  claim is_well_formed(:count, [left.bytes]) and is_well_formed(:compare, [left.bytes, right.bytes])
+}
+
 pub fn parse_count(arguments: [[u8]]) -> Question fails Refusal {
   [path, ..] = arguments else fail :bad_arguments
   Question { topic: :count(parse_path(path)), scope: parse_scope(arguments[1..]) }
@@ -67,6 +100,7 @@ fn parse_path(word: [u8]) -> SitePath fails Refusal {
 
 // Each option is NAME=NUMBER.
 fn parse_scope(options: [[u8]], has_limit: Bool = false) -> Scope fails Refusal {
+  claim succeeds == are_options(options, has_limit)
   claim if succeeds { result.is_set_by(options) }
 
   var scope = Scope {}

@@ -17,6 +17,7 @@ pub type Report {
   claim @cutoff <= @total
   claim @counts.entry_list().sum(entry => entry.value) <= @total
   claim every path, count in @counts { count <= @total and path.size <= max_path_size }
+  claim every path, _ in @counts { is_path(path) }
 
 // The fewest and the most requests that the host can have had for a path.
 pub spec fn Report.least(self, path: Text) -> Int { @counts.get(path) else 0 }

@@ -12,6 +12,9 @@ pub fn parse(datagram: [u8]) -> Request? {
   claim if result is some(asked) {
     asked.arguments.size == max(head.size - 2, 0)
       and asked.token == head[0]
+      and (every command: Command {
+        (asked.command == command) == (head.size > 1 and head[1] == command.name)
+      })
       and every at, argument in asked.arguments { argument == head[2 + at] }
       and asked.body == (datagram.cut('\n').1 else [])
   }

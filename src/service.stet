@@ -83,6 +83,15 @@ pub fn Service.respond(edit self, datagram: [u8], now: ClockMinute) -> Text? {
       }
   }
 
+  // An operator's question is put to the collector if it's well formed, and only then.
+  claim after Access.identify(_, _) returned some(:operator) {
+    if request.parse(datagram) is some(asked) {
+      (answer.to called)
+        == (question.is_well_formed(asked.command, asked.arguments)
+          and asked.body.trim().is_empty())
+    }
+  }
+
   // An answer is about exactly the paths that the datagram names, and follows its options.
   claim before answer.to(read, _, _) {
     request.parse(datagram) is some(asked)
