@@ -6,42 +6,37 @@
   tokens are the fleet.
 - The spec asks for fixed memory and doesn't mention saving. Nothing is saved, so after a restart
   every host is named as missing for the earlier minutes, until it sends those reports again.
-- The spec doesn't mention the clock. Minutes that are a multiple of `history` + 1 apart share
-  their memory, so if reports arrive on both sides of a jump in the clock, one minute has to go.
-  The other rules say which. Its hosts are then named as missing, as after a restart.
-- Should `risers` count only the hosts that reported in both windows? Today it counts every report,
-  so a steady path can be `1 certain` after an outage or a restart. The hosts are named, but not the
-  window that they missed. Leaving them out would take memory for each host's own counts.
-- Should a long ranking be allowed to hold up reports? Today `top` and `risers` merge their whole
-  window at once, however long that takes (README.md has figures), and hosts have to send again. A
-  limit on a ranking's minutes would bound that pause, and the memory that it takes.
 
 ## Rules that must always hold
 1. For the reports received, a path's true count always lies within its stated bounds, even if no
    host listed it, or the collector had to forget it.
 2. One path is declared ahead of another only when their bounds don't overlap.
 3. Hosts that failed to report are named with the answer.
-4. A report that arrives twice is counted once. One that is only sent again changes no answer, and
-   is never called a conflict.
+4. A report that arrives twice is counted once. While its minute is kept, one that is only sent
+   again changes no answer, and is never called a conflict.
 5. Memory is fixed, however many different paths are reported and however long the server runs.
 6. No datagram can crash the server.
 7. If a host sent two different reports for a minute, every answer that covers that minute names the
    host. That lasts as long as the minute is kept, and README.md gives the odds of missing one.
+8. An answer is about exactly the paths that were asked for.
 
 ## Other rules
-- When a minute is lost to a restart or erased, so are its conflicts. Each host's next report for
-  that minute is then its first.
 - A path that is listed with a count of 0 is part of its report, so a report without it differs.
 - Reports are taken in any order, for any minute in the history and for the current one, since a
   host's clock may be a little fast.
+- Minutes that are a multiple of `history` + 1 apart share their memory. So a report that is dated
+  by a wrong clock may erase another minute, whose hosts are then named as missing.
 - A minute that was replaced by the one `history` + 1 later stays `too_old` if the clock steps
   back, unless it becomes the current or the last finished minute. In every other case, a report
   that is counted erases the minute that shared its memory.
+- When a minute is erased or lost to a restart, so are its conflicts. Each host's next report for
+  that minute is then its first.
 - A report is refused whole if it lists a path twice, if its counts and its cutoff add up to more
   than its total, or if it leaves requests out and has a cutoff of 0.
 - A host that served nothing still has to report, with a total of 0, or it's named as missing.
-- Paths are compared byte for byte. A question's first words are always its paths, so
-  `compare /a minutes=60` compares /a with a path called `minutes=60`.
+- Paths are compared byte for byte, and any that a host can report can be asked about. A question's
+  first words are always its paths, so `compare /a minutes=60` compares /a with a path called
+  `minutes=60`.
 - The default window is 5 minutes even if `history` is shorter, so with a short history a question
   has to give `minutes`.
 - If a question repeats an option, the last one counts.
@@ -49,8 +44,12 @@
 - Rows with the same lower bound are sorted by upper bound, highest first, and then by path.
 - `risers` ranks by growth in requests, and not by percentage. A path has surely risen only if its
   lower bound is above 0, and those that fell come last, with negative numbers.
+- `risers` counts every report that it holds, even from a host that missed one of the windows. So a
+  steady path can be `1 certain` after an outage. The host is named, but not the window it missed.
 - A rank's best place counts only the rows that are surely ahead. So a path that fell can be `1+`
   among the risers, though every path that nobody asked for did better.
+- `top` and `risers` merge their whole window at once. A long one may hold up reports, and hosts
+  then send them again.
 - A window that reaches outside the history is refused, and never shortened.
 - An answer of over 65,507 bytes is refused as `too_large`. A limit of 15 or less always fits.
 - The server doesn't start unless one answer can name the whole fleet. That allows 48,000 bytes,

@@ -131,6 +131,9 @@ Of every datagram:
 - A conflict marks that host's minute and changes no count. Nothing but a first report or a conflict
   changes what's stored. Of the minutes that are less than `history` from the clock's, a report
   changes only its own, and clears no conflict.
+- An operator's question is taken if it's well formed, and only then. It may name any path that a
+  host can report. It's read with exactly the command, the paths and the options that it gives, and
+  the defaults above for the rest. Its answer is about those paths and that window.
 - If its first word is a known token, it gets a reply.
 - Only an operator's token gets an answer. Any other reply is the minute, a receipt or one of the
   fixed refusals, and a stranger's is shorter than its request.
@@ -140,11 +143,11 @@ Of every datagram:
 
 ## What's only tested
 
-- Reading a request's command, a report's list and counts, and a question's options. A report's
-  numbers and paths are checked as each one arrives.
+- Reading a report's list and counts, and which characters a path may have. A report's numbers and
+  paths are checked as each one arrives.
 - That different reports have different fingerprints.
 - Printing an answer, which includes picking the hosts for `conflicts`, and sending each reply to
-  whoever asked.
+  whoever asked. So is the rule that a limit of 15 always fits.
 - Reading the settings and the clock, and looking a token up, which a library does.
 - That the choice of refusal tells a host or a stranger nothing about the counts.
 - The memory and the time that the process really takes, and the largest sizes, in test/load.py.
