@@ -104,9 +104,7 @@ fn parse_scope(options: [[u8]], has_limit: Bool = false) -> Scope fails Refusal 
   claim if succeeds { result.is_set_by(options) }
 
   var scope = Scope {}
-  for at, option in options {
-    invariant scope.is_set_by(options[..at])
-
+  for option in options {
     (name, digits) = option.cut('=')
     number = digits?.parse_digits(10) else fail :bad_arguments
     value = Int.of(number) else fail :bad_arguments
