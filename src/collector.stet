@@ -335,7 +335,14 @@ pub fn Collector.summarize(self, window: Window) -> Summary {
     }
 
     slot = @slots[@slot_for(number)]
-    if slot.number == number { merged.merge(slot.summary) }
+    if slot.number != number { continue }
+
+    // Without this step, it takes a long search to show that only listed paths are kept.
+    prove every path: Text {
+      not slot.summary.keeps(path) or minute.is_listed(@reports(number), path)
+    }
+
+    merged.merge(slot.summary)
   }
 
   merged
