@@ -9,16 +9,23 @@
 
 ## Rules that must always hold
 1. For the reports received, a path's true count always lies within its stated bounds, even if no
-   host listed it, or the collector had to forget it.
-2. One path is declared ahead of another only when their bounds don't overlap.
-3. Hosts that failed to report are named with the answer.
+   host listed it, or the collector had to forget it. So does each host's count in `where`.
+2. One path or host is declared ahead of another only when their bounds don't overlap.
+3. Hosts that failed to report are named with the answer. With `hosts=`, those are the chosen ones.
 4. A report that arrives twice is counted once. While its minute is kept, one that is only sent
    again changes no answer, and is never called a conflict.
-5. Memory is fixed, however many different paths are reported and however long the server runs.
+5. The settings and the fleet fix the memory, however many different paths are reported and however
+   long the server runs.
 6. No datagram can crash the server.
-7. If a host sent two different reports for a minute, every answer that covers that minute names the
-   host. That lasts as long as the minute is kept, and README.md gives the odds of missing one.
+7. If a host sent two different reports for a minute, every answer that covers that host and minute
+   names the host. That lasts as long as the minute is kept, and README.md gives the odds of missing
+   one.
 8. An answer is about exactly the paths that were asked for.
+9. If each host's traffic is the same in both windows, minute for minute, `risers paired=yes` never
+   shows a path as surely risen or fallen, whichever reports were lost.
+10. A host that wasn't chosen has no effect on an answer's counts.
+11. `hosts=`, `paired=yes` and `where` answer from the hosts' own lists alone, with exactly the bounds
+    that those allow. `--host-paths` changes no other answer, and `--paths` changes none of these.
 
 ## Other rules
 - A path that is listed with a count of 0 is part of its report, so a report without it differs.
@@ -29,8 +36,9 @@
 - A minute that was replaced by the one `history` + 1 later stays `too_old` if the clock steps
   back, unless it becomes the current or the last finished minute. In every other case, a report
   that is counted erases the minute that shared its memory.
-- When a minute is erased or lost to a restart, so are its conflicts. Each host's next report for
-  that minute is then its first.
+- When a minute is erased or lost to a restart, so are its conflicts and the hosts' own lists. Each
+  host's next report for that minute is then its first. The report that erases a minute may come
+  from any host, chosen or not, but only if the server's clock has been wrong.
 - A report is refused whole if it lists a path twice, if its counts and its cutoff add up to more
   than its total, or if it leaves requests out and has a cutoff of 0.
 - A host that served nothing still has to report, with a total of 0, or it's named as missing.
@@ -39,13 +47,23 @@
   `minutes=60`.
 - The default window is 5 minutes even if `history` is shorter, so with a short history a question
   has to give `minutes`.
-- If a question repeats an option, the last one counts.
+- If a question repeats an option, the last one counts. The earlier ones still have to be well
+  formed, but an earlier `hosts=` needn't match any host.
+- A question with several faults is refused for the first of these: its form, `not_kept`,
+  `unknown_host`, and its window.
+- Items of `hosts=` are compared with names byte for byte, and only a `*` at the end is special. So
+  a name that has a comma, or ends in `*`, can only be chosen by a prefix.
+- A host in conflict still has a counted report, which `hosts=` and `where` use.
 - Bounds that only touch do overlap, so neither of two tied paths is ahead.
-- Rows with the same lower bound are sorted by upper bound, highest first, and then by path.
+- Rows with the same lower bound are sorted by upper bound, highest first, and then by path or
+  host.
 - `risers` ranks by growth in requests, and not by percentage. A path has surely risen only if its
   lower bound is above 0, and those that fell come last, with negative numbers.
-- `risers` counts every report that it holds, even from a host that missed one of the windows. So a
-  steady path can be `1 certain` after an outage. The host is named, but not the window it missed.
+- Without `paired=yes`, `risers` counts every report that it holds, even from a host that missed one
+  of the windows. So a steady path can be `1 certain` after an outage. The host is named, but not
+  the window it missed.
+- `where` ranks a host by the reports that it has, even if it missed some of the window. A host
+  whose lower bound is 0 is never `certain`, since it doesn't beat `others 0 0`.
 - A rank's best place counts only the rows that are surely ahead. So a path that fell can be `1+`
   among the risers, though every path that nobody asked for did better.
 - `top` and `risers` merge their whole window at once. A long one may hold up reports, and hosts
