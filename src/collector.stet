@@ -27,6 +27,7 @@ pub type Collector {
   pub readonly hosts: List<Text>,
   pub readonly history: History,
   pub readonly capacity: Size,
+  pub readonly host_paths: Size,
   slots: List<Minute>,
 }
   // Memory is fixed.
@@ -34,7 +35,9 @@ pub type Collector {
   claim every slot in @slots {
     slot.summary.size() <= @capacity and slot.statuses.size == @hosts.size
   }
-  claim every slot in @slots { slot.capacity == @capacity }
+  claim every slot in @slots {
+    slot.capacity == @capacity and slot.host_paths == @host_paths
+  }
 
 // The stored paths are limited in bytes too. The 1,024 is the protocol's, and not the code's.
 pub proof fn stored_bytes_are_limited(collector: Collector) {
@@ -42,16 +45,30 @@ pub proof fn stored_bytes_are_limited(collector: Collector) {
     <= (collector.history + 1) * collector.capacity * 1024
 }
 
-// `capacity` is the number of paths to keep for each minute.
-pub fn Collector.new(take hosts: List<Text>, history: History, capacity: Size) -> Collector {
+// So are the hosts' own lists, of which a minute has at most one for each host.
+pub proof fn lists_are_limited(collector: Collector) {
+  claim every slot in collector.slots {
+    every host, list in slot.lists {
+      0 <= host < collector.hosts.size and list.path_bytes() <= collector.host_paths * 1024
+    }
+  }
+}
+
+// `capacity` is the number of paths to keep for each minute, and `host_paths` for each report.
+pub fn Collector.new(
+  take hosts: List<Text>,
+  history: History,
+  capacity: Size,
+  host_paths: Size = 0,
+) -> Collector {
   require hosts.size <= max_hosts
   claim every number: Int { result.reports(number) == [] }
   claim every host in 0..hosts.size {
     every number: Int { not result.has_conflict(host, number) }
   }
 
-  slots = List.filled(history + 1, Minute(0, hosts.size, capacity))
-  Collector { hosts, history, capacity, slots }
+  slots = List.filled(history + 1, Minute(0, hosts.size, capacity, host_paths))
+  Collector { hosts, history, capacity, host_paths, slots }
 }
 
 fn Collector.slot_for(self, number: Int) -> Int { number.floor_mod(@history + 1) }
@@ -71,12 +88,19 @@ pub spec fn Collector.has_conflict(self, host: Int, number: Int) -> Bool {
   slot.number == number and slot.statuses.get(host) == :in_conflict
 }
 
+// A host's own list for a minute, if its report was counted and lists are kept.
+pub fn Collector.list(self, host: Int, number: Int) -> read Summary? {
+  slot = @slots[@slot_for(number)]
+  if slot.number == number { slot.lists.get(host) } else { none }
+}
+
 // The two hold the same reports and the same counts, and can differ only in their conflicts.
 pub spec fn Collector.has_same_counts(self, other: Collector) -> Bool {
   @slots.size == other.slots.size and every at, slot in @slots {
     slot.number == other.slots[at].number
       and identical(slot.reports, other.slots[at].reports)
       and identical(slot.summary, other.slots[at].summary)
+      and identical(slot.lists, other.slots[at].lists)
   }
 }
 
@@ -98,6 +122,7 @@ pub fn Collector.accept(
   require host < @hosts.size
   claim succeeds == (number <= now and not (old self).has_expired(number, now))
   claim @hosts == old @hosts and @history == old @history and @capacity == old @capacity
+  claim @host_paths == old @host_paths
 
   // A host's first report for a minute is counted, and no other changes any count.
   claim if succeeds { (result != :counted) == (old self).has_report(host, number) }
@@ -144,7 +169,7 @@ pub fn Collector.accept(
     was_reused =
       slot.number == number + @history + 1 and slot.statuses.any(status => status != :absent)
     if was_reused and number < now - 1 { fail :too_old }
-    slot = Minute(number, @hosts.size, @capacity)
+    slot = Minute(number, @hosts.size, @capacity, @host_paths)
   }
 
   if slot.statuses[host] == :absent {

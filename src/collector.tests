@@ -89,3 +89,22 @@ test "a window can't reach outside the history" {
   expect collector.window(last: Int.min_value(), size: 9, now: 100) fails :too_old
   expect collector.window(last: 101, size: 1, now: 100) fails :in_future
 }
+
+test "a host's own list is from its first report, and lasts as long as its minute" {
+  var collector = Collector(["a", "b"], history: 3, capacity: 1, host_paths: 2)
+  _ = collector.accept(0, 99, listing([("/x", 5), ("/y", 4), ("/z", 3)]), now: 100)
+  expect collector.accept(0, 99, listing([("/x", 5), ("/y", 4)], cutoff: 3), now: 100) == :conflict
+  expect collector.accept(0, 99, listing([("/y", 9)]), now: 100) == :conflict
+  expect collector.list(0, 99)?.bounds("/y") == between(4, 4)
+  expect collector.list(0, 99)?.bounds("/z") == between(0, 3)
+  expect collector.list(1, 99) is none and collector.list(0, 103) is none
+
+  _ = collector.accept(1, 103, listing([]), now: 104)
+  expect collector.list(0, 99) is none and collector.list(0, 103) is none
+}
+
+test "by default, no host's own list is kept" {
+  var collector = two_hosts()
+  _ = collector.accept(0, 99, listing([("/x", 5)]), now: 100)
+  expect collector.list(0, 99) is none
+}

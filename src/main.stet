@@ -18,12 +18,14 @@ import ./service { Service }
 const max_request_size = 65_536
 
 type Capacity = Int where 1 <= it <= 100_000
+type HostPaths = Int where 0 <= it <= 1000
 
 // Merges hosts' top lists. HOST_TOKENS and OPERATOR_TOKENS each hold NAME:TOKEN,NAME:TOKEN,...
 data Options is cli.Cli {
-  listen: net.Address,     // where datagrams arrive
-  history: History = 120,  // how many finished minutes to keep
-  paths: Capacity = 1000,  // how many paths to keep for each minute
+  listen: net.Address,        // where datagrams arrive
+  history: History = 120,     // how many finished minutes to keep
+  paths: Capacity = 1000,     // how many paths to keep for each minute
+  host_paths: HostPaths = 0,  // how many paths to keep from each host's report
 }
 
 fn current_minute() -> ClockMinute { Clock.now().seconds().floor_div(60) }
@@ -36,7 +38,7 @@ fn new_service(options: Options) -> Service {
     fail config.exit_error(2, "the hosts' names wouldn't all fit in one answer")
   }
 
-  Service { callers, state: Collector(hosts, options.history, options.paths) }
+  Service { callers, state: Collector(hosts, options.history, options.paths, options.host_paths) }
 }
 
 // Returns once the task is canceled or the socket fails.

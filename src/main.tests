@@ -173,6 +173,16 @@ test "if the server starts, every caller that was listed can call, and every hos
   expect has_started == (odd.size >= 16 and is_plain and between == :comma)
 }
 
+test "--host-paths is from 0 to 1,000" {
+  paths = each(-1, 0, 1000, 1001)
+  settings = ["HOST_TOKENS={tokens(["web1"])}", "OPERATOR_TOKENS={tokens(["ann"])}"]
+  scenarios.run(main, autostart: false, settings: settings, () => {
+    server = start_command("--listen 127.0.0.1:8090 --host-paths {paths}")
+    scenarios.wait(1s)
+    expect server.exit_code() == if 0 <= paths <= 1000 { none } else { 2 }
+  })
+}
+
 test "SIGTERM stops the server cleanly" {
   with_server(() => {
     since = checkpoint()

@@ -1,4 +1,4 @@
-// The reports for one minute, merged.
+// The reports for one minute, merged, and each host's own list.
 import ./report { Report, max_count }
 import ./summary { Summary }
 
@@ -41,10 +41,13 @@ pub spec fn fits(reports: [Received], capacity: Int) -> Bool {
 
 // `number` counts minutes from 1970, and `capacity` is the number of paths to keep. The reports
 // themselves are kept only in proofs. Each host has a status, and its counted report's fingerprint.
+// Unless `host_paths` is 0, `lists` has that many paths from each counted report, by host.
 pub type Minute {
   pub readonly number: Int,
   pub readonly capacity: Size,
+  pub readonly host_paths: Size,
   pub readonly summary: Summary,
+  pub readonly lists: Map<Int, Summary>,
   pub readonly statuses: List<Status>,
   pub readonly fingerprints: List<u64>,
   pub readonly reports: ProofOnly<List<Received>>,
@@ -78,20 +81,38 @@ pub type Minute {
   claim @fingerprints.size == @statuses.size
   claim every each in @reports { @fingerprints.get(each.host) == each.report.fingerprint() }
 
+  // Each list comes from its host's counted report, and from nothing else.
+  claim every host: Int {
+    @lists.has(host) == (@host_paths > 0 and (@statuses.get(host) else :absent) != :absent)
+  }
+
+  claim every each in @reports {
+    if @lists.get(each.host) is some(list) { list.is_busiest_of(each.report, @host_paths) }
+  }
+
+  claim every _, list in @lists { list.size() <= @host_paths and list.total <= max_count }
+
   claim @reports.size == @statuses.count(status => status != :absent)
   claim @summary.total == requests(@reports)
   claim @statuses.size <= max_hosts
   claim @summary.total <= @statuses.count(status => status != :absent) * max_count
 
-pub fn Minute.new(number: Int, hosts: Size, capacity: Size) -> Minute {
+pub fn Minute.new(number: Int, hosts: Size, capacity: Size, host_paths: Size) -> Minute {
   require hosts <= max_hosts
   claim result.number == number and result.capacity == capacity and result.statuses.size == hosts
-  claim result.reports == [] and result.summary.size() == 0
+  claim result.reports == [] and result.summary.size() == 0 and result.host_paths == host_paths
   claim every status in result.statuses { status == :absent }
 
-  statuses = List.filled(hosts, Status.absent)
-  fingerprints = List.filled(hosts, u64(0))
-  Minute { number, capacity, summary: Summary(), statuses, fingerprints, reports: proof_only([]) }
+  Minute {
+    number,
+    capacity,
+    host_paths,
+    summary: Summary(),
+    lists: Map(),
+    statuses: List.filled(hosts, Status.absent),
+    fingerprints: List.filled(hosts, u64(0)),
+    reports: proof_only([]),
+  }
 }
 
 pub fn Minute.add(edit self, host: Size, report: Report) {
@@ -103,10 +124,12 @@ pub fn Minute.add(edit self, host: Size, report: Report) {
   }
 
   claim @capacity == old @capacity and @summary.size() <= @capacity
+  claim @host_paths == old @host_paths
 
   @summary.merge(Summary.of(report))
   proof nothing_to_forget(@summary, @reports, Received { host, report }, @capacity)
   @summary.shrink(@capacity)
+  if @host_paths > 0 { @lists[host] = Summary.of_busiest(report, @host_paths) }
   @statuses[host] = :reported
   @fingerprints[host] = report.fingerprint()
   @reports = proof_only(@reports + [Received { host, report }])

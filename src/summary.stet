@@ -62,6 +62,45 @@ pub fn Summary.of(report: Report) -> Summary {
   Summary { total: report.total, ceiling: report.cutoff, tallies }
 }
 
+// It has the report's total, and the counts of its `limit` busiest paths. Ties go to the first
+// path. The ceiling is the larger of the report's cutoff and the highest count that was dropped.
+pub spec fn Summary.is_busiest_of(self, report: Report, limit: Int) -> Bool {
+  opaque
+
+  @total == report.total
+    and @size() == min(limit, report.counts.size)
+    and (every path, tally in @tallies {
+      report.counts.get(path) == tally.lower and @upper(path) == tally.lower
+    })
+    and (every dropped, count in report.counts {
+      @keeps(dropped)
+        or (count <= @ceiling and every path, tally in @tallies {
+          tally.lower > count or (tally.lower == count and path < dropped)
+        })
+    })
+    and @ceiling >= report.cutoff
+    and (@ceiling == report.cutoff
+      or any dropped, count in report.counts { not @keeps(dropped) and @ceiling == count })
+}
+
+// A host's own list, which is its report cut down to `limit` paths.
+pub fn Summary.of_busiest(report: Report, limit: Size) -> Summary {
+  claim result.is_busiest_of(report, limit)
+
+  var entries = report.counts.entry_list()
+  kept = min(limit, entries.size)
+  sort_first(edit entries, kept + 1, (a, b) => (b.value, a.key[..]) < (a.value, b.key[..]))
+  ceiling = max(report.cutoff, entries.get(kept)?.value else 0)
+
+  var tallies = Map<Text, Tally>()
+  tallies.reserve(kept)
+  for entry in entries[..kept] {
+    tallies[entry.key] = Tally { lower: entry.value, surplus: entry.value - ceiling }
+  }
+
+  Summary { total: report.total, ceiling, tallies }
+}
+
 // The number of paths that it stores.
 pub fn Summary.size(self) -> Size { @tallies.size }
 

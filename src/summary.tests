@@ -45,3 +45,18 @@ test "a steady path outlasts a flood of paths that are each seen once" {
 
   expect summary.bounds("/steady") == between(1000, 1000)
 }
+
+test "a host's own list has its busiest paths, and a tie goes to the first in byte order" {
+  report = listing([("/d", 2), ("/é", 6), ("/c", 6), ("/Z", 6), ("/a", 10)], cutoff: 1)
+  list = Summary.of_busiest(report, 3)
+  expect list.total == 31 and list.size() == 3
+  expect list.bounds("/a") == between(10, 10)
+  expect list.bounds(each("/Z", "/c")) == between(6, 6)
+  expect list.bounds(each("/é", "/d", "/unlisted")) == between(0, 6)
+}
+
+test "its cutoff is the larger of the report's and the highest count dropped" {
+  (cutoff, limit, expected) = each((1, 1, 6), (1, 2, 2), (1, 3, 1), (1, 1000, 1), (7, 1, 7))
+  list = Summary.of_busiest(listing([("/b", 6), ("/c", 2), ("/a", 10)], cutoff), limit)
+  expect list.ceiling == expected and list.size() == min(limit, 3)
+}
