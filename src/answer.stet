@@ -2,17 +2,30 @@
 part truth
 
 import ./bounds { Bounds, Entry, Order }
+import ./choice
 import ./collector { Absence, ClockMinute, Collector, Window }
 import ./measure { Measure }
+import ./minute { Received }
 import ./question { Question, Topic }
 import ./ranking { Ranking }
 import ./refusal { Refusal }
+import ./selection { Selection }
+import ./source { Source }
 import ./summary { Summary }
 
 pub type Findings = count(Entry) | compare(Entry, Entry, Order) | top(Ranking) | risers(Ranking)
 
-// `requests` is the total of the window's reports.
-pub data Answer { window: Window, requests: Int, missing: List<Absence>, findings: Findings }
+// `requests` is the total of the reports that are `used`. `hosts` says how many were `chosen`, if
+// the question made a choice.
+pub data Answer {
+  window: Window,
+  requests: Int,
+  missing: List<Absence>,
+  hosts: Int?,
+  findings: Findings,
+  chosen: ProofOnly<List<Int>>,
+  used: ProofOnly<Selection>,
+}
 
 pub spec fn Findings.are_about(self, topic: Topic) -> Bool {
   match topic {
@@ -23,25 +36,9 @@ pub spec fn Findings.are_about(self, topic: Topic) -> Bool {
   }
 }
 
-// The bounds admit every count for the path that the window's reports allow.
-pub spec fn admits_count(bounds: Bounds, state: Collector, window: Window, path: Text) -> Bool {
-  bounds.lower <= state.least(window, path) and state.most(window, path) <= bounds.upper
-}
-
-// The bounds admit every rise that the reports allow, from the window's first `minutes` minutes to
-// its last.
-pub spec fn admits_rise(
-  bounds: Bounds,
-  state: Collector,
-  window: Window,
-  minutes: Int,
-  path: Text,
-) -> Bool {
-  if minutes < 1 or window.end - window.first != 2 * minutes { return false }
-  earlier = window.head(minutes)
-  later = window.tail(minutes)
-  bounds.lower <= state.least(later, path) - state.most(earlier, path)
-    and state.most(later, path) - state.least(earlier, path) <= bounds.upper
+// The bounds admit every count or rise for the path that the reports allow.
+pub spec fn admits(bounds: Bounds, reported: Measure, path: Text) -> Bool {
+  bounds.lower <= reported.least(path) and reported.most(path) <= bounds.upper
 }
 
 // The paths that are named, each with its bounds.
@@ -62,9 +59,7 @@ pub spec fn Findings.ranking(self) -> Ranking? {
 
 // What an answer's bounds are about.
 pub spec fn Answer.measure(self, state: Collector) -> Measure {
-  if @findings is not :risers(_) { return Measure { state, later: @window, earlier: none } }
-  half = (@window.end - @window.first + 1) / 2
-  Measure { state, later: @window.tail(half), earlier: @window.head(half) }
+  Measure { state, later: @used.later, earlier: @used.earlier }
 }
 
 // The reports allow both ends of each row's bounds.
@@ -108,46 +103,56 @@ pub spec fn hides_nothing_large(ranked: Ranking, reported: Measure, limit: Int) 
 }
 
 pub fn to(asked: Question, state: Collector, now: ClockMinute) -> Answer fails Refusal {
-  // The answer is to the question that was asked, and is given whenever the history allows.
+  // The answer is to the question that was asked, and is given whenever the settings allow.
   spec last = asked.scope.until else (now - 1)
   spec first = last + 1 - asked.scope.minutes * (if asked.topic is :risers { 2 } else { 1 })
-  claim succeeds == (now - state.history <= first and last <= now)
+  claim succeeds
+    == (now - state.history <= first
+      and last <= now
+      and (state.host_paths > 0 or not asked.needs_lists())
+      and choice.is_known(state.hosts, asked.scope.hosts))
+
   claim if succeeds {
     result.window.first == first and result.window.end == last + 1
   }
 
   claim if succeeds { result.findings.are_about(asked.topic) }
 
-  claim if succeeds { result.requests == state.requests(result.window) }
-  claim if succeeds { state.are_absences(result.window, result.missing) }
-  claim if succeeds and result.findings is :count(entry) {
-    admits_count(entry.bounds, state, result.window, entry.path)
+  // It covers the chosen hosts, and no others.
+  claim if succeeds {
+    choice.are_chosen(result.chosen, state.hosts, asked.scope.hosts)
+  }
+
+  claim if succeeds {
+    result.used.is_for(asked, state, result.chosen, result.window)
+  }
+
+  claim if succeeds {
+    state.are_absences(result.chosen, result.window, result.missing)
+  }
+
+  claim if succeeds { result.requests == result.measure(state).requests() }
+  claim if succeeds {
+    if asked.scope.hosts is none {
+      result.hosts is none
+    } else {
+      result.hosts == result.chosen.size
+    }
+  }
+
+  claim if succeeds {
+    every row in result.findings.rows() { admits(row.bounds, result.measure(state), row.path) }
+  }
+
+  claim if succeeds and result.findings.ranking() is some(ranked) {
+    every path: Text {
+      ranked.shows(path) or admits(ranked.others, result.measure(state), path)
+    }
   }
 
   claim if succeeds and result.findings is :compare(left, right, order) {
-    admits_count(left.bounds, state, result.window, left.path)
-      and admits_count(right.bounds, state, result.window, right.path)
-      and (order == :ahead) == (left.bounds.lower > right.bounds.upper)
+    (order == :ahead) == (left.bounds.lower > right.bounds.upper)
       and (order == :behind) == (right.bounds.lower > left.bounds.upper)
-  }
-
-  claim if succeeds and result.findings is :top(ranked) {
-    (every leader in ranked.leaders {
-      admits_count(leader.bounds, state, result.window, leader.path)
-    })
-      and every path: Text {
-        ranked.shows(path) or admits_count(ranked.others, state, result.window, path)
-      }
-  }
-
-  claim if succeeds and result.findings is :risers(ranked) {
-    (every leader in ranked.leaders {
-      admits_rise(leader.bounds, state, result.window, asked.scope.minutes, leader.path)
-    })
-      and every path: Text {
-        ranked.shows(path)
-          or admits_rise(ranked.others, state, result.window, asked.scope.minutes, path)
-      }
   }
 
   // If no path had to be forgotten, the bounds are exactly what the reports allow.
@@ -175,13 +180,14 @@ pub fn to(asked: Question, state: Collector, now: ClockMinute) -> Answer fails R
 
   // They're the strongest of the paths that are stored, and as many as the limit allows.
   claim if succeeds and result.findings is :top(ranked) {
-    ranked.has_strongest(state.summarize(result.window).estimates(), asked.scope.limit)
+    ranked.has_strongest(result.used.later.summarize(state).estimates(), asked.scope.limit)
   }
 
-  claim if succeeds and result.findings is :risers(ranked) {
-    before = state.summarize(result.window.head(asked.scope.minutes))
-    after = state.summarize(result.window.tail(asked.scope.minutes))
-    ranked.has_strongest(after.rises_since(before), asked.scope.limit)
+  claim if succeeds
+      and result.findings is :risers(ranked)
+      and result.used.earlier is some(earlier) {
+    after = result.used.later.summarize(state)
+    ranked.has_strongest(after.rises_since(earlier.summarize(state)), asked.scope.limit)
   }
 
   // What is stored could be the wrong paths, so the reports have to bear the ranking out too.
@@ -196,28 +202,31 @@ pub fn to(asked: Question, state: Collector, now: ClockMinute) -> Answer fails R
   // Reports wait while a question is answered, so only a ranking may merge a window's paths.
   claim asked.topic is :top | :risers or Summary.merge never called
 
+  if asked.needs_lists() and state.host_paths == 0 { fail :not_kept }
+  chosen = choice.choose(state.hosts, asked.scope.hosts)
+
   // Risers compare the latest minutes with as many before them. A host that is missing from either
   // half distorts them, so the window covers both.
   minutes = asked.scope.minutes
   size = if asked.topic is :risers { minutes.checked_mul(2) else fail :too_old } else { minutes }
   window = state.window(asked.scope.until else (now - 1), size, now)
+  used = Selection(asked, state, chosen, window)
+  spec reported = Measure { state, later: used.later, earlier: used.earlier }
   findings: Findings = match asked.topic {
-    :count(path) => :count(entry_for(state, window, path))
+    :count(path) => :count(entry_for(state, used.later, path))
     :compare(left_path, right_path) => {
-      left = entry_for(state, window, left_path)
-      right = entry_for(state, window, right_path)
+      left = entry_for(state, used.later, left_path)
+      right = entry_for(state, used.later, right_path)
       :compare(left, right, left.bounds.compare(right.bounds))
     }
     :top => {
-      summary = state.summarize(window)
-      spec reported = Measure { state, later: window, earlier: none }
+      summary = used.later.summarize(state)
       proof measure.ceilings_are_limited(reported, summary.ceiling, 0)
       :top(Ranking.of(summary.estimates(), asked.scope.limit))
     }
     :risers => {
-      earlier = state.summarize(window.head(minutes))
-      later = state.summarize(window.tail(minutes))
-      spec reported = Measure { state, later: window.tail(minutes), earlier: window.head(minutes) }
+      earlier = used.earlier?.summarize(state) else panic("risers have two windows")
+      later = used.later.summarize(state)
       proof measure.ceilings_are_limited(reported, later.ceiling, earlier.ceiling)
       :risers(Ranking.of(later.rises_since(earlier), asked.scope.limit))
     }
@@ -225,20 +234,23 @@ pub fn to(asked: Question, state: Collector, now: ClockMinute) -> Answer fails R
 
   Answer {
     window,
-    requests: state.count_requests(window),
-    missing: state.absences(window),
+    requests: used.count_requests(state),
+    missing: state.absences(chosen, window),
+    hosts: if asked.scope.hosts is none { none } else { chosen.size },
     findings,
+    chosen: proof_only(chosen),
+    used: proof_only(used),
   }
 }
 
-fn entry_for(state: Collector, window: Window, path: Text) -> Entry {
-  found = state.bounds(window, path)
-  spec reported = Measure { state, later: window, earlier: none }
+fn entry_for(state: Collector, from: Source, path: Text) -> Entry {
+  found = from.bounds(state, path)
+  spec reported = Measure { state, later: from, earlier: none }
   proof measure.ceilings_are_limited(reported, found.upper - found.lower, 0)
   Entry { path, bounds: found }
 }
 
-// Nobody reads an answer without hearing of a host whose reports differed in one of its minutes.
+// Nobody reads an answer without hearing of a chosen host whose reports differed in its window.
 pub proof fn conflicts_are_named(
   asked: Question,
   state: Collector,
@@ -247,6 +259,7 @@ pub proof fn conflicts_are_named(
   number: Int,
 ) {
   require host < state.hosts.size and state.has_conflict(host, number)
+  require choice.is_chosen(state.hosts[host], asked.scope.hosts)
   claim if to(asked, state, now) returns found and found.window.first <= number < found.window.end {
     any absence in found.missing { absence.host == state.hosts[host] }
   }

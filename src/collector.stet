@@ -1,6 +1,7 @@
 // The server's whole state, which is a ring of the latest minutes.
 import ./bounds { Bounds }
-import ./minute { Minute, Received, max_hosts }
+import ./choice { are_positions }
+import ./minute { Minute, Received, Status, max_hosts }
 import ./refusal { Refusal }
 import ./report { Report, max_count }
 import ./summary { Summary }
@@ -86,6 +87,15 @@ pub spec fn Collector.has_report(self, host: Int, number: Int) -> Bool {
 pub spec fn Collector.has_conflict(self, host: Int, number: Int) -> Bool {
   slot = @slots[number.floor_mod(@history + 1)]
   slot.number == number and slot.statuses.get(host) == :in_conflict
+}
+
+pub fn Collector.status(self, host: Size, number: Int) -> Status {
+  require host < @hosts.size
+  claim (result != :absent) == @has_report(host, number)
+  claim (result == :in_conflict) == @has_conflict(host, number)
+
+  slot = @slots[@slot_for(number)]
+  if slot.number == number { slot.statuses[host] } else { :absent }
 }
 
 // A host's own list for a minute, if its report was counted and lists are kept.
@@ -412,34 +422,43 @@ pub spec fn Collector.minutes_in_conflict(self, host: Int, window: Window) -> In
   window.minutes().count(number => @has_conflict(host, number))
 }
 
-// Every host that failed to report or is in conflict is named, and no other. Each conflict counts
-// once.
-pub spec fn Collector.are_absences(self, window: Window, absences: [Absence]) -> Bool {
-  every host, name in @hosts {
-    @minutes_missed(host, window) == 0 or any absence in absences { absence.host == name }
+// Each of the chosen hosts that failed to report or is in conflict is named, and no other. Each of
+// their conflicts counts once.
+pub spec fn Collector.are_absences(
+  self,
+  chosen: [Int],
+  window: Window,
+  absences: [Absence],
+) -> Bool {
+  every host in chosen {
+    @minutes_missed(host, window) == 0
+      or any absence in absences { absence.host == @hosts.get(host) }
   }
     and every absence in absences {
-      any host, name in @hosts {
-        absence.host == name
+      any host in chosen {
+        absence.host == @hosts.get(host)
           and absence.minutes == @minutes_missed(host, window)
           and absence.conflicts == @minutes_in_conflict(host, window)
           and absence.minutes > 0
       }
     }
     and absences.sum(absence => absence.conflicts)
-      == range_list(0, @hosts.size).sum(host => @minutes_in_conflict(host, window))
+      == chosen.sum(host => @minutes_in_conflict(host, window))
 }
 
-pub fn Collector.absences(self, window: Window) -> List<Absence> {
-  claim @are_absences(window, result)
+pub fn Collector.absences(self, chosen: [Int], window: Window) -> List<Absence> {
+  proved require are_positions(chosen, @hosts.size)
+  claim @are_absences(chosen, window, result)
 
   var absences = List<Absence>()
-  for host, name in @hosts {
+  for at, host in chosen {
     invariant absences.sum(absence => absence.conflicts)
-      == range_list(0, host).sum(done => @minutes_in_conflict(done, window))
+      == chosen[..at].sum(done => @minutes_in_conflict(done, window))
 
     (minutes, conflicts) = @count_missed(host, window)
-    if minutes > 0 { absences.push(Absence { host: name, minutes, conflicts }) }
+    if minutes > 0 {
+      absences.push(Absence { host: @hosts[host], minutes, conflicts })
+    }
   }
 
   absences
@@ -456,8 +475,7 @@ fn Collector.count_missed(self, host: Size, window: Window) -> (Int, Int) {
       .count(done => not @has_report(host, done) or @has_conflict(host, done))
     invariant conflicts == range_list(window.first, number).count(done => @has_conflict(host, done))
 
-    slot = @slots[@slot_for(number)]
-    status = if slot.number == number { slot.statuses[host] } else { :absent }
+    status = @status(host, number)
     if status != :reported { missed += 1 }
     if status == :in_conflict { conflicts += 1 }
   }

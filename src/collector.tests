@@ -34,16 +34,16 @@ test "a conflict lasts as long as its minute, and doesn't pass to the next one i
   var collector = two_hosts()
   for host in 0..2 { _ = collector.accept(host, 99, listing([]), now: 100) }
   expect collector.accept(0, 99, listing([("/x", 5)]), now: 100) == :conflict
-  expect collector.absences(collector.window(last: 99, size: 1, now: 102))
+  expect collector.absences([0, 1], collector.window(last: 99, size: 1, now: 102))
     == [Absence { host: "a", minutes: 1, conflicts: 1 }]
 
   next = collector.window(last: 103, size: 1, now: 104)
-  expect collector.absences(next).map(absence => absence.conflicts) == [0, 0]
+  expect collector.absences([0, 1], next).map(absence => absence.conflicts) == [0, 0]
   for host in 0..2 {
     expect collector.accept(host, 103, listing([]), now: 104) == :counted
   }
 
-  expect collector.absences(next).is_empty()
+  expect collector.absences([0, 1], next).is_empty()
 }
 
 test "once a fast clock is put right, reports that are on time get their slots back" {
@@ -69,8 +69,8 @@ test "a window adds up its own minutes, and names who is missing from them" {
   expect collector.summarize(window).bounds("/x") == between(21, 24)
   expect collector.bounds(window, "/x") == between(21, 24)
   expect collector.count_requests(window) == 33
-  expect collector.absences(window) == [Absence { host: "b", minutes: 1, conflicts: 0 }]
-  expect collector.absences(collector.window(last: 99, size: 1, now: 100)).is_empty()
+  expect collector.absences([0, 1], window) == [Absence { host: "b", minutes: 1, conflicts: 0 }]
+  expect collector.absences([0, 1], collector.window(last: 99, size: 1, now: 100)).is_empty()
 }
 
 test "an expired minute isn't taken for the one that shares its slot" {
@@ -80,7 +80,7 @@ test "an expired minute isn't taken for the one that shares its slot" {
   window = collector.window(last: 104, size: 4, now: 104)
   expect collector.summarize(window).bounds("/x") == between(0, 0)
   expect collector.bounds(window, "/x") == between(0, 0) and collector.count_requests(window) == 0
-  expect collector.absences(window).map(absence => absence.minutes) == [4, 4]
+  expect collector.absences([0, 1], window).map(absence => absence.minutes) == [4, 4]
 }
 
 test "a window can't reach outside the history" {

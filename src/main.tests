@@ -594,6 +594,77 @@ test "of machines that share a token and send at once, one is counted and the ot
   })
 }
 
+// Three hosts in two regions, with two paths kept from each report.
+fn with_regions(scenario: fn()) {
+  with_fleet(["eu1", "eu2", "us1"], ["--host-paths", "2"], scenario)
+}
+
+fn report_europe() {
+  report("eu1", age: 1, "30 1\n10 /a\n6 /c\n6 /b\n2 /d")
+  report("eu2", age: 1, "20 3\n12 /c\n4 /a")
+}
+
+// Asks about the last finished minute, and returns the answer's lines with bars between them.
+fn ask_latest(question: Str) -> Text {
+  last = minutes_ago(1)
+  findings("{question} minutes=1 until={last}", "ok minutes {last} {last}\n").join(" | ")
+}
+
+test "a question about some of the hosts is answered from their own lists" {
+  with_regions(() => {
+    report_europe()
+    expect ask_latest("top")
+      == "requests 50 | missing us1:1 | 1 certain 18 18 /c | "
+        + "2 certain 14 14 /a | 3 certain 6 9 /b | 4+ unsure 2 5 /d | others 0 4"
+    expect ask_latest("top hosts=eu*,eu1")
+      == "requests 50 | missing | hosts 2 | "
+        + "1-2 unsure 14 14 /a | 1-2 unsure 12 18 /c | 3+ unsure 6 9 /b | others 0 9"
+    expect ask_latest("count /c hosts=eu1,us1")
+      == "requests 30 | missing us1:1 | hosts 2 | count 0 6 /c"
+    expect ask_latest("compare /a /c hosts=eu1")
+      == "requests 30 | missing | hosts 1 | count 10 10 /a | count 0 6 /c | order ahead"
+  })
+}
+
+test "a conflict in a path that wasn't kept still counts, but only if its host is chosen" {
+  with_regions(() => {
+    report_europe()
+    report("us1", age: 1, "5 0\n5 /c")
+    again = "report {minutes_ago(1)} 30 1\n10 /a\n6 /c\n6 /b\n3 /d\nend"
+    expect send("eu1", again) == "ok conflict {minutes_ago(1)}\n"
+    expect ask_latest("count /a hosts=eu1")
+      == "requests 30 | missing eu1:1 | conflicts 1 eu1 | hosts 1 | count 10 10 /a"
+    expect ask_latest("count /a hosts=eu2") == "requests 20 | missing | hosts 1 | count 4 4 /a"
+  })
+}
+
+test "a list of hosts is refused if an item is empty or matches no host" {
+  with_regions(() => {
+    for list in ["eu", "eu1,ap*", "eu1 hosts=eu", "eu minutes=999"] {
+      expect send("ann", "top hosts={list}").starts_with("error unknown_host ")
+    }
+
+    for option in ["hosts=eu1,", "hosts=", "hosts", "hosts=,eu1", "hosts=eu,,", "hosts=, hosts=*"] {
+      expect send("ann", "top {option}").starts_with("error bad_arguments ")
+    }
+
+    expect send_raw("ann", concat(["{token("ann")} top hosts=", [0xff]]))
+      .starts_with("error unknown_host ")
+    expect send("ann", "top hosts=* minutes=121").starts_with("error too_old ")
+    expect ask_latest("top hosts=ap hosts=eu* hosts=us1")
+      == "requests 0 | missing us1:1 | hosts 1 | others 0 0"
+    expect ask_latest("count hosts=eu1").ends_with(" us1:1 | count 0 0 hosts=eu1")
+  })
+}
+
+test "without --host-paths, a question that needs the hosts' own lists is refused" {
+  with_server(() => {
+    for question in ["top hosts=*", "count /a hosts=web1", "top hosts=nobody minutes=999"] {
+      expect send("ann", question).starts_with("error not_kept ")
+    }
+  })
+}
+
 // The rest of this file makes up traffic, and checks the server's replies against model.tests.
 type Age = Int where 0 <= it <= history
 type Span = Int where 1 <= it <= history + 1

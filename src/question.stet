@@ -8,10 +8,14 @@ pub type Topic = count(SitePath) | compare(SitePath, SitePath) | top | risers
 pub type Limit = Int where 1 <= it <= 1000
 
 // The window has `minutes` minutes. Its last is `until`, or else the one that just finished.
-// A ranking shows at most `limit` paths.
-pub data Scope { minutes: Int = 5, until: Int? = none, limit: Limit = 10 } where minutes >= 1
+// A ranking shows at most `limit` rows. `hosts` is the list that chooses some of the fleet.
+pub data Scope { minutes: Int = 5, until: Int? = none, limit: Limit = 10, hosts: List<u8>? = none }
+  where minutes >= 1
 
 pub data Question { topic: Topic, scope: Scope }
+
+// Whether it's answered from the hosts' own lists.
+pub fn Question.needs_lists(self) -> Bool { @scope.hosts is not none }
 
 // The topic is the command's, and its paths are the first arguments, byte for byte.
 pub spec fn Topic.is_named_by(self, command: Command?, arguments: [[u8]]) -> Bool {
@@ -26,18 +30,19 @@ pub spec fn Topic.is_named_by(self, command: Command?, arguments: [[u8]]) -> Boo
   }
 }
 
-// The number in the last option that has this name.
-pub spec fn option_value(options: [[u8]], name: [u8]) -> Int? {
+// The value of the last option that has this name.
+pub spec fn option_value(options: [[u8]], name: [u8]) -> [u8]? {
   last = try options.last()
-  if last.cut('=').0 == name { return last.cut('=').1?.parse_digits(10) }
+  if last.cut('=').0 == name { return last.cut('=').1 }
   option_value(options[..options.size - 1], name)
 }
 
 // The defaults here are the protocol's, and not the code's.
 pub spec fn Scope.is_set_by(self, options: [[u8]]) -> Bool {
-  @minutes == (option_value(options, "minutes") else 5)
-    and @until == option_value(options, "until")
-    and @limit == (option_value(options, "limit") else 10)
+  @minutes == (option_value(options, "minutes")?.parse_digits(10) else 5)
+    and @until == option_value(options, "until")?.parse_digits(10)
+    and @limit == (option_value(options, "limit")?.parse_digits(10) else 10)
+    and @hosts == option_value(options, "hosts")
 }
 
 // The arguments that follow a command's paths.
@@ -49,13 +54,20 @@ pub spec fn options_of(command: Command?, arguments: [[u8]]) -> [[u8]] {
 spec fn is_reportable(word: [u8]) -> Bool { word.utf8() is some(path) and report.is_path(path) }
 
 spec fn are_options(options: [[u8]], has_limit: Bool) -> Bool {
-  every option in options {
-    name = option.cut('=').0
-    option.cut('=').1?.parse_digits(10) is some(value)
-      and ((name == "minutes" and value >= 1)
-        or name == "until"
-        or (name == "limit" and has_limit and 1 <= value <= 1000))
+  every option in options { is_option(option, has_limit) }
+}
+
+spec fn is_option(option: [u8], has_limit: Bool) -> Bool {
+  name = option.cut('=').0
+  text = option.cut('=').1 else return false
+  if name == "hosts" {
+    return every item in text.parts(',') { item.size > 0 }
   }
+
+  text.parse_digits(10) is some(value)
+    and ((name == "minutes" and value >= 1)
+      or name == "until"
+      or (name == "limit" and has_limit and 1 <= value <= 1000))
 }
 
 // The words are a question, by the protocol.
@@ -98,23 +110,29 @@ fn parse_path(word: [u8]) -> SitePath fails Refusal {
   if word.utf8() is some(path) and report.is_path(path) { path } else { fail :bad_path }
 }
 
-// Each option is NAME=NUMBER.
+// Each option is NAME=VALUE.
 fn parse_scope(options: [[u8]], has_limit: Bool = false) -> Scope fails Refusal {
   claim succeeds == are_options(options, has_limit)
   claim if succeeds { result.is_set_by(options) }
 
   var scope = Scope {}
   for option in options {
-    (name, digits) = option.cut('=')
-    number = digits?.parse_digits(10) else fail :bad_arguments
-    value = Int.of(number) else fail :bad_arguments
+    (name, rest) = option.cut('=')
+    value = rest else fail :bad_arguments
     match name {
-      "minutes" if value >= 1 => scope.minutes = value
-      "until" => scope.until = value
-      "limit" if has_limit => scope.limit = Limit.of(value) else fail :bad_arguments
+      "minutes" => scope.minutes = parse_number(value, least: 1)
+      "until" => scope.until = parse_number(value)
+      "limit" if has_limit => scope.limit = Limit.of(parse_number(value)) else fail :bad_arguments
+      "hosts" if not value.split(',').any(item => item.is_empty()) => scope.hosts = copy value
       else => fail :bad_arguments
     }
   }
 
   scope
+}
+
+fn parse_number(digits: [u8], least: Int = 0) -> Int fails Refusal {
+  number = Int.of(digits.parse_digits(10) else fail :bad_arguments) else fail :bad_arguments
+  if number < least { fail :bad_arguments }
+  number
 }

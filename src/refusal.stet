@@ -10,5 +10,7 @@ pub table Refusal | explanation: Str {
   inconsistent    | "the counts, the cutoff and the total can't all be true"
   in_future       | "that minute hasn't begun"
   too_old         | "that reaches back further than the history that is kept"
+  not_kept        | "that needs the hosts' own lists, and the server's --host-paths is 0"
+  unknown_host    | "an item of hosts= matches no host"
   too_large       | "the answer doesn't fit in a datagram, so ask with a lower limit"
 }

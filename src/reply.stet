@@ -9,7 +9,7 @@ import ./refusal { Refusal }
 const max_datagram_size = 65_507
 
 // The part of a datagram that is set aside for naming missing hosts. The rest holds 15 of the
-// longest rows, and a `conflicts` line with three of the longest names, which have 255 bytes.
+// longest rows and the other lines, where `conflicts` may have three names of 255 bytes.
 const max_missing_size = 48_000
 
 // This is shorter than any request that gets it, so forging a sender can't amplify a flood.
@@ -31,6 +31,7 @@ pub fn answered(found: Answer) -> Text fails Refusal {
   text.add("requests {found.requests}\nmissing")
   for absence in found.missing { text.add(" {absence.host}:{absence.minutes}") }
   text.add("\n{conflicts_line(found.missing)}")
+  if found.hosts is some(chosen) { text.add("hosts {chosen}\n") }
 
   match found.findings {
     :count(entry) => text.add(entry_line("count", entry))

@@ -2,32 +2,50 @@
 // `served` takes a host, a minute and a path, and returns the true number of requests.
 part of answer
 
-// Each report lists true counts, and leaves out none above its cutoff.
-pub spec fn are_honest(
-  state: Collector,
-  window: Window,
-  served: fn(Int, Int, Text) -> Int,
-) -> Bool {
-  every number in window.first..window.end {
-    every each in state.reports(number) {
-      every path: Text {
-        if each.report.counts.get(path) is some(listed) {
-          served(each.host, number, path) == listed
-        } else {
-          0 <= served(each.host, number, path) <= each.report.cutoff
-        }
+// The report lists true counts, and leaves out none above its cutoff.
+pub spec fn is_honest(sent: Received, number: Int, served: fn(Int, Int, Text) -> Int) -> Bool {
+  every path: Text {
+    if sent.report.counts.get(path) is some(listed) {
+      served(sent.host, number, path) == listed
+    } else {
+      0 <= served(sent.host, number, path) <= sent.report.cutoff
+    }
+  }
+}
+
+pub spec fn are_honest(state: Collector, from: Source, served: fn(Int, Int, Text) -> Int) -> Bool {
+  match from {
+    :fleet(window) => every number in window.first..window.end {
+      every sent in state.reports(number) { is_honest(sent, number, served) }
+    }
+    :lists(used) => every each in used {
+      every sent in state.reports(each.number) {
+        sent.host != each.host or is_honest(sent, each.number, served)
       }
     }
   }
 }
 
+pub spec fn is_honestly_reported(reported: Measure, served: fn(Int, Int, Text) -> Int) -> Bool {
+  are_honest(reported.state, reported.later, served)
+    and if reported.earlier is some(earlier) {
+      are_honest(reported.state, earlier, served)
+    } else {
+      true
+    }
+}
+
 pub spec fn true_count(
   state: Collector,
-  window: Window,
+  from: Source,
   served: fn(Int, Int, Text) -> Int,
   path: Text,
 ) -> Int {
-  window.minutes().sum(number => state.reports(number).sum(each => served(each.host, number, path)))
+  match from {
+    :fleet(window) => window.minutes()
+      .sum(number => state.reports(number).sum(each => served(each.host, number, path)))
+    :lists(used) => used.sum(each => served(each.host, each.number, path))
+  }
 }
 
 // A path's true count, or its true rise.
@@ -38,21 +56,22 @@ pub spec fn true_value(reported: Measure, served: fn(Int, Int, Text) -> Int, pat
 }
 
 // Every path's true value is within the bounds that an answer gives it, and every row's true place
-// is within its rank. This assumes only that the window's reports are honest.
+// is within its rank. This assumes only that the reports that it used are honest.
 pub proof fn answers_are_true(
   asked: Question,
   state: Collector,
   now: ClockMinute,
   served: fn(Int, Int, Text) -> Int,
 ) {
-  claim if to(asked, state, now) returns found and are_honest(state, found.window, served) {
+  claim if to(asked, state, now) returns found
+      and is_honestly_reported(found.measure(state), served) {
     every row in found.findings.rows() {
       row.bounds.has(true_value(found.measure(state), served, row.path))
     }
   }
 
   claim if to(asked, state, now) returns found
-      and are_honest(state, found.window, served)
+      and is_honestly_reported(found.measure(state), served)
       and found.findings.ranking() is some(ranked) {
     ranked.admits(path => true_value(found.measure(state), served, path))
       and every leader in ranked.leaders {
@@ -60,7 +79,7 @@ pub proof fn answers_are_true(
       }
   }
 
-  if to(asked, state, now) returns found and are_honest(state, found.window, served) {
+  if to(asked, state, now) returns found and is_honestly_reported(found.measure(state), served) {
     reported = found.measure(state)
     true_counts_are_allowed(state, reported.later, served)
     if reported.earlier is some(earlier) { true_counts_are_allowed(state, earlier, served) }
@@ -79,20 +98,28 @@ pub proof fn answers_are_true(
   }
 }
 
+// Each of a source's lists was kept.
+spec fn is_kept(state: Collector, from: Source) -> Bool {
+  :lists(used) = from else return true
+  state.host_paths > 0 and every each in used { state.has_report(each.host, each.number) }
+}
+
 proof fn true_counts_are_allowed(
   state: Collector,
-  window: Window,
+  from: Source,
   served: fn(Int, Int, Text) -> Int,
 ) {
-  require are_honest(state, window, served)
+  require are_honest(state, from, served) and is_kept(state, from)
   claim every path: Text {
-    state.least(window, path) <= true_count(state, window, served, path) <= state.most(window, path)
+    from.least(state, path) <= true_count(state, from, served, path) <= from.most(state, path)
   } by {
-    collector.honest_counts_are_admitted(
-      state,
-      window,
-      path,
-      (host, number) => served(host, number, path),
-    )
+    if from is :fleet(window) {
+      collector.honest_counts_are_admitted(
+        state,
+        window,
+        path,
+        (host, number) => served(host, number, path),
+      )
+    }
   }
 }
