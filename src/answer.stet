@@ -15,6 +15,10 @@ import ./summary { Summary }
 
 pub type Findings = count(Entry) | compare(Entry, Entry, Order) | top(Ranking) | risers(Ranking)
 
+// How many pairs of reports were used, and how many would have been if none were lost or in
+// conflict.
+pub data Pairs { used: Int, possible: Int }
+
 // `requests` is the total of the reports that are `used`. `hosts` says how many were `chosen`, if
 // the question made a choice.
 pub data Answer {
@@ -22,6 +26,7 @@ pub data Answer {
   requests: Int,
   missing: List<Absence>,
   hosts: Int?,
+  pairs: Pairs?,
   findings: Findings,
   chosen: ProofOnly<List<Int>>,
   used: ProofOnly<Selection>,
@@ -140,6 +145,13 @@ pub fn to(asked: Question, state: Collector, now: ClockMinute) -> Answer fails R
     }
   }
 
+  claim if succeeds { (result.pairs is not none) == asked.scope.is_paired }
+  claim if succeeds and result.pairs is some(pairs) {
+    result.used.later is :lists(later)
+      and pairs.used == later.size
+      and pairs.possible == result.chosen.size * asked.scope.minutes
+  }
+
   claim if succeeds {
     every row in result.findings.rows() { admits(row.bounds, result.measure(state), row.path) }
   }
@@ -232,11 +244,18 @@ pub fn to(asked: Question, state: Collector, now: ClockMinute) -> Answer fails R
     }
   }
 
+  pairs: Pairs? = if asked.scope.is_paired and used.later is :lists(later) {
+    Pairs { used: later.size, possible: chosen.size * minutes }
+  } else {
+    none
+  }
+
   Answer {
     window,
     requests: used.count_requests(state),
     missing: state.absences(chosen, window),
     hosts: if asked.scope.hosts is none { none } else { chosen.size },
+    pairs,
     findings,
     chosen: proof_only(chosen),
     used: proof_only(used),

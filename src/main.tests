@@ -659,8 +659,82 @@ test "a list of hosts is refused if an item is empty or matches no host" {
 
 test "without --host-paths, a question that needs the hosts' own lists is refused" {
   with_server(() => {
-    for question in ["top hosts=*", "count /a hosts=web1", "top hosts=nobody minutes=999"] {
+    for question in [
+      "top hosts=*",
+      "risers paired=yes",
+      "count /a hosts=web1",
+      "top hosts=nobody minutes=999",
+    ] {
       expect send("ann", question).starts_with("error not_kept ")
+    }
+  })
+}
+
+test "paired risers leave out both reports of a pair if either is lost or in conflict" {
+  with_regions(() => {
+    last = minutes_ago(1)
+    for host in ["eu1", "eu2", "us1"] {
+      if host != "us1" { report(host, age: 4, "100 0\n100 /home") }
+      report(host, age: 3, "100 0\n100 /home")
+      for age in [2, 1] { report(host, age, "110 0\n100 /home\n10 /sale") }
+    }
+
+    heading = "ok minutes {last - 3} {last}\n"
+    expect findings("risers minutes=2 until={last}", heading).join(" | ")
+      == "requests 1160 | missing us1:1 | 1 certain 100 100 /home | 2 certain 60 60 /sale | "
+        + "others 0 0"
+    expect findings("risers minutes=2 until={last} paired=yes", heading).join(" | ")
+      == "requests 1050 | missing us1:1 | pairs 5 6 | 1 certain 50 50 /sale | "
+        + "2+ unsure 0 0 /home | others 0 0"
+
+    expect send("eu2", "report {last} 0 0\nend") == "ok conflict {last}\n"
+    expect findings("risers paired=yes hosts=eu* minutes=2 until={last}", heading).join(" | ")
+      == "requests 630 | missing eu2:1 | conflicts 1 eu2 | hosts 2 | pairs 3 4 | "
+        + "1 certain 30 30 /sale | 2+ unsure 0 0 /home | others 0 0"
+    expect send("ann", "risers paired=yes hosts=us1 minutes=1 until={last - 2}") == """
+      ok minutes {last - 3} {last - 2}
+      requests 0
+      missing us1:1
+      hosts 1
+      pairs 0 1
+      others 0 0
+      end
+
+      """
+  })
+}
+
+test "only risers can be paired, and only by yes" {
+  with_regions(() => {
+    for command in ["top", "count /a", "compare /a /b"] {
+      expect send("ann", "{command} paired=yes").starts_with("error bad_arguments ")
+    }
+
+    for value in ["=1", "=no", "=YES", "=", "", "=yes,yes", "=no paired=yes", "=yes paired=no"] {
+      expect send("ann", "risers paired{value}").starts_with("error bad_arguments ")
+    }
+
+    expect ask("risers paired=yes paired=yes")[2] == "pairs 0 15"
+  })
+}
+
+// Each bit of `lost` is one of eight reports. The two minutes of a window differ, as do the hosts.
+test "steady traffic never surely rises or falls in paired risers, whichever reports are lost" {
+  lost = each(0..256)
+  with_fleet(["web0", "web1"], ["--host-paths", "2"], () => {
+    for at in 0..8 {
+      if (lost >> at) % 2 == 1 { continue }
+      busy = 100 * (1 + at % 4)
+      report("web{at % 2}", age: 1 + at / 2, "{busy + 9} 0\n{busy} /a\n5 /b{at % 4}\n4 /c")
+    }
+
+    lines = ask("risers paired=yes minutes=2")
+    used = [0, 1, 2, 3].count(at => (lost >> at) % 2 == 0 and (lost >> (at + 4)) % 2 == 0)
+    expect lines[2] == "pairs {used} 4" and lines.size == 4 + used + min(used, 1)
+    for line in lines[3..] {
+      words = line.words().list()
+      bounds = if words[0] == "others" { words[1..] } else { words[2..] }
+      expect number(bounds[0]) <= 0 <= number(bounds[1])
     }
   })
 }

@@ -8,14 +8,20 @@ pub type Topic = count(SitePath) | compare(SitePath, SitePath) | top | risers
 pub type Limit = Int where 1 <= it <= 1000
 
 // The window has `minutes` minutes. Its last is `until`, or else the one that just finished.
-// A ranking shows at most `limit` rows. `hosts` is the list that chooses some of the fleet.
-pub data Scope { minutes: Int = 5, until: Int? = none, limit: Limit = 10, hosts: List<u8>? = none }
-  where minutes >= 1
+// A ranking shows at most `limit` rows. `hosts` is the list that chooses some of the fleet. If
+// `is_paired`, risers use a host's report only beside its partner in the other window.
+pub data Scope {
+  minutes: Int = 5,
+  until: Int? = none,
+  limit: Limit = 10,
+  hosts: List<u8>? = none,
+  is_paired: Bool = false,
+} where minutes >= 1
 
 pub data Question { topic: Topic, scope: Scope }
 
 // Whether it's answered from the hosts' own lists.
-pub fn Question.needs_lists(self) -> Bool { @scope.hosts is not none }
+pub fn Question.needs_lists(self) -> Bool { @scope.hosts is not none or @scope.is_paired }
 
 // The topic is the command's, and its paths are the first arguments, byte for byte.
 pub spec fn Topic.is_named_by(self, command: Command?, arguments: [[u8]]) -> Bool {
@@ -43,6 +49,7 @@ pub spec fn Scope.is_set_by(self, options: [[u8]]) -> Bool {
     and @until == option_value(options, "until")?.parse_digits(10)
     and @limit == (option_value(options, "limit")?.parse_digits(10) else 10)
     and @hosts == option_value(options, "hosts")
+    and @is_paired == (option_value(options, "paired") is not none)
 }
 
 // The arguments that follow a command's paths.
@@ -53,17 +60,18 @@ pub spec fn options_of(command: Command?, arguments: [[u8]]) -> [[u8]] {
 
 spec fn is_reportable(word: [u8]) -> Bool { word.utf8() is some(path) and report.is_path(path) }
 
-spec fn are_options(options: [[u8]], has_limit: Bool) -> Bool {
-  every option in options { is_option(option, has_limit) }
+spec fn are_options(options: [[u8]], has_limit: Bool, can_pair: Bool) -> Bool {
+  every option in options { is_option(option, has_limit, can_pair) }
 }
 
-spec fn is_option(option: [u8], has_limit: Bool) -> Bool {
+spec fn is_option(option: [u8], has_limit: Bool, can_pair: Bool) -> Bool {
   name = option.cut('=').0
   text = option.cut('=').1 else return false
   if name == "hosts" {
     return every item in text.parts(',') { item.size > 0 }
   }
 
+  if name == "paired" { return can_pair and text == "yes" }
   text.parse_digits(10) is some(value)
     and ((name == "minutes" and value >= 1)
       or name == "until"
@@ -75,12 +83,15 @@ pub spec fn is_well_formed(command: Command?, arguments: [[u8]]) -> Bool {
   options = options_of(command, arguments)
   known = command else return false
   match known {
-    :count => arguments is [path, ..] and is_reportable(path) and are_options(options, false)
+    :count => arguments is [path, ..]
+      and is_reportable(path)
+      and are_options(options, has_limit: false, can_pair: false)
     :compare => arguments is [left, right, ..]
       and is_reportable(left)
       and is_reportable(right)
-      and are_options(options, false)
-    :top | :risers => are_options(options, true)
+      and are_options(options, has_limit: false, can_pair: false)
+    :top => are_options(options, has_limit: true, can_pair: false)
+    :risers => are_options(options, has_limit: true, can_pair: true)
     :now | :report => false
   }
 }
@@ -103,7 +114,8 @@ pub fn parse_compare(arguments: [[u8]]) -> Question fails Refusal {
 }
 
 pub fn parse_ranking(take topic: Topic, arguments: [[u8]]) -> Question fails Refusal {
-  Question { topic, scope: parse_scope(arguments, has_limit: true) }
+  scope = parse_scope(arguments, has_limit: true, can_pair: topic is :risers)
+  Question { topic, scope }
 }
 
 fn parse_path(word: [u8]) -> SitePath fails Refusal {
@@ -111,8 +123,9 @@ fn parse_path(word: [u8]) -> SitePath fails Refusal {
 }
 
 // Each option is NAME=VALUE.
-fn parse_scope(options: [[u8]], has_limit: Bool = false) -> Scope fails Refusal {
-  claim succeeds == are_options(options, has_limit)
+fn parse_scope(options: [[u8]], has_limit: Bool = false, can_pair: Bool = false) -> Scope
+    fails Refusal {
+  claim succeeds == are_options(options, has_limit, can_pair)
   claim if succeeds { result.is_set_by(options) }
 
   var scope = Scope {}
@@ -124,6 +137,7 @@ fn parse_scope(options: [[u8]], has_limit: Bool = false) -> Scope fails Refusal 
       "until" => scope.until = parse_number(value)
       "limit" if has_limit => scope.limit = Limit.of(parse_number(value)) else fail :bad_arguments
       "hosts" if not value.split(',').any(item => item.is_empty()) => scope.hosts = copy value
+      "paired" if can_pair and value == "yes" => scope.is_paired = true
       else => fail :bad_arguments
     }
   }

@@ -32,6 +32,7 @@ pub fn answered(found: Answer) -> Text fails Refusal {
   for absence in found.missing { text.add(" {absence.host}:{absence.minutes}") }
   text.add("\n{conflicts_line(found.missing)}")
   if found.hosts is some(chosen) { text.add("hosts {chosen}\n") }
+  if found.pairs is some(pairs) { text.add("pairs {pairs.used} {pairs.possible}\n") }
 
   match found.findings {
     :count(entry) => text.add(entry_line("count", entry))

@@ -22,6 +22,34 @@ pub spec fn are_counted(
   }
 }
 
+// `earlier` has each report in the window's first half that is counted and not in conflict, if the
+// same goes for its partner, `minutes` later. `later` has those partners.
+pub spec fn are_paired(
+  earlier: [HostMinute],
+  later: [HostMinute],
+  state: Collector,
+  hosts: [Int],
+  first: Int,
+  minutes: Int,
+) -> Bool {
+  earlier.all_distinct(each => each)
+    and (every each: HostMinute {
+      earlier.has(each)
+        == (hosts.has(each.host)
+          and first <= each.number < first + minutes
+          and is_undisputed(state, each.host, each.number)
+          and is_undisputed(state, each.host, each.number + minutes))
+    })
+    and later.size == earlier.size
+    and every at, each in earlier {
+      later[at].host == each.host and later[at].number == each.number + minutes
+    }
+}
+
+spec fn is_undisputed(state: Collector, host: Int, number: Int) -> Bool {
+  state.has_report(host, number) and not state.has_conflict(host, number)
+}
+
 spec fn covers(
   from: Source,
   asked: Question,
@@ -49,8 +77,14 @@ pub spec fn Selection.is_for(
   }
 
   minutes = asked.scope.minutes
-  window.end - window.first == 2 * minutes
-    and @earlier is some(earlier)
+  if window.end - window.first != 2 * minutes { return false }
+  if asked.scope.is_paired {
+    return @earlier is some(:lists(before))
+      and @later is :lists(after)
+      and are_paired(before, after, state, hosts, window.first, minutes)
+  }
+
+  @earlier is some(earlier)
     and covers(earlier, asked, state, hosts, window.head(minutes))
     and covers(@later, asked, state, hosts, window.tail(minutes))
 }
@@ -64,10 +98,27 @@ pub fn Selection.new(asked: Question, state: Collector, hosts: [Int], window: Wi
     return Selection { later: source_for(asked, state, hosts, window), earlier: none }
   }
 
+  minutes = asked.scope.minutes
+  if asked.scope.is_paired { return paired(state, hosts, window, minutes) }
   Selection {
-    later: source_for(asked, state, hosts, window.tail(asked.scope.minutes)),
-    earlier: source_for(asked, state, hosts, window.head(asked.scope.minutes)),
+    later: source_for(asked, state, hosts, window.tail(minutes)),
+    earlier: source_for(asked, state, hosts, window.head(minutes)),
   }
+}
+
+fn paired(state: Collector, hosts: [Int], window: Window, minutes: Int) -> Selection {
+  proved require are_positions(hosts, state.hosts.size) and window.end - window.first == 2 * minutes
+  claim result.earlier is some(:lists(before))
+    and result.later is :lists(after)
+    and are_paired(before, after, state, hosts, window.first, minutes)
+
+  earlier = counted(state, hosts, window.head(minutes)).filter(each => {
+    state.status(each.host, each.number) == :reported
+      and state.status(each.host, each.number + minutes) == :reported
+  })
+
+  later = earlier.map(each => HostMinute { host: each.host, number: each.number + minutes })
+  Selection { later: :lists(later), earlier: :lists(earlier) }
 }
 
 fn source_for(asked: Question, state: Collector, hosts: [Int], window: Window) -> Source {

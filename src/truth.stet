@@ -98,6 +98,34 @@ pub proof fn answers_are_true(
   }
 }
 
+// If each host's traffic is the same in both windows, minute for minute, paired risers show no path
+// as surely risen or fallen, whichever reports the state has.
+pub proof fn steady_paths_never_move(
+  asked: Question,
+  state: Collector,
+  now: ClockMinute,
+  served: fn(Int, Int, Text) -> Int,
+) {
+  require asked.topic is :risers and asked.scope.is_paired
+  claim if to(asked, state, now) returns found
+      and is_honestly_reported(found.measure(state), served)
+      and is_steady(served, found.window, asked.scope.minutes) {
+    found.findings is :risers(ranked) and ranked.admits(_ => 0)
+  }
+
+  answers_are_true(asked, state, now, served)
+}
+
+pub spec fn is_steady(served: fn(Int, Int, Text) -> Int, window: Window, minutes: Int) -> Bool {
+  every host: Int {
+    every number in window.first..window.end - minutes {
+      every path: Text {
+        served(host, number, path) == served(host, number + minutes, path)
+      }
+    }
+  }
+}
+
 // Each of a source's lists was kept.
 spec fn is_kept(state: Collector, from: Source) -> Bool {
   :lists(used) = from else return true
