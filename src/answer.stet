@@ -2,6 +2,7 @@
 part truth
 
 import ./bounds { Bounds, Entry, Order }
+import ./breakdown
 import ./choice
 import ./collector { Absence, ClockMinute, Collector, Window }
 import ./measure { Measure }
@@ -13,7 +14,12 @@ import ./selection { Selection }
 import ./source { Source }
 import ./summary { Summary }
 
-pub type Findings = count(Entry) | compare(Entry, Entry, Order) | top(Ranking) | risers(Ranking)
+pub type Findings =
+  | count(Entry)
+  | compare(Entry, Entry, Order)
+  | top(Ranking)
+  | risers(Ranking)
+  | where(Ranking)
 
 // How many pairs of reports were used, and how many would have been if none were lost or in
 // conflict.
@@ -38,6 +44,7 @@ pub spec fn Findings.are_about(self, topic: Topic) -> Bool {
     :compare(a, b) => self is :compare(left, right, _) and left.path == a and right.path == b
     :top => self is :top(_)
     :risers => self is :risers(_)
+    :where(_) => self is :where(_)
   }
 }
 
@@ -52,12 +59,14 @@ pub spec fn Findings.rows(self) -> [Entry] {
     :count(entry) => [entry]
     :compare(left, right, _) => [left, right]
     :top(ranked) | :risers(ranked) => ranked.leaders
+    :where(_) => []
   }
 }
 
+// The ranking of paths, if there is one.
 pub spec fn Findings.ranking(self) -> Ranking? {
   match self {
-    :count(_) | :compare(_, _, _) => none
+    :count(_) | :compare(_, _, _) | :where(_) => none
     :top(ranked) | :risers(ranked) => ranked
   }
 }
@@ -211,7 +220,22 @@ pub fn to(asked: Question, state: Collector, now: ClockMinute) -> Answer fails R
     hides_nothing_large(ranked, result.measure(state), asked.scope.limit)
   }
 
-  // Reports wait while a question is answered, so only a ranking may merge a window's paths.
+  // `where` ranks the chosen hosts that reported, by their own counts for the path that it names.
+  claim if succeeds and asked.topic is :where(path) and result.findings is :where(ranked) {
+    ranked.leaders.all_distinct(row => row.path)
+      and ranking.are_in_order(ranked.leaders)
+      and (every row in ranked.leaders { row.bounds.lower <= row.bounds.upper })
+      and breakdown.has_exact_rows(ranked, state, result.chosen, result.window, path)
+      and if state.hosts.all_distinct(name => name) {
+        breakdown.leaves_out_fairly(
+          ranked, state, result.chosen, result.window, path, asked.scope.limit,
+        )
+      } else {
+        true
+      }
+  }
+
+  // Reports wait while a question is answered, so only a ranking of paths may merge them.
   claim asked.topic is :top | :risers or Summary.merge never called
 
   if asked.needs_lists() and state.host_paths == 0 { fail :not_kept }
@@ -242,6 +266,7 @@ pub fn to(asked: Question, state: Collector, now: ClockMinute) -> Answer fails R
       proof measure.ceilings_are_limited(reported, later.ceiling, earlier.ceiling)
       :risers(Ranking.of(later.rises_since(earlier), asked.scope.limit))
     }
+    :where(path) => :where(breakdown.rank_hosts(state, chosen, window, path, asked.scope.limit))
   }
 
   pairs: Pairs? = if asked.scope.is_paired and used.later is :lists(later) {
@@ -292,11 +317,13 @@ pub proof fn conflicts_are_named(
 // An answer's ranks declare no order across bounds that overlap, and a row that overlaps nothing is
 // certain of its place. Both hold even if the reports are dishonest.
 pub proof fn ranks_follow_bounds(asked: Question, state: Collector, now: ClockMinute) {
-  claim if to(asked, state, now) returns found and found.findings.ranking() is some(ranked) {
+  claim if to(asked, state, now) returns found
+      and found.findings is :top(ranked) | :risers(ranked) | :where(ranked) {
     ranked.orders_no_overlap() and ranked.declares_clear_places()
   }
 
-  if to(asked, state, now) returns found and found.findings.ranking() is some(ranked) {
+  if to(asked, state, now) returns found
+      and found.findings is :top(ranked) | :risers(ranked) | :where(ranked) {
     ranking.ranks_follow_bounds(ranked)
   }
 }

@@ -79,7 +79,7 @@ test "a stranger gets at most a short refusal" {
 test "only an operator can tell what another host reported, and no refusal repeats a token" {
   var heard = List<List<Text>>()
   for list in ["0 0", "900 7\n800 /private"] {
-    with_server(["--paths", "1"], () => {
+    with_server(["--paths", "1", "--host-paths", "1"], () => {
       report("web1", age: 1, list)
       own = "report {minutes_ago(1)} 5 0\n5 /a\nend"
       requests = [
@@ -88,6 +88,8 @@ test "only an operator can tell what another host reported, and no refusal repea
         "risers",
         "count /private",
         "compare /private /a",
+        "where /private",
+        "top hosts=nobody",
         "dance",
         own,
         own,
@@ -234,13 +236,14 @@ fn lookalike_paths() -> List<Text> {
 test "each path that was reported has its own count, and is printed as it was sent" {
   paths = lookalike_paths()
   lines = List.filled_by(paths.size, at => "{at + 1} {paths[at]}")
-  with_server(() => {
+  with_server(["--host-paths", "1000"], () => {
     report("web1", age: 1, "{paths.size * (paths.size + 1) / 2} 0\n{lines.join("\n")}")
     leaders = ask("top limit=1000")
     for at, path in paths {
       row = "{at + 1} {lines[at]}"
       expect ask("count {path}")[2..] == ["count {row}"]
       expect ask("compare {path} {path}")[2..] == ["count {row}", "count {row}", "order overlap"]
+      expect ask("where {path}")[2..] == ["1 certain {at + 1} {at + 1} web1", "others 0 0"]
       expect leaders.has("{paths.size - at} certain {row}")
     }
   })
@@ -368,7 +371,7 @@ test "a question's second line is refused, and not ignored" {
 }
 
 test "a request with a stray word anywhere after its command is refused" {
-  with_server(() => {
+  with_server(["--host-paths", "1"], () => {
     for command in Command.all {
       (caller, arguments) = match command {
         :now => ("ann", "")
@@ -376,6 +379,7 @@ test "a request with a stray word anywhere after its command is refused" {
         :count => ("ann", " /a minutes=2")
         :compare => ("ann", " /a /b minutes=2")
         :top | :risers => ("ann", " limit=3 minutes=2")
+        :where => ("ann", " /a limit=3 hosts=web1,web2 minutes=2")
       }
 
       for at in 0..=arguments.size {
@@ -662,6 +666,7 @@ test "without --host-paths, a question that needs the hosts' own lists is refuse
     for question in [
       "top hosts=*",
       "risers paired=yes",
+      "where /a",
       "count /a hosts=web1",
       "top hosts=nobody minutes=999",
     ] {
@@ -706,7 +711,7 @@ test "paired risers leave out both reports of a pair if either is lost or in con
 
 test "only risers can be paired, and only by yes" {
   with_regions(() => {
-    for command in ["top", "count /a", "compare /a /b"] {
+    for command in ["top", "count /a", "compare /a /b", "where /a"] {
       expect send("ann", "{command} paired=yes").starts_with("error bad_arguments ")
     }
 
@@ -736,6 +741,34 @@ test "steady traffic never surely rises or falls in paired risers, whichever rep
       bounds = if words[0] == "others" { words[1..] } else { words[2..] }
       expect number(bounds[0]) <= 0 <= number(bounds[1])
     }
+  })
+}
+
+test "where ranks the hosts that reported, by their requests for a path" {
+  with_regions(() => {
+    report_europe()
+    expect ask_latest("where /c")
+      == "requests 50 | missing us1:1 | 1 certain 12 12 eu2 | 2+ unsure 0 6 eu1 | others 0 0"
+    report("us1", age: 1, "5 0\n5 /c")
+    expect ask_latest("where /c limit=2")
+      == "requests 55 | missing | 1 certain 12 12 eu2 | 2+ unsure 5 5 us1 | others 0 6"
+    expect ask_latest("where /c hosts=us1")
+      == "requests 5 | missing | hosts 1 | 1 certain 5 5 us1 | others 0 0"
+    expect send("eu1", "where /c").starts_with("error forbidden ")
+    expect send("ann", each("where", "where /c limit=0")).starts_with("error bad_arguments ")
+  })
+}
+
+test "where adds up each host's minutes, and shows a tie in order of name with neither ahead" {
+  with_regions(() => {
+    report("us1", age: 1, "7 0\n7 /a")
+    report("eu2", age: 1, "3 0\n3 /a")
+    report("eu2", age: 5, "4 0\n4 /a")
+    report("eu1", age: 6, "9 0\n9 /a")
+    expect send("us1", "report {minutes_ago(1)} 0 0\nend").starts_with("ok conflict ")
+    expect ask("where /a").join(" | ")
+      == "requests 14 | missing eu1:5 eu2:3 us1:5 | "
+        + "conflicts 1 us1 | 1-2 unsure 7 7 eu2 | 1-2 unsure 7 7 us1 | others 0 0"
   })
 }
 

@@ -4,7 +4,7 @@ import ./report { Report, max_path_size }
 import ./request { Command }
 
 pub type SitePath = Text where it.size <= max_path_size
-pub type Topic = count(SitePath) | compare(SitePath, SitePath) | top | risers
+pub type Topic = count(SitePath) | compare(SitePath, SitePath) | top | risers | where(SitePath)
 pub type Limit = Int where 1 <= it <= 1000
 
 // The window has `minutes` minutes. Its last is `until`, or else the one that just finished.
@@ -21,7 +21,9 @@ pub data Scope {
 pub data Question { topic: Topic, scope: Scope }
 
 // Whether it's answered from the hosts' own lists.
-pub fn Question.needs_lists(self) -> Bool { @scope.hosts is not none or @scope.is_paired }
+pub fn Question.needs_lists(self) -> Bool {
+  @scope.hosts is not none or @scope.is_paired or @topic is :where(_)
+}
 
 // The topic is the command's, and its paths are the first arguments, byte for byte.
 pub spec fn Topic.is_named_by(self, command: Command?, arguments: [[u8]]) -> Bool {
@@ -33,6 +35,7 @@ pub spec fn Topic.is_named_by(self, command: Command?, arguments: [[u8]]) -> Boo
       and arguments[1] == right.bytes
     :top => command == :top
     :risers => command == :risers
+    :where(path) => command == :where and arguments.size >= 1 and arguments[0] == path.bytes
   }
 }
 
@@ -54,7 +57,14 @@ pub spec fn Scope.is_set_by(self, options: [[u8]]) -> Bool {
 
 // The arguments that follow a command's paths.
 pub spec fn options_of(command: Command?, arguments: [[u8]]) -> [[u8]] {
-  paths = if command == :count { 1 } else if command == :compare { 2 } else { 0 }
+  paths = if command == :count or command == :where {
+    1
+  } else if command == :compare {
+    2
+  } else {
+    0
+  }
+
   arguments[min(paths, arguments.size)..]
 }
 
@@ -92,6 +102,9 @@ pub spec fn is_well_formed(command: Command?, arguments: [[u8]]) -> Bool {
       and are_options(options, has_limit: false, can_pair: false)
     :top => are_options(options, has_limit: true, can_pair: false)
     :risers => are_options(options, has_limit: true, can_pair: true)
+    :where => arguments is [path, ..]
+      and is_reportable(path)
+      and are_options(options, has_limit: true, can_pair: false)
     :now | :report => false
   }
 }
@@ -100,6 +113,7 @@ pub spec fn is_well_formed(command: Command?, arguments: [[u8]]) -> Bool {
 pub proof fn reported_paths_can_be_named(sent: Report, left: Text, right: Text) {
   require sent.counts.has(left), sent.counts.has(right)
   claim is_well_formed(:count, [left.bytes]) and is_well_formed(:compare, [left.bytes, right.bytes])
+  claim is_well_formed(:where, [left.bytes])
 }
 
 pub fn parse_count(arguments: [[u8]]) -> Question fails Refusal {
@@ -116,6 +130,11 @@ pub fn parse_compare(arguments: [[u8]]) -> Question fails Refusal {
 pub fn parse_ranking(take topic: Topic, arguments: [[u8]]) -> Question fails Refusal {
   scope = parse_scope(arguments, has_limit: true, can_pair: topic is :risers)
   Question { topic, scope }
+}
+
+pub fn parse_where(arguments: [[u8]]) -> Question fails Refusal {
+  [path, ..] = arguments else fail :bad_arguments
+  Question { topic: :where(parse_path(path)), scope: parse_scope(arguments[1..], has_limit: true) }
 }
 
 fn parse_path(word: [u8]) -> SitePath fails Refusal {

@@ -39,7 +39,7 @@ pub fn answered(found: Answer) -> Text fails Refusal {
     :compare(left, right, order) => {
       text.add("{entry_line("count", left)}{entry_line("count", right)}order {order.name}\n")
     }
-    :top(ranked) | :risers(ranked) => text.add(ranking_lines(ranked))
+    :top(ranked) | :risers(ranked) | :where(ranked) => text.add(ranking_lines(ranked))
   }
 
   text.add("end\n")

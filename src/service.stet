@@ -134,6 +134,7 @@ fn Service.run(edit self, caller: Caller, asked: Request, now: ClockMinute) -> T
     (:compare, :operator) => @ask(question.parse_compare(asked.arguments), now)
     (:top, :operator) => @ask(question.parse_ranking(:top, asked.arguments), now)
     (:risers, :operator) => @ask(question.parse_ranking(:risers, asked.arguments), now)
+    (:where, :operator) => @ask(question.parse_where(asked.arguments), now)
   }
 }
 

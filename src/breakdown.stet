@@ -1,0 +1,119 @@
+// Ranks hosts by their requests for one path. In this ranking, an entry's `path` is a host's name.
+import ./bounds { Bounds, Estimates }
+import ./choice { are_positions }
+import ./collector { Collector, Window }
+import ./ranking { Ranking }
+import ./report { max_count }
+
+// The fewest and the most requests for a path that one host's lists allow.
+pub spec fn least(state: Collector, host: Int, window: Window, path: Text) -> Int {
+  window.minutes().sum(number => state.list(host, number)?.lower(path) else 0)
+}
+
+pub spec fn most(state: Collector, host: Int, window: Window, path: Text) -> Int {
+  window.minutes().sum(number => state.list(host, number)?.upper(path) else 0)
+}
+
+pub spec fn has_reported(state: Collector, host: Int, window: Window) -> Bool {
+  any number in window.first..window.end { state.has_report(host, number) }
+}
+
+// Each row is one of these hosts that reported, with exactly the bounds that its lists allow.
+pub spec fn has_exact_rows(
+  ranked: Ranking,
+  state: Collector,
+  hosts: [Int],
+  window: Window,
+  path: Text,
+) -> Bool {
+  every row in ranked.leaders {
+    any host in hosts {
+      state.hosts.get(host) == row.path
+        and has_reported(state, host, window)
+        and row.bounds.lower == least(state, host, window, path)
+        and row.bounds.upper == most(state, host, window, path)
+    }
+  }
+}
+
+// A host that reported is left out only for `limit` rows that are at least as strong. `others` is
+// from 0 to the highest upper bound of those hosts, or to 0 if there are none.
+pub spec fn leaves_out_fairly(
+  ranked: Ranking,
+  state: Collector,
+  hosts: [Int],
+  window: Window,
+  path: Text,
+  limit: Int,
+) -> Bool {
+  ranked.leaders.size <= limit
+    and ranked.others.lower == 0
+    and (every host in hosts {
+      if is_left_out(ranked, state, host, window) {
+        ranked.leaders.size == limit
+          and most(state, host, window, path) <= ranked.others.upper
+          and every row in ranked.leaders { row.bounds.lower >= least(state, host, window, path) }
+      }
+    })
+    and (ranked.others.upper == 0 or any host in hosts {
+      is_left_out(ranked, state, host, window)
+        and ranked.others.upper == most(state, host, window, path)
+    })
+}
+
+pub spec fn is_left_out(ranked: Ranking, state: Collector, host: Int, window: Window) -> Bool {
+  has_reported(state, host, window)
+    and state.hosts.get(host) is some(name)
+    and not ranked.shows(name)
+}
+
+pub fn rank_hosts(
+  state: Collector,
+  hosts: [Int],
+  window: Window,
+  path: Text,
+  limit: Size,
+) -> Ranking {
+  proved require are_positions(hosts, state.hosts.size) and state.host_paths > 0
+  claim result.leaders.all_distinct(row => row.path) and ranking.are_in_order(result.leaders)
+  claim every row in result.leaders { row.bounds.lower <= row.bounds.upper }
+  claim has_exact_rows(result, state, hosts, window, path)
+  claim if state.hosts.all_distinct(name => name) {
+    leaves_out_fairly(result, state, hosts, window, path, limit)
+  }
+
+  var known = Map<Text, Bounds>()
+  for host in hosts {
+    if host_bounds(state, host, window, path) is some(found) { known[state.hosts[host]] = found }
+  }
+
+  Ranking.of(Estimates { known, rest: Bounds { lower: 0, upper: 0 } }, limit)
+}
+
+// Returns none if the host has no counted report in the window.
+fn host_bounds(state: Collector, host: Int, window: Window, path: Text) -> Bounds? {
+  proved require 0 <= host < state.hosts.size and state.host_paths > 0
+  claim (result is not none) == has_reported(state, host, window)
+  claim if result is some(found) {
+    found.lower == least(state, host, window, path)
+      and found.upper == most(state, host, window, path)
+      and 0 <= found.lower <= found.upper
+  }
+
+  var lower = 0, upper = 0, has_list = false
+  for number in window.first..window.end {
+    invariant 0 <= lower <= upper <= (number - window.first) * max_count
+    invariant has_list == any done in window.first..number { state.has_report(host, done) }
+    invariant lower
+      == range_list(window.first, number).sum(done => state.list(host, done)?.lower(path) else 0)
+    invariant upper
+      == range_list(window.first, number).sum(done => state.list(host, done)?.upper(path) else 0)
+
+    found = state.list(host, number)?.bounds(path) else continue
+    lower += found.lower
+    upper += found.upper
+    has_list = true
+  }
+
+  if has_list { Bounds { lower, upper } } else { none }
+}
