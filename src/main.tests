@@ -4,7 +4,7 @@ import tasks
 import server/scenarios {
   checkpoint, kill, move_clock, send_sigterm, start, start_command, udp_connect_to, write_bytes,
 }
-import ./model { Fact, Model, Traffic, exact_ranking, fleet, history, site }
+import ./model { Fact, ListSize, Model, Traffic, exact_ranking, fleet, history, site }
 import ./request { Command }
 
 with scenarios
@@ -772,6 +772,25 @@ test "where adds up each host's minutes, and shows a tie in order of name with n
   })
 }
 
+test "a host that wasn't chosen changes no answer, even if it floods the merged minute" {
+  var heard = List<List<Text>>()
+  for has_flood in [false, true] {
+    with_fleet(["eu1", "eu2", "us1"], ["--paths", "1", "--host-paths", "2"], () => {
+      if has_flood {
+        for age in [1, 2] { report("us1", age, "9000 500\n4000 /c\n3000 /x") }
+        expect send("us1", "report {minutes_ago(1)} 0 0\nend").starts_with("ok conflict ")
+      }
+
+      report_europe()
+      report("eu1", age: 2, "9 1\n8 /a")
+      questions = ["top", "risers", "risers paired=yes", "count /c", "compare /a /c", "where /c"]
+      heard.push(questions.flat_map(question => ask("{question} hosts=eu* minutes=1")))
+    })
+  }
+
+  expect heard[0] == heard[1]
+}
+
 // The rest of this file makes up traffic, and checks the server's replies against model.tests.
 type Age = Int where 0 <= it <= history
 type Span = Int where 1 <= it <= history + 1
@@ -800,6 +819,7 @@ data Round {
   until: Age,
   limit: PathCount,
   compared: (PathIndex, PathIndex),
+  chosen: [Bool; 3],
 }
 
 data Row { lower: Int, upper: Int, path: Int }
@@ -896,9 +916,82 @@ fn check_risers(expected: Model, round: Round, capacity: Int) {
   if expected.fits(first, last, capacity) { expect risers == exact_ranking(facts, round.limit) }
 }
 
-test "replies agree with the true traffic" (rounds: [Round; 6], is_cramped: Bool, room: PathCount) {
+// Returns the hosts that a round chooses, its option, and the line that this adds to an answer. If
+// it names no host, there's no option and so all are chosen.
+fn Round.choice(self) -> ([Bool; 3], Text, Text) {
+  names = fleet.filter(name => @chosen[fleet.find(name) else panic("not in the fleet")])
+  if names.is_empty() { return ([true; 3], "", "") }
+  list = if names.size == fleet.size { "web2,w*" } else { names.reversed().join(",") }
+  (@chosen, "hosts={list}", "hosts {names.size}\n")
+}
+
+// Answers from the hosts' own lists are always exact, however few paths the merged minutes keep.
+fn check_own_counts(all: Model, round: Round, host_paths: ListSize) {
+  (chosen, option, hosts_line) = round.choice()
+  expected = all.own_lists(chosen, host_paths)
+  last = minutes_ago(min(round.until, history + 1 - round.minutes))
+  first = last - round.minutes + 1
+  scope = "{option} minutes={round.minutes} until={last}"
+  heading = expected.heading_for(chosen, used: expected, first, last) + hosts_line
+  (left, right) = round.compared
+
+  hosts = expected.by_host(left, first, last)
+  expect hosts.all(fact => fact.least <= fact.truth <= fact.most)
+  limit = 1 + round.limit % 3
+  expect findings("where {site[left]} limit={limit} {scope}", heading)
+    == exact_ranking(hosts, limit, fleet)
+  if option.is_empty() { return }
+
+  facts = expected.counts(first, last)
+  lines = List.filled_by(site.size, at => "count {facts[at].least} {facts[at].most} {site[at]}")
+  expect findings("count {site[left]} {scope}", heading) == [lines[left]]
+
+  var order = "order overlap"
+  if facts[left].least > facts[right].most { order = "order ahead" }
+  if facts[left].most < facts[right].least { order = "order behind" }
+  expect findings("compare {site[left]} {site[right]} {scope}", heading)
+    == [lines[left], lines[right], order]
+  check_exact_ranking("top {scope}", heading, facts, round.limit)
+}
+
+fn check_own_risers(all: Model, round: Round, host_paths: ListSize) {
+  (chosen, option, hosts_line) = round.choice()
+  expected = all.own_lists(chosen, host_paths)
+  minutes = 1 + round.minutes % 2
+  last = minutes_ago(min(round.until, history + 1 - 2 * minutes))
+  first = last - 2 * minutes + 1
+  question = "risers {option} minutes={minutes} until={last}"
+
+  paired = expected.paired(first, last)
+  pairs_line = "pairs {paired.filed.size / 2} {chosen.count(is_chosen => is_chosen) * minutes}\n"
+  paired_heading = expected.heading_for(chosen, used: paired, first, last) + hosts_line + pairs_line
+  check_exact_ranking(
+    "{question} paired=yes",
+    paired_heading,
+    paired.rises(first, last),
+    round.limit,
+  )
+  if option.is_empty() { return }
+
+  heading = expected.heading_for(chosen, used: expected, first, last) + hosts_line
+  check_exact_ranking(question, heading, expected.rises(first, last), round.limit)
+}
+
+fn check_exact_ranking(question: Str, heading: Str, facts: [Fact], limit: Int) {
+  lines = findings("{question} limit={limit}", heading)
+  expect lines == exact_ranking(facts, limit)
+  _ = checked_ranking(lines, facts, widest: Int.max_value())
+}
+
+test "replies agree with the true traffic" (
+  rounds: [Round; 6],
+  is_cramped: Bool,
+  room: PathCount,
+  host_paths: ListSize,
+) {
   capacity = if is_cramped { room } else { 6 }
-  with_server(["--history", "{history}", "--paths", "{capacity}"], () => {
+  options = ["--history", "{history}", "--paths", "{capacity}", "--host-paths", "{host_paths}"]
+  with_server(options.map(option => option[..]), () => {
     var expected = Model {}
     for round in rounds {
       move_clock(1m * round.clock.minutes)
@@ -910,6 +1003,10 @@ test "replies agree with the true traffic" (rounds: [Round; 6], is_cramped: Bool
 
       check_counts(expected, round, capacity)
       check_risers(expected, round, capacity)
+      if host_paths > 0 {
+        check_own_counts(expected, round, host_paths)
+        check_own_risers(expected, round, host_paths)
+      }
     }
   })
 }

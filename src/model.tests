@@ -72,15 +72,41 @@ fn Model.during(self, first: Int, last: Int) -> List<Traffic> {
   @filed.filter(each => first <= each.minute <= last).map(each => each.traffic)
 }
 
+// What is left if only the chosen hosts' own lists are kept, with `paths` paths each. A list is in
+// order of count and then of path, and its cutoff is the highest count that isn't on it.
+pub fn Model.own_lists(self, chosen: [Bool], paths: ListSize) -> Model {
+  var filed = @filed.filter(each => chosen[each.traffic.host])
+  for edit each in filed { each.traffic.listed = min(each.traffic.listed, paths) }
+  Model { filed }
+}
+
+// What is left of these minutes if each report needs its partner, and neither may be in conflict.
+pub fn Model.paired(self, first: Int, last: Int) -> Model {
+  minutes = (last - first + 1) / 2
+  sound = @filed.filter(each => first <= each.minute <= last and not each.is_in_conflict)
+  filed = sound.filter(each => {
+    sound.any(other => {
+      other.traffic.host == each.traffic.host and (other.minute - each.minute).abs() == minutes
+    })
+  })
+
+  Model { filed }
+}
+
 // The lines that begin every answer.
 pub fn Model.heading(self, first: Int, last: Int) -> Text {
+  @heading_for([true; 3], used: self, first, last)
+}
+
+// The same, if the model has just the `chosen` hosts' reports, and only those in `used` count.
+pub fn Model.heading_for(self, chosen: [Bool], used: Model, first: Int, last: Int) -> Text {
   received = @during(first, last)
   in_conflict = @filed.filter(each => first <= each.minute <= last and each.is_in_conflict)
   var missing = "missing", concerned = List<Text>()
   for host, name in fleet {
     conflicts = in_conflict.count(each => each.traffic.host == host)
     missed = last - first + 1 - received.count(traffic => traffic.host == host) + conflicts
-    if missed > 0 { missing.add(" {name}:{missed}") }
+    if missed > 0 and chosen[host] { missing.add(" {name}:{missed}") }
     if conflicts > 0 { concerned.push(name) }
   }
 
@@ -88,7 +114,8 @@ pub fn Model.heading(self, first: Int, last: Int) -> Text {
     missing.add("\nconflicts {in_conflict.size} {concerned.first_items(3).join(" ")}")
   }
 
-  "ok minutes {first} {last}\nrequests {received.sum(traffic => traffic.total())}\n{missing}\n"
+  requests = used.during(first, last).sum(traffic => traffic.total())
+  "ok minutes {first} {last}\nrequests {requests}\n{missing}\n"
 }
 
 // There is a fact for each path of `site`.
@@ -104,6 +131,15 @@ pub fn Model.counts(self, first: Int, last: Int) -> List<Fact> {
       most: least + silent.sum(traffic => traffic.cutoff()),
       is_listed: not listing.is_empty(),
     }
+  })
+}
+
+// A path's count on each host, and then a fact that stands for no host. A host `is_listed` if it
+// has a report.
+pub fn Model.by_host(self, path: Int, first: Int, last: Int) -> List<Fact> {
+  List.filled_by(fleet.size + 1, host => {
+    own = Model { filed: @filed.filter(each => each.traffic.host == host) }
+    Fact { ..own.counts(first, last)[path], is_listed: not own.during(first, last).is_empty() }
   })
 }
 
@@ -133,9 +169,10 @@ pub fn Model.widest(self, first: Int, last: Int, capacity: Int) -> Int {
     + received.sum(traffic => traffic.total()) / (capacity + 1)
 }
 
-// The rows and the `others` line of a ranking, if nothing was forgotten.
-pub fn exact_ranking(facts: [Fact], limit: Int) -> List<Text> {
-  paths = List.filled_by(site.size, path => path)
+// The rows and the `others` line of a ranking, if nothing was forgotten. The last fact is never
+// listed.
+pub fn exact_ranking(facts: [Fact], limit: Int, names: [Str] = site) -> List<Text> {
+  paths = List.filled_by(facts.size, path => path)
   listed = paths.filter(path => facts[path].is_listed)
   in_order = listed.sorted_by(path => (-facts[path].least, -facts[path].most, path))
   shown = in_order.first_items(limit)
@@ -155,7 +192,7 @@ pub fn exact_ranking(facts: [Fact], limit: Int) -> List<Text> {
       "{best}-{worst} unsure"
     }
 
-    "{rank} {own.least} {own.most} {site[path]}"
+    "{rank} {own.least} {own.most} {names[path]}"
   })
 
   rows + ["others {lowest} {highest}"]
