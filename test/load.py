@@ -41,7 +41,7 @@ class Server:
     def ask(self, question):
         started = time.monotonic()
         lines = self.send("ann", f"{question} until={self.now}").splitlines()
-        print(f"{question}: {time.monotonic() - started:.3f} s")
+        print(f"{question[:60]}: {time.monotonic() - started:.3f} s")
         return lines
 
     def peak_megabytes(self):
@@ -99,15 +99,22 @@ def fifteen_rows_fit_beside_the_longest_conflicts():
     """The names take all of their 48,000 bytes, and the first three are as long as any can be."""
     hosts = [letter * 255 for letter in "abc"] + fleet(2950) + ["z" * 11]
     assert sum(len(host) + 6 for host in hosts) == 48_000
-    with running(hosts, "--history", "1440") as server:
+    with running(hosts, "--history", "1440", "--host-paths", "1") as server:
         for i, host in enumerate(hosts):
-            server.report(host, 0, {f"/{i % 15}".ljust(1024, "x"): 10**10})
+            for age in [0, 1, 701]:
+                server.report(host, age, {f"/{i % 15}".ljust(1024, "x"): 10**10})
             server.report(host, 0, {}, receipt="conflict")
-        for question in ["top minutes=1400", "risers minutes=700"]:
+        for question, added in [
+            ("top minutes=1400", []),
+            ("risers minutes=700", []),
+            ("top minutes=1400 hosts=*", ["hosts 2954"]),
+            ("risers minutes=700 hosts=* paired=yes", ["hosts 2954", "pairs 2954 2067800"]),
+            (f"where {'/0'.ljust(1024, 'x')} minutes=1400 hosts=*", ["hosts 2954"]),
+        ]:
             lines = server.ask(f"{question} limit=15")
-            assert lines[2].split()[1:] == [f"{host}:1400" for host in hosts]
+            assert lines[2].split()[1:] == [f"{host}:1398" for host in hosts]
             assert lines[3].split() == ["conflicts", str(len(hosts)), *hosts[:3]]
-            assert len(lines) == 21
+            assert lines[4 : 4 + len(added)] == added and len(lines) == 21 + len(added)
 
             # It would still fit with the longest ranks, and if every number took 20 bytes.
             widest = [re.sub(r"^\S+ (certain|unsure)", "14-15 unsure", line) for line in lines]
@@ -189,6 +196,48 @@ def a_question_about_named_paths_is_cheap():
         assert server.cpu_ticks() - ticks < ticks / 2
 
 
+def own_lists_take_only_the_memory_that_they_need():
+    """A list of 10 paths mustn't hold on to the room for 3,000."""
+    hosts = fleet(100)
+    counts = {str(i): 1 for i in range(3000)}
+    with running(hosts, "--paths", "10", "--host-paths", "10") as server:
+        for age in range(10):
+            if age == 1:
+                early = server.peak_megabytes()
+            for host in hosts:
+                server.report(host, age, counts)
+        at_end = server.peak_megabytes()
+        print(f"{early:.0f} MB with 100 short lists, and {at_end:.0f} MB with 1,000")
+        assert at_end < early + 5
+
+
+def the_longest_own_lists_are_exact():
+    """Every host lists different paths, one more than is kept, and the merged minutes keep one."""
+    hosts = fleet(40)
+    with running(hosts, "--paths", "1", "--host-paths", "1000") as server:
+        for age in range(10):
+            for i, host in enumerate(hosts):
+                server.report(host, age, {f"/{i}/{n}".ljust(40, "x"): n + 1 for n in range(1001)})
+        busiest = "/0/1000".ljust(40, "x")
+        lines = server.ask("top hosts=* minutes=10 limit=1000")
+        assert lines[4] == f"1+ unsure 10010 10400 {busiest}" and lines[-2] == "others 0 10150"
+        lines = server.ask("risers paired=yes minutes=5 limit=1")
+        assert lines[3] == "pairs 200 200" and lines[-2] == "others -200 200"
+
+        memory = server.peak_megabytes()
+        assert server.ask(f"where {busiest} minutes=10")[3] == f"1 certain 10010 10010 {hosts[0]}"
+        assert server.ask(f"count {busiest} hosts=* minutes=10")[4] == f"count 10010 10400 {busiest}"
+        assert server.peak_megabytes() < memory + 5
+
+
+def the_longest_list_of_hosts_is_read():
+    hosts = fleet(3000)
+    with running(hosts, "--host-paths", "1") as server:
+        assert server.ask(f"top hosts={','.join(hosts)}")[3] == "hosts 3000"
+        assert server.ask(f"top hosts={','.join([hosts[-1]] * 5950)}")[3] == "hosts 1"
+        assert server.ask(f"top hosts={','.join(['*'] * 32_700)}")[3] == "hosts 3000"
+
+
 if __name__ == "__main__":
     bad_settings_are_refused()
     the_largest_fleet_is_named_in_full()
@@ -198,3 +247,6 @@ if __name__ == "__main__":
     long_lists_leave_no_memory_behind()
     a_large_minute_keeps_up()
     a_question_about_named_paths_is_cheap()
+    own_lists_take_only_the_memory_that_they_need()
+    the_longest_own_lists_are_exact()
+    the_longest_list_of_hosts_is_read()
