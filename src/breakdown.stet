@@ -7,18 +7,36 @@ import ./report { max_count }
 
 // The fewest and the most requests for a path that one host's lists allow.
 pub spec fn least(state: Collector, host: Int, window: Window, path: Text) -> Int {
+  opaque
+
   window.minutes().sum(number => state.list(host, number)?.lower(path) else 0)
 }
 
 pub spec fn most(state: Collector, host: Int, window: Window, path: Text) -> Int {
+  opaque
+
   window.minutes().sum(number => state.list(host, number)?.upper(path) else 0)
 }
 
 pub spec fn has_reported(state: Collector, host: Int, window: Window) -> Bool {
+  opaque
+
   any number in window.first..window.end { state.has_report(host, number) }
 }
 
-// Each row is one of these hosts that reported, with exactly the bounds that its lists allow.
+// The host has reported, and these are exactly the bounds that its lists allow.
+pub spec fn is_exact(
+  found: Bounds,
+  state: Collector,
+  host: Int,
+  window: Window,
+  path: Text,
+) -> Bool {
+  has_reported(state, host, window)
+    and found.lower == least(state, host, window, path)
+    and found.upper == most(state, host, window, path)
+}
+
 pub spec fn has_exact_rows(
   ranked: Ranking,
   state: Collector,
@@ -28,10 +46,7 @@ pub spec fn has_exact_rows(
 ) -> Bool {
   every row in ranked.leaders {
     any host in hosts {
-      state.hosts.get(host) == row.path
-        and has_reported(state, host, window)
-        and row.bounds.lower == least(state, host, window, path)
-        and row.bounds.upper == most(state, host, window, path)
+      state.hosts.get(host) == row.path and is_exact(row.bounds, state, host, window, path)
     }
   }
 }
@@ -82,12 +97,33 @@ pub fn rank_hosts(
     leaves_out_fairly(result, state, hosts, window, path, limit)
   }
 
+  known = bounds_by_name(state, hosts, window, path)
+  Ranking.of(Estimates { known, rest: Bounds { lower: 0, upper: 0 } }, limit)
+}
+
+fn bounds_by_name(state: Collector, hosts: [Int], window: Window, path: Text) -> Map<Text, Bounds> {
+  proved require are_positions(hosts, state.hosts.size) and state.host_paths > 0
+  claim every _, found in result { 0 <= found.lower <= found.upper }
+  claim every name, found in result {
+    any host in hosts {
+      state.hosts[host] == name and is_exact(found, state, host, window, path)
+    }
+  }
+
+  claim if state.hosts.all_distinct(name => name) {
+    every host in hosts {
+      not has_reported(state, host, window)
+        or (result.get(state.hosts[host]) is some(found)
+          and is_exact(found, state, host, window, path))
+    }
+  }
+
   var known = Map<Text, Bounds>()
   for host in hosts {
     if host_bounds(state, host, window, path) is some(found) { known[state.hosts[host]] = found }
   }
 
-  Ranking.of(Estimates { known, rest: Bounds { lower: 0, upper: 0 } }, limit)
+  known
 }
 
 // Returns none if the host has no counted report in the window.
@@ -95,9 +131,7 @@ fn host_bounds(state: Collector, host: Int, window: Window, path: Text) -> Bound
   proved require 0 <= host < state.hosts.size and state.host_paths > 0
   claim (result is not none) == has_reported(state, host, window)
   claim if result is some(found) {
-    found.lower == least(state, host, window, path)
-      and found.upper == most(state, host, window, path)
-      and 0 <= found.lower <= found.upper
+    is_exact(found, state, host, window, path) and 0 <= found.lower <= found.upper
   }
 
   var lower = 0, upper = 0, has_list = false

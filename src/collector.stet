@@ -104,6 +104,18 @@ pub fn Collector.list(self, host: Int, number: Int) -> read Summary? {
   if slot.number == number { slot.lists.get(host) } else { none }
 }
 
+// Each counted report has its own list, which is that report's busiest paths, and there are no
+// others.
+pub proof fn lists_are_from_reports(state: Collector, host: Int, number: Int) {
+  claim (state.list(host, number) is not none)
+    == (state.host_paths > 0 and state.has_report(host, number))
+  claim if state.list(host, number) is some(list) {
+    any sent in state.reports(number) {
+      sent.host == host and list.is_busiest_of(sent.report, state.host_paths)
+    }
+  }
+}
+
 // The two hold the same reports and the same counts, and can differ only in their conflicts.
 pub spec fn Collector.has_same_counts(self, other: Collector) -> Bool {
   @slots.size == other.slots.size and every at, slot in @slots {

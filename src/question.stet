@@ -22,6 +22,12 @@ pub data Question { topic: Topic, scope: Scope }
 
 // Whether it's answered from the hosts' own lists.
 pub fn Question.needs_lists(self) -> Bool {
+  // Other claims call this, so it can't be left to agree with itself.
+  claim result
+    != (@topic is :count(_) | :compare(_, _) | :top | :risers
+      and @scope.hosts is none
+      and not @scope.is_paired)
+
   @scope.hosts is not none or @scope.is_paired or @topic is :where(_)
 }
 

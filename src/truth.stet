@@ -81,6 +81,7 @@ pub proof fn answers_are_true(
 
   if to(asked, state, now) returns found and is_honestly_reported(found.measure(state), served) {
     reported = found.measure(state)
+    selected_lists_are_kept(found.used, asked, state, found.chosen, found.window)
     true_counts_are_allowed(state, reported.later, served)
     if reported.earlier is some(earlier) { true_counts_are_allowed(state, earlier, served) }
     prove every path: Text {
@@ -95,6 +96,34 @@ pub proof fn answers_are_true(
         ranking.ranks_hold(ranked, leader, path => true_value(reported, served, path))
       }
     }
+  }
+}
+
+// The same goes for `where`, whose values are each host's own requests for the path.
+pub proof fn hosts_counts_are_true(
+  state: Collector,
+  host: Int,
+  window: Window,
+  served: fn(Int, Int, Text) -> Int,
+  path: Text,
+) {
+  require state.host_paths > 0
+  require every number in window.first..window.end {
+    every sent in state.reports(number) { sent.host != host or is_honest(sent, number, served) }
+  }
+
+  claim breakdown.least(state, host, window, path)
+    <= window.minutes()
+      .sum(number => if state.has_report(host, number) { served(host, number, path) } else { 0 })
+    <= breakdown.most(state, host, window, path)
+
+  prove every number in window.minutes() {
+    (state.list(host, number)?.lower(path) else 0)
+      <= (if state.has_report(host, number) { served(host, number, path) } else { 0 })
+      <= (state.list(host, number)?.upper(path) else 0)
+  } by {
+    collector.lists_are_from_reports(state, host, number)
+    if state.has_report(host, number) { honest_list_is_true(state, host, number, served, path) }
   }
 }
 
@@ -114,6 +143,26 @@ pub proof fn steady_paths_never_move(
   }
 
   answers_are_true(asked, state, now, served)
+  if to(asked, state, now) returns found and is_steady(served, found.window, asked.scope.minutes) {
+    prove found.used.earlier is some(:lists(_)) and found.used.later is :lists(_)
+    if found.used.earlier is some(:lists(before)) and found.used.later is :lists(after) {
+      prove selection.are_paired(
+        before, after, state, found.chosen, found.window.first, asked.scope.minutes,
+      )
+      prove every each in before {
+        found.window.first <= each.number < found.window.end - asked.scope.minutes
+      }
+
+      prove every path: Text { true_value(found.measure(state), served, path) == 0 } by {
+        prove before.size == after.size and every at, each in before {
+          served(each.host, each.number, path) == served(after[at].host, after[at].number, path)
+        }
+
+        prove before.sum(each => served(each.host, each.number, path))
+          == after.sum(each => served(each.host, each.number, path))
+      }
+    }
+  }
 }
 
 pub spec fn is_steady(served: fn(Int, Int, Text) -> Int, window: Window, minutes: Int) -> Bool {
@@ -132,6 +181,28 @@ spec fn is_kept(state: Collector, from: Source) -> Bool {
   state.host_paths > 0 and every each in used { state.has_report(each.host, each.number) }
 }
 
+proof fn selected_lists_are_kept(
+  used: Selection,
+  asked: Question,
+  state: Collector,
+  hosts: [Int],
+  window: Window,
+) {
+  require used.is_for(asked, state, hosts, window)
+    and (state.host_paths > 0 or not asked.needs_lists())
+  claim is_kept(state, used.later)
+  claim if used.earlier is some(earlier) { is_kept(state, earlier) }
+
+  if asked.topic is :risers
+      and asked.scope.is_paired
+      and used.earlier is some(:lists(before))
+      and used.later is :lists(after) {
+    prove every at, each in after {
+      before.has(before[at]) and state.has_report(each.host, each.number)
+    }
+  }
+}
+
 proof fn true_counts_are_allowed(
   state: Collector,
   from: Source,
@@ -148,6 +219,40 @@ proof fn true_counts_are_allowed(
         path,
         (host, number) => served(host, number, path),
       )
+    } else if from is :lists(used) {
+      prove every each in used {
+        each.list(state).lower(path)
+          <= served(each.host, each.number, path)
+          <= each.list(state).upper(path)
+      } by {
+        honest_list_is_true(state, each.host, each.number, served, path)
+      }
     }
+  }
+}
+
+proof fn honest_list_is_true(
+  state: Collector,
+  host: Int,
+  number: Int,
+  served: fn(Int, Int, Text) -> Int,
+  path: Text,
+) {
+  require state.host_paths > 0 and state.has_report(host, number)
+  require every sent in state.reports(number) {
+    sent.host != host or is_honest(sent, number, served)
+  }
+
+  claim state.list(host, number) is some(list)
+    and list.lower(path) <= served(host, number, path) <= list.upper(path)
+
+  collector.lists_are_from_reports(state, host, number)
+  if state.list(host, number) is some(list)
+      and state.reports(number).first_where(
+        sent => sent.host == host and list.is_busiest_of(sent.report, state.host_paths)
+      ) is some(sent) {
+    summary.busiest_covers_report(list, sent.report, state.host_paths)
+    prove is_honest(sent, number, served)
+    prove sent.report.least(path) <= served(host, number, path) <= sent.report.most(path)
   }
 }
