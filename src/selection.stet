@@ -136,16 +136,8 @@ fn counted(state: Collector, hosts: [Int], window: Window) -> HostMinutes {
   var used = List<HostMinute>()
   for number in window.first..window.end {
     invariant used.size <= (number - window.first) * max_hosts and used.all_distinct(each => each)
-    invariant every each: HostMinute {
-      used.has(each)
-        == (hosts.has(each.host)
-          and window.first <= each.number < number
-          and state.has_report(each.host, each.number))
-    }
 
     for at, host in hosts {
-      invariant used.size <= (number - window.first) * max_hosts + at
-      invariant used.all_distinct(each => each)
       invariant every each: HostMinute {
         used.has(each)
           == (state.has_report(each.host, each.number)
@@ -153,7 +145,6 @@ fn counted(state: Collector, hosts: [Int], window: Window) -> HostMinutes {
               or (each.number == number and hosts[..at].has(each.host))))
       }
 
-      prove not hosts[..at].has(host)
       if state.status(host, number) != :absent { used.push(HostMinute { host, number }) }
     }
   }

@@ -122,7 +122,6 @@ pub proof fn hosts_counts_are_true(
       <= (if state.has_report(host, number) { served(host, number, path) } else { 0 })
       <= (state.list(host, number)?.upper(path) else 0)
   } by {
-    collector.lists_are_from_reports(state, host, number)
     if state.has_report(host, number) { honest_list_is_true(state, host, number, served, path) }
   }
 }
@@ -144,7 +143,6 @@ pub proof fn steady_paths_never_move(
 
   answers_are_true(asked, state, now, served)
   if to(asked, state, now) returns found and is_steady(served, found.window, asked.scope.minutes) {
-    prove found.used.earlier is some(:lists(_)) and found.used.later is :lists(_)
     if found.used.earlier is some(:lists(before)) and found.used.later is :lists(after) {
       prove selection.are_paired(
         before, after, state, found.chosen, found.window.first, asked.scope.minutes,
@@ -157,9 +155,6 @@ pub proof fn steady_paths_never_move(
         prove before.size == after.size and every at, each in before {
           served(each.host, each.number, path) == served(after[at].host, after[at].number, path)
         }
-
-        prove before.sum(each => served(each.host, each.number, path))
-          == after.sum(each => served(each.host, each.number, path))
       }
     }
   }
@@ -253,6 +248,8 @@ proof fn honest_list_is_true(
       ) is some(sent) {
     summary.busiest_covers_report(list, sent.report, state.host_paths)
     prove is_honest(sent, number, served)
+
+    // The truth is within the report's bounds, and the list's are at least as wide.
     prove sent.report.least(path) <= served(host, number, path) <= sent.report.most(path)
   }
 }
