@@ -772,6 +772,24 @@ test "where adds up each host's minutes, and shows a tie in order of name with n
   })
 }
 
+test "--host-paths changes no other answer, even if paths are forgotten" (sent: [Traffic; 6]) {
+  var heard = List<List<Text>>()
+  for host_paths in ["0", "1", "1000"] {
+    with_server(["--paths", "2", "--host-paths", host_paths], () => {
+      for at, traffic in sent {
+        request = traffic.request(minutes_ago(1 + at % 2), is_rearranged: false)
+        expect send(fleet[traffic.host], request).starts_with("ok ")
+      }
+
+      heard.push(
+        ["top", "risers minutes=1", "count /a", "compare /b /c"].flat_map(each => ask(each))
+      )
+    })
+  }
+
+  expect heard[0] == heard[1] and heard[0] == heard[2]
+}
+
 test "a host that wasn't chosen changes no answer, even if it floods the merged minute" {
   var heard = List<List<Text>>()
   for has_flood in [false, true] {
