@@ -44,6 +44,7 @@ web2 didn't list /cart, but may have had 30 requests for it, so it could be seco
 | `--listen HOST:PORT` | Where datagrams arrive |
 | `--history 120` | How many finished minutes to keep, up to 1,440 |
 | `--paths 1000` | How many paths to keep for each minute, up to 100,000 |
+| `--host-paths 0` | How many paths to keep from each host's own report, up to 1,000 |
 
 Use random tokens of at least 16 bytes, with no spaces or colons, or the server won't start. They
 travel unencrypted, so keep the server on a network that you trust.
@@ -58,6 +59,37 @@ second. Both grow with the window's minutes × `paths`: two hours of 100,000 pat
 The server does one thing at a time. About 1 MB of datagrams can wait their turn, and any more are
 lost. So hosts should spread their reports over the minute, and have to send them again.
 
+### Choosing `--host-paths`
+
+`hosts=`, `paired=yes` and `where` are answered from the hosts' own lists alone. With
+`--host-paths N`, a counted report's list has its total and its N busiest paths, and a tie goes to
+the first in byte order. Its cutoff is the larger of the report's and the highest count dropped.
+`--paths` doesn't affect these lists, and N affects no other answer. If N is 0, no list is kept, and
+those three are refused as `not_kept`.
+
+The lists take up to about hosts × (`history` + 1) × (100 + N × (90 + a path's length)) bytes. They
+get there only as the history fills, so work it out before you start. These were measured with
+40-byte paths, and the questions were about every host and nearly all of those minutes:
+
+| Hosts | Minutes | N | Whole server | `count`, `where` | `top`, `risers` |
+|-|-|-|-|-|-|
+| 40 | 110 | 100 | 70 MB | 1 ms | 10 ms |
+| 40 | 110 | 1,000 | 500 MB | 2 ms | 0.2 s |
+| 3,000 | 1,400 | 1 | 890 MB | 0.3 s, 0.7 s | 0.3 s |
+
+- `count`, `compare` and `where` take time in proportion to the chosen hosts × the minutes, and
+  `top` and `risers` to that × N. Reports wait meanwhile.
+- A question borrows 16 bytes or more for each list that it uses. A ranking of paths also needs room
+  for each different one. With every path different, the first row's took 0.2 s and 100 MB more.
+- A report of 1,000 paths took a third longer with N at 100, and three quarters longer at 1,000.
+- Each item of `hosts=` is compared with each name. Naming 3,000 hosts took 20 ms, and a datagram
+  full of items took 1.2 s with 6,000 hosts.
+
+Choose the largest N that you have memory for, but no more than the paths that a host reports, where
+nothing is dropped. A path that isn't among a host's N busiest is known only to be between 0 and that
+list's cutoff. So N should be well above the `limit` that you use, and should reach down to the
+smallest surge that you want to find. If `top hosts=*` has much wider bounds than `top`, raise it.
+
 ## Protocol
 
 Each request and each reply is one datagram of text. A minute is Unix time divided by 60, rounded
@@ -70,6 +102,7 @@ down. A refusal is `error CODE explanation`, and changes nothing.
 | `TOKEN risers` | operator | The same for growth: the latest minutes, less as many before them |
 | `TOKEN count PATH` | operator | `count LOWER UPPER PATH` |
 | `TOKEN compare PATH PATH` | operator | Both counts, and `order ahead`, `behind` or `overlap` for the first |
+| `TOKEN where PATH` | operator | The hosts, ranked by their requests for that path |
 | `TOKEN now` | either | `ok now MINUTE`, by the server's clock |
 
 CUTOFF is the largest count that the host left out, or 0 if it left out nothing. A path is up to
@@ -85,19 +118,33 @@ Reports are compared by a 64-bit fingerprint, so the odds that a different one p
 by chance are 1 in 2^64, or about 18 billion billion. A host could craft such a pair on purpose.
 
 A question is one line. It may end with `minutes=N` (5 by default) and `until=MINUTE` (by default,
-the last finished minute). `top` and `risers` also take `limit=N` (10 by default, and up to 1,000).
-In its answer:
+the last finished minute). `top`, `risers` and `where` also take `limit=N` (10 by default, and up to
+1,000). Two more options need `--host-paths`:
+
+- `hosts=LIST` makes any question cover only some hosts, as in `top hosts=eu*,us1`. An item is a
+  name, or a prefix and then `*`. An empty one is `bad_arguments`, and one that matches no host is
+  `unknown_host`.
+- `paired=yes` makes `risers` compare like with like. Each minute of the earlier window is paired
+  with the one that is `minutes` later, and a host's two reports are used only if both were counted
+  and neither is in conflict. `requests`, rows and bounds then cover only the reports that are used,
+  while `missing` and `conflicts` stay as they were.
+
+In an answer:
 
 - `ok minutes FIRST LAST`, `requests` and `missing` cover the window, or both windows for `risers`.
   `missing` has `HOST:N` for each host that has no report, or is in conflict, for N of those
   minutes. **Bounds and ranks say nothing about the reports that are missing or weren't counted.**
   So a path can seem to have risen, even with a `certain` rank, just because some hosts' earlier
-  reports are missing.
+  reports are missing. `paired=yes` prevents that.
 - `conflicts N HOST...` comes next, if those minutes have any. N counts the pairs of a host and a
   minute that are in conflict. The first three of those hosts are named, in the order of `missing`.
+- `hosts N` comes next if there was a `hosts=`, and says how many were chosen.
+- `pairs USED POSSIBLE` comes next with `paired=yes`. POSSIBLE is the chosen hosts × `minutes`.
 - A row is `RANK certain|unsure LOWER UPPER PATH`. Rows are sorted by lower bound, but only RANK
   declares an order: `1` is that place, `2-3` is any of those, and `4+` is fourth at best.
 - `others LOWER UPPER` bounds each path that has no row.
+- In `where`, a row ends with a host, and one with no counted report in the window isn't ranked.
+  `others 0 UPPER` has the highest upper bound of the hosts that `limit` left out, or 0.
 
 ## What's proved
 
@@ -105,7 +152,8 @@ These are about the reports that the server holds. One that was lost to a restar
 the clock (see NOTES.md), counts as missing. A report is *honest* if its counts and its cutoff are
 true of the minute that it names, which takes a clock that is right. The paths *fit* if no minute of
 the window has more than `paths` different ones on its lists. The *margin* is the sum of the
-window's cutoffs, plus `requests` / (`paths` + 1).
+window's cutoffs, plus `requests` / (`paths` + 1). For an answer from the hosts' own lists, read
+those lists for the reports, and the paths always fit.
 
 Of every answer, from the parsed question to the values that are printed:
 
@@ -118,9 +166,22 @@ Of every answer, from the parsed question to the values that are printed:
   the highest lower bounds, and as many as `limit` allows. If the paths fit, all are stored.
 - Neither `compare` nor a rank puts one path ahead of another whose bounds overlap its own. Without
   an overlap, `compare` gives the order, and a row that is also ahead of `others` is `certain`.
-- It names every host that has no report, or is in conflict, for some minute of its window, and no
-  other. It counts each of that window's conflicts once. `requests` is the sum of the totals in that
-  window's counted reports.
+- It names every chosen host that has no report, or is in conflict, for some minute of its window,
+  and no other. It counts each of their conflicts in that window once. `requests` is the sum of the
+  totals in the reports that it uses. Without `hosts=` or `paired=yes`, those are all of the window's.
+
+Of the answers from the hosts' own lists:
+
+- Each list is its host's counted report, cut down as described above.
+- The chosen hosts are exactly those that an item matches. An answer uses each of their lists in its
+  window once, and no other host's. With `paired=yes`, it uses exactly the pairs described above.
+  `hosts` and `pairs` have the right numbers.
+- If the reports are honest, and each host's traffic is the same in both windows, minute for minute,
+  then `risers paired=yes` has 0 within all its bounds, whichever reports were lost.
+- Each row of `where` is a different chosen host that reported, with exactly the bounds that its
+  lists allow. Those hold its true count if its reports are honest. The rows are in order, and their
+  ranks follow the rules for overlaps above. Given that no two hosts share a name, one that reported
+  is left out only for `limit` rows whose lower bounds are as high, and `others` is exact.
 
 Of every datagram:
 
@@ -138,7 +199,7 @@ Of every datagram:
 - Only an operator's token gets an answer. Any other reply is the minute, a receipt or one of the
   fixed refusals, and a stranger's is shorter than its request.
 - Afterwards, at most `paths` paths, of at most 1,024 bytes, are stored for each of `history` + 1
-  minutes.
+  minutes, and at most `host-paths` more for each host in each of them.
 - It doesn't make the server panic, and no sum overflows.
 
 ## What's only tested
@@ -148,7 +209,10 @@ Of every datagram:
 - That different reports have different fingerprints.
 - Printing an answer, which includes picking the hosts for `conflicts`, and sending each reply to
   whoever asked. So is the rule that a limit of 15 always fits.
-- Reading the settings and the clock, and looking a token up, which a library does.
+- Which of several rows with the same lower bound `limit` leaves out.
+- That `--host-paths` changes no other answer where paths had to be forgotten.
+- Reading the settings and the clock, and looking a token up and listing each host once, which a
+  library does.
 - That the choice of refusal tells a host or a stranger nothing about the counts.
 - The memory and the time that the process really takes, and the largest sizes, in test/load.py.
 
