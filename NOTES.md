@@ -24,8 +24,9 @@
 9. If each host's traffic is the same in both windows, minute for minute, `risers paired=yes` never
    shows a path as surely risen or fallen, whichever reports were lost.
 10. A host that wasn't chosen has no effect on an answer's counts.
-11. `hosts=`, `paired=yes` and `where` answer from the hosts' own lists alone, with exactly the bounds
-    that those allow. `--host-paths` changes no other answer, and `--paths` changes none of these.
+11. `hosts=`, `paired=yes` and `where` answer from the hosts' own lists alone, with exactly the
+    bounds that those allow. `--host-paths` changes no other answer, and `--paths` changes none of
+    these.
 
 ## Other rules
 - A path that is listed with a count of 0 is part of its report, so a report without it differs.
@@ -37,8 +38,8 @@
   back, unless it becomes the current or the last finished minute. In every other case, a report
   that is counted erases the minute that shared its memory.
 - When a minute is erased or lost to a restart, so are its conflicts and the hosts' own lists. Each
-  host's next report for that minute is then its first. The report that erases a minute may come
-  from any host, chosen or not, but only if the server's clock has been wrong.
+  host's next report for that minute is then its first. If the server's clock has been wrong, even a
+  host that isn't chosen may have erased a minute, and the chosen ones are then named as missing.
 - A report is refused whole if it lists a path twice, if its counts and its cutoff add up to more
   than its total, or if it leaves requests out and has a cutoff of 0.
 - A host that served nothing still has to report, with a total of 0, or it's named as missing.

@@ -86,8 +86,8 @@ get there only as the history fills, so work it out before you start. These were
   full of items took 1.2 s with 6,000 hosts.
 
 Choose the largest N that you have memory for, but no more than the paths that a host reports, where
-nothing is dropped. A path that isn't among a host's N busiest is known only to be between 0 and that
-list's cutoff. So N should be well above the `limit` that you use, and should reach down to the
+nothing is dropped. A path that isn't among a host's N busiest is known only to be between 0 and
+that list's cutoff. So N should be well above the `limit` that you use, and should reach down to the
 smallest surge that you want to find. If `top hosts=*` has much wider bounds than `top`, raise it.
 
 ## Protocol
@@ -155,7 +155,8 @@ the window has more than `paths` different ones on its lists. The *margin* is th
 window's cutoffs, plus `requests` / (`paths` + 1). For an answer from the hosts' own lists, read
 those lists for the reports, and the paths always fit.
 
-Of every answer, from the parsed question to the values that are printed:
+Of every answer, from the parsed question to the values that are printed, though the rows of `where`
+have their own claims, further down:
 
 - If the reports are honest, every path's true count or rise lies within its bounds, whether it was
   listed, cut by a host or forgotten here, and every row's true place is within its rank.
@@ -168,7 +169,8 @@ Of every answer, from the parsed question to the values that are printed:
   an overlap, `compare` gives the order, and a row that is also ahead of `others` is `certain`.
 - It names every chosen host that has no report, or is in conflict, for some minute of its window,
   and no other. It counts each of their conflicts in that window once. `requests` is the sum of the
-  totals in the reports that it uses. Without `hosts=` or `paired=yes`, those are all of the window's.
+  totals in the reports that it uses. Without `hosts=` or `paired=yes`, those are all of the
+  window's.
 
 Of the answers from the hosts' own lists:
 

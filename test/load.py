@@ -226,7 +226,8 @@ def the_longest_own_lists_are_exact():
 
         memory = server.peak_megabytes()
         assert server.ask(f"where {busiest} minutes=10")[3] == f"1 certain 10010 10010 {hosts[0]}"
-        assert server.ask(f"count {busiest} hosts=* minutes=10")[4] == f"count 10010 10400 {busiest}"
+        lines = server.ask(f"count {busiest} hosts=* minutes=10")
+        assert lines[4] == f"count 10010 10400 {busiest}"
         assert server.peak_megabytes() < memory + 5
 
 
