@@ -6,10 +6,14 @@
   tokens are the fleet.
 - The spec asks for fixed memory and doesn't mention saving. Nothing is saved, so after a restart
   every host is named as missing for the earlier minutes, until it sends those reports again.
+- The ticket for `section` gives its LOWER, but not its UPPER. A cutoff limits each path that was
+  left out, and not how many there are. So UPPER is `requests`, less the lower bounds of the paths
+  outside the section. That can be far above LOWER, and it relies on the hosts' totals being true.
 
 ## Rules that must always hold
 1. For the reports received, a path's true count always lies within its stated bounds, even if no
-   host listed it, or the collector had to forget it. So does each host's count in `where`.
+   host listed it, or the collector had to forget it. So does each host's count in `where`, and a
+   section's count, however many of its paths were left out or forgotten.
 2. One path or host is declared ahead of another only when their bounds don't overlap.
 3. Hosts that failed to report are named with the answer. With `hosts=`, those are the chosen ones.
 4. A report that arrives twice is counted once. While its minute is kept, one that is only sent
@@ -27,6 +31,8 @@
 11. `hosts=`, `paired=yes` and `where` answer from the hosts' own lists alone, with exactly the
     bounds that those allow. `--host-paths` changes no other answer, and `--paths` changes none of
     these.
+12. A section's LOWER is the sum of the lower bounds that `count` gives for its paths, with the same
+    options.
 
 ## Other rules
 - A path that is listed with a count of 0 is part of its report, so a report without it differs.
@@ -45,7 +51,10 @@
 - A host that served nothing still has to report, with a total of 0, or it's named as missing.
 - Paths are compared byte for byte, and any that a host can report can be asked about. A question's
   first words are always its paths, so `compare /a minutes=60` compares /a with a path called
-  `minutes=60`.
+  `minutes=60`. The same goes for a section's prefix.
+- A path needn't begin with `/`, so even `section /` may have a LOWER below `requests`.
+- A host may leave out a path that is too long to send. So even a prefix of 1,024 bytes may take in
+  many paths, and its section's UPPER can be above `count`'s.
 - The default window is 5 minutes even if `history` is shorter, so with a short history a question
   has to give `minutes`.
 - If a question repeats an option, the last one counts. The earlier ones still have to be well
@@ -67,8 +76,8 @@
   whose lower bound is 0 is never `certain`, since it doesn't beat `others 0 0`.
 - A rank's best place counts only the rows that are surely ahead. So a path that fell can be `1+`
   among the risers, though every path that nobody asked for did better.
-- `top` and `risers` merge their whole window at once. A long one may hold up reports, and hosts
-  then send them again.
+- `top` and `risers` merge their whole window at once, and `section` reads all of it. A long one may
+  hold up reports, and hosts then send them again.
 - A window that reaches outside the history is refused, and never shortened.
 - An answer of over 65,507 bytes is refused as `too_large`. A limit of 15 or less always fits.
 - The server doesn't start unless one answer can name the whole fleet. That allows 48,000 bytes,
