@@ -14,8 +14,10 @@ import ./selection { Selection }
 import ./source { Source }
 import ./summary { Summary }
 
+// In a section's entry, `path` is the prefix.
 pub type Findings =
   | count(Entry)
+  | section(Entry)
   | compare(Entry, Entry, Order)
   | top(Ranking)
   | risers(Ranking)
@@ -41,6 +43,7 @@ pub data Answer {
 pub spec fn Findings.are_about(self, topic: Topic) -> Bool {
   match topic {
     :count(path) => self is :count(entry) and entry.path == path
+    :section(prefix) => self is :section(entry) and entry.path == prefix
     :compare(a, b) => self is :compare(left, right, _) and left.path == a and right.path == b
     :top => self is :top(_)
     :risers => self is :risers(_)
@@ -59,14 +62,14 @@ pub spec fn Findings.rows(self) -> [Entry] {
     :count(entry) => [entry]
     :compare(left, right, _) => [left, right]
     :top(ranked) | :risers(ranked) => ranked.leaders
-    :where(_) => []
+    :section(_) | :where(_) => []
   }
 }
 
 // The ranking of paths, if there is one.
 pub spec fn Findings.ranking(self) -> Ranking? {
   match self {
-    :count(_) | :compare(_, _, _) | :where(_) => none
+    :count(_) | :section(_) | :compare(_, _, _) | :where(_) => none
     :top(ranked) | :risers(ranked) => ranked
   }
 }
@@ -250,6 +253,9 @@ pub fn to(asked: Question, state: Collector, now: ClockMinute) -> Answer fails R
   spec reported = Measure { state, later: used.later, earlier: used.earlier }
   findings: Findings = match asked.topic {
     :count(path) => :count(entry_for(state, used.later, path))
+    :section(prefix) => {
+      :section(Entry { path: prefix, bounds: used.later.section_bounds(state, prefix) })
+    }
     :compare(left_path, right_path) => {
       left = entry_for(state, used.later, left_path)
       right = entry_for(state, used.later, right_path)

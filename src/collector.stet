@@ -313,6 +313,20 @@ pub fn Collector.bounds(self, window: Window, path: Text) -> Bounds {
   Bounds { lower, upper }
 }
 
+// Reads each minute's paths where they are, so it needs no memory.
+pub fn Collector.section_bounds(self, window: Window, prefix: Text) -> Bounds {
+  var lower = 0, upper = 0
+  for number in window.first..window.end {
+    slot = @slots[@slot_for(number)]
+    if slot.number != number { continue }
+    found = slot.summary.section_bounds(prefix)
+    lower += found.lower
+    upper += found.upper
+  }
+
+  Bounds { lower, upper }
+}
+
 pub fn Collector.summarize(self, window: Window) -> Summary {
   claim result.total == @requests(window)
   claim every path: Text { result.lower(path) <= @least(window, path) }

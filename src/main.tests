@@ -87,6 +87,7 @@ test "only an operator can tell what another host reported, and no refusal repea
         "top",
         "risers",
         "count /private",
+        "section /private",
         "compare /private /a",
         "where /private",
         "top hosts=nobody",
@@ -245,6 +246,12 @@ test "each path that was reported has its own count, and is printed as it was se
       expect ask("compare {path} {path}")[2..] == ["count {row}", "count {row}", "order overlap"]
       expect ask("where {path}")[2..] == ["1 certain {at + 1} {at + 1} web1", "others 0 0"]
       expect leaders.has("{paths.size - at} certain {row}")
+
+      inside = List.filled_by(paths.size, other => {
+        if paths[other].bytes.first_items(path.size) == path.bytes { other + 1 } else { 0 }
+      })
+
+      expect ask("section {path}")[2..] == ["section {inside.sum()} {inside.sum()} {path}"]
     }
   })
 }
@@ -376,7 +383,7 @@ test "a request with a stray word anywhere after its command is refused" {
       (caller, arguments) = match command {
         :now => ("ann", "")
         :report => ("web1", " {minutes_ago(1)} 5 0\n5 /a\nend")
-        :count => ("ann", " /a minutes=2")
+        :count | :section => ("ann", " /a minutes=2")
         :compare => ("ann", " /a /b minutes=2")
         :top | :risers => ("ann", " limit=3 minutes=2")
         :where => ("ann", " /a limit=3 hosts=web1,web2 minutes=2")
@@ -781,9 +788,8 @@ test "--host-paths changes no other answer, even if paths are forgotten" (sent: 
         expect send(fleet[traffic.host], request).starts_with("ok ")
       }
 
-      heard.push(
-        ["top", "risers minutes=1", "count /a", "compare /b /c"].flat_map(each => ask(each))
-      )
+      questions = ["top", "risers minutes=1", "count /a", "section /a", "compare /b /c"]
+      heard.push(questions.flat_map(each => ask(each)))
     })
   }
 
@@ -801,12 +807,106 @@ test "a host that wasn't chosen changes no answer, even if it floods the merged 
 
       report_europe()
       report("eu1", age: 2, "9 1\n8 /a")
-      questions = ["top", "risers", "risers paired=yes", "count /c", "compare /a /c", "where /c"]
+      questions = [
+        "top", "risers", "risers paired=yes", "count /c", "section /c", "compare /a /c", "where /c",
+      ]
       heard.push(questions.flat_map(question => ask("{question} hosts=eu* minutes=1")))
     })
   }
 
   expect heard[0] == heard[1]
+}
+
+fn report_api_on_eu1() {
+  report("eu1", age: 1, "100 0\n40 /api/users\n25 /api/orders\n20 /home\n10 /apiary\n5 /api")
+}
+
+test "a section is all the paths that start with its prefix, byte for byte" {
+  with_fleet(["eu1", "eu2", "us1"], ["--host-paths", "10"], () => {
+    report_api_on_eu1()
+    report("eu2", age: 1, "50 0\n30 /api/users\n12 /home\n6 /API/users\n2 /api/*")
+    for (question, line) in [
+      ("section /api/", "section 97 97 /api/"),
+      ("section /api", "section 112 112 /api"),
+      ("section /", "section 150 150 /"),
+      ("section /shop/", "section 0 0 /shop/"),
+      ("section /api/*", "section 2 2 /api/*"),
+      ("count /api/*", "count 2 2 /api/*"),
+      ("count /api", "count 5 5 /api"),
+    ] {
+      expect ask_latest(question) == "requests 150 | missing us1:1 | {line}"
+    }
+
+    expect ask_latest("section /api/ hosts=eu2,us1")
+      == "requests 50 | missing us1:1 | hosts 2 | section 32 32 /api/"
+
+    last = minutes_ago(1)
+    report("eu1", age: 2, "9 0\n7 /api/orders\n2 /home")
+    expect send("eu2", "report {last} 0 0\nend") == "ok conflict {last}\n"
+    expect send("ann", "section /api/ minutes=2 until={last}") == """
+      ok minutes {last - 1} {last}
+      requests 159
+      missing eu2:2 us1:2
+      conflicts 1 eu2
+      section 104 104 /api/
+      end
+
+      """
+    expect send("ann", "section /api/") == send("ann", "section /api/ minutes=5 until={last}")
+  })
+}
+
+test "a section is refused as a count is" {
+  with_fleet(["eu1", "eu2", "us1"], ["--host-paths", "10"], () => {
+    last = minutes_ago(1)
+    scope = "minutes=1 until={last}"
+    for (rest, reason) in [
+      (" /api/ limit=3 {scope}", "bad_arguments"),
+      (" /api/ paired=yes {scope}", "bad_arguments"),
+      ("", "bad_arguments"),
+      (" {"/".repeat(1025)} {scope}", "bad_path"),
+      (" /api\u{1b} limit=3", "bad_path"),
+      (" /api/ minutes=121 until={last}", "too_old"),
+      (" /api/ until={last + 2}", "in_future"),
+      (" /api/ minutes=121 hosts=ap*", "unknown_host"),
+    ] {
+      refusal = send("ann", "section{rest}")
+      expect refusal.starts_with("error {reason} ") and refusal == send("ann", "count{rest}")
+    }
+
+    half_a_character = concat(["{token("ann")} section /caf", [0xc3]])
+    expect send_raw("ann", half_a_character).starts_with("error bad_path ")
+    expect send("eu1", "section /api/ {scope}").starts_with("error forbidden ")
+  })
+}
+
+test "a section needs --host-paths only for hosts=" {
+  with_fleet(["eu1", "eu2", "us1"], () => {
+    report_api_on_eu1()
+    expect ask_latest("section /api/") == "requests 100 | missing eu2:1 us1:1 | section 65 65 /api/"
+    expect send("ann", "section /api/ hosts=eu1 minutes=1 until={minutes_ago(1)}")
+      .starts_with("error not_kept ")
+  })
+}
+
+// The 50 requests that weren't listed may have been for 25 paths of any section, at 2 each.
+test "a section may have had all the requests that a host left out, and not just its cutoff" {
+  with_fleet(["web1"], ["--host-paths", "10"], () => {
+    report("web1", age: 1, "100 2\n30 /api/users\n20 /home")
+    option = each("", "hosts=web1")
+    expect ask("section /api/ {option}").last() == "section 30 80 /api/"
+    expect ask("section /shop/ {option}").last() == "section 0 50 /shop/"
+    expect ask("section / {option}").last() == "section 50 100 /"
+  })
+}
+
+test "a section may have had all the requests that were forgotten, or dropped from a host's list" {
+  (options, option) = each((["--paths", "2"], ""), (["--host-paths", "2"], "hosts=web1"))
+  with_fleet(["web1"], options, () => {
+    report("web1", age: 1, "62 0\n30 /api/a\n20 /home\n4 /api/b\n4 /api/c\n3 /api/d\n1 /help")
+    expect ask("count /api/b {option}").last() == "count 0 4 /api/b"
+    expect ask("section /api/ {option}").last() == "section 30 42 /api/"
+  })
 }
 
 // The rest of this file makes up traffic, and checks the server's replies against model.tests.

@@ -4,7 +4,16 @@ import ./report { Report, max_path_size }
 import ./request { Command }
 
 pub type SitePath = Text where it.size <= max_path_size
-pub type Topic = count(SitePath) | compare(SitePath, SitePath) | top | risers | where(SitePath)
+
+// A section is all the paths that start with its prefix.
+pub type Topic =
+  | count(SitePath)
+  | section(SitePath)
+  | compare(SitePath, SitePath)
+  | top
+  | risers
+  | where(SitePath)
+
 pub type Limit = Int where 1 <= it <= 1000
 
 // The window has `minutes` minutes. Its last is `until`, or else the one that just finished.
@@ -24,7 +33,7 @@ pub data Question { topic: Topic, scope: Scope }
 pub fn Question.needs_lists(self) -> Bool {
   // Other claims call this, so it can't be left to agree with itself.
   claim result
-    != (@topic is :count(_) | :compare(_, _) | :top | :risers
+    != (@topic is :count(_) | :section(_) | :compare(_, _) | :top | :risers
       and @scope.hosts is none
       and not @scope.is_paired)
 
@@ -35,6 +44,7 @@ pub fn Question.needs_lists(self) -> Bool {
 pub spec fn Topic.is_named_by(self, command: Command?, arguments: [[u8]]) -> Bool {
   match self {
     :count(path) => command == :count and arguments.size >= 1 and arguments[0] == path.bytes
+    :section(prefix) => command == :section and arguments.size >= 1 and arguments[0] == prefix.bytes
     :compare(left, right) => command == :compare
       and arguments.size >= 2
       and arguments[0] == left.bytes
@@ -63,7 +73,7 @@ pub spec fn Scope.is_set_by(self, options: [[u8]]) -> Bool {
 
 // The arguments that follow a command's paths.
 pub spec fn options_of(command: Command?, arguments: [[u8]]) -> [[u8]] {
-  paths = if command == :count or command == :where {
+  paths = if command == :count or command == :section or command == :where {
     1
   } else if command == :compare {
     2
@@ -99,7 +109,7 @@ pub spec fn is_well_formed(command: Command?, arguments: [[u8]]) -> Bool {
   options = options_of(command, arguments)
   known = command else return false
   match known {
-    :count => arguments is [path, ..]
+    :count | :section => arguments is [path, ..]
       and is_reportable(path)
       and are_options(options, has_limit: false, can_pair: false)
     :compare => arguments is [left, right, ..]
@@ -119,12 +129,17 @@ pub spec fn is_well_formed(command: Command?, arguments: [[u8]]) -> Bool {
 pub proof fn reported_paths_can_be_named(sent: Report, left: Text, right: Text) {
   require sent.counts.has(left), sent.counts.has(right)
   claim is_well_formed(:count, [left.bytes]) and is_well_formed(:compare, [left.bytes, right.bytes])
-  claim is_well_formed(:where, [left.bytes])
+  claim is_well_formed(:where, [left.bytes]) and is_well_formed(:section, [left.bytes])
 }
 
 pub fn parse_count(arguments: [[u8]]) -> Question fails Refusal {
   [path, ..] = arguments else fail :bad_arguments
   Question { topic: :count(parse_path(path)), scope: parse_scope(arguments[1..]) }
+}
+
+pub fn parse_section(arguments: [[u8]]) -> Question fails Refusal {
+  [prefix, ..] = arguments else fail :bad_arguments
+  Question { topic: :section(parse_path(prefix)), scope: parse_scope(arguments[1..]) }
 }
 
 pub fn parse_compare(arguments: [[u8]]) -> Question fails Refusal {

@@ -36,6 +36,7 @@ pub fn answered(found: Answer) -> Text fails Refusal {
 
   match found.findings {
     :count(entry) => text.add(entry_line("count", entry))
+    :section(entry) => text.add(entry_line("section", entry))
     :compare(left, right, order) => {
       text.add("{entry_line("count", left)}{entry_line("count", right)}order {order.name}\n")
     }

@@ -1,6 +1,6 @@
 // Reads requests. Each is one datagram of text, whose first line is `TOKEN COMMAND ARGUMENTS`.
 
-pub type Command = now | report | count | compare | top | risers | where
+pub type Command = now | report | count | section | compare | top | risers | where
 
 // The parts that every request has. `body` is whatever follows the first line. It and the arguments
 // may be any bytes, so that a caller with a token can be told what's wrong with them.

@@ -84,6 +84,13 @@ pub fn Source.bounds(self, state: Collector, path: Text) -> Bounds {
   }
 }
 
+pub fn Source.section_bounds(self, state: Collector, prefix: Text) -> Bounds {
+  match self {
+    :fleet(window) => state.section_bounds(window, prefix)
+    :lists(used) => add_section_bounds(state, used, prefix)
+  }
+}
+
 pub fn Source.summarize(self, state: Collector) -> Summary {
   claim every path: Text { result.lower(path) <= @least(state, path) }
   claim every path: Text { result.upper(path) >= @most(state, path) }
@@ -132,6 +139,17 @@ fn add_bounds(state: Collector, used: HostMinutes, path: Text) -> Bounds {
     invariant upper - lower <= used[..at].sum(done => done.list(state).ceiling)
 
     found = state.list(each.host, each.number)?.bounds(path) else continue
+    lower += found.lower
+    upper += found.upper
+  }
+
+  Bounds { lower, upper }
+}
+
+fn add_section_bounds(state: Collector, used: HostMinutes, prefix: Text) -> Bounds {
+  var lower = 0, upper = 0
+  for each in used {
+    found = state.list(each.host, each.number)?.section_bounds(prefix) else continue
     lower += found.lower
     upper += found.upper
   }

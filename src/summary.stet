@@ -159,6 +159,18 @@ pub fn Summary.bounds(self, path: Str) -> Bounds {
   Bounds { lower: tally.lower, upper: @ceiling + tally.surplus }
 }
 
+// Bounds on the requests for all the paths that start with `prefix`. The ceiling is no help here,
+// since any number of paths may be under it. So the section may have had every request that isn't
+// known to be for a path outside it.
+pub fn Summary.section_bounds(self, prefix: Str) -> Bounds {
+  var lower = 0, upper = @total
+  for path, tally in @tallies {
+    if path.starts_with(prefix) { lower += tally.lower } else { upper -= tally.lower }
+  }
+
+  Bounds { lower, upper }
+}
+
 pub fn Summary.estimates(self) -> Estimates {
   claim result.rest.lower == 0 and result.rest.upper == @ceiling
   claim result.known.size == @size()
