@@ -4,7 +4,7 @@ import tasks
 import server/scenarios {
   checkpoint, kill, move_clock, send_sigterm, start, start_command, udp_connect_to, write_bytes,
 }
-import ./model { Fact, ListSize, Model, Traffic, exact_ranking, fleet, history, site }
+import ./model { Fact, ListSize, Model, Section, Traffic, exact_ranking, fleet, history, site }
 import ./request { Command }
 
 with scenarios
@@ -938,6 +938,7 @@ data Round {
   limit: PathCount,
   compared: (PathIndex, PathIndex),
   chosen: [Bool; 3],
+  section: Section,
 }
 
 data Row { lower: Int, upper: Int, path: Int }
@@ -988,7 +989,7 @@ fn findings(question: Str, heading: Str) -> List<Text> {
   text.trim_prefix(heading).trim_suffix("end\n").lines().map(line => copy line)
 }
 
-// Asks `count`, `compare` and `top`, which also have to agree with each other.
+// Asks `count`, `section`, `compare` and `top`, which also have to agree with each other.
 fn check_counts(expected: Model, round: Round, capacity: Int) {
   last = minutes_ago(min(round.until, history + 1 - round.minutes))
   first = last - round.minutes + 1
@@ -1000,6 +1001,14 @@ fn check_counts(expected: Model, round: Round, capacity: Int) {
   lines = site.flat_map(path => findings("count {path} {scope}", heading))
   counts = lines.map(line => checked_row(line, facts, widest))
   expect counts.map(row => row.path) == [0, 1, 2, 3, 4, 5, 6]
+
+  section = expected.section(round.section, first, last)
+  lower = round.section.paths.sum(path => counts[path].lower)
+  outside = counts.sum(row => row.lower) - lower
+  upper = facts.sum(fact => fact.truth) - outside
+  expect findings("section {round.section.prefix} {scope}", heading)
+    == ["section {lower} {upper} {round.section.prefix}"]
+  expect lower <= section.least <= section.truth <= section.most <= upper
 
   (left, right) = round.compared
   var order = "order overlap"
@@ -1017,6 +1026,7 @@ fn check_counts(expected: Model, round: Round, capacity: Int) {
 
   if expected.fits(first, last, capacity) {
     expect counts.map(row => (row.lower, row.upper)) == facts.map(fact => (fact.least, fact.most))
+    expect lower == section.least and upper == section.most
     expect top == exact_ranking(facts, round.limit)
   }
 }
@@ -1063,6 +1073,10 @@ fn check_own_counts(all: Model, round: Round, host_paths: ListSize) {
   facts = expected.counts(first, last)
   lines = List.filled_by(site.size, at => "count {facts[at].least} {facts[at].most} {site[at]}")
   expect findings("count {site[left]} {scope}", heading) == [lines[left]]
+
+  section = expected.section(round.section, first, last)
+  expect findings("section {round.section.prefix} {scope}", heading)
+    == ["section {section.least} {section.most} {round.section.prefix}"]
 
   var order = "order overlap"
   if facts[left].least > facts[right].most { order = "order ahead" }

@@ -2,9 +2,19 @@
 // behind it, and shares no code with the server.
 
 // No host ever serves the last of these.
-pub const site = ["/a", "/b", "/c", "/d", "/e", "/f", "/never"]
+pub const site = ["/a", "/a/b", "/ab", "/b", "/b/a", "/c", "/never"]
 pub const fleet = ["web1", "web2", "web3"]
 pub const history = 4
+
+// Some prefixes, and the paths of `site` that start with each.
+pub table Section | prefix: Str | paths: [Int] {
+  whole           | "/"         | [0, 1, 2, 3, 4, 5, 6]
+  stem            | "/a"        | [0, 1, 2]
+  folder          | "/a/"       | [1]
+  other           | "/b"        | [3, 4]
+  unserved        | "/n"        | [6]
+  empty           | "a"         | []
+}
 
 pub type HostIndex = Int where 0 <= it < 3
 pub type ListSize = Int where 0 <= it <= 6
@@ -132,6 +142,19 @@ pub fn Model.counts(self, first: Int, last: Int) -> List<Fact> {
       is_listed: not listing.is_empty(),
     }
   })
+}
+
+// Any request that a host didn't list may have been for a path of the section.
+pub fn Model.section(self, section: Section, first: Int, last: Int) -> Fact {
+  counts = @counts(first, last)
+  inside = section.paths.map(path => counts[path])
+  least = inside.sum(fact => fact.least)
+  Fact {
+    truth: inside.sum(fact => fact.truth),
+    least,
+    most: least + counts.sum(fact => fact.truth - fact.least),
+    is_listed: inside.any(fact => fact.is_listed),
+  }
 }
 
 // A path's count on each host, and then a fact that stands for no host. A host `is_listed` if it
