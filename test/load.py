@@ -93,6 +93,7 @@ def the_largest_fleet_is_named_in_full():
         assert lines[1] == f"requests {3000 * 10**10}"
         assert lines[2].split()[1:] == [f"{host}:1399" for host in hosts]
         assert len(lines) == 20
+        assert server.ask("section /1 minutes=1400")[3] == f"section {12 * 10**12} {12 * 10**12} /1"
 
 
 def fifteen_rows_fit_beside_the_longest_conflicts():
@@ -196,6 +197,22 @@ def a_question_about_named_paths_is_cheap():
         assert server.cpu_ticks() - ticks < ticks / 2
 
 
+def a_section_reads_full_minutes_in_place():
+    """Each minute has as many paths as it may keep, all different, and none is merged."""
+    hosts = fleet(100)
+    with running(hosts, "--paths", "100000") as server:
+        for age in range(5):
+            for i, host in enumerate(hosts):
+                counts = {f"/{i}/{age}/{n}".ljust(40, "x"): 5 for n in range(1000)}
+                server.report(host, age, counts, cutoff=2)
+        memory, ticks = server.peak_megabytes(), server.cpu_ticks()
+        for _ in range(5):
+            assert server.ask("section / minutes=5")[3] == "section 2500000 2501000 /"
+            assert server.ask("section /7/ minutes=5")[3] == "section 25000 26000 /7/"
+        assert server.peak_megabytes() < memory + 5
+        assert server.cpu_ticks() - ticks < ticks / 2
+
+
 def own_lists_take_only_the_memory_that_they_need():
     """A list of 10 paths mustn't hold on to the room for 3,000."""
     hosts = fleet(100)
@@ -228,6 +245,7 @@ def the_longest_own_lists_are_exact():
         assert server.ask(f"where {busiest} minutes=10")[3] == f"1 certain 10010 10010 {hosts[0]}"
         lines = server.ask(f"count {busiest} hosts=* minutes=10")
         assert lines[4] == f"count 10010 10400 {busiest}"
+        assert server.ask("section /0/ hosts=* minutes=10")[4] == "section 5015000 5015400 /0/"
         assert server.peak_megabytes() < memory + 5
 
 
@@ -248,6 +266,7 @@ if __name__ == "__main__":
     long_lists_leave_no_memory_behind()
     a_large_minute_keeps_up()
     a_question_about_named_paths_is_cheap()
+    a_section_reads_full_minutes_in_place()
     own_lists_take_only_the_memory_that_they_need()
     the_longest_own_lists_are_exact()
     the_longest_list_of_hosts_is_read()
