@@ -195,6 +195,15 @@ pub fn to(asked: Question, state: Collector, now: ClockMinute) -> Answer fails R
     }
   }
 
+  // A section has the requests that are known to be in it, and may have any that aren't known to be
+  // outside it.
+  claim if succeeds and result.findings is :section(entry) {
+    from = result.used.later
+    entry.bounds.lower == from.known(state, entry.path, is_inside: true)
+      and entry.bounds.upper == result.requests - from.known(state, entry.path, is_inside: false)
+      and 0 <= entry.bounds.lower <= entry.bounds.upper <= result.requests
+  }
+
   // A ranking's rows are different paths, in order, and each was on some host's list.
   claim if succeeds and result.findings.ranking() is some(ranked) {
     ranked.leaders.all_distinct(leader => leader.path)

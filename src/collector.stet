@@ -80,6 +80,12 @@ pub spec fn Collector.reports(self, number: Int) -> [Received] {
   if slot.number == number { slot.reports } else { [] }
 }
 
+// What is stored of those reports.
+pub spec fn Collector.merged(self, number: Int) -> Summary {
+  slot = @slots[number.floor_mod(@history + 1)]
+  if slot.number == number { slot.summary } else { Summary() }
+}
+
 pub spec fn Collector.has_report(self, host: Int, number: Int) -> Bool {
   @reports(number).count(each => each.host == host) > 0
 }
@@ -315,8 +321,20 @@ pub fn Collector.bounds(self, window: Window, path: Text) -> Bounds {
 
 // Reads each minute's paths where they are, so it needs no memory.
 pub fn Collector.section_bounds(self, window: Window, prefix: Text) -> Bounds {
+  claim result.lower == window.minutes().sum(number => @merged(number).known(prefix, true))
+  claim result.upper
+    == @requests(window) - window.minutes().sum(number => @merged(number).known(prefix, false))
+  claim 0 <= result.lower <= result.upper <= @requests(window)
+
   var lower = 0, upper = 0
   for number in window.first..window.end {
+    spec passed = range_list(window.first, number)
+    spec requests = passed.sum(done => minute.requests(@reports(done)))
+
+    invariant 0 <= lower <= upper <= requests <= (number - window.first) * max_hosts * max_count
+    invariant lower == passed.sum(done => @merged(done).known(prefix, true))
+    invariant upper == requests - passed.sum(done => @merged(done).known(prefix, false))
+
     slot = @slots[@slot_for(number)]
     if slot.number != number { continue }
     found = slot.summary.section_bounds(prefix)

@@ -61,6 +61,16 @@ pub spec fn Source.fits(self, state: Collector) -> Bool {
   }
 }
 
+// The sum of the lower bounds that are stored for the paths in a section, or else outside it.
+pub spec fn Source.known(self, state: Collector, prefix: Text, is_inside: Bool) -> Int {
+  opaque
+
+  match self {
+    :fleet(window) => window.minutes().sum(number => state.merged(number).known(prefix, is_inside))
+    :lists(used) => used.sum(each => each.list(state).known(prefix, is_inside))
+  }
+}
+
 pub fn Source.count_requests(self, state: Collector) -> Int {
   claim result == @requests(state) and 0 <= result <= summary.max_total
 
@@ -85,6 +95,10 @@ pub fn Source.bounds(self, state: Collector, path: Text) -> Bounds {
 }
 
 pub fn Source.section_bounds(self, state: Collector, prefix: Text) -> Bounds {
+  claim result.lower == @known(state, prefix, is_inside: true)
+  claim result.upper == @requests(state) - @known(state, prefix, is_inside: false)
+  claim 0 <= result.lower <= result.upper <= @requests(state)
+
   match self {
     :fleet(window) => state.section_bounds(window, prefix)
     :lists(used) => add_section_bounds(state, used, prefix)
@@ -147,8 +161,19 @@ fn add_bounds(state: Collector, used: HostMinutes, path: Text) -> Bounds {
 }
 
 fn add_section_bounds(state: Collector, used: HostMinutes, prefix: Text) -> Bounds {
+  spec source = Source.lists(used)
+  claim result.lower == source.known(state, prefix, true)
+  claim result.upper == source.requests(state) - source.known(state, prefix, false)
+  claim 0 <= result.lower <= result.upper <= source.requests(state)
+
   var lower = 0, upper = 0
-  for each in used {
+  for at, each in used {
+    spec requests = used[..at].sum(done => done.list(state).total)
+
+    invariant 0 <= lower <= upper <= requests <= at * max_count
+    invariant lower == used[..at].sum(done => done.list(state).known(prefix, true))
+    invariant upper == requests - used[..at].sum(done => done.list(state).known(prefix, false))
+
     found = state.list(each.host, each.number)?.section_bounds(prefix) else continue
     lower += found.lower
     upper += found.upper

@@ -19,6 +19,11 @@ pub type Summary {
   claim every _, tally in @tallies { 0 <= tally.lower <= @ceiling + tally.surplus <= @total }
   claim every _, tally in @tallies { tally.surplus <= tally.lower }
   claim every path, _ in @tallies { path.size <= max_path_size }
+  claim lowers_of(@tallies) <= @total
+
+spec fn lowers_of(tallies: Map<Text, Tally>) -> Int {
+  tallies.entry_list().sum(entry => entry.value.lower)
+}
 
 pub spec fn Summary.lower(self, path: Text) -> Int { @tallies.get(path)?.lower else 0 }
 
@@ -55,6 +60,16 @@ pub fn Summary.of(report: Report) -> Summary {
   var tallies = Map<Text, Tally>()
   for path, count in report.counts {
     invariant excess_of(tallies) + _rest.entry_list().sum(entry => entry.value) <= report.total
+    invariant lowers_of(tallies) + _rest.entry_list().sum(entry => entry.value) <= report.total
+    invariant every each: Text {
+      if report.counts.get(each) is some(listed) and not _rest.has(each) {
+        tallies.get(each) is some(tally)
+          and tally.lower == listed
+          and tally.surplus == listed - report.cutoff
+      } else {
+        not tallies.has(each)
+      }
+    }
 
     tallies[path] = Tally { lower: count, surplus: count - report.cutoff }
   }
@@ -117,6 +132,7 @@ pub fn Summary.of_busiest(report: Report, limit: Size) -> Summary {
   tallies.reserve(kept)
   for at in 0..kept {
     invariant tallies.size == at
+    invariant lowers_of(tallies) == entries[..at].sum(entry => entry.value)
     invariant every done in 0..at { tallies.has(entries[done].key) }
     invariant every path, tally in tallies {
       any done in 0..at {
@@ -159,12 +175,76 @@ pub fn Summary.bounds(self, path: Str) -> Bounds {
   Bounds { lower: tally.lower, upper: @ceiling + tally.surplus }
 }
 
+pub spec fn is_in_section(path: Text, prefix: Text) -> Bool {
+  prefix.bytes.is_prefix_of(path.bytes)
+}
+
+// The sum of the lower bounds of the paths in a section, or else of those outside it.
+pub spec fn Summary.known(self, prefix: Text, is_inside: Bool) -> Int {
+  opaque
+
+  claim @size() > 0 or result == 0
+
+  known_of(@tallies.entry_list(), prefix, is_inside)
+}
+
+spec fn known_of(entries: [MapEntry<Text, Tally>], prefix: Text, is_inside: Bool) -> Int {
+  entries.sum(entry => {
+    if is_in_section(entry.key, prefix) == is_inside { entry.value.lower } else { 0 }
+  })
+}
+
+// These paths are different, and are all in the section or else all outside it.
+pub spec fn are_on_side(paths: [Text], prefix: Text, is_inside: Bool) -> Bool {
+  paths.all_distinct(path => path)
+    and every path in paths { is_in_section(path, prefix) == is_inside }
+}
+
+// Paths that aren't kept add nothing, so any list of one side's paths that has the others will do.
+pub proof fn known_adds_up(summary: Summary, prefix: Text, is_inside: Bool, paths: [Text]) {
+  require are_on_side(paths, prefix, is_inside)
+  require every path: Text {
+    if summary.keeps(path) and is_in_section(path, prefix) == is_inside { paths.has(path) }
+  }
+
+  claim summary.known(prefix, is_inside) == paths.sum(path => summary.lower(path))
+
+  entries = summary.tallies.entry_list()
+  prove every entry in entries {
+    paths.sum(path => if entry.key == path { entry.value.lower } else { 0 })
+      == if is_in_section(entry.key, prefix) == is_inside { entry.value.lower } else { 0 }
+  }
+
+  prove every path in paths {
+    entries.sum(entry => if entry.key == path { entry.value.lower } else { 0 })
+      == summary.lower(path)
+  }
+
+  sum_by_rows_or_columns(
+    entries,
+    paths,
+    (entry, path) => if entry.key == path { entry.value.lower } else { 0 },
+    entry => if is_in_section(entry.key, prefix) == is_inside { entry.value.lower } else { 0 },
+    path => summary.lower(path),
+  )
+}
+
 // Bounds on the requests for all the paths that start with `prefix`. The ceiling is no help here,
 // since any number of paths may be under it. So the section may have had every request that isn't
 // known to be for a path outside it.
-pub fn Summary.section_bounds(self, prefix: Str) -> Bounds {
+pub fn Summary.section_bounds(self, prefix: Text) -> Bounds {
+  claim result.lower == @known(prefix, is_inside: true)
+  claim result.upper == @total - @known(prefix, is_inside: false)
+  claim 0 <= result.lower <= result.upper <= @total
+
   var lower = 0, upper = @total
   for path, tally in @tallies {
+    spec unread = _rest.entry_list()
+
+    invariant 0 <= lower and lower + unread.sum(entry => entry.value.lower) <= upper <= @total
+    invariant lower + known_of(unread, prefix, true) == @known(prefix, true)
+    invariant upper - known_of(unread, prefix, false) == @total - @known(prefix, false)
+
     if path.starts_with(prefix) { lower += tally.lower } else { upper -= tally.lower }
   }
 
@@ -203,6 +283,8 @@ pub fn Summary.merge(edit self, other: Summary) {
   for path, added in other.tallies {
     invariant excess_of(@tallies) + _rest.entry_list().sum(entry => max(entry.value.surplus, 0))
       <= (old self).excess() + other.excess()
+    invariant lowers_of(@tallies) + _rest.entry_list().sum(entry => entry.value.lower)
+      <= @total + other.total
     invariant every each: Text {
       if other.tallies.get(each) is some(theirs) and not _rest.has(each) {
         mine = (old @tallies).get(each) else Tally {}
@@ -261,6 +343,7 @@ pub fn Summary.shrink(edit self, capacity: Size) {
     }
 
     invariant every done in 0..at { not @tallies.has(forgotten[done]) }
+    invariant lowers_of(@tallies) <= @total
 
     lift = max(lift, @tallies[path].surplus)
     @tallies.swap_remove(path)
