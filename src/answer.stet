@@ -1,5 +1,5 @@
 // Answers an operator's question. The claims here tie what is stated to the reports received.
-part truth
+part truth, sections
 
 import ./bounds { Bounds, Entry, Order }
 import ./breakdown
@@ -7,7 +7,7 @@ import ./choice
 import ./collector { Absence, ClockMinute, Collector, Window }
 import ./measure { Measure }
 import ./minute { Received }
-import ./question { Question, Topic }
+import ./question { Question, Scope, SitePath, Topic }
 import ./ranking { Ranking }
 import ./refusal { Refusal }
 import ./selection { Selection }
@@ -193,6 +193,10 @@ pub fn to(asked: Question, state: Collector, now: ClockMinute) -> Answer fails R
     every row in result.findings.rows() {
       0 <= row.bounds.upper - row.bounds.lower <= result.measure(state).widest()
     }
+  }
+
+  claim if succeeds and result.findings is :count(entry) {
+    entry.bounds.lower == result.used.later.lower(state, entry.path)
   }
 
   // A section has the requests that are known to be in it, and may have any that aren't known to be

@@ -282,6 +282,7 @@ pub fn Collector.count_requests(self, window: Window) -> Int {
 // Looks one path up in each minute, which is far cheaper than a summary of them all.
 pub fn Collector.bounds(self, window: Window, path: Text) -> Bounds {
   claim result.lower <= @least(window, path) and @most(window, path) <= result.upper
+  claim result.lower == window.minutes().sum(number => @merged(number).lower(path))
   claim result.lower <= result.upper
   claim (result.upper - result.lower - @cutoffs(window)) * (@capacity + 1) <= @requests(window)
   claim if @fits(window) {
@@ -291,6 +292,7 @@ pub fn Collector.bounds(self, window: Window, path: Text) -> Bounds {
   var lower = 0, upper = 0
   for number in window.first..window.end {
     invariant 0 <= lower <= upper <= (number - window.first) * max_hosts * max_count
+    invariant lower == range_list(window.first, number).sum(done => @merged(done).lower(path))
     invariant lower
       <= range_list(window.first, number).sum(done => minute.least(@reports(done), path))
     invariant upper

@@ -61,13 +61,98 @@ pub spec fn Source.fits(self, state: Collector) -> Bool {
   }
 }
 
-// The sum of the lower bounds that are stored for the paths in a section, or else outside it.
+// A path's lower bound. It's below `least` if the path had to be forgotten.
+pub spec fn Source.lower(self, state: Collector, path: Text) -> Int {
+  opaque
+
+  match self {
+    :fleet(window) => window.minutes().sum(number => state.merged(number).lower(path))
+    :lists(used) => used.sum(each => each.list(state).lower(path))
+  }
+}
+
+pub proof fn lowers_follow_reports(from: Source, state: Collector, path: Text) {
+  claim from.lower(state, path) <= from.least(state, path)
+  claim if from.fits(state) { from.lower(state, path) == from.least(state, path) }
+}
+
+pub proof fn order_is_ignored(a: HostMinutes, b: HostMinutes, state: Collector, path: Text) {
+  require a.all_distinct(each => each), b.all_distinct(each => each)
+  require every each: HostMinute { a.has(each) == b.has(each) }
+  claim Source.lists(a).lower(state, path) == Source.lists(b).lower(state, path)
+
+  prove is_permutation(a, b)
+
+  permutation_sum(a, b, each => each.list(state).lower(path))
+}
+
+// The sum of those for the paths in a section, or else for the paths outside it.
 pub spec fn Source.known(self, state: Collector, prefix: Text, is_inside: Bool) -> Int {
   opaque
 
   match self {
     :fleet(window) => window.minutes().sum(number => state.merged(number).known(prefix, is_inside))
     :lists(used) => used.sum(each => each.list(state).known(prefix, is_inside))
+  }
+}
+
+// These are different paths on one side of a section, and they include each listed one.
+pub spec fn Source.is_covered_by(
+  self,
+  paths: [Text],
+  state: Collector,
+  prefix: Text,
+  is_inside: Bool,
+) -> Bool {
+  summary.are_on_side(paths, prefix, is_inside) and every path: Text {
+    if @is_listed(state, path) and summary.is_in_section(path, prefix) == is_inside {
+      paths.has(path)
+    }
+  }
+}
+
+pub proof fn known_adds_up(
+  from: Source,
+  state: Collector,
+  prefix: Text,
+  is_inside: Bool,
+  paths: [Text],
+) {
+  require from.is_covered_by(paths, state, prefix, is_inside)
+  claim from.known(state, prefix, is_inside) == paths.sum(path => from.lower(state, path))
+
+  match from {
+    :fleet(window) => {
+      prove every number in window.minutes() {
+        state.merged(number).known(prefix, is_inside)
+          == paths.sum(path => state.merged(number).lower(path))
+      } by {
+        summary.known_adds_up(state.merged(number), prefix, is_inside, paths)
+      }
+
+      sum_by_rows_or_columns(
+        window.minutes(),
+        paths,
+        (number, path) => state.merged(number).lower(path),
+        number => state.merged(number).known(prefix, is_inside),
+        path => from.lower(state, path),
+      )
+    }
+    :lists(used) => {
+      prove every each in used {
+        each.list(state).known(prefix, is_inside) == paths.sum(path => each.list(state).lower(path))
+      } by {
+        summary.known_adds_up(each.list(state), prefix, is_inside, paths)
+      }
+
+      sum_by_rows_or_columns(
+        used,
+        paths,
+        (each, path) => each.list(state).lower(path),
+        each => each.list(state).known(prefix, is_inside),
+        path => from.lower(state, path),
+      )
+    }
   }
 }
 
@@ -82,7 +167,7 @@ pub fn Source.count_requests(self, state: Collector) -> Int {
 
 pub fn Source.bounds(self, state: Collector, path: Text) -> Bounds {
   claim result.lower <= @least(state, path) and @most(state, path) <= result.upper
-  claim result.lower <= result.upper
+  claim result.lower == @lower(state, path) and result.lower <= result.upper
   claim (result.upper - result.lower - @cutoffs(state)) * (state.capacity + 1) <= @requests(state)
   claim if @fits(state) {
     result.lower == @least(state, path) and result.upper == @most(state, path)
