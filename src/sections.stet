@@ -1,4 +1,4 @@
-// Ties a section's bounds to the answers that `count` gives, and to the reports.
+// Ties a section's bounds to the answers that `count` gives, to the reports and to the truth.
 part of answer
 
 import ./report
@@ -88,5 +88,186 @@ pub proof fn sections_are_exact(
     prove every path: Text { from.lower(state, path) == from.least(state, path) } by {
       source.lowers_follow_reports(from, state, path)
     }
+  }
+}
+
+// A report's total is at least what its host really served for these paths.
+pub spec fn has_honest_total(
+  sent: Received,
+  number: Int,
+  served: fn(Int, Int, Text) -> Int,
+  paths: [Text],
+) -> Bool {
+  paths.sum(path => served(sent.host, number, path)) <= sent.report.total
+}
+
+pub spec fn have_honest_totals(
+  state: Collector,
+  from: Source,
+  served: fn(Int, Int, Text) -> Int,
+  paths: [Text],
+) -> Bool {
+  match from {
+    :fleet(window) => every number in window.first..window.end {
+      every sent in state.reports(number) { has_honest_total(sent, number, served, paths) }
+    }
+    :lists(used) => every each in used {
+      every sent in state.reports(each.number) {
+        sent.host != each.host or has_honest_total(sent, each.number, served, paths)
+      }
+    }
+  }
+}
+
+// A section's true count is within its bounds, if the reports and their totals are honest. `inside`
+// has its listed paths and any number of others, so it can have all that were ever served.
+pub proof fn sections_are_true(
+  asked: Question,
+  state: Collector,
+  now: ClockMinute,
+  served: fn(Int, Int, Text) -> Int,
+  inside: [Text],
+  outside: [Text],
+) {
+  claim if to(asked, state, now) returns found
+      and found.findings is :section(entry)
+      and found.used.later.is_covered_by(inside, state, entry.path, is_inside: true)
+      and found.used.later.is_covered_by(outside, state, entry.path, is_inside: false)
+      and are_honest(state, found.used.later, served)
+      and have_honest_totals(state, found.used.later, served, inside + outside) {
+    entry.bounds.has(inside.sum(path => true_count(state, found.used.later, served, path)))
+  }
+
+  if to(asked, state, now) returns found
+      and found.findings is :section(entry)
+      and found.used.later.is_covered_by(inside, state, entry.path, is_inside: true)
+      and found.used.later.is_covered_by(outside, state, entry.path, is_inside: false)
+      and are_honest(state, found.used.later, served)
+      and have_honest_totals(state, found.used.later, served, inside + outside) {
+    from = found.used.later
+    selected_lists_are_kept(found.used, asked, state, found.chosen, found.window)
+    known_is_true(state, from, served, entry.path, true, inside)
+    known_is_true(state, from, served, entry.path, false, outside)
+    requests_cover_true_counts(state, from, served, inside + outside)
+    sum_join(inside, outside, path => true_count(state, from, served, path))
+  }
+}
+
+proof fn known_is_true(
+  state: Collector,
+  from: Source,
+  served: fn(Int, Int, Text) -> Int,
+  prefix: Text,
+  is_inside: Bool,
+  paths: [Text],
+) {
+  require are_honest(state, from, served) and is_kept(state, from)
+  require from.is_covered_by(paths, state, prefix, is_inside)
+  claim from.known(state, prefix, is_inside)
+    <= paths.sum(path => true_count(state, from, served, path))
+
+  source.known_adds_up(from, state, prefix, is_inside, paths)
+  true_counts_are_allowed(state, from, served)
+  prove every path in paths {
+    from.lower(state, path) <= true_count(state, from, served, path)
+  } by {
+    source.lowers_follow_reports(from, state, path)
+  }
+}
+
+proof fn requests_cover_true_counts(
+  state: Collector,
+  from: Source,
+  served: fn(Int, Int, Text) -> Int,
+  paths: [Text],
+) {
+  require have_honest_totals(state, from, served, paths) and is_kept(state, from)
+  claim paths.sum(path => true_count(state, from, served, path)) <= from.requests(state)
+
+  match from {
+    :fleet(window) => {
+      prove every number in window.minutes() {
+        served_in(state.reports(number), number, served, paths)
+          <= minute.requests(state.reports(number))
+      } by {
+        totals_cover_minute(state.reports(number), number, served, paths)
+      }
+
+      sum_by_rows_or_columns(
+        window.minutes(),
+        paths,
+        (number, path) => state.reports(number).sum(each => served(each.host, number, path)),
+        number => served_in(state.reports(number), number, served, paths),
+        path => true_count(state, from, served, path),
+      )
+    }
+    :lists(used) => {
+      prove every each in used {
+        paths.sum(path => served(each.host, each.number, path)) <= each.list(state).total
+      } by {
+        total_covers_list(state, each.host, each.number, served, paths)
+      }
+
+      sum_by_rows_or_columns(
+        used,
+        paths,
+        (each, path) => served(each.host, each.number, path),
+        each => paths.sum(path => served(each.host, each.number, path)),
+        path => true_count(state, from, served, path),
+      )
+    }
+  }
+}
+
+// The true requests for these paths, on the hosts that sent these reports for a minute.
+spec fn served_in(
+  reports: [Received],
+  number: Int,
+  served: fn(Int, Int, Text) -> Int,
+  paths: [Text],
+) -> Int {
+  paths.sum(path => reports.sum(each => served(each.host, number, path)))
+}
+
+proof fn totals_cover_minute(
+  reports: [Received],
+  number: Int,
+  served: fn(Int, Int, Text) -> Int,
+  paths: [Text],
+) {
+  require every sent in reports { has_honest_total(sent, number, served, paths) }
+  claim served_in(reports, number, served, paths) <= minute.requests(reports)
+
+  sum_by_rows_or_columns(
+    reports,
+    paths,
+    (each, path) => served(each.host, number, path),
+    each => paths.sum(path => served(each.host, number, path)),
+    path => reports.sum(each => served(each.host, number, path)),
+  )
+}
+
+proof fn total_covers_list(
+  state: Collector,
+  host: Int,
+  number: Int,
+  served: fn(Int, Int, Text) -> Int,
+  paths: [Text],
+) {
+  require state.host_paths > 0 and state.has_report(host, number)
+  require every sent in state.reports(number) {
+    sent.host != host or has_honest_total(sent, number, served, paths)
+  }
+
+  claim state.list(host, number) is some(list)
+    and paths.sum(path => served(host, number, path)) <= list.total
+
+  collector.lists_are_from_reports(state, host, number)
+  if state.list(host, number) is some(list)
+      and state.reports(number).first_where(
+        sent => sent.host == host and list.is_busiest_of(sent.report, state.host_paths)
+      ) is some(sent) {
+    summary.busiest_covers_report(list, sent.report, state.host_paths)
+    prove has_honest_total(sent, number, served, paths)
   }
 }

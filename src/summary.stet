@@ -101,6 +101,7 @@ pub spec fn Summary.is_busiest_of(self, report: Report, limit: Int) -> Bool {
 // Cutting a report down only widens its bounds.
 pub proof fn busiest_covers_report(list: Summary, report: Report, limit: Int) {
   require list.is_busiest_of(report, limit)
+  claim list.total == report.total
   claim every path: Text {
     list.lower(path) <= report.least(path) and report.most(path) <= list.upper(path)
   }
