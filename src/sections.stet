@@ -48,14 +48,6 @@ proof fn count_uses_same_reports(
   claim if to(section, state, now) returns found and to(count, state, now) returns other {
     other.findings is :count(entry) and entry.bounds.lower == found.used.later.lower(state, path)
   }
-
-  if to(section, state, now) returns found and to(count, state, now) returns other {
-    prove found.window == other.window
-    prove every host: Int { found.chosen.has(host) == other.chosen.has(host) }
-    if found.used.later is :lists(mine) and other.used.later is :lists(theirs) {
-      source.order_is_ignored(mine, theirs, state, path)
-    }
-  }
 }
 
 // If no path had to be forgotten, a section is from the requests that were listed in it, up to all
@@ -145,11 +137,9 @@ pub proof fn sections_are_true(
       and are_honest(state, found.used.later, served)
       and have_honest_totals(state, found.used.later, served, inside + outside) {
     from = found.used.later
-    selected_lists_are_kept(found.used, asked, state, found.chosen, found.window)
     known_is_true(state, from, served, entry.path, true, inside)
     known_is_true(state, from, served, entry.path, false, outside)
     requests_cover_true_counts(state, from, served, inside + outside)
-    sum_join(inside, outside, path => true_count(state, from, served, path))
   }
 }
 
@@ -263,11 +253,4 @@ proof fn total_covers_list(
     and paths.sum(path => served(host, number, path)) <= list.total
 
   collector.lists_are_from_reports(state, host, number)
-  if state.list(host, number) is some(list)
-      and state.reports(number).first_where(
-        sent => sent.host == host and list.is_busiest_of(sent.report, state.host_paths)
-      ) is some(sent) {
-    summary.busiest_covers_report(list, sent.report, state.host_paths)
-    prove has_honest_total(sent, number, served, paths)
-  }
 }

@@ -76,16 +76,6 @@ pub proof fn lowers_follow_reports(from: Source, state: Collector, path: Text) {
   claim if from.fits(state) { from.lower(state, path) == from.least(state, path) }
 }
 
-pub proof fn order_is_ignored(a: HostMinutes, b: HostMinutes, state: Collector, path: Text) {
-  require a.all_distinct(each => each), b.all_distinct(each => each)
-  require every each: HostMinute { a.has(each) == b.has(each) }
-  claim Source.lists(a).lower(state, path) == Source.lists(b).lower(state, path)
-
-  prove is_permutation(a, b)
-
-  permutation_sum(a, b, each => each.list(state).lower(path))
-}
-
 // The sum of those for the paths in a section, or else for the paths outside it.
 pub spec fn Source.known(self, state: Collector, prefix: Text, is_inside: Bool) -> Int {
   opaque

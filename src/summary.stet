@@ -101,7 +101,6 @@ pub spec fn Summary.is_busiest_of(self, report: Report, limit: Int) -> Bool {
 // Cutting a report down only widens its bounds.
 pub proof fn busiest_covers_report(list: Summary, report: Report, limit: Int) {
   require list.is_busiest_of(report, limit)
-  claim list.total == report.total
   claim every path: Text {
     list.lower(path) <= report.least(path) and report.most(path) <= list.upper(path)
   }
@@ -211,11 +210,15 @@ pub proof fn known_adds_up(summary: Summary, prefix: Text, is_inside: Bool, path
   claim summary.known(prefix, is_inside) == paths.sum(path => summary.lower(path))
 
   entries = summary.tallies.entry_list()
+
+  // Make a table of entries by paths, which has a lower bound where they match. A row adds up to
+  // what its entry gives to this side.
   prove every entry in entries {
     paths.sum(path => if entry.key == path { entry.value.lower } else { 0 })
       == if is_in_section(entry.key, prefix) == is_inside { entry.value.lower } else { 0 }
   }
 
+  // A column adds up to its path's lower bound.
   prove every path in paths {
     entries.sum(entry => if entry.key == path { entry.value.lower } else { 0 })
       == summary.lower(path)
