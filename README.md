@@ -56,6 +56,10 @@ second. Both grow with the window's minutes × `paths`: two hours of 100,000 pat
 `count` and `compare` are quick at any size. A report of 1,000 paths took 1 ms, and 5 ms with
 `--paths 100000`. Each host also takes 9 bytes a minute, which is 39 MB for 3,000 hosts over a day.
 
+`section` reads every stored path of its window, whatever the prefix, but merges nothing and takes
+no more memory. Over two hours at the default settings it took 1 ms, or 15 ms with the longest
+paths. Two hours of 100,000 paths took 0.13 s.
+
 The server does one thing at a time. About 1 MB of datagrams can wait their turn, and any more are
 lost. So hosts should spread their reports over the minute, and have to send them again.
 
@@ -71,14 +75,14 @@ The lists take up to about hosts × (`history` + 1) × (100 + N × (90 + a path'
 get there only as the history fills, so work it out before you start. These were measured with
 40-byte paths, and the questions were about every host and nearly all of those minutes:
 
-| Hosts | Minutes | N | Whole server | `count`, `where` | `top`, `risers` |
-|-|-|-|-|-|-|
-| 40 | 110 | 100 | 70 MB | 1 ms | 10 ms |
-| 40 | 110 | 1,000 | 500 MB | 2 ms | 0.2 s |
-| 3,000 | 1,400 | 1 | 890 MB | 0.3 s, 0.7 s | 0.3 s |
+| Hosts | Minutes | N | Whole server | `count`, `where` | `section` | `top`, `risers` |
+|-|-|-|-|-|-|-|
+| 40 | 110 | 100 | 70 MB | 1 ms | 8 ms | 10 ms |
+| 40 | 110 | 1,000 | 500 MB | 2 ms | 40 ms | 0.2 s |
+| 3,000 | 1,400 | 1 | 890 MB | 0.3 s, 0.7 s | 0.3 s | 0.3 s |
 
 - `count`, `compare` and `where` take time in proportion to the chosen hosts × the minutes, and
-  `top` and `risers` to that × N. Reports wait meanwhile.
+  `section`, `top` and `risers` to that × N. Reports wait meanwhile.
 - A question borrows 16 bytes or more for each list that it uses. A ranking of paths also needs room
   for each different one. With every path different, the first row's took 0.2 s and 100 MB more.
 - A report of 1,000 paths took a third longer with N at 100, and three quarters longer at 1,000.
@@ -101,6 +105,7 @@ down. A refusal is `error CODE explanation`, and changes nothing.
 | `TOKEN top` | operator | The leaders |
 | `TOKEN risers` | operator | The same for growth: the latest minutes, less as many before them |
 | `TOKEN count PATH` | operator | `count LOWER UPPER PATH` |
+| `TOKEN section PREFIX` | operator | `section LOWER UPPER PREFIX`, for all the paths that start with PREFIX together |
 | `TOKEN compare PATH PATH` | operator | Both counts, and `order ahead`, `behind` or `overlap` for the first |
 | `TOKEN where PATH` | operator | The hosts, ranked by their requests for that path |
 | `TOKEN now` | either | `ok now MINUTE`, by the server's clock |
@@ -146,6 +151,20 @@ In an answer:
 - In `where`, a row ends with a host, and one with no counted report in the window isn't ranked.
   `others 0 UPPER` has the highest upper bound of the hosts that `limit` left out, or 0.
 
+### Sections
+
+PREFIX has the form of a path, and is compared byte for byte with no character special. So `/api`
+takes in /api and /apiary, and `/api/` takes in neither. A prefix that matches nothing isn't an
+error. `section` has `count`'s options, refusals and first lines.
+
+LOWER is the sum of the lower bounds that `count` gives for the section's paths. UPPER is
+`requests`, less the lower bounds of all other paths. A cutoff doesn't say how many paths were left
+out, so any request that a host didn't list, or whose path wasn't kept here, may be in the section.
+If a host had 100 requests, and listed 30 for /api/users and 20 for /home, `section /api/` is from
+30 to 80 and `section /shop/` from 0 to 50, however low its cutoff. All sections' bounds are equally
+far apart for the same options. Longer lists narrow them, if `--paths` has room for those, or
+`--host-paths` with `hosts=`.
+
 ## What's proved
 
 These are about the reports that the server holds. One that was lost to a restart, or to a jump in
@@ -155,8 +174,8 @@ the window has more than `paths` different ones on its lists. The *margin* is th
 window's cutoffs, plus `requests` / (`paths` + 1). For an answer from the hosts' own lists, read
 those lists for the reports, and the paths always fit.
 
-Of every answer, from the parsed question to the values that are printed, though the rows of `where`
-have their own claims, further down:
+Of every answer, from the parsed question to the values that are printed, though a section's bounds
+and the rows of `where` have their own claims, further down:
 
 - If the reports are honest, every path's true count or rise lies within its bounds, whether it was
   listed, cut by a host or forgotten here, and every row's true place is within its rank.
@@ -171,6 +190,14 @@ have their own claims, further down:
   and no other. It counts each of their conflicts in that window once. `requests` is the sum of the
   totals in the reports that it uses. Without `hosts=` or `paired=yes`, those are all of the
   window's.
+
+Of a section's bounds, which may be more than the margin apart:
+
+- LOWER is the sum of the lower bounds that `count` gives for its paths, with the same options.
+- If the reports are honest, and no total is below what its host really served, they hold the
+  section's true count, however many of its paths were cut by a host or forgotten here.
+- They're in order, and between 0 and `requests`. If the paths fit, LOWER is exactly the requests
+  that were listed in the section, and UPPER is `requests` less those that were listed outside it.
 
 Of the answers from the hosts' own lists:
 
