@@ -167,29 +167,40 @@ far apart for the same options. Longer lists narrow them, if `--paths` has room 
 
 ## What's proved
 
-These are about the reports that the server holds. One that was lost to a restart, or to a jump in
-the clock (see NOTES.md), counts as missing. A report is *honest* if its counts and its cutoff are
-true of the minute that it names, which takes a clock that is right. The paths *fit* if no minute of
-the window has more than `paths` different ones on its lists. The *margin* is the sum of the
-window's cutoffs, plus `requests` / (`paths` + 1). For an answer from the hosts' own lists, read
-those lists for the reports, and the paths always fit.
+These are about the reports that the server has counted and still holds. So a *true count* leaves
+out the traffic in any other report: one that is missing, came second in a conflict, or was lost to
+a restart or a jump in the clock (see NOTES.md).
 
-Of every answer, from the parsed question to the values that are printed, though a section's bounds
-and the rows of `where` have their own claims, further down:
+- A report is *honest* if its counts and its cutoff are true of the minute that it names. That takes
+  a clock that is right.
+- The paths *fit* if no minute of the window had more than `--paths` different ones listed, so that
+  none was forgotten.
+- The *margin* is the sum of the window's cutoffs, plus `requests` / (`--paths` + 1).
+- With `hosts=`, `paired=yes` or `where`, the paths always fit, but the listed counts and the
+  cutoffs are those of the hosts' own lists, as cut down to `--host-paths`.
+
+Of the paths in `count`, `compare`, `top` and `risers`:
 
 - If the reports are honest, every path's true count or rise lies within its bounds, whether it was
   listed, cut by a host or forgotten here, and every row's true place is within its rank.
-- If the paths fit, all bounds are exactly what the reports allow, including `others`.
-- Even if they don't, a named path's bounds are at most the margin apart. The upper bound of
+- Rows are different paths that some host listed, sorted by lower bound.
+- If the paths fit, all bounds are exactly what the reports allow, including `others`. The rows are
+  then the listed paths with the highest lower bounds, and as many as `limit` allows.
+- If they don't fit, the rows are picked in the same way from the paths that were kept. Which ones
+  are kept isn't proved, and even a path that every host listed may be forgotten.
+- Either way, the bounds of each path that is shown are at most the margin apart. The upper bound of
   `others` is at most the margin above zero, or above the lower bound of the last of `limit` rows.
-- Rows are in order, and are different paths that some host listed. They're the stored paths with
-  the highest lower bounds, and as many as `limit` allows. If the paths fit, all are stored.
-- Neither `compare` nor a rank puts one path ahead of another whose bounds overlap its own. Without
-  an overlap, `compare` gives the order, and a row that is also ahead of `others` is `certain`.
-- It names every chosen host that has no report, or is in conflict, for some minute of its window,
-  and no other. It counts each of their conflicts in that window once. `requests` is the sum of the
-  totals in the reports that it uses. Without `hosts=` or `paired=yes`, those are all of the
-  window's.
+- Neither `compare` nor a rank puts one path ahead of another whose bounds overlap its own.
+  Otherwise `compare` gives the order. A row is `certain` if it overlaps no other row and is ahead
+  of `others`.
+
+Of every answer:
+
+- `missing` names each host that has no report, or is in conflict, for some minute of the window,
+  and no other. Each of their conflicts in that window is counted once. With `hosts=`, this covers
+  only the chosen hosts.
+- `requests` is the sum of the totals in the reports that it uses. Without `hosts=` or `paired=yes`,
+  those are all of the window's.
 
 Of a section's bounds, which may be more than the margin apart:
 
@@ -208,40 +219,47 @@ Of the answers from the hosts' own lists:
 - If the reports are honest, and each host's traffic is the same in both windows, minute for minute,
   then `risers paired=yes` has 0 within all its bounds, whichever reports were lost.
 - Each row of `where` is a different chosen host that reported, with exactly the bounds that its
-  lists allow. Those hold its true count if its reports are honest. The rows are in order, and their
-  ranks follow the rules for overlaps above. Given that no two hosts share a name, one that reported
-  is left out only for `limit` rows whose lower bounds are as high, and `others` is exact.
+  lists allow. Those hold its true count if its reports are honest.
+- Those rows are sorted by lower bound, and their ranks follow the rules for overlaps above. A host
+  that reported is left out only if there are `limit` rows whose lower bounds are at least as high.
+  `others` has the highest upper bound of those hosts.
 
 Of every datagram:
 
-- A well-formed report is filed under the host whose token it carries, for the minute that it
-  names, unless that minute hasn't begun or has expired. The reply names that minute.
+- Once a host's report has been read as valid, it's filed under the host whose token it carries, for
+  the minute that it names, unless that minute hasn't begun or has expired. The reply names that
+  minute.
 - A host's first report for a minute is counted. A later one is a conflict exactly if its
   fingerprint differs, and the same report always has the same fingerprint.
 - A conflict marks that host's minute and changes no count. Nothing but a first report or a conflict
-  changes what's stored. Of the minutes that are less than `history` from the clock's, a report
-  changes only its own, and clears no conflict.
-- An operator's question is taken if it's well formed, and only then. It may name any path that a
+  changes what's stored.
+- Of the minutes that are less than `history` from the clock's, a report changes only its own, and
+  clears no conflict.
+- An operator's question is read if it's well formed, and only then. It may name any path that a
   host can report. It's read with exactly the command, the paths and the options that it gives, and
-  the defaults above for the rest. Its answer is about those paths and that window.
-- If its first word is a known token, it gets a reply.
+  the defaults above for the rest. Any answer is about those paths and that window.
+- If its first word is a token that the server recognizes, it gets a reply.
 - Only an operator's token gets an answer. Any other reply is the minute, a receipt or one of the
   fixed refusals, and a stranger's is shorter than its request.
 - Afterwards, at most `paths` paths, of at most 1,024 bytes, are stored for each of `history` + 1
   minutes, and at most `host-paths` more for each host in each of them.
-- It doesn't make the server panic, and no sum overflows.
+- It doesn't make the server panic, and no sum overflows. But the server can still run out of
+  memory, as on a large `top` or `risers`.
 
 ## What's only tested
 
-- Reading a report's list and counts, and which characters a path may have. A report's numbers and
-  paths are checked as each one arrives.
+- Reading a report: that a valid one is accepted, that its list and counts are read correctly, and
+  which characters a path may have. Its numbers and paths are checked as it arrives.
 - That different reports have different fingerprints.
-- Printing an answer, which includes picking the hosts for `conflicts`, and sending each reply to
-  whoever asked. So is the rule that a limit of 15 always fits.
+- Printing an answer, including its ranks and its `conflicts` line.
+- That an answer is refused as `too_large` only if it doesn't fit, and a limit of 15 always fits.
+- That a refusal gives the right reason.
+- Receiving each datagram, and sending each reply to whoever asked.
 - Which of several rows with the same lower bound `limit` leaves out.
 - That `--host-paths` changes no other answer where paths had to be forgotten.
-- Reading the settings and the clock, and looking a token up and listing each host once, which a
-  library does.
+- Reading the settings and the clock.
+- That every token in the settings is recognized, and that each host is in the fleet once, which
+  `missing` and `where` rely on.
 - That the choice of refusal tells a host or a stranger nothing about the counts.
 - The memory and the time that the process really takes, and the largest sizes, in test/load.py.
 
