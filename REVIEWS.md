@@ -43,3 +43,47 @@ Each of these was seen, and keeps the written rules, but could hurt a user. The 
 6. **Is a section's UPPER of use on a site with a long tail?** A host with a total of 100,000 and a
    cutoff of 1 lists `30 /api/x` and `20 /home`. `section /shop/` is `0 99950`. No tighter bound
    would be safe with today's reports. This is also an open question in NOTES.md.
+
+## 2027-01-08, at 22f97fe
+
+**No bug found.** This review looked where the one above didn't. These were tried on the built
+server, whose clock was moved from outside the process:
+
+- A million reports and 900,000 questions of every kind, while the clock ticked and jumped both
+  ways, by whole histories and to before 1970. Receipts and missing hosts followed NOTES.md, and
+  every bound and rank held the truth.
+- Thirty days of minutes, with new paths of changing lengths and `--host-paths 100`. Memory stopped
+  growing at 188 MB by the eighth day.
+- 200 hosts that sent every report twice while four operators asked. Each answer's counts agreed
+  with its own `missing` line.
+- Floods from a stranger, callers that vanish, signals while busy, servers racing for one port, a
+  report cut at every byte, long paths that barely differ, more token settings, and the ticket's
+  cases.
+- 40 million stored paths. `risers` over all of them took 25 s and 8.8 GB, and was answered.
+
+### For the owner to decide
+
+The six questions above are still open. These too were seen, and keep the written rules. The worst
+is first.
+
+7. **Should a question's default window include the minute that hosts are still reporting?**
+   README.md tells them to spread their reports over the minute, so plain `risers` is usually short
+   of some, even when nothing has failed. Ten hosts each have 1000 a minute for /home and 1 for
+   /rare, and then 1080 and 2 for the last five minutes. Five have yet to send the last. `risers`
+   has `1 certain 40 40 /rare` and `2+ unsure -1400 -1400 /home`, so the real leader seems to have
+   surely fallen. Once the rest arrive, it has `1 certain 4000 4000 /home`. The five are named as
+   missing, but some healthy hosts nearly always will be. README.md warns only of a false rise. An
+   earlier `until` avoids it, and so does `paired=yes`, given `--host-paths`.
+8. **Should a path be allowed characters that can't be seen?** A host lists 900 for /home followed
+   by a zero-width space (U+200B), and 5 for /home. The rows print as `1 certain 900 900 /home` and
+   `2 certain 5 5 /home`. No-break spaces are taken too, but one direction mark (U+200F) gets the
+   whole report refused. If hosts decode URLs, visitors can cause either. README.md says just
+   "printable", so a host's author can't tell which characters to escape.
+9. **Should reports that are dated ahead outlast the clock's correction?** The server and host a
+   are an hour fast, and a reports `500 /old`. The clocks are put right. When that minute really
+   comes, `top minutes=1` has `1 certain 500 500 /old`, and a isn't missing. Its true report then
+   gets `ok conflict`, so a is named, but the wrong count stays.
+10. **Should tokens be readable from a file?** NOTES.md allows 3,000 hosts with 10-byte names. With
+    16 random bytes in hex for each token, `HOST_TOKENS` is then over Linux's 128 KB limit for one
+    variable, and the server can't be launched: "Argument list too long". Tokens of 22 characters
+    fit.
