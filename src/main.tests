@@ -909,6 +909,64 @@ test "a section may have had all the requests that were forgotten, or dropped fr
   })
 }
 
+// A fleet of h0, h1 and so on. The scenario is given their names.
+fn with_hosts(count: Size, options: [Str] = [], scenario: fn([Text])) {
+  hosts = List.filled_by(count, at => "h{at}")
+  with_fleet(hosts.map(host => host[..]), options, () => scenario(hosts))
+}
+
+// The lines for paths that no other host has.
+fn own_paths(host: Str, paths: Size, count: Int) -> Text {
+  List.filled_by(paths, at => "{count} /{host}/{at}").join("\n")
+}
+
+fn report_with_raised_cutoffs(hosts: [Text]) {
+  for host in hosts {
+    report(host, age: 1, "8000 3000\n2000 /home\n1000 /cart\n{own_paths(host, 1000, count: 2)}")
+  }
+}
+
+// Reads the `LOWER UPPER` of a line that has to end with `path`.
+fn bounds_in(line: Str, path: Str) -> (Int, Int) {
+  [lower, upper, named] = line.words().list().last_items(3) else panic("a bad row")
+  expect named == path
+  (number(lower), number(upper))
+}
+
+test "a full minute keeps its busiest paths, even if the hosts have raised their cutoffs" {
+  with_hosts(10, hosts => {
+    report_with_raised_cutoffs(hosts)
+    top = ask("top minutes=1 limit=3")
+    (home, cart) = (bounds_in(top[2], "/home"), bounds_in(top[3], "/cart"))
+    expect top[0] == "requests 80000"
+    expect 19_921 <= home.0 <= 20_000 and 9921 <= cart.0 <= 10_000
+    expect bounds_in(ask("count /home minutes=1")[2], "/home") == home
+    expect bounds_in(ask("count /cart minutes=1")[2], "/cart") == cart
+    expect bounds_in(ask("section /home minutes=1")[2], "/home").0 == home.0
+  })
+}
+
+test "raised cutoffs leave the busiest paths exact if the paths fit" {
+  with_hosts(10, ["--paths", "20000"], hosts => {
+    report_with_raised_cutoffs(hosts)
+    expect ask("count /home minutes=1")[2] == "count 20000 20000 /home"
+    expect ask("count /cart minutes=1")[2] == "count 10000 10000 /cart"
+  })
+}
+
+test "a path that every host lists below its cutoff outlasts paths that are each seen once" {
+  with_hosts(5, ["--paths", "3"], hosts => {
+    for host in hosts {
+      report(host, age: 1, "100 55\n42 /home\n{own_paths(host, 3, count: 1)}")
+    }
+
+    count = ask("count /home minutes=1")
+    (lower, upper) = bounds_in(count[2], "/home")
+    expect count[0] == "requests 500" and 85 <= lower <= 210 <= upper
+    expect bounds_in(ask("top minutes=1")[2], "/home") == (lower, upper)
+  })
+}
+
 // The rest of this file makes up traffic, and checks the server's replies against model.tests.
 type Age = Int where 0 <= it <= history
 type Span = Int where 1 <= it <= history + 1
