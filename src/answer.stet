@@ -119,6 +119,18 @@ pub spec fn hides_nothing_large(ranked: Ranking, reported: Measure, limit: Int) 
     })
 }
 
+// A path that has no row was listed at most `most_lost` above zero, or above the weakest of `limit`
+// rows. The cutoffs play no part.
+pub spec fn shows_busiest(ranked: Ranking, reported: Measure, limit: Int) -> Bool {
+  every path: Text {
+    ranked.shows(path)
+      or reported.least(path) <= reported.most_lost()
+      or (ranked.leaders.size == limit and every leader in ranked.leaders {
+        reported.least(path) <= leader.bounds.lower + reported.most_lost()
+      })
+  }
+}
+
 pub fn to(asked: Question, state: Collector, now: ClockMinute) -> Answer fails Refusal {
   // The answer is to the question that was asked, and is given whenever the settings allow.
   spec last = asked.scope.until else (now - 1)
@@ -193,6 +205,17 @@ pub fn to(asked: Question, state: Collector, now: ClockMinute) -> Answer fails R
     every row in result.findings.rows() {
       0 <= row.bounds.upper - row.bounds.lower <= result.measure(state).widest()
     }
+  }
+
+  // However high the cutoffs, there's a limit to how far a count is below what was listed.
+  claim if succeeds and asked.topic is not :risers {
+    every row in result.findings.rows() {
+      result.measure(state).least(row.path) - row.bounds.lower <= result.measure(state).most_lost()
+    }
+  }
+
+  claim if succeeds and result.findings is :top(ranked) {
+    shows_busiest(ranked, result.measure(state), asked.scope.limit)
   }
 
   claim if succeeds and result.findings is :count(entry) {

@@ -108,3 +108,36 @@ test "by default, no host's own list is kept" {
   _ = collector.accept(0, 99, listing([("/x", 5)]), now: 100)
   expect collector.list(0, 99) is none
 }
+
+type Few = Int where 1 <= it <= 4
+
+// A host's counts for two paths that any host may list, and for a few that no other host has.
+data Listed { common: [u8?; 2], own_paths: Few, own_count: Few, cutoff: u8 }
+
+fn Listed.report(self, host: Int) -> Report {
+  var counts = List<(Text, report.Count)>()
+  for at, count in @common {
+    if count is some(listed) { counts.push(("/{at}", listed)) }
+  }
+
+  for at in 0..@own_paths { counts.push(("/own/{host}/{at}", @own_count)) }
+  listing(counts, @cutoff)
+}
+
+test "whatever the cutoffs, forgetting takes at most requests / (capacity + 1) off a count" (
+  sent: [Listed; 12],
+  capacity: Few,
+) {
+  var collector = Collector(List.filled_by(sent.size, at => "h{at}"), history: 3, capacity)
+  window = collector.window(last: 99, size: 1, now: 100)
+  var listed = Map<Text, Int>(), requests = 0
+  for host, each in sent {
+    filed = each.report(host)
+    expect collector.accept(host, 99, filed, now: 100) == :counted
+    requests += filed.total
+    for path, count in filed.counts { listed.get_or_insert(path, 0) += count }
+    for path, count in listed {
+      expect 0 <= count - collector.bounds(window, path).lower <= requests / (capacity + 1)
+    }
+  }
+}

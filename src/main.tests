@@ -1059,6 +1059,8 @@ fn check_counts(expected: Model, round: Round, capacity: Int) {
   lines = site.flat_map(path => findings("count {path} {scope}", heading))
   counts = lines.map(line => checked_row(line, facts, widest))
   expect counts.map(row => row.path) == [0, 1, 2, 3, 4, 5, 6]
+  most_lost = expected.most_lost(first, last, capacity)
+  expect counts.all(row => facts[row.path].least - row.lower <= most_lost)
 
   section = expected.section(round.section, first, last)
   lower = round.section.paths.sum(path => counts[path].lower)

@@ -36,6 +36,9 @@ pub spec fn Measure.requests(self) -> Int {
   @later.requests(@state) + if @earlier is some(earlier) { earlier.requests(@state) } else { 0 }
 }
 
+// How many of the requests that were listed for a path may be lost by forgetting it.
+pub spec fn Measure.most_lost(self) -> Int { @requests() / (@state.capacity + 1) }
+
 // How far apart a path's bounds may be: what the hosts cut, and what forgetting can add to that.
 pub spec fn Measure.widest(self) -> Int {
   opaque
