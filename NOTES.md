@@ -33,8 +33,14 @@
     these.
 12. A section's LOWER is the sum of the lower bounds that `count` gives for its paths, with the same
     options.
+13. However high the cutoffs, and in whatever order the reports arrive, a path's LOWER in `count` or
+    `top` is at most `requests` / (`--paths` + 1) below what the hosts listed for it.
+14. A path's bounds are at most README.md's margin apart, and exact if the paths fit.
 
 ## Other rules
+- In choosing what to forget, a path that joins a full minute is credited with the most that can
+  have been listed for it before. So it can push out a path with a higher LOWER, and which paths are
+  kept can depend on the order of the reports.
 - A path that is listed with a count of 0 is part of its report, so a report without it differs.
 - Reports are taken in any order, for any minute in the history and for the current one, since a
   host's clock may be a little fast.

@@ -49,10 +49,16 @@ web2 didn't list /cart, but may have had 30 requests for it, so it could be seco
 Use random tokens of at least 16 bytes, with no spaces or colons, or the server won't start. They
 travel unencrypted, so keep the server on a network that you trust.
 
-A full minute forgets its weakest paths, and widens their bounds to match. At the default settings
-and with every path different, the server took 18 MB for 40-byte paths and 130 MB for the longest.
-`top` or `risers` over that whole history tripled those figures, and took up to a quarter of a
-second. Both grow with the window's minutes × `paths`: two hours of 100,000 paths took 12 seconds.
+A full minute forgets paths that were listed little, and widens their bounds to match. A path's
+LOWER, in `count` or in its row of `top`, is at most `requests` / (`--paths` + 1) below the sum of
+the counts that were listed for it in the window. That holds whatever the cutoffs are, and in
+whatever order the reports arrive. With the default `--paths`, it's under 0.1% of `requests`.
+
+At the default settings and with every path different, the server took 27 MB for 40-byte paths and
+133 MB for the longest. `top` or `risers` over that whole history doubled or tripled those figures,
+and took up to a quarter of a second. Both grow with the window's minutes × `paths`: two hours of
+100,000 paths took 12 seconds.
+
 `count` and `compare` are quick at any size. A report of 1,000 paths took 1 ms, and 5 ms with
 `--paths 100000`. Each host also takes 9 bytes a minute, which is 39 MB for 3,000 hosts over a day.
 
@@ -71,15 +77,15 @@ the first in byte order. Its cutoff is the larger of the report's and the highes
 `--paths` doesn't affect these lists, and N affects no other answer. If N is 0, no list is kept, and
 those three are refused as `not_kept`.
 
-The lists take up to about hosts × (`history` + 1) × (100 + N × (90 + a path's length)) bytes. They
-get there only as the history fills, so work it out before you start. These were measured with
+The lists take up to about hosts × (`history` + 1) × (110 + N × (100 + a path's length)) bytes.
+They get there only as the history fills, so work it out before you start. These were measured with
 40-byte paths, and the questions were about every host and nearly all of those minutes:
 
 | Hosts | Minutes | N | Whole server | `count`, `where` | `section` | `top`, `risers` |
 |-|-|-|-|-|-|-|
-| 40 | 110 | 100 | 70 MB | 1 ms | 8 ms | 10 ms |
-| 40 | 110 | 1,000 | 500 MB | 2 ms | 40 ms | 0.2 s |
-| 3,000 | 1,400 | 1 | 890 MB | 0.3 s, 0.7 s | 0.3 s | 0.3 s |
+| 40 | 110 | 100 | 80 MB | 1 ms | 8 ms | 10 ms |
+| 40 | 110 | 1,000 | 540 MB | 2 ms | 40 ms | 0.2 s |
+| 3,000 | 1,400 | 1 | 980 MB | 0.3 s, 0.7 s | 0.3 s | 0.3 s |
 
 - `count`, `compare` and `where` take time in proportion to the chosen hosts × the minutes, and
   `section`, `top` and `risers` to that × N. Reports wait meanwhile.
@@ -175,7 +181,8 @@ a restart or a jump in the clock (see NOTES.md).
   a clock that is right.
 - The paths *fit* if no minute of the window had more than `--paths` different ones listed, so that
   none was forgotten.
-- The *margin* is the sum of the window's cutoffs, plus `requests` / (`--paths` + 1).
+- The *allowance* for forgetting is `requests` / (`--paths` + 1), and the *margin* is that plus the
+  sum of the window's cutoffs.
 - With `hosts=`, `paired=yes` or `where`, the paths always fit, but the listed counts and the
   cutoffs are those of the hosts' own lists, as cut down to `--host-paths`.
 
@@ -186,9 +193,12 @@ Of the paths in `count`, `compare`, `top` and `risers`:
 - Rows are different paths that some host listed, sorted by lower bound.
 - If the paths fit, all bounds are exactly what the reports allow, including `others`. The rows are
   then the listed paths with the highest lower bounds, and as many as `limit` allows.
-- If they don't fit, the rows are picked in the same way from the paths that were kept. Which ones
-  are kept isn't proved, and even a path that every host listed may be forgotten.
-- Either way, the bounds of each path that is shown are at most the margin apart. The upper bound of
+- If they don't fit, the rows are picked in the same way from the paths that were kept.
+- Whatever the cutoffs, a lower bound in `count`, `compare` or `top` is at most the allowance below
+  what was listed for its path. If more than the allowance was listed for a path, it has a row in
+  `top`, unless there are `limit` rows and each one's lower bound is at most the allowance below
+  that.
+- Fit or not, the bounds of each path that is shown are at most the margin apart. The upper bound of
   `others` is at most the margin above zero, or above the lower bound of the last of `limit` rows.
 - Neither `compare` nor a rank puts one path ahead of another whose bounds overlap its own.
   Otherwise `compare` gives the order. A row is `certain` if it overlaps no other row and is ahead
@@ -256,6 +266,7 @@ Of every datagram:
 - That a refusal gives the right reason.
 - Receiving each datagram, and sending each reply to whoever asked.
 - Which of several rows with the same lower bound `limit` leaves out.
+- Which paths a full minute forgets, among those that the allowance lets it.
 - That `--host-paths` changes no other answer where paths had to be forgotten.
 - Reading the settings and the clock.
 - That every token in the settings is recognized, and that each host is in the fleet once, which

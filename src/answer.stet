@@ -300,7 +300,12 @@ pub fn to(asked: Question, state: Collector, now: ClockMinute) -> Answer fails R
     :top => {
       summary = used.later.summarize(state)
       proof measure.ceilings_are_limited(reported, summary.ceiling, 0)
-      :top(Ranking.of(summary.estimates(), asked.scope.limit))
+      ranked = Ranking.of(summary.estimates(), asked.scope.limit)
+      prove every row in ranked.leaders {
+        reported.least(row.path) - row.bounds.lower <= reported.most_lost()
+      }
+
+      :top(ranked)
     }
     :risers => {
       earlier = used.earlier?.summarize(state) else panic("risers have two windows")

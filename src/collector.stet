@@ -285,6 +285,7 @@ pub fn Collector.bounds(self, window: Window, path: Text) -> Bounds {
   claim result.lower == window.minutes().sum(number => @merged(number).lower(path))
   claim result.lower <= result.upper
   claim (result.upper - result.lower - @cutoffs(window)) * (@capacity + 1) <= @requests(window)
+  claim (@least(window, path) - result.lower) * (@capacity + 1) <= @requests(window)
   claim if @fits(window) {
     result.lower == @least(window, path) and result.upper == @most(window, path)
   }
@@ -303,6 +304,11 @@ pub fn Collector.bounds(self, window: Window, path: Text) -> Bounds {
     ) * (@capacity + 1)
       <= range_list(window.first, number).sum(done => minute.requests(@reports(done)))
 
+    invariant (
+      range_list(window.first, number).sum(done => minute.least(@reports(done), path)) - lower
+    ) * (@capacity + 1)
+      <= range_list(window.first, number).sum(done => minute.requests(@reports(done)))
+
     invariant if @fits(window) {
       lower == range_list(window.first, number).sum(done => minute.least(@reports(done), path))
         and upper == range_list(window.first, number).sum(done => minute.most(@reports(done), path))
@@ -312,6 +318,8 @@ pub fn Collector.bounds(self, window: Window, path: Text) -> Bounds {
     if slot.number != number { continue }
     found = slot.summary.bounds(path)
     prove (found.upper - found.lower - minute.cutoffs(slot.reports)) * (@capacity + 1)
+      <= minute.requests(slot.reports)
+    prove (minute.least(slot.reports, path) - found.lower) * (@capacity + 1)
       <= minute.requests(slot.reports)
 
     lower += found.lower
@@ -351,7 +359,12 @@ pub fn Collector.summarize(self, window: Window) -> Summary {
   claim result.total == @requests(window)
   claim every path: Text { result.lower(path) <= @least(window, path) }
   claim every path: Text { result.upper(path) >= @most(window, path) }
-  claim (result.ceiling - @cutoffs(window)) * (@capacity + 1) <= @requests(window)
+  claim every path: Text {
+    @least(window, path) <= result.lower(path) + result.forgotten
+  }
+
+  claim result.ceiling <= @cutoffs(window) + result.forgotten
+  claim result.forgotten * (@capacity + 1) <= @requests(window)
   claim every path: Text { not result.keeps(path) or @is_listed(window, path) }
   claim if @fits(window) or result.size() < @capacity {
     every path: Text { result.keeps(path) or not @is_listed(window, path) }
@@ -380,9 +393,14 @@ pub fn Collector.summarize(self, window: Window) -> Summary {
         >= range_list(window.first, number).sum(done => minute.most(@reports(done), path))
     }
 
-    invariant (
-      merged.ceiling - range_list(window.first, number).sum(done => minute.cutoffs(@reports(done)))
-    ) * (@capacity + 1) <= merged.total
+    invariant every path: Text {
+      merged.most_listed(path)
+        >= range_list(window.first, number).sum(done => minute.least(@reports(done), path))
+    }
+
+    invariant merged.cutoffs
+      == range_list(window.first, number).sum(done => minute.cutoffs(@reports(done)))
+    invariant merged.forgotten * (@capacity + 1) <= merged.total
 
     invariant every path: Text {
       not merged.keeps(path)

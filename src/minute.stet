@@ -69,9 +69,10 @@ pub type Minute {
       and (every path: Text { @summary.keeps(path) == is_listed(@reports, path) })
   }
 
-  // Forgetting has added at most total / (capacity + 1) to the ceiling.
-  claim (@summary.ceiling - cutoffs(@reports)) * (@capacity + 1)
-    <= @summary.total - @summary.excess()
+  // Forgetting has taken at most total / (capacity + 1) off a count, or added that to the ceiling.
+  claim every path: Text { least(@reports, path) <= @summary.most_listed(path) }
+  claim @summary.cutoffs == cutoffs(@reports)
+  claim @summary.forgotten * (@capacity + 1) <= @summary.total - @summary.excess()
 
   // A host that is absent has no report, and the others have exactly one.
   claim every host, status in @statuses {

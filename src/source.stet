@@ -159,6 +159,7 @@ pub fn Source.bounds(self, state: Collector, path: Text) -> Bounds {
   claim result.lower <= @least(state, path) and @most(state, path) <= result.upper
   claim result.lower == @lower(state, path) and result.lower <= result.upper
   claim (result.upper - result.lower - @cutoffs(state)) * (state.capacity + 1) <= @requests(state)
+  claim @least(state, path) - result.lower <= @requests(state) / (state.capacity + 1)
   claim if @fits(state) {
     result.lower == @least(state, path) and result.upper == @most(state, path)
   }
@@ -184,6 +185,10 @@ pub fn Source.summarize(self, state: Collector) -> Summary {
   claim every path: Text { result.lower(path) <= @least(state, path) }
   claim every path: Text { result.upper(path) >= @most(state, path) }
   claim (result.ceiling - @cutoffs(state)) * (state.capacity + 1) <= @requests(state)
+  claim every path: Text {
+    @least(state, path) - result.lower(path) <= @requests(state) / (state.capacity + 1)
+  }
+
   claim every path: Text { not result.keeps(path) or @is_listed(state, path) }
   claim if @fits(state) or result.size() < state.capacity {
     every path: Text { result.keeps(path) or not @is_listed(state, path) }

@@ -6,18 +6,33 @@ import ./report { Report, max_path_size }
 pub const max_total = 1 << 60
 
 // A path's upper bound is stored as its `surplus` over the summary's ceiling, which may be
-// negative. So a merge raises the upper bounds of all the paths that it doesn't visit.
-data Tally { lower: Int = 0, surplus: Int = 0 }
+// negative. The most that can have been listed for it is stored as its `lead` over the summary's
+// `forgotten`. So a merge raises both for all the paths that it doesn't visit.
+data Tally { lower: Int = 0, surplus: Int = 0, lead: Int = 0 }
 
-// `total` counts all requests, and `ceiling` is the upper bound of each path that has no tally.
+// `total` counts all requests. For each path that has no tally, `ceiling` is its upper bound, and
+// `forgotten` is the most that can have been listed for it. `cutoffs` is the part of the ceiling
+// that it would have if nothing had been forgotten.
 pub type Summary {
   pub readonly total: Int = 0,
   pub readonly ceiling: Int = 0,
+  pub readonly forgotten: Int = 0,
+  pub readonly cutoffs: ProofOnly<Int> = proof_only(0),
   tallies: Map<Text, Tally> = Map(),
 }
-  claim 0 <= @ceiling <= @total <= max_total
+  claim 0 <= @ceiling <= @total <= max_total and 0 <= @forgotten <= @total
   claim every _, tally in @tallies { 0 <= tally.lower <= @ceiling + tally.surplus <= @total }
   claim every _, tally in @tallies { tally.surplus <= tally.lower }
+  claim every _, tally in @tallies {
+    0 <= tally.lead <= tally.lower and @forgotten + tally.lead <= @total
+  }
+
+  // No upper bound is more than the cutoffs above what can have been listed.
+  claim 0 <= @cutoffs <= @ceiling <= @cutoffs + @forgotten
+  claim every _, tally in @tallies {
+    @ceiling + tally.surplus <= @cutoffs + @forgotten + tally.lead
+  }
+
   claim every path, _ in @tallies { path.size <= max_path_size }
   claim lowers_of(@tallies) <= @total
 
@@ -33,10 +48,17 @@ pub spec fn Summary.upper(self, path: Text) -> Int {
   @ceiling + (@tallies.get(path)?.surplus else 0)
 }
 
+// The most that the reports can have listed for a path. Unlike `upper`, it leaves out the cutoffs.
+pub spec fn Summary.most_listed(self, path: Text) -> Int {
+  claim result <= @lower(path) + @forgotten
+
+  @forgotten + (@tallies.get(path)?.lead else 0)
+}
+
 pub spec fn Summary.keeps(self, path: Text) -> Bool { @tallies.has(path) }
 
-// How far the upper bounds stand above the ceiling, in all. Each request adds at most 1 to this,
-// and raising the ceiling uses it up, which is why forgetting can only cost so much.
+// The sum of the leads. Each request adds at most 1 to this, and raising `forgotten` uses it up,
+// which is why forgetting can only cost so much.
 pub spec fn Summary.excess(self) -> Int {
   claim result >= 0
 
@@ -44,18 +66,21 @@ pub spec fn Summary.excess(self) -> Int {
 }
 
 spec fn excess_of(tallies: Map<Text, Tally>) -> Int {
-  tallies.entry_list().sum(entry => max(entry.value.surplus, 0))
+  tallies.entry_list().sum(entry => entry.value.lead)
 }
 
 pub fn Summary.new() -> Summary { Summary {} }
 
 pub fn Summary.of(report: Report) -> Summary {
   claim result.total == report.total and result.ceiling == report.cutoff
+  claim result.cutoffs == report.cutoff and result.forgotten == 0
   claim result.excess() <= report.total
   claim every path: Text { result.keeps(path) == report.counts.has(path) }
   claim every path: Text {
     result.lower(path) == report.least(path) and result.upper(path) == report.most(path)
   }
+
+  claim every path: Text { result.most_listed(path) == report.least(path) }
 
   var tallies = Map<Text, Tally>()
   for path, count in report.counts {
@@ -66,15 +91,21 @@ pub fn Summary.of(report: Report) -> Summary {
         tallies.get(each) is some(tally)
           and tally.lower == listed
           and tally.surplus == listed - report.cutoff
+          and tally.lead == listed
       } else {
         not tallies.has(each)
       }
     }
 
-    tallies[path] = Tally { lower: count, surplus: count - report.cutoff }
+    tallies[path] = Tally { lower: count, surplus: count - report.cutoff, lead: count }
   }
 
-  Summary { total: report.total, ceiling: report.cutoff, tallies }
+  Summary {
+    total: report.total,
+    ceiling: report.cutoff,
+    cutoffs: proof_only(report.cutoff),
+    tallies,
+  }
 }
 
 // It has the report's total, and the counts of its `limit` busiest paths. Ties go to the first
@@ -139,15 +170,20 @@ pub fn Summary.of_busiest(report: Report, limit: Size) -> Summary {
         entries[done].key == path
           and tally.lower == entries[done].value
           and tally.surplus == tally.lower - ceiling
+          and tally.lead == tally.lower
       }
     }
 
     entry = entries[at]
-    tallies[entry.key] = Tally { lower: entry.value, surplus: entry.value - ceiling }
+    tallies[entry.key] = Tally {
+      lower: entry.value,
+      surplus: entry.value - ceiling,
+      lead: entry.value,
+    }
   }
 
   prove every at in kept..entries.size { not tallies.has(entries[at].key) }
-  Summary { total: report.total, ceiling, tallies }
+  Summary { total: report.total, ceiling, cutoffs: proof_only(ceiling), tallies }
 }
 
 // The number of paths that it stores.
@@ -275,6 +311,7 @@ pub fn Summary.estimates(self) -> Estimates {
 pub fn Summary.merge(edit self, other: Summary) {
   proved require @total + other.total <= max_total
   claim @total == old @total + other.total and @ceiling == old @ceiling + other.ceiling
+  claim @forgotten == old @forgotten + other.forgotten and @cutoffs == old @cutoffs + other.cutoffs
   claim @size() >= max((old self).size(), other.size())
   claim @excess() <= (old self).excess() + other.excess()
   claim every path: Text {
@@ -283,9 +320,12 @@ pub fn Summary.merge(edit self, other: Summary) {
 
   claim every path: Text { @lower(path) == (old self).lower(path) + other.lower(path) }
   claim every path: Text { @upper(path) == (old self).upper(path) + other.upper(path) }
+  claim every path: Text {
+    @most_listed(path) == (old self).most_listed(path) + other.most_listed(path)
+  }
 
   for path, added in other.tallies {
-    invariant excess_of(@tallies) + _rest.entry_list().sum(entry => max(entry.value.surplus, 0))
+    invariant excess_of(@tallies) + _rest.entry_list().sum(entry => entry.value.lead)
       <= (old self).excess() + other.excess()
     invariant lowers_of(@tallies) + _rest.entry_list().sum(entry => entry.value.lower)
       <= @total + other.total
@@ -295,6 +335,7 @@ pub fn Summary.merge(edit self, other: Summary) {
         @tallies.get(each) is some(sum)
           and sum.lower == mine.lower + theirs.lower
           and sum.surplus == mine.surplus + theirs.surplus
+          and sum.lead == mine.lead + theirs.lead
       } else {
         @tallies.get(each) == (old @tallies).get(each)
       }
@@ -303,6 +344,7 @@ pub fn Summary.merge(edit self, other: Summary) {
     edit tally = @tallies.get_or_insert(path, Tally {})
     tally.lower += added.lower
     tally.surplus += added.surplus
+    tally.lead += added.lead
   }
 
   prove every path: Text {
@@ -311,90 +353,108 @@ pub fn Summary.merge(edit self, other: Summary) {
 
   @total += other.total
   @ceiling += other.ceiling
+  @forgotten += other.forgotten
+  @cutoffs = proof_only(@cutoffs + other.cutoffs)
   prove @tallies.size >= (old self).size() by { size_is_at_most(old self, @tallies.keys()) }
   prove @tallies.size >= other.size() by { size_is_at_most(other, @tallies.keys()) }
 }
 
-// Forgets the paths with the lowest upper bounds, and raises the ceiling to cover them. As in the
-// Space-Saving algorithm, all that this ever adds to the ceiling is at most total / (capacity + 1).
+// Forgets the paths that can have been listed least, and raises `forgotten` and the ceiling to
+// cover them. As in the Space-Saving algorithm, `forgotten` never passes total / (capacity + 1).
+// Upper bounds would be no guide, since a high cutoff raises those of all the paths that it left
+// out.
 pub fn Summary.shrink(edit self, capacity: Size) {
-  claim @size() == min((old self).size(), capacity) and @total == old @total
+  claim @size() == min((old self).size(), capacity)
+  claim @total == old @total and @cutoffs == old @cutoffs
   claim every path: Text { @lower(path) <= (old self).lower(path) }
   claim every path: Text { @upper(path) >= (old self).upper(path) }
+  claim every path: Text { @most_listed(path) >= (old self).most_listed(path) }
   claim every path: Text { not @keeps(path) or (old self).keeps(path) }
-  claim (@ceiling - old @ceiling) * (capacity + 1) <= (old self).excess() - @excess()
+  claim (@forgotten - old @forgotten) * (capacity + 1) <= (old self).excess() - @excess()
   claim if (old self).size() <= capacity { identical(self, old self) }
 
   if @tallies.size <= capacity { return }
-  var lift = 0
-  forgotten = weakest(@tallies, @tallies.size - capacity)
-  for at, path in forgotten {
-    invariant every later in at..forgotten.size { @tallies.has(forgotten[later]) }
 
-    // Each path is either untouched, or will be under the new ceiling.
-    invariant lift >= 0 and every other: Text {
+  // The highest surplus and the highest lead of the paths that are dropped.
+  var surplus = 0, lead = 0
+  dropped = weakest(@tallies, @tallies.size - capacity)
+  for at, path in dropped {
+    invariant every later in at..dropped.size { @tallies.has(dropped[later]) }
+    invariant 0 <= surplus <= @total - @ceiling and 0 <= lead <= @total - @forgotten
+    invariant @ceiling + surplus <= @cutoffs + @forgotten + lead
+
+    // Each path is either untouched, or will be covered.
+    invariant every other: Text {
       if @tallies.has(other) {
         @tallies.get(other) == (old @tallies).get(other)
       } else {
-        (old self).upper(other) <= @ceiling + lift
+        (old self).upper(other) <= @ceiling + surplus
+          and (old self).most_listed(other) <= @forgotten + lead
       }
     }
 
-    // The path that set the lift is gone, and those that will be kept are at least as strong.
-    invariant excess_of(@tallies) + lift <= (old self).excess()
-    invariant every other, tally in @tallies {
-      forgotten.has(other) or lift <= max(tally.surplus, 0)
-    }
+    // The path that had that lead is gone, and those that will be kept are at least as strong.
+    invariant excess_of(@tallies) + lead <= (old self).excess()
+    invariant every other, tally in @tallies { dropped.has(other) or lead <= tally.lead }
 
-    invariant every done in 0..at { not @tallies.has(forgotten[done]) }
+    invariant every done in 0..at { not @tallies.has(dropped[done]) }
     invariant lowers_of(@tallies) <= @total
 
-    lift = max(lift, @tallies[path].surplus)
+    weak = @tallies[path]
+    surplus = max(surplus, weak.surplus)
+    lead = max(lead, weak.lead)
     @tallies.swap_remove(path)
   }
 
   // Otherwise each minute would keep the room that its longest report needed.
-  if forgotten.size > capacity { @tallies.shrink_to_fit() }
+  if dropped.size > capacity { @tallies.shrink_to_fit() }
 
   spec kept = @tallies
-  prove every _, tally in kept { lift <= max(tally.surplus, 0) }
-  @ceiling += lift
-  for _, edit tally in @tallies { tally.surplus -= lift }
-  proof lowering_uses_excess(kept, @tallies, lift)
+  prove every _, tally in kept { lead <= tally.lead }
+  @ceiling += surplus
+  @forgotten += lead
+  for _, edit tally in @tallies {
+    tally.surplus -= surplus
+    tally.lead -= lead
+  }
 
-  // The paths that were kept have the same upper bounds as before.
+  proof lowering_uses_excess(kept, @tallies, lead)
+
+  // Nothing changes for the paths that were kept.
   prove every path: Text { @tallies.has(path) == kept.has(path) }
   prove every path: Text {
-    if kept.has(path) { @tallies[path].surplus == kept[path].surplus - lift }
+    if kept.has(path) {
+      @tallies[path].surplus == kept[path].surplus - surplus
+        and @tallies[path].lead == kept[path].lead - lead
+    }
   }
 }
 
-proof fn lowering_uses_excess(before: Map<Text, Tally>, after: Map<Text, Tally>, lift: Int) {
-  require lift >= 0, after.size == before.size
+proof fn lowering_uses_excess(before: Map<Text, Tally>, after: Map<Text, Tally>, lead: Int) {
+  require after.size == before.size
   require every at, entry in before.entry_list() {
-    lift <= max(entry.value.surplus, 0)
-      and after.entry_list()[at].value.surplus == entry.value.surplus - lift
+    after.entry_list()[at].value.lead == entry.value.lead - lead
   }
 
-  claim excess_of(after) == excess_of(before) - lift * before.size
+  claim excess_of(after) == excess_of(before) - lead * before.size
 }
 
-// A tally, and its position in the map.
-data Candidate { tally: Tally, at: Int }
+// Part of a tally, and its position in the map.
+data Candidate { lead: Int, lower: Int, at: Int }
 
 fn weakest(tallies: Map<Text, Tally>, count: Int) -> List<Text> {
   require 0 < count <= tallies.size
   claim result.size == count and result.all_distinct(path => path)
   claim every path in result { tallies.has(path) }
   claim every other, tally in tallies {
-    result.has(other) or every path in result { tallies[path].surplus <= tally.surplus }
+    result.has(other) or every path in result { tallies[path].lead <= tally.lead }
   }
 
-  var order = List.filled_by(tallies.size, at => Candidate { tally: tallies.value_at(at), at })
-  sort_first(edit order, count, (a, b) => {
-    (a.tally.surplus, a.tally.lower, a.at) < (b.tally.surplus, b.tally.lower, b.at)
+  var order = List.filled_by(tallies.size, at => {
+    Candidate { lead: tallies.value_at(at).lead, lower: tallies.value_at(at).lower, at }
   })
 
+  sort_first(edit order, count, (a, b) => (a.lead, a.lower, a.at) < (b.lead, b.lower, b.at))
   order[..count].map(each => copy tallies.key_at(each.at))
 }
 

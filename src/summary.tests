@@ -46,6 +46,25 @@ test "a steady path outlasts a flood of paths that are each seen once" {
   expect summary.bounds("/steady") == between(1000, 1000)
 }
 
+test "shrinking goes by what was listed, and not by upper bounds" {
+  var summary = Summary.of(listing([("/busy", 40), ("/rare", 1)]))
+  summary.merge(Summary.of(listing([("/busy", 2), ("/new", 3)], cutoff: 100)))
+  summary.shrink(2)
+
+  expect summary.bounds("/busy") == between(42, 42) and summary.bounds("/new") == between(3, 3)
+  expect summary.bounds("/rare") == between(0, 101) and summary.forgotten == 1
+}
+
+test "a path that keeps being listed gets back in, though each report's count is the lowest" {
+  var summary = Summary.of(listing([("/early", 10)]))
+  for _ in 0..100 {
+    summary.merge(Summary.of(listing([("/steady", 4)], cutoff: 50)))
+    summary.shrink(1)
+  }
+
+  expect summary.bounds("/steady").lower == 392
+}
+
 test "a host's own list has its busiest paths, and a tie goes to the first in byte order" {
   report = listing([("/d", 2), ("/é", 6), ("/c", 6), ("/Z", 6), ("/a", 10)], cutoff: 1)
   list = Summary.of_busiest(report, 3)
