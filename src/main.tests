@@ -967,6 +967,58 @@ test "a path that every host lists below its cutoff outlasts paths that are each
   })
 }
 
+// Each of ten hosts has had 8% more for /home in the last five minutes. Five have yet to send the
+// last of those.
+fn with_late_reports(scenario: fn()) {
+  with_hosts(10, ["--host-paths", "5"], hosts => {
+    for at, host in hosts {
+      for age in 6..=11 { report(host, age, "1001 0\n1000 /home\n1 /rare") }
+      for age in 1 + at / 5..=5 { report(host, age, "1082 0\n1080 /home\n2 /rare") }
+    }
+
+    scenario()
+  })
+}
+
+// Returns a whole answer, with bars between its lines.
+fn whole_answer(question: Str) -> Text { send("ann", question).lines().join(" | ") }
+
+test "plain risers leave out the minute that hosts are still reporting" {
+  with_late_reports(() => {
+    last = minutes_ago(1)
+    heading = "ok minutes {last - 10} {last - 1} | requests 103340 | missing"
+    rows = "1 certain 3200 3200 /home | 2 certain 40 40 /rare | others 0 0 | end"
+    expect whole_answer("risers") == "{heading} | {rows}"
+    expect whole_answer("risers hosts=*") == "{heading} | hosts 10 | {rows}"
+  })
+}
+
+test "other questions, and risers with until or paired, take in the last finished minute" {
+  with_late_reports(() => {
+    last = minutes_ago(1)
+    expect whole_answer("risers until={last}")
+      == "ok minutes {last - 9} {last} | requests 98740 | missing h5:1 h6:1 h7:1 h8:1 h9:1 | "
+        + "1 certain 40 40 /rare | 2+ unsure -1400 -1400 /home | others 0 0 | end"
+    expect findings("risers paired=yes", "ok minutes {last - 9} {last}\n")[2..4]
+      == ["pairs 45 50", "1 certain 3600 3600 /home"]
+    for question in ["top", "count /home", "where /home", "section /", "compare /home /rare"] {
+      expect send("ann", question).starts_with("ok minutes {last - 4} {last}\n")
+    }
+  })
+}
+
+test "plain risers end at the last finished minute if they fit in the history only there" {
+  (kept, minutes, first, end) =
+    each((120, 59, 118, 1), (120, 60, 119, 0), (3, 1, 2, 1), (2, 1, 1, 0))
+  with_server(["--history", "{kept}"], () => {
+    last = minutes_ago(1)
+    expect send("ann", "risers minutes={minutes}")
+      .starts_with("ok minutes {last - first} {last - end}\n")
+    expect send("ann", "risers minutes=61").starts_with("error too_old ")
+    expect send("ann", "risers minutes=60 until={last - 1}").starts_with("error too_old ")
+  })
+}
+
 // The rest of this file makes up traffic, and checks the server's replies against model.tests.
 type Age = Int where 0 <= it <= history
 type Span = Int where 1 <= it <= history + 1
