@@ -361,6 +361,20 @@ pub proof fn conflicts_are_named(
   }
 }
 
+// If each host sends a minute's report at any time in the next one, plain risers lack none of them.
+// That takes a history with a minute to spare.
+pub proof fn risers_wait_for_reports(asked: Question, state: Collector, now: ClockMinute) {
+  require asked.topic is :risers and asked.scope.until is none and not asked.scope.is_paired
+  require 2 * asked.scope.minutes < state.history
+  require every host in 0..state.hosts.size {
+    every number in now - state.history..now - 1 {
+      state.has_report(host, number) and not state.has_conflict(host, number)
+    }
+  }
+
+  claim if to(asked, state, now) returns found { found.missing.is_empty() }
+}
+
 // An answer's ranks declare no order across bounds that overlap, and a row that overlaps nothing is
 // certain of its place. Both hold even if the reports are dishonest.
 pub proof fn ranks_follow_bounds(asked: Question, state: Collector, now: ClockMinute) {

@@ -1019,6 +1019,19 @@ test "plain risers end at the last finished minute if they fit in the history on
   })
 }
 
+// Each bit of `late` is a host that has yet to send the last finished minute.
+test "steady traffic doesn't move in plain risers, whichever hosts are still to report" {
+  (late, minutes, option) = (each(0..8), each(1, 2), each("", "hosts=*"))
+  with_server(["--history", "5", "--host-paths", "1"], () => {
+    for at, host in fleet {
+      for age in 1 + (late >> at) % 2..=5 { report(host, age, "{at + 1} 0\n{at + 1} /a") }
+    }
+
+    lines = ask("risers minutes={minutes} {option}")
+    expect lines.last_items(2) == ["1+ unsure 0 0 /a", "others 0 0"] and lines[1] == "missing"
+  })
+}
+
 // The rest of this file makes up traffic, and checks the server's replies against model.tests.
 type Age = Int where 0 <= it <= history
 type Span = Int where 1 <= it <= history + 1
@@ -1045,6 +1058,7 @@ data Round {
   sent: [(ReportAge, Traffic); 8],
   minutes: Span,
   until: Age,
+  risers_have_until: Bool,
   limit: PathCount,
   compared: (PathIndex, PathIndex),
   chosen: [Bool; 3],
@@ -1143,13 +1157,24 @@ fn check_counts(expected: Model, round: Round, capacity: Int) {
   }
 }
 
+// Returns the first and the last minute of a round's risers, and the options that ask for them.
+fn Round.risers_window(self, is_paired: Bool = false) -> (Int, Int, Text) {
+  minutes = 1 + @minutes % 2
+  last = if @risers_have_until {
+    minutes_ago(min(@until, history + 1 - 2 * minutes))
+  } else {
+    model.end_of_risers(minutes, is_paired, now: minutes_ago(0))
+  }
+
+  until = if @risers_have_until { "until={last}" } else { "" }
+  (last - 2 * minutes + 1, last, "minutes={minutes} {until}")
+}
+
 fn check_risers(expected: Model, round: Round, capacity: Int) {
-  minutes = 1 + round.minutes % 2
-  last = minutes_ago(min(round.until, history + 1 - 2 * minutes))
-  first = last - 2 * minutes + 1
+  (first, last, scope) = round.risers_window()
   facts = expected.rises(first, last)
 
-  question = "risers limit={round.limit} minutes={minutes} until={last}"
+  question = "risers limit={round.limit} {scope}"
   risers = findings(question, expected.heading(first, last))
   rows = checked_ranking(risers, facts, expected.widest(first, last, capacity))
   expect rows.size <= round.limit
@@ -1198,27 +1223,27 @@ fn check_own_counts(all: Model, round: Round, host_paths: ListSize) {
   check_exact_ranking("top {scope}", heading, facts, round.limit)
 }
 
-fn check_own_risers(all: Model, round: Round, host_paths: ListSize) {
+fn check_paired_risers(all: Model, round: Round, host_paths: ListSize) {
   (chosen, option, hosts_line) = round.choice()
   expected = all.own_lists(chosen, host_paths)
-  minutes = 1 + round.minutes % 2
-  last = minutes_ago(min(round.until, history + 1 - 2 * minutes))
-  first = last - 2 * minutes + 1
-  question = "risers {option} minutes={minutes} until={last}"
+  (first, last, scope) = round.risers_window(is_paired: true)
 
   paired = expected.paired(first, last)
-  pairs_line = "pairs {paired.filed.size / 2} {chosen.count(is_chosen => is_chosen) * minutes}\n"
-  paired_heading = expected.heading_for(chosen, used: paired, first, last) + hosts_line + pairs_line
-  check_exact_ranking(
-    "{question} paired=yes",
-    paired_heading,
-    paired.rises(first, last),
-    round.limit,
-  )
+  possible = chosen.count(is_chosen => is_chosen) * (last - first + 1) / 2
+  pairs_line = "pairs {paired.filed.size / 2} {possible}\n"
+  heading = expected.heading_for(chosen, used: paired, first, last) + hosts_line + pairs_line
+  question = "risers {option} {scope} paired=yes"
+  check_exact_ranking(question, heading, paired.rises(first, last), round.limit)
+}
+
+fn check_own_risers(all: Model, round: Round, host_paths: ListSize) {
+  (chosen, option, hosts_line) = round.choice()
   if option.is_empty() { return }
+  expected = all.own_lists(chosen, host_paths)
+  (first, last, scope) = round.risers_window()
 
   heading = expected.heading_for(chosen, used: expected, first, last) + hosts_line
-  check_exact_ranking(question, heading, expected.rises(first, last), round.limit)
+  check_exact_ranking("risers {option} {scope}", heading, expected.rises(first, last), round.limit)
 }
 
 fn check_exact_ranking(question: Str, heading: Str, facts: [Fact], limit: Int) {
@@ -1249,6 +1274,7 @@ test "replies agree with the true traffic" (
       check_risers(expected, round, capacity)
       if host_paths > 0 {
         check_own_counts(expected, round, host_paths)
+        check_paired_risers(expected, round, host_paths)
         check_own_risers(expected, round, host_paths)
       }
     }

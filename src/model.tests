@@ -166,6 +166,12 @@ pub fn Model.by_host(self, path: Int, first: Int, last: Int) -> List<Fact> {
   })
 }
 
+// The last minute of risers that have no `until`.
+pub fn end_of_risers(minutes: Int, is_paired: Bool, now: Int) -> Int {
+  finished = now - 1
+  if is_paired or 2 * minutes == history { finished } else { finished - 1 }
+}
+
 // The growth from the first half of these minutes to the second.
 pub fn Model.rises(self, first: Int, last: Int) -> List<Fact> {
   middle = (first + last) / 2
