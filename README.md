@@ -130,7 +130,15 @@ by chance are 1 in 2^64, or about 18 billion billion. A host could craft such a 
 
 A question is one line. It may end with `minutes=N` (5 by default) and `until=MINUTE` (by default,
 the last finished minute). `top`, `risers` and `where` also take `limit=N` (10 by default, and up to
-1,000). Two more options need `--host-paths`:
+1,000).
+
+Hosts are usually still reporting the last finished minute, and the server can't tell a late host
+from a dead one. So without `until` or `paired=yes`, `risers` ends at the minute before that, with or
+without `hosts=`. If its windows fit in the history only by ending at the last finished minute, they
+end there, as for `risers minutes=60` at the default settings. A report that is later still, or
+any late one in that case, can cause a false fall. Its host is named as missing.
+
+Two more options need `--host-paths`:
 
 - `hosts=LIST` makes any question cover only some hosts, as in `top hosts=eu*,us1`. An item is a
   name, or a prefix and then `*`. An empty one is `bad_arguments`, and one that matches no host is
@@ -146,7 +154,7 @@ In an answer:
   `missing` has `HOST:N` for each host that has no report, or is in conflict, for N of those
   minutes. **Bounds and ranks say nothing about the reports that are missing or weren't counted.**
   So a path can seem to have risen, even with a `certain` rank, just because some hosts' earlier
-  reports are missing. `paired=yes` prevents that.
+  reports are missing, or to have fallen because later ones are. `paired=yes` prevents both.
 - `conflicts N HOST...` comes next, if those minutes have any. N counts the pairs of a host and a
   minute that are in conflict. The first three of those hosts are named, in the order of `missing`.
 - `hosts N` comes next if there was a `hosts=`, and says how many were chosen.
@@ -211,6 +219,12 @@ Of every answer:
   only the chosen hosts.
 - `requests` is the sum of the totals in the reports that it uses. Without `hosts=` or `paired=yes`,
   those are all of the window's.
+
+Of `risers` without `until` or `paired=yes`:
+
+- It's refused for its window only if that wouldn't fit by ending at the last finished minute.
+- If the history is longer than its two windows, and every host has reported each minute of it
+  before the last finished one with no conflict, no host is missing.
 
 Of a section's bounds, which may be more than the margin apart:
 

@@ -133,16 +133,22 @@ pub spec fn shows_busiest(ranked: Ranking, reported: Measure, limit: Int) -> Boo
 
 pub fn to(asked: Question, state: Collector, now: ClockMinute) -> Answer fails Refusal {
   // The answer is to the question that was asked, and is given whenever the settings allow.
+  spec span = asked.scope.minutes * (if asked.topic is :risers { 2 } else { 1 })
   spec last = asked.scope.until else (now - 1)
-  spec first = last + 1 - asked.scope.minutes * (if asked.topic is :risers { 2 } else { 1 })
   claim succeeds
-    == (now - state.history <= first
+    == (now - state.history <= last + 1 - span
       and last <= now
       and (state.host_paths > 0 or not asked.needs_lists())
       and choice.is_known(state.hosts, asked.scope.hosts))
 
+  // Plain risers end a minute sooner if the history has room, so that never gets them refused.
+  spec is_sooner = asked.topic is :risers
+    and asked.scope.until is none
+    and not asked.scope.is_paired
+    and now - state.history <= last - span
   claim if succeeds {
-    result.window.first == first and result.window.end == last + 1
+    result.window.end == last + 1 - Int(is_sooner)
+      and result.window.first == result.window.end - span
   }
 
   claim if succeeds { result.findings.are_about(asked.topic) }
@@ -284,7 +290,7 @@ pub fn to(asked: Question, state: Collector, now: ClockMinute) -> Answer fails R
   // half distorts them, so the window covers both.
   minutes = asked.scope.minutes
   size = if asked.topic is :risers { minutes.checked_mul(2) else fail :too_old } else { minutes }
-  window = state.window(asked.scope.until else (now - 1), size, now)
+  window = state.window(last_minute(asked, size, state.history, now), size, now)
   used = Selection(asked, state, chosen, window)
   spec reported = Measure { state, later: used.later, earlier: used.earlier }
   findings: Findings = match asked.topic {
@@ -334,6 +340,17 @@ pub fn to(asked: Question, state: Collector, now: ClockMinute) -> Answer fails R
   }
 }
 
+// Hosts are still reporting the last finished minute, which would pass for a fall in risers that
+// aren't paired. So those leave it out, unless their `size` minutes need the whole history.
+fn last_minute(asked: Question, size: Int, history: Int, now: ClockMinute) -> Int {
+  if asked.scope.until is some(until) { return until }
+  if asked.topic is :risers and not asked.scope.is_paired and size < history {
+    now - 2
+  } else {
+    now - 1
+  }
+}
+
 fn entry_for(state: Collector, from: Source, path: Text) -> Entry {
   found = from.bounds(state, path)
   spec reported = Measure { state, later: from, earlier: none }
@@ -373,6 +390,12 @@ pub proof fn risers_wait_for_reports(asked: Question, state: Collector, now: Clo
   }
 
   claim if to(asked, state, now) returns found { found.missing.is_empty() }
+
+  if to(asked, state, now) returns found {
+    prove now - state.history <= found.window.first and found.window.end <= now - 1
+    prove every host in found.chosen { state.minutes_missed(host, found.window) == 0 }
+    prove if found.missing.size > 0 { found.missing[0].minutes > 0 }
+  }
 }
 
 // An answer's ranks declare no order across bounds that overlap, and a row that overlaps nothing is

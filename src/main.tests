@@ -467,9 +467,9 @@ test "an answer that is too large is refused, and not cut short" {
 
 test "risers are ranked by how much they have surely grown" {
   with_server(() => {
-    report("web1", age: 2, "1000 10\n500 /home\n300 /old")
-    report("web1", age: 1, "1000 20\n510 /home\n200 /new")
-    report("web2", age: 1, "0 0")
+    report("web1", age: 3, "1000 10\n500 /home\n300 /old")
+    report("web1", age: 2, "1000 20\n510 /home\n200 /new")
+    report("web2", age: 2, "0 0")
     expect ask("risers minutes=1") == [
       "requests 2000",
       "missing web2:1 web3:2",
@@ -788,7 +788,8 @@ test "--host-paths changes no other answer, even if paths are forgotten" (sent: 
         expect send(fleet[traffic.host], request).starts_with("ok ")
       }
 
-      questions = ["top", "risers minutes=1", "count /a", "section /a", "compare /b /c"]
+      risers = "risers minutes=1 until={minutes_ago(1)}"
+      questions = ["top", risers, "count /a", "section /a", "compare /b /c"]
       heard.push(questions.flat_map(each => ask(each)))
     })
   }
@@ -810,7 +811,9 @@ test "a host that wasn't chosen changes no answer, even if it floods the merged 
       questions = [
         "top", "risers", "risers paired=yes", "count /c", "section /c", "compare /a /c", "where /c",
       ]
-      heard.push(questions.flat_map(question => ask("{question} hosts=eu* minutes=1")))
+      heard.push(
+        questions.flat_map(question => ask("{question} hosts=eu* minutes=1 until={minutes_ago(1)}"))
+      )
     })
   }
 
