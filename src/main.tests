@@ -256,6 +256,20 @@ test "each path that was reported has its own count, and is printed as it was se
   })
 }
 
+test "paths that look alike have their own rows, and a direction mark gets a report refused" {
+  with_server(() => {
+    report("web1", age: 1, "6 0\n3 /home\n2 /home\u{200b}\n1 /home\u{a0}")
+    expect ask("top")[2..] == [
+      "1 certain 3 3 /home",
+      "2 certain 2 2 /home\u{200b}",
+      "3 certain 1 1 /home\u{a0}",
+      "others 0 0",
+    ]
+    expect send("web2", "report {minutes_ago(1)} 1 0\n1 /home\u{200f}\nend")
+      .starts_with("error bad_path ")
+  })
+}
+
 test "the window slides, and a clock that was wrong for a while loses nothing" {
   with_server(() => {
     report("web1", age: 1, "30 0\n30 /a")

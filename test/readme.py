@@ -1,0 +1,40 @@
+#!/usr/bin/env python3
+"""Checks what README.md tells a host's author against the built server."""
+import pathlib
+import re
+
+from load import running
+
+README = (pathlib.Path(__file__).resolve().parent.parent / "README.md").read_text(encoding="utf-8")
+CHARACTERS = [chr(code) for code in range(0x110000) if not 0xD800 <= code <= 0xDFFF]
+
+
+def listed_as_refused():
+    """Reads the table rows that begin with a code point, or with a range of them."""
+    refused = set()
+    for first, last in re.findall(r"^\| U\+(\w+)(?: to U\+(\w+))? \|", README, re.MULTILINE):
+        refused.update(map(chr, range(int(first, 16), int(last or first, 16) + 1)))
+    return refused
+
+
+def reply_to_path(server, path):
+    return server.send("web", f"report {server.now} 1 0\n1 {path}\nend")
+
+
+def a_path_may_have_exactly_the_characters_that_are_not_listed():
+    refused = listed_as_refused()
+    allowed = [character for character in CHARACTERS if character not in refused]
+    with running(["web"]) as server:
+        for character in refused:
+            reply = reply_to_path(server, f"/a{character}b")
+            expected = "bad_list" if character in " \t\n\f\r" else "bad_path"
+            assert reply.startswith(f"error {expected} "), (ascii(character), reply)
+        for at in range(0, len(allowed), 256):
+            path = "".join(allowed[at : at + 256])
+            reply = reply_to_path(server, path)
+            assert reply.startswith("ok "), (f"one of the 256 from {ascii(path[0])}", reply)
+            assert server.send("ann", f"count {path}").endswith(f" {path}\nend\n")
+
+
+if __name__ == "__main__":
+    a_path_may_have_exactly_the_characters_that_are_not_listed()
