@@ -117,9 +117,9 @@ down. A refusal is `error CODE explanation`, and changes nothing.
 | `TOKEN now` | either | `ok now MINUTE`, by the server's clock |
 
 CUTOFF is the largest count that the host left out, or 0 if it left out nothing. A path is up to
-1,024 bytes of printable UTF-8 without spaces. A host should escape or shorten any other before it
-counts requests, or leave it out and raise its cutoff. It should send a report again, after a random
-pause, until it gets a reply.
+1,024 bytes of UTF-8, without the characters that are listed under Paths below. A host should escape
+or shorten any other before it counts requests, or leave it out and raise its cutoff. It should send
+a report again, after a random pause, until it gets a reply.
 
 Only a host's first report for a minute is counted. A later one is a `duplicate`, and changes
 nothing, if it has the same total, cutoff, paths and counts, in any order and with any spacing. Any
@@ -164,6 +164,40 @@ In an answer:
 - `others LOWER UPPER` bounds each path that has no row.
 - In `where`, a row ends with a host, and one with no counted report in the window isn't ranked.
   `others 0 UPPER` has the highest upper bound of the hosts that `limit` left out, or 0.
+
+### Paths
+
+A path may have any Unicode character but these, which are refused:
+
+| Characters | What they are |
+|-|-|
+| U+0000 to U+001F | Control characters, including tabs and line endings |
+| U+0020 | The space |
+| U+007F to U+009F | More control characters |
+| U+061C | A direction mark |
+| U+200E to U+200F | Direction marks |
+| U+2028 to U+2029 | The line and paragraph separators |
+| U+202A to U+202E | Direction embeddings and overrides |
+| U+2066 to U+2069 | Direction isolates |
+| U+10FE80 to U+10FEFF | Private-use characters that stand for bytes that aren't UTF-8 |
+
+One of these in a path gets the whole report refused, as `bad_path`, and so do bytes that aren't
+UTF-8. But a space, tab, form feed, carriage return or line feed ends a path. So inside one it's
+usually `bad_list`, and at either end it may just be taken for spacing.
+
+Paths are compared byte for byte, so **paths that look alike are still different.** /home, /home with
+a no-break space (U+00A0) after it, and /home with a zero-width space (U+200B) get three rows that
+all read /home. The same goes for the two ways to write é, and for letters of different alphabets.
+
+A host meets neither trouble if it escapes each URL before it counts requests. Write each byte that
+isn't from `!` to `~` (0x21 to 0x7E), and each `%`, as `%` and two capital hex digits. Then a path
+is all visible ASCII, and different URLs stay different. The one with the zero-width space becomes
+`/home%E2%80%8B`. In Python, where `url` is bytes, that's:
+
+    urllib.parse.quote(url, safe=string.punctuation.replace("%", ""))
+
+The limit of 1,024 bytes applies after escaping. All hosts should escape alike, and operators ask
+about the escaped path.
 
 ### Sections
 
@@ -272,8 +306,10 @@ Of every datagram:
 
 ## What's only tested
 
-- Reading a report: that a valid one is accepted, that its list and counts are read correctly, and
-  which characters a path may have. Its numbers and paths are checked as it arrives.
+- Reading a report: that a valid one is accepted, and that its list and counts are read correctly.
+  Its numbers and paths are checked as it arrives.
+- Which characters a path may have. test/readme.py tries every one against the table above, and
+  tries the way to escape a URL.
 - That different reports have different fingerprints.
 - Printing an answer, including its ranks and its `conflicts` line.
 - That an answer is refused as `too_large` only if it doesn't fit, and a limit of 15 always fits.

@@ -2,6 +2,8 @@
 """Checks what README.md tells a host's author against the built server."""
 import pathlib
 import re
+import string
+import urllib.parse
 
 from load import running
 
@@ -15,6 +17,12 @@ def listed_as_refused():
     for first, last in re.findall(r"^\| U\+(\w+)(?: to U\+(\w+))? \|", README, re.MULTILINE):
         refused.update(map(chr, range(int(first, 16), int(last or first, 16) + 1)))
     return refused
+
+
+def sample(word):
+    """Returns the one line of sample code that has this word."""
+    [line] = [line for line in README.splitlines() if line.startswith("    ") and word in line]
+    return line.strip()
 
 
 def reply_to_path(server, path):
@@ -36,5 +44,17 @@ def a_path_may_have_exactly_the_characters_that_are_not_listed():
             assert server.send("ann", f"count {path}").endswith(f" {path}\nend\n")
 
 
+def escaped_urls_are_taken_and_look_different():
+    escape = eval(f"lambda url: {sample('urllib')}", {"string": string, "urllib": urllib})
+    odd = [*listed_as_refused(), "\u00a0", "\u200b", "\u00e9", "e\u0301", "%20", ""]
+    endings = {bytes([byte]) for byte in range(256)} | {text.encode() for text in odd}
+    paths = {escape(b"/home" + ending) for ending in endings}
+    assert len(paths) == len(endings) and "/home%E2%80%8B" in paths
+    assert all(re.fullmatch("[!-~]+", path) for path in paths)
+    with running(["web"]) as server:
+        server.report("web", 0, dict.fromkeys(paths, 1))
+
+
 if __name__ == "__main__":
     a_path_may_have_exactly_the_characters_that_are_not_listed()
+    escaped_urls_are_taken_and_look_different()
