@@ -54,9 +54,9 @@ class Server:
 
 
 @contextlib.contextmanager
-def running(hosts, *options):
+def running(hosts, *options, **variables):
     with subprocess.Popen(
-        [*COMMAND, *options], env=environment(hosts), stdout=subprocess.PIPE, text=True
+        [*COMMAND, *options], env=environment(hosts) | variables, stdout=subprocess.PIPE, text=True
     ) as process:
         try:
             yield Server(process)

@@ -1,11 +1,12 @@
 #!/usr/bin/env python3
-"""Checks what README.md tells a host's author against the built server."""
+"""Checks what README.md says about paths and tokens against the built server."""
 import pathlib
 import re
 import string
+import subprocess
 import urllib.parse
 
-from load import running
+from load import fleet, running
 
 README = (pathlib.Path(__file__).resolve().parent.parent / "README.md").read_text(encoding="utf-8")
 CHARACTERS = [chr(code) for code in range(0x110000) if not 0xD800 <= code <= 0xDFFF]
@@ -55,6 +56,22 @@ def escaped_urls_are_taken_and_look_different():
         server.report("web", 0, dict.fromkeys(paths, 1))
 
 
+def the_largest_fleet_starts_with_the_tokens_that_are_suggested():
+    hosts = fleet(3000)
+    command = sample("/dev/urandom")
+    script = f"for name in {' '.join(hosts)}; do {command}; done"
+    tokens = subprocess.check_output(["sh", "-c", script], text=True).split()
+    assert len(set(tokens)) == len(hosts)
+    setting = ",".join(f"{host}:{token}" for host, token in zip(hosts, tokens))
+    with running(hosts, HOST_TOKENS=setting) as server:
+        server.socket.send(f"{tokens[-1]} report {server.now} 5 0\n5 /a\nend".encode())
+        assert server.socket.recv(65536).decode() == f"ok counted {server.now}\n"
+        lines = server.ask("count /a minutes=1")
+        assert lines[2].split()[1:] == [f"{host}:1" for host in hosts[:-1]]
+        assert lines[3] == "count 5 5 /a"
+
+
 if __name__ == "__main__":
     a_path_may_have_exactly_the_characters_that_are_not_listed()
     escaped_urls_are_taken_and_look_different()
+    the_largest_fleet_starts_with_the_tokens_that_are_suggested()
