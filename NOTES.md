@@ -90,7 +90,7 @@
 - An answer of over 65,507 bytes is refused as `too_large`. A limit of 15 or less always fits.
 - The server doesn't start unless one answer can name the whole fleet. That allows 48,000 bytes,
   at 6 more than its name for each host, or 3,000 hosts with 10-byte names. A name can have at
-  most 255 bytes.
+  most 255 bytes. The tokens also have to fit the system's limit, which README.md gives.
 - Either token setting may also be JSON, as in `{"TOKEN":"NAME"}`. Only there can a token or a name
   hold a colon.
 - A request with a wrong token gets `error bad_token`, if that's shorter than the request. Anything

@@ -47,7 +47,16 @@ web2 didn't list /cart, but may have had 30 requests for it, so it could be seco
 | `--host-paths 0` | How many paths to keep from each host's own report, up to 1,000 |
 
 Use random tokens of at least 16 bytes, with no spaces or colons, or the server won't start. They
-travel unencrypted, so keep the server on a network that you trust.
+travel unencrypted, so keep the server on a network that you trust. This makes a token of 22
+characters, from 16 random bytes:
+
+    head -c 16 /dev/urandom | base64 | tr '+/' '-_' | tr -d =
+
+Linux limits each environment variable to 128 KiB (131,072 bytes, with the usual 4 KiB pages), which
+includes its name, the `=` and a closing byte. That leaves 131,059 bytes for `HOST_TOKENS`, and
+131,055 for `OPERATOR_TOKENS`. With any more, launching fails with "Argument list too long". Each
+caller takes its name, its token and 2 more bytes, or 6 in JSON. So 3,000 hosts with 10-byte names
+take 102,000 bytes with that command's tokens, but don't fit with tokens of 32 hex digits.
 
 A full minute forgets paths that were listed little, and widens their bounds to match. A path's
 LOWER, in `count` or in its row of `top`, is at most `requests` / (`--paths` + 1) below the sum of
@@ -318,7 +327,7 @@ Of every datagram:
 - Which of several rows with the same lower bound `limit` leaves out.
 - Which paths a full minute forgets, among those that the allowance lets it.
 - That `--host-paths` changes no other answer where paths had to be forgotten.
-- Reading the settings and the clock.
+- Reading the settings and the clock, and that 3,000 hosts can have the suggested tokens.
 - That every token in the settings is recognized, and that each host is in the fleet once, which
   `missing` and `where` rely on.
 - That the choice of refusal tells a host or a stranger nothing about the counts.
