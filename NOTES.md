@@ -6,9 +6,6 @@
   tokens are the fleet.
 - The spec asks for fixed memory and doesn't mention saving. Nothing is saved, so after a restart
   every host is named as missing for the earlier minutes, until it sends those reports again.
-- The ticket for `section` gives its LOWER, but not its UPPER. A cutoff limits each path that was
-  left out, and not how many there are. So UPPER is `requests`, less the lower bounds of the paths
-  outside the section. That can be far above LOWER, and it relies on the hosts' totals being true.
 
 ## Rules that must always hold
 1. For the reports received, a path's true count always lies within its stated bounds, even if no
@@ -32,7 +29,8 @@
     bounds that those allow. `--host-paths` changes no other answer, and `--paths` changes none of
     these.
 12. A section's LOWER is the sum of the lower bounds that `count` gives for its paths, with the same
-    options.
+    options. Its UPPER is `requests`, less the lower bounds of the paths outside it. That can be far
+    above LOWER, and it relies on the hosts' totals being true.
 13. However high the cutoffs, and in whatever order the reports arrive, a path's LOWER in `count` or
     `top` is at most `requests` / (`--paths` + 1) below what the hosts listed for it.
 14. A path's bounds are at most README.md's margin apart, and exact if the paths fit.
@@ -54,6 +52,11 @@
 - When a minute is erased or lost to a restart, so are its conflicts and the hosts' own lists. Each
   host's next report for that minute is then its first. If the server's clock has been wrong, even a
   host that isn't chosen may have erased a minute, and the chosen ones are then named as missing.
+- So a host that was in conflict before a restart, and sends either report again, is named in
+  neither `missing` nor `conflicts` for that minute, though its other report is left out.
+- A report that was dated ahead while the server's clock was fast outlasts the clock's correction.
+  When that minute really comes, it's still counted, and its host isn't missing. A true report that
+  differs is then a conflict, which names the host but leaves the wrong counts.
 - A report is refused whole if it lists a path twice, if its counts and its cutoff add up to more
   than its total, or if it leaves requests out and has a cutoff of 0.
 - A host that served nothing still has to report, with a total of 0, or it's named as missing.
@@ -71,7 +74,8 @@
   `unknown_host`, and its window.
 - Items of `hosts=` are compared with names byte for byte, and only a `*` at the end is special. So
   a name that has a comma, or ends in `*`, can only be chosen by a prefix.
-- A host in conflict still has a counted report, which `hosts=` and `where` use.
+- A host in conflict still has a counted report, which `hosts=` and `where` use. So its rank in
+  `where` can be `certain`, and only the `missing` and `conflicts` lines warn of it.
 - Bounds that only touch do overlap, so neither of two tied paths is ahead.
 - Rows with the same lower bound are sorted by upper bound, highest first, and then by path or
   host.

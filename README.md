@@ -66,7 +66,8 @@ whatever order the reports arrive. With the default `--paths`, it's under 0.1% o
 At the default settings and with every path different, the server took 27 MB for 40-byte paths and
 133 MB for the longest. `top` or `risers` over that whole history doubled or tripled those figures,
 and took up to a quarter of a second. Both grow with the window's minutes × `paths`: two hours of
-100,000 paths took 12 seconds.
+100,000 paths took 12 seconds. Nothing limits a ranking's time or memory. Reports wait meanwhile,
+and if the server runs out of memory, the whole history is lost.
 
 `count` and `compare` are quick at any size. A report of 1,000 paths took 1 ms, and 5 ms with
 `--paths 100000`. Each host also takes 9 bytes a minute, which is 39 MB for 3,000 hosts over a day.

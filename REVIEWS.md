@@ -87,3 +87,8 @@ is first.
     16 random bytes in hex for each token, `HOST_TOKENS` is then over Linux's 128 KB limit for one
     variable, and the server can't be launched: "Argument list too long". Tokens of 22 characters
     fit.
+
+## Since those reviews
+
+The owner has settled all ten questions. 1 and 7 were mended, README.md now answers 8 and 10, and
+the rest stay as the program behaved. README.md and NOTES.md have today's rules.

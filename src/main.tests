@@ -365,6 +365,37 @@ test "after a restart, a host is named as missing until it sends its report agai
   })
 }
 
+test "a host in conflict can be certain in where, and a restart forgets its conflict" {
+  with_fleet(["web1", "web2"], ["--host-paths", "1"], () => {
+    report("web1", age: 1, "10 0\n10 /x")
+    report("web2", age: 1, "500 0\n500 /x")
+    expect send("web1", "report {minutes_ago(1)} 900 0\n900 /x\nend").starts_with("ok conflict ")
+    expect ask_latest("where /x")
+      == "requests 510 | missing web1:1 | conflicts 1 web1 | "
+        + "1 certain 500 500 web2 | 2 certain 10 10 web1 | others 0 0"
+
+    kill()
+    start([])
+    report("web1", age: 1, "900 0\n900 /x")
+    expect ask_latest("count /x") == "requests 900 | missing web2:1 | count 900 900 /x"
+  })
+}
+
+test "a report that was dated ahead still counts when its minute really comes" {
+  with_fleet(["web1"], () => {
+    move_clock(1h)
+    report("web1", age: 1, "500 0\n500 /old")
+    move_clock(-1h)
+    expect ask_latest("top") == "requests 0 | missing web1:1 | others 0 0"
+
+    move_clock(1h)
+    rows = "1 certain 500 500 /old | others 0 0"
+    expect ask_latest("top") == "requests 500 | missing | {rows}"
+    expect send("web1", "report {minutes_ago(1)} 7 0\n7 /new\nend").starts_with("ok conflict ")
+    expect ask_latest("top") == "requests 500 | missing web1:1 | conflicts 1 web1 | {rows}"
+  })
+}
+
 test "a refused request says why, and leaves its host free to try again" {
   with_server(() => {
     last = minutes_ago(1)
