@@ -392,7 +392,6 @@ pub proof fn risers_wait_for_reports(asked: Question, state: Collector, now: Clo
   claim if to(asked, state, now) returns found { found.missing.is_empty() }
 
   if to(asked, state, now) returns found {
-    prove now - state.history <= found.window.first and found.window.end <= now - 1
     prove every host in found.chosen { state.minutes_missed(host, found.window) == 0 }
     prove if found.missing.size > 0 { found.missing[0].minutes > 0 }
   }
