@@ -34,8 +34,8 @@
 13. However high the cutoffs, and in whatever order the reports arrive, a path's LOWER in `count` or
     `top` is at most `requests` / (`--paths` + 1) below what the hosts listed for it.
 14. A path's bounds are at most README.md's margin apart, and exact if the paths fit.
-15. Plain `risers` leaves out the last finished minute, which hosts are still reporting, whenever the
-    history has room. That never makes it `too_old`.
+15. Plain `risers` leaves out the last finished minute, which hosts are still reporting, whenever
+    the history has room. That never makes it `too_old`.
 
 ## Other rules
 - In choosing what to forget, a path that joins a full minute is credited with the most that can

@@ -143,9 +143,9 @@ the last finished minute). `top`, `risers` and `where` also take `limit=N` (10 b
 1,000).
 
 Hosts are usually still reporting the last finished minute, and the server can't tell a late host
-from a dead one. So without `until` or `paired=yes`, `risers` ends at the minute before that, with or
-without `hosts=`. If its windows fit in the history only by ending at the last finished minute, they
-end there, as for `risers minutes=60` at the default settings. A report that is later still, or
+from a dead one. So without `until` or `paired=yes`, `risers` ends at the minute before that, with
+or without `hosts=`. If its windows fit in the history only by ending at the last finished minute,
+they end there, as for `risers minutes=60` at the default settings. A report that is later still, or
 any late one in that case, can cause a false fall. Its host is named as missing.
 
 Two more options need `--host-paths`:
@@ -195,9 +195,10 @@ One of these in a path gets the whole report refused, as `bad_path`, and so do b
 UTF-8. But a space, tab, form feed, carriage return or line feed ends a path. So inside one it's
 usually `bad_list`, and at either end it may just be taken for spacing.
 
-Paths are compared byte for byte, so **paths that look alike are still different.** /home, /home with
-a no-break space (U+00A0) after it, and /home with a zero-width space (U+200B) get three rows that
-all read /home. The same goes for the two ways to write é, and for letters of different alphabets.
+Paths are compared byte for byte, so **paths that look alike are still different.** /home, /home
+with a no-break space (U+00A0) after it, and /home with a zero-width space (U+200B) get three rows
+that all read /home. The same goes for the two ways to write é, and for letters of different
+alphabets.
 
 A host meets neither trouble if it escapes each URL before it counts requests. Write each byte that
 isn't from `!` to `~` (0x21 to 0x7E), and each `%`, as `%` and two capital hex digits. Then a path
