@@ -13,18 +13,21 @@ fn token(caller: Str) -> Text { "{caller}-0123456789abcdef" }
 
 fn tokens(callers: [Str]) -> Text { callers.map(caller => "{caller}:{token(caller)}").join(",") }
 
-// ann is an operator.
-fn with_fleet(names: [Str], options: [Str] = [], scenario: fn()) {
-  hosts = "HOST_TOKENS={tokens(names)}"
-  operators = "OPERATOR_TOKENS={tokens(["ann"])}"
-  scenarios.run(main, settings: ["--listen", "127.0.0.1:8090", hosts, operators] + options, () => {
-    for caller in names + ["ann", "stranger"] { udp_connect_to(caller, 8090) }
-    scenario()
-  })
+const regions = ["eu1", "eu2", "us1"]
+
+// Each of these hosts has a token, and ann is an operator. An option that is NAME=VALUE replaces
+// that environment variable.
+fn settings(hosts: [Str], options: [Str]) -> List<Text> {
+  variables: List<Text> = ["HOST_TOKENS={tokens(hosts)}", "OPERATOR_TOKENS={tokens(["ann"])}"]
+  variables + options.map(option => copy option)
 }
 
-fn with_server(options: [Str] = [], scenario: fn()) {
-  with_fleet(["web1", "web2", "web3"], options, scenario)
+// Starts the server, and gives each host, ann and a stranger a socket of that name.
+fn with_fleet(hosts: [Str], options: [Str] = [], scenario: fn()) {
+  scenarios.run(main, settings: settings(hosts, ["--listen", "127.0.0.1:8090"] + options), () => {
+    for caller in hosts + ["ann", "stranger"] { udp_connect_to(caller, 8090) }
+    scenario()
+  })
 }
 
 fn send_raw(caller: Str, datagram: [u8]) -> Text {
@@ -49,7 +52,7 @@ fn ask(question: Str) -> List<Text> {
 }
 
 test "hosts and operators can ask which minute it is" {
-  with_server(() => {
+  with_fleet(fleet, () => {
     expect send("web1", "now") == "ok now {Clock.now().seconds() / 60}\n"
     expect send("ann", "now\r\n") == "ok now {Clock.now().seconds() / 60}\n"
     expect send("ann", "now please").starts_with("error bad_arguments ")
@@ -58,7 +61,7 @@ test "hosts and operators can ask which minute it is" {
 }
 
 test "a caller is told why its request is refused, even if that isn't UTF-8 or has no command" {
-  with_server(() => {
+  with_fleet(fleet, () => {
     latin1 = concat(["{token("ann")} count /caf", [0xe9]])
     expect send_raw("ann", latin1).starts_with("error bad_path ")
     expect send("web1", "\nnow").starts_with("error unknown_command ")
@@ -66,7 +69,7 @@ test "a caller is told why its request is refused, even if that isn't UTF-8 or h
 }
 
 test "a stranger gets at most a short refusal" {
-  with_server(() => {
+  with_fleet(fleet, () => {
     expect send("stranger", "now") == "error bad_token\n"
     expect send_raw("stranger", "easy-to-guess now") == "error bad_token\n"
     expect send_raw("stranger", "x now") == ""
@@ -79,7 +82,7 @@ test "a stranger gets at most a short refusal" {
 test "only an operator can tell what another host reported, and no refusal repeats a token" {
   var heard = List<List<Text>>()
   for list in ["0 0", "900 7\n800 /private"] {
-    with_server(["--paths", "1", "--host-paths", "1"], () => {
+    with_fleet(fleet, ["--paths", "1", "--host-paths", "1"], () => {
       report("web1", age: 1, list)
       own = "report {minutes_ago(1)} 5 0\n5 /a\nend"
       requests = [
@@ -102,12 +105,11 @@ test "only an operator can tell what another host reported, and no refusal repea
   expect heard[0] == heard[1] and not heard[0].any(text => text.contains(token("")))
 }
 
-// Starts the server with these tokens, and runs the scenario unless they're refused.
-fn starts_with_tokens(hosts: Str, operators: Str, scenario: fn()) -> Bool {
+// Starts the server with settings that it may refuse, and runs the scenario unless it does.
+fn starts_with(variables: [Str], flags: Str = "", scenario: fn()) -> Bool {
   var has_started = false
-  settings = ["HOST_TOKENS={hosts}", "OPERATOR_TOKENS={operators}"]
-  scenarios.run(main, autostart: false, settings: settings, () => {
-    server = start_command("--listen 127.0.0.1:8090")
+  scenarios.run(main, autostart: false, settings: settings(["web1"], variables), () => {
+    server = start_command("--listen 127.0.0.1:8090 {flags}")
     scenarios.wait(1s)
     if server.exit_code() is some(code) {
       expect code == 2 and not server.stderr().contains("0123456")
@@ -129,8 +131,8 @@ test "the server doesn't start if a comma is missing, or a token could never be 
     "web1:0123456789 abcdef",
     `{"0123456789abcde":"web1"}`,
   )
-  expect not starts_with_tokens(wrong, tokens(["ann"]), () => {})
-  expect not starts_with_tokens(tokens(["web3"]), wrong, () => {})
+  expect not starts_with(["HOST_TOKENS={wrong}"], () => {})
+  expect not starts_with(["HOST_TOKENS={tokens(["web3"])}", "OPERATOR_TOKENS={wrong}"], () => {})
 }
 
 table Mark  | text: Str {
@@ -157,13 +159,8 @@ test "if the server starts, every caller that was listed can call, and every hos
     "a:{token("a")},b:{odd}{between.text}c:{token("c")}"
   }
 
-  (hosts, operators) = if are_hosts {
-    (listed, tokens(["ann"]))
-  } else {
-    (tokens(["web1"]), listed)
-  }
-
-  has_started = starts_with_tokens(hosts, operators, () => {
+  variable = if are_hosts { "HOST_TOKENS" } else { "OPERATOR_TOKENS" }
+  has_started = starts_with(["{variable}={listed}"], () => {
     for each_token in [token("a"), odd, token("c")] {
       expect send_raw("ann", "{each_token} now").starts_with("ok now ")
     }
@@ -178,16 +175,11 @@ test "if the server starts, every caller that was listed can call, and every hos
 
 test "--host-paths is from 0 to 1,000" {
   paths = each(-1, 0, 1000, 1001)
-  settings = ["HOST_TOKENS={tokens(["web1"])}", "OPERATOR_TOKENS={tokens(["ann"])}"]
-  scenarios.run(main, autostart: false, settings: settings, () => {
-    server = start_command("--listen 127.0.0.1:8090 --host-paths {paths}")
-    scenarios.wait(1s)
-    expect server.exit_code() == if 0 <= paths <= 1000 { none } else { 2 }
-  })
+  expect starts_with([], "--host-paths {paths}", () => {}) == (0 <= paths <= 1000)
 }
 
 test "SIGTERM stops the server cleanly" {
-  with_server(() => {
+  with_fleet(fleet, () => {
     since = checkpoint()
     send_sigterm()
     expect since.exit_codes() == [0]
@@ -195,7 +187,7 @@ test "SIGTERM stops the server cleanly" {
 }
 
 test "a path's count has bounds, and comes with the hosts that failed to report" {
-  with_server(() => {
+  with_fleet(fleet, () => {
     report("web1", age: 2, "30 0\n30 /a")
     report("web1", age: 1, "100 10\n60 /a")
     report("web2", age: 1, "50 7\n40 /b")
@@ -237,7 +229,7 @@ fn lookalike_paths() -> List<Text> {
 test "each path that was reported has its own count, and is printed as it was sent" {
   paths = lookalike_paths()
   lines = List.filled_by(paths.size, at => "{at + 1} {paths[at]}")
-  with_server(["--host-paths", "1000"], () => {
+  with_fleet(fleet, ["--host-paths", "1000"], () => {
     report("web1", age: 1, "{paths.size * (paths.size + 1) / 2} 0\n{lines.join("\n")}")
     leaders = ask("top limit=1000")
     for at, path in paths {
@@ -257,7 +249,7 @@ test "each path that was reported has its own count, and is printed as it was se
 }
 
 test "paths that look alike have their own rows, and a direction mark gets a report refused" {
-  with_server(() => {
+  with_fleet(fleet, () => {
     report("web1", age: 1, "6 0\n3 /home\n2 /home\u{200b}\n1 /home\u{a0}")
     expect ask("top")[2..] == [
       "1 certain 3 3 /home",
@@ -271,7 +263,7 @@ test "paths that look alike have their own rows, and a direction mark gets a rep
 }
 
 test "the window slides, and a clock that was wrong for a while loses nothing" {
-  with_server(() => {
+  with_fleet(fleet, () => {
     report("web1", age: 1, "30 0\n30 /a")
     move_clock(4m)
     expect ask("count /a").last() == "count 30 30 /a"
@@ -286,7 +278,7 @@ test "the window slides, and a clock that was wrong for a while loses nothing" {
 
 test "while only the server's clock is wrong, reports are refused and nothing is lost" {
   (error, reason) = each((1000h, "too_old"), (-1000h, "in_future"))
-  with_server(() => {
+  with_fleet(fleet, () => {
     report("web1", age: 1, "30 0\n30 /a")
     request = "report {minutes_ago(1)} 5 0\n5 /a\nend"
     move_clock(error)
@@ -301,7 +293,7 @@ test "while only the server's clock is wrong, reports are refused and nothing is
 
 test "a report that is dated by a wrong clock costs one minute, whose hosts are then named" {
   error = each(1000h, -1000h)
-  with_server(["--history", "4"], () => {
+  with_fleet(fleet, ["--history", "4"], () => {
     for age in 1..=3 { report("web1", age, "30 0\n30 /a") }
     move_clock(error)
     report("web2", age: 2, "7 0\n7 /a")
@@ -314,7 +306,7 @@ test "a report that is dated by a wrong clock costs one minute, whose hosts are 
 }
 
 test "after the clock steps back, a report that had expired doesn't erase the newest minute" {
-  with_server(["--history", "4"], () => {
+  with_fleet(fleet, ["--history", "4"], () => {
     stale = "report {minutes_ago(4)} 5 0\n5 /a\nend"
     expect send("web1", stale).starts_with("ok counted ")
     move_clock(2m)
@@ -328,7 +320,7 @@ test "after the clock steps back, a report that had expired doesn't erase the ne
 }
 
 test "hosts that send at once, and send again, are each counted once" {
-  with_server(() => {
+  with_fleet(fleet, () => {
     request = "report {minutes_ago(1)} 5 0\n5 /a\nend"
     for i in 0..6 { udp_connect_to("socket{i}", 8090) }
     replies = simulate(only: [], () => {
@@ -343,9 +335,7 @@ test "hosts that send at once, and send again, are each counted once" {
 
 test "a report belongs to the host whose token it carries, wherever it comes from" {
   hosts = "HOST_TOKENS={tokens(["web3", "web1", "web2"])},web3:{token("spare")}"
-  operators = "OPERATOR_TOKENS={tokens(["ann"])}"
-  scenarios.run(main, settings: ["--listen", "127.0.0.1:8090", hosts, operators], () => {
-    for caller in ["web1", "web3", "ann"] { udp_connect_to(caller, 8090) }
+  with_fleet(fleet, [hosts], () => {
     request = "report {minutes_ago(1)} 5 0\n5 /a\nend"
     expect send_raw("web1", "{token("spare")} {request}").starts_with("ok counted ")
     expect send_raw("web1", "{token("stranger")} {request}") == "error bad_token\n"
@@ -355,7 +345,7 @@ test "a report belongs to the host whose token it carries, wherever it comes fro
 }
 
 test "after a restart, a host is named as missing until it sends its report again" {
-  with_server(() => {
+  with_fleet(fleet, () => {
     report("web1", age: 1, "5 0\n5 /a")
     kill()
     start([])
@@ -397,7 +387,7 @@ test "a report that was dated ahead still counts when its minute really comes" {
 }
 
 test "a refused request says why, and leaves its host free to try again" {
-  with_server(() => {
+  with_fleet(fleet, () => {
     last = minutes_ago(1)
     expect send("ann", "report {last} 0 0\nend").starts_with("error forbidden ")
     expect send("web1", "count /a").starts_with("error forbidden ")
@@ -415,7 +405,7 @@ test "a refused request says why, and leaves its host free to try again" {
 }
 
 test "a question's second line is refused, and not ignored" {
-  with_server(() => {
+  with_fleet(fleet, () => {
     expect send("ann", "top\nminutes=60").starts_with("error bad_arguments ")
     expect send("ann", "count /a\n minutes=60\n").starts_with("error bad_arguments ")
     expect send("ann", "top minutes=60\r\n\r\n").starts_with("ok minutes ")
@@ -423,7 +413,7 @@ test "a question's second line is refused, and not ignored" {
 }
 
 test "a request with a stray word anywhere after its command is refused" {
-  with_server(["--host-paths", "1"], () => {
+  with_fleet(fleet, ["--host-paths", "1"], () => {
     for command in Command.all {
       (caller, arguments) = match command {
         :now => ("ann", "")
@@ -448,7 +438,7 @@ test "a request with a stray word anywhere after its command is refused" {
 }
 
 test "one path is ahead of another only when their bounds don't even touch" {
-  with_server(() => {
+  with_fleet(fleet, () => {
     report("web1", age: 1, "200 10\n41 /clear\n40 /touching\n30 /base")
     report("web2", age: 1, "50 10")
     expect ask("compare /clear /base")[1..]
@@ -462,7 +452,7 @@ test "one path is ahead of another only when their bounds don't even touch" {
 }
 
 test "the leaders come with bounds, and say which places are certain" {
-  with_server(() => {
+  with_fleet(fleet, () => {
     report("web1", age: 1, "1000 40\n500 /home\n200 /cart\n120 /search\n45 /help")
     report("web2", age: 1, "800 30\n400 /home\n100 /search")
     expect ask("top minutes=1") == [
@@ -490,20 +480,20 @@ test "a ranking has ten rows by default" {
 }
 
 test "no leader is certain if a path that is on no list could be busier" {
-  with_server(() => {
+  with_fleet(fleet, () => {
     for host in ["web1", "web2", "web3"] { report(host, age: 1, "19 9\n10 /{host}") }
     expect ask("top minutes=1 limit=1")[1..] == ["missing", "1+ unsure 10 28 /web1", "others 0 28"]
   })
 }
 
 test "with no reports there are no leaders, and every host is missing" {
-  with_server(() => {
+  with_fleet(fleet, () => {
     expect ask("top") == ["requests 0", "missing web1:5 web2:5 web3:5", "others 0 0"]
   })
 }
 
 test "an answer that is too large is refused, and not cut short" {
-  with_server(() => {
+  with_fleet(fleet, () => {
     for age in 1..=70 { report("web1", age, "1 0\n1 /{"{age}".pad_end(1000, 'x')}") }
     expect send("ann", "top minutes=99 limit=70").starts_with("error too_large ")
     expect ask("top minutes=99 limit=50").size == 53
@@ -511,7 +501,7 @@ test "an answer that is too large is refused, and not cut short" {
 }
 
 test "risers are ranked by how much they have surely grown" {
-  with_server(() => {
+  with_fleet(fleet, () => {
     report("web1", age: 3, "1000 10\n500 /home\n300 /old")
     report("web1", age: 2, "1000 20\n510 /home\n200 /new")
     report("web2", age: 2, "0 0")
@@ -650,11 +640,6 @@ test "of machines that share a token and send at once, one is counted and the ot
   })
 }
 
-// Three hosts in two regions, with two paths kept from each report.
-fn with_regions(scenario: fn()) {
-  with_fleet(["eu1", "eu2", "us1"], ["--host-paths", "2"], scenario)
-}
-
 fn report_europe() {
   report("eu1", age: 1, "30 1\n10 /a\n6 /c\n6 /b\n2 /d")
   report("eu2", age: 1, "20 3\n12 /c\n4 /a")
@@ -667,7 +652,7 @@ fn ask_latest(question: Str) -> Text {
 }
 
 test "a question about some of the hosts is answered from their own lists" {
-  with_regions(() => {
+  with_fleet(regions, ["--host-paths", "2"], () => {
     report_europe()
     expect ask_latest("top")
       == "requests 50 | missing us1:1 | 1 certain 18 18 /c | "
@@ -683,7 +668,7 @@ test "a question about some of the hosts is answered from their own lists" {
 }
 
 test "a conflict in a path that wasn't kept still counts, but only if its host is chosen" {
-  with_regions(() => {
+  with_fleet(regions, ["--host-paths", "2"], () => {
     report_europe()
     report("us1", age: 1, "5 0\n5 /c")
     again = "report {minutes_ago(1)} 30 1\n10 /a\n6 /c\n6 /b\n3 /d\nend"
@@ -695,7 +680,7 @@ test "a conflict in a path that wasn't kept still counts, but only if its host i
 }
 
 test "a list of hosts is refused if an item is empty or matches no host" {
-  with_regions(() => {
+  with_fleet(regions, ["--host-paths", "2"], () => {
     for list in ["eu", "eu1,ap*", "eu1 hosts=eu", "eu minutes=999"] {
       expect send("ann", "top hosts={list}").starts_with("error unknown_host ")
     }
@@ -714,7 +699,7 @@ test "a list of hosts is refused if an item is empty or matches no host" {
 }
 
 test "without --host-paths, a question that needs the hosts' own lists is refused" {
-  with_server(() => {
+  with_fleet(fleet, () => {
     for question in [
       "top hosts=*",
       "risers paired=yes",
@@ -728,7 +713,7 @@ test "without --host-paths, a question that needs the hosts' own lists is refuse
 }
 
 test "paired risers leave out both reports of a pair if either is lost or in conflict" {
-  with_regions(() => {
+  with_fleet(regions, ["--host-paths", "2"], () => {
     last = minutes_ago(1)
     for host in ["eu1", "eu2", "us1"] {
       if host != "us1" { report(host, age: 4, "100 0\n100 /home") }
@@ -762,7 +747,7 @@ test "paired risers leave out both reports of a pair if either is lost or in con
 }
 
 test "only risers can be paired, and only by yes" {
-  with_regions(() => {
+  with_fleet(regions, ["--host-paths", "2"], () => {
     for command in ["top", "count /a", "compare /a /b", "where /a"] {
       expect send("ann", "{command} paired=yes").starts_with("error bad_arguments ")
     }
@@ -797,7 +782,7 @@ test "steady traffic never surely rises or falls in paired risers, whichever rep
 }
 
 test "where ranks the hosts that reported, by their requests for a path" {
-  with_regions(() => {
+  with_fleet(regions, ["--host-paths", "2"], () => {
     report_europe()
     expect ask_latest("where /c")
       == "requests 50 | missing us1:1 | 1 certain 12 12 eu2 | 2+ unsure 0 6 eu1 | others 0 0"
@@ -812,7 +797,7 @@ test "where ranks the hosts that reported, by their requests for a path" {
 }
 
 test "where adds up each host's minutes, and shows a tie in order of name with neither ahead" {
-  with_regions(() => {
+  with_fleet(regions, ["--host-paths", "2"], () => {
     report("us1", age: 1, "7 0\n7 /a")
     report("eu2", age: 1, "3 0\n3 /a")
     report("eu2", age: 5, "4 0\n4 /a")
@@ -827,7 +812,7 @@ test "where adds up each host's minutes, and shows a tie in order of name with n
 test "--host-paths changes no other answer, even if paths are forgotten" (sent: [Traffic; 6]) {
   var heard = List<List<Text>>()
   for host_paths in ["0", "1", "1000"] {
-    with_server(["--paths", "2", "--host-paths", host_paths], () => {
+    with_fleet(fleet, ["--paths", "2", "--host-paths", host_paths], () => {
       for at, traffic in sent {
         request = traffic.request(minutes_ago(1 + at % 2), is_rearranged: false)
         expect send(fleet[traffic.host], request).starts_with("ok ")
@@ -845,7 +830,7 @@ test "--host-paths changes no other answer, even if paths are forgotten" (sent: 
 test "a host that wasn't chosen changes no answer, even if it floods the merged minute" {
   var heard = List<List<Text>>()
   for has_flood in [false, true] {
-    with_fleet(["eu1", "eu2", "us1"], ["--paths", "1", "--host-paths", "2"], () => {
+    with_fleet(regions, ["--paths", "1", "--host-paths", "2"], () => {
       if has_flood {
         for age in [1, 2] { report("us1", age, "9000 500\n4000 /c\n3000 /x") }
         expect send("us1", "report {minutes_ago(1)} 0 0\nend").starts_with("ok conflict ")
@@ -870,7 +855,7 @@ fn report_api_on_eu1() {
 }
 
 test "a section is all the paths that start with its prefix, byte for byte" {
-  with_fleet(["eu1", "eu2", "us1"], ["--host-paths", "10"], () => {
+  with_fleet(regions, ["--host-paths", "10"], () => {
     report_api_on_eu1()
     report("eu2", age: 1, "50 0\n30 /api/users\n12 /home\n6 /API/users\n2 /api/*")
     for (question, line) in [
@@ -905,7 +890,7 @@ test "a section is all the paths that start with its prefix, byte for byte" {
 }
 
 test "a section is refused as a count is" {
-  with_fleet(["eu1", "eu2", "us1"], ["--host-paths", "10"], () => {
+  with_fleet(regions, ["--host-paths", "10"], () => {
     last = minutes_ago(1)
     scope = "minutes=1 until={last}"
     for (rest, reason) in [
@@ -929,7 +914,7 @@ test "a section is refused as a count is" {
 }
 
 test "a section needs --host-paths only for hosts=" {
-  with_fleet(["eu1", "eu2", "us1"], () => {
+  with_fleet(regions, () => {
     report_api_on_eu1()
     expect ask_latest("section /api/") == "requests 100 | missing eu2:1 us1:1 | section 65 65 /api/"
     expect send("ann", "section /api/ hosts=eu1 minutes=1 until={minutes_ago(1)}")
@@ -957,19 +942,15 @@ test "a section may have had all the requests that were forgotten, or dropped fr
   })
 }
 
-// A fleet of h0, h1 and so on. The scenario is given their names.
-fn with_hosts(count: Size, options: [Str] = [], scenario: fn([Text])) {
-  hosts = List.filled_by(count, at => "h{at}")
-  with_fleet(hosts.map(host => host[..]), options, () => scenario(hosts))
-}
+const ten_hosts = ["h0", "h1", "h2", "h3", "h4", "h5", "h6", "h7", "h8", "h9"]
 
 // The lines for paths that no other host has.
 fn own_paths(host: Str, paths: Size, count: Int) -> Text {
   List.filled_by(paths, at => "{count} /{host}/{at}").join("\n")
 }
 
-fn report_with_raised_cutoffs(hosts: [Text]) {
-  for host in hosts {
+fn report_with_raised_cutoffs() {
+  for host in ten_hosts {
     report(host, age: 1, "8000 3000\n2000 /home\n1000 /cart\n{own_paths(host, 1000, count: 2)}")
   }
 }
@@ -982,8 +963,8 @@ fn bounds_in(line: Str, path: Str) -> (Int, Int) {
 }
 
 test "a full minute keeps its busiest paths, even if the hosts have raised their cutoffs" {
-  with_hosts(10, hosts => {
-    report_with_raised_cutoffs(hosts)
+  with_fleet(ten_hosts, () => {
+    report_with_raised_cutoffs()
     top = ask("top minutes=1 limit=3")
     (home, cart) = (bounds_in(top[2], "/home"), bounds_in(top[3], "/cart"))
     expect top[0] == "requests 80000"
@@ -995,15 +976,16 @@ test "a full minute keeps its busiest paths, even if the hosts have raised their
 }
 
 test "raised cutoffs leave the busiest paths exact if the paths fit" {
-  with_hosts(10, ["--paths", "20000"], hosts => {
-    report_with_raised_cutoffs(hosts)
+  with_fleet(ten_hosts, ["--paths", "20000"], () => {
+    report_with_raised_cutoffs()
     expect ask("count /home minutes=1")[2] == "count 20000 20000 /home"
     expect ask("count /cart minutes=1")[2] == "count 10000 10000 /cart"
   })
 }
 
 test "a path that every host lists below its cutoff outlasts paths that are each seen once" {
-  with_hosts(5, ["--paths", "3"], hosts => {
+  hosts = ten_hosts[..5]
+  with_fleet(hosts, ["--paths", "3"], () => {
     for host in hosts {
       report(host, age: 1, "100 55\n42 /home\n{own_paths(host, 3, count: 1)}")
     }
@@ -1017,22 +999,19 @@ test "a path that every host lists below its cutoff outlasts paths that are each
 
 // Each of ten hosts has had 8% more for /home in the last five minutes. Five have yet to send the
 // last of those.
-fn with_late_reports(scenario: fn()) {
-  with_hosts(10, ["--host-paths", "5"], hosts => {
-    for at, host in hosts {
-      for age in 6..=11 { report(host, age, "1001 0\n1000 /home\n1 /rare") }
-      for age in 1 + at / 5..=5 { report(host, age, "1082 0\n1080 /home\n2 /rare") }
-    }
-
-    scenario()
-  })
+fn report_with_five_hosts_late() {
+  for at, host in ten_hosts {
+    for age in 6..=11 { report(host, age, "1001 0\n1000 /home\n1 /rare") }
+    for age in 1 + at / 5..=5 { report(host, age, "1082 0\n1080 /home\n2 /rare") }
+  }
 }
 
 // Returns a whole answer, with bars between its lines.
 fn whole_answer(question: Str) -> Text { send("ann", question).lines().join(" | ") }
 
 test "plain risers leave out the minute that hosts are still reporting" {
-  with_late_reports(() => {
+  with_fleet(ten_hosts, ["--host-paths", "5"], () => {
+    report_with_five_hosts_late()
     last = minutes_ago(1)
     heading = "ok minutes {last - 10} {last - 1} | requests 103340 | missing"
     rows = "1 certain 3200 3200 /home | 2 certain 40 40 /rare | others 0 0 | end"
@@ -1042,7 +1021,8 @@ test "plain risers leave out the minute that hosts are still reporting" {
 }
 
 test "other questions, and risers with until or paired, take in the last finished minute" {
-  with_late_reports(() => {
+  with_fleet(ten_hosts, ["--host-paths", "5"], () => {
+    report_with_five_hosts_late()
     last = minutes_ago(1)
     expect whole_answer("risers until={last}")
       == "ok minutes {last - 9} {last} | requests 98740 | missing h5:1 h6:1 h7:1 h8:1 h9:1 | "
@@ -1058,7 +1038,7 @@ test "other questions, and risers with until or paired, take in the last finishe
 test "plain risers end at the last finished minute if they fit in the history only there" {
   (kept, minutes, first, end) =
     each((120, 59, 118, 1), (120, 60, 119, 0), (3, 1, 2, 1), (2, 1, 1, 0))
-  with_server(["--history", "{kept}"], () => {
+  with_fleet(fleet, ["--history", "{kept}"], () => {
     last = minutes_ago(1)
     expect send("ann", "risers minutes={minutes}")
       .starts_with("ok minutes {last - first} {last - end}\n")
@@ -1070,7 +1050,7 @@ test "plain risers end at the last finished minute if they fit in the history on
 // Each bit of `late` is a host that has yet to send the last finished minute.
 test "steady traffic doesn't move in plain risers, whichever hosts are still to report" {
   (late, minutes, option) = (each(0..8), each(1, 2), each("", "hosts=*"))
-  with_server(["--history", "5", "--host-paths", "1"], () => {
+  with_fleet(fleet, ["--history", "5", "--host-paths", "1"], () => {
     for at, host in fleet {
       for age in 1 + (late >> at) % 2..=5 { report(host, age, "{at + 1} 0\n{at + 1} /a") }
     }
@@ -1308,7 +1288,7 @@ test "replies agree with the true traffic" (
 ) {
   capacity = if is_cramped { room } else { 6 }
   options = ["--history", "{history}", "--paths", "{capacity}", "--host-paths", "{host_paths}"]
-  with_server(options.map(option => option[..]), () => {
+  with_fleet(fleet, options, () => {
     var expected = Model {}
     for round in rounds {
       move_clock(1m * round.clock.minutes)
