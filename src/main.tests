@@ -38,17 +38,23 @@ fn send(caller: Str, request: Str) -> Text { send_raw(caller, "{token(caller)} {
 
 fn minutes_ago(count: Int) -> Int { Clock.now().seconds() / 60 - count }
 
+// Returns the options that ask about the last finished minute, and the first line of such an
+// answer.
+fn last_minute() -> (Text, Text) {
+  last = minutes_ago(1)
+  ("minutes=1 until={last}", "ok minutes {last} {last}")
+}
+
 // Sends a report, which has to be counted. `rest` begins with its total and its cutoff.
 fn report(host: Str, age: Int, rest: Str) {
   expect send(host, "report {minutes_ago(age)} {rest}\nend\n") == "ok counted {minutes_ago(age)}\n"
 }
 
-// Returns an answer's lines, without the one for its window and the one that ends it.
+// Returns an answer's lines, from `ok minutes` up to the one before `end`.
 fn ask(question: Str) -> List<Text> {
   text = send("ann", question)
   expect text.starts_with("ok minutes ") and text.ends_with("\nend\n")
-  lines = text.lines()
-  lines[1..lines.size - 1].map(line => copy line)
+  text.trim_suffix("\nend\n").split('\n').map(line => copy line)
 }
 
 test "hosts and operators can ask which minute it is" {
@@ -165,7 +171,7 @@ test "if the server starts, every caller that was listed can call, and every hos
       expect send_raw("ann", "{each_token} now").starts_with("ok now ")
     }
 
-    if are_hosts { expect ask("top")[1] == "missing a:5 b:5 c:5" }
+    if are_hosts { expect ask("top")[2] == "missing a:5 b:5 c:5" }
   })
 
   is_plain =
@@ -234,16 +240,16 @@ test "each path that was reported has its own count, and is printed as it was se
     leaders = ask("top limit=1000")
     for at, path in paths {
       row = "{at + 1} {lines[at]}"
-      expect ask("count {path}")[2..] == ["count {row}"]
-      expect ask("compare {path} {path}")[2..] == ["count {row}", "count {row}", "order overlap"]
-      expect ask("where {path}")[2..] == ["1 certain {at + 1} {at + 1} web1", "others 0 0"]
+      expect ask("count {path}")[3..] == ["count {row}"]
+      expect ask("compare {path} {path}")[3..] == ["count {row}", "count {row}", "order overlap"]
+      expect ask("where {path}")[3..] == ["1 certain {at + 1} {at + 1} web1", "others 0 0"]
       expect leaders.has("{paths.size - at} certain {row}")
 
       inside = List.filled_by(paths.size, other => {
         if paths[other].bytes.first_items(path.size) == path.bytes { other + 1 } else { 0 }
       })
 
-      expect ask("section {path}")[2..] == ["section {inside.sum()} {inside.sum()} {path}"]
+      expect ask("section {path}")[3..] == ["section {inside.sum()} {inside.sum()} {path}"]
     }
   })
 }
@@ -251,7 +257,7 @@ test "each path that was reported has its own count, and is printed as it was se
 test "paths that look alike have their own rows, and a direction mark gets a report refused" {
   with_fleet(fleet, () => {
     report("web1", age: 1, "6 0\n3 /home\n2 /home\u{200b}\n1 /home\u{a0}")
-    expect ask("top")[2..] == [
+    expect ask("top")[3..] == [
       "1 certain 3 3 /home",
       "2 certain 2 2 /home\u{200b}",
       "3 certain 1 1 /home\u{a0}",
@@ -286,7 +292,7 @@ test "while only the server's clock is wrong, reports are refused and nothing is
     move_clock(-error)
     expect send("web1", "report {minutes_ago(1)} 30 0\n30 /a\nend").starts_with("ok duplicate ")
     expect send("web2", request).starts_with("ok counted ")
-    expect ask("count /a minutes=1") == ["requests 35", "missing web3:1", "count 35 35 /a"]
+    expect ask("count /a minutes=1")[1..] == ["requests 35", "missing web3:1", "count 35 35 /a"]
     expect send("web1", request).starts_with("ok conflict ")
   })
 }
@@ -298,10 +304,11 @@ test "a report that is dated by a wrong clock costs one minute, whose hosts are 
     move_clock(error)
     report("web2", age: 2, "7 0\n7 /a")
     move_clock(-error)
-    expect ask("count /a minutes=3")
+    expect ask("count /a minutes=3")[1..]
       == ["requests 60", "missing web1:1 web2:3 web3:3", "count 60 60 /a"]
     report("web1", age: 2, "30 0\n30 /a")
-    expect ask("count /a minutes=3") == ["requests 90", "missing web2:3 web3:3", "count 90 90 /a"]
+    expect ask("count /a minutes=3")[1..]
+      == ["requests 90", "missing web2:3 web3:3", "count 90 90 /a"]
   })
 }
 
@@ -315,7 +322,7 @@ test "after the clock steps back, a report that had expired doesn't erase the ne
     expect send("web1", stale).starts_with("error too_old ")
     report("web1", age: 2, "1 0\n1 /a")
     move_clock(2m)
-    expect ask("count /a minutes=1") == ["requests 90", "missing", "count 90 90 /a"]
+    expect ask("count /a minutes=1")[1..] == ["requests 90", "missing", "count 90 90 /a"]
   })
 }
 
@@ -329,7 +336,7 @@ test "hosts that send at once, and send again, are each counted once" {
 
     expect replies.count(text => text.starts_with("ok counted ")) == 3
     expect replies.count(text => text.starts_with("ok duplicate ")) == 3
-    expect ask("count /a minutes=1") == ["requests 15", "missing", "count 15 15 /a"]
+    expect ask("count /a minutes=1")[1..] == ["requests 15", "missing", "count 15 15 /a"]
   })
 }
 
@@ -340,7 +347,7 @@ test "a report belongs to the host whose token it carries, wherever it comes fro
     expect send_raw("web1", "{token("spare")} {request}").starts_with("ok counted ")
     expect send_raw("web1", "{token("stranger")} {request}") == "error bad_token\n"
     expect send("web3", request).starts_with("ok duplicate ")
-    expect ask("count /a minutes=1") == ["requests 5", "missing web1:1 web2:1", "count 5 5 /a"]
+    expect ask("count /a minutes=1")[1..] == ["requests 5", "missing web1:1 web2:1", "count 5 5 /a"]
   })
 }
 
@@ -349,25 +356,27 @@ test "after a restart, a host is named as missing until it sends its report agai
     report("web1", age: 1, "5 0\n5 /a")
     kill()
     start([])
-    expect ask("count /a minutes=1")[1..] == ["missing web1:1 web2:1 web3:1", "count 0 0 /a"]
+    expect ask("count /a minutes=1")[2..] == ["missing web1:1 web2:1 web3:1", "count 0 0 /a"]
     report("web1", age: 1, "5 0\n5 /a")
-    expect ask("count /a minutes=1")[1..] == ["missing web2:1 web3:1", "count 5 5 /a"]
+    expect ask("count /a minutes=1")[2..] == ["missing web2:1 web3:1", "count 5 5 /a"]
   })
 }
 
 test "a host in conflict can be certain in where, and a restart forgets its conflict" {
   with_fleet(["web1", "web2"], ["--host-paths", "1"], () => {
+    (scope, window) = last_minute()
     report("web1", age: 1, "10 0\n10 /x")
     report("web2", age: 1, "500 0\n500 /x")
     expect send("web1", "report {minutes_ago(1)} 900 0\n900 /x\nend").starts_with("ok conflict ")
-    expect ask_latest("where /x")
-      == "requests 510 | missing web1:1 | conflicts 1 web1 | "
+    expect ask("where /x {scope}").join(" | ")
+      == "{window} | requests 510 | missing web1:1 | conflicts 1 web1 | "
         + "1 certain 500 500 web2 | 2 certain 10 10 web1 | others 0 0"
 
     kill()
     start([])
     report("web1", age: 1, "900 0\n900 /x")
-    expect ask_latest("count /x") == "requests 900 | missing web2:1 | count 900 900 /x"
+    expect ask("count /x {scope}").join(" | ")
+      == "{window} | requests 900 | missing web2:1 | count 900 900 /x"
   })
 }
 
@@ -375,14 +384,17 @@ test "a report that was dated ahead still counts when its minute really comes" {
   with_fleet(["web1"], () => {
     move_clock(1h)
     report("web1", age: 1, "500 0\n500 /old")
+    (scope, window) = last_minute()
     move_clock(-1h)
-    expect ask_latest("top") == "requests 0 | missing web1:1 | others 0 0"
+    (early_scope, early_window) = last_minute()
+    expect ask("top {early_scope}") == [early_window, "requests 0", "missing web1:1", "others 0 0"]
 
     move_clock(1h)
     rows = "1 certain 500 500 /old | others 0 0"
-    expect ask_latest("top") == "requests 500 | missing | {rows}"
+    expect ask("top {scope}").join(" | ") == "{window} | requests 500 | missing | {rows}"
     expect send("web1", "report {minutes_ago(1)} 7 0\n7 /new\nend").starts_with("ok conflict ")
-    expect ask_latest("top") == "requests 500 | missing web1:1 | conflicts 1 web1 | {rows}"
+    expect ask("top {scope}").join(" | ")
+      == "{window} | requests 500 | missing web1:1 | conflicts 1 web1 | {rows}"
   })
 }
 
@@ -441,7 +453,7 @@ test "one path is ahead of another only when their bounds don't even touch" {
   with_fleet(fleet, () => {
     report("web1", age: 1, "200 10\n41 /clear\n40 /touching\n30 /base")
     report("web2", age: 1, "50 10")
-    expect ask("compare /clear /base")[1..]
+    expect ask("compare /clear /base")[2..]
       == ["missing web1:4 web2:4 web3:5", "count 41 51 /clear", "count 30 40 /base", "order ahead"]
     expect ask("compare /base /clear").last() == "order behind"
     expect ask("compare /touching /base").last() == "order overlap"
@@ -455,7 +467,7 @@ test "the leaders come with bounds, and say which places are certain" {
   with_fleet(fleet, () => {
     report("web1", age: 1, "1000 40\n500 /home\n200 /cart\n120 /search\n45 /help")
     report("web2", age: 1, "800 30\n400 /home\n100 /search")
-    expect ask("top minutes=1") == [
+    expect ask("top minutes=1")[1..] == [
       "requests 1800",
       "missing web3:1",
       "1 certain 900 900 /home",
@@ -464,7 +476,7 @@ test "the leaders come with bounds, and say which places are certain" {
       "4+ unsure 45 75 /help",
       "others 0 70",
     ]
-    expect ask("top limit=2")[3..] == ["2+ unsure 220 220 /search", "others 0 230"]
+    expect ask("top limit=2")[4..] == ["2+ unsure 220 220 /search", "others 0 230"]
     expect send("ann", "top limit={each(0, 1001)}").starts_with("error bad_arguments ")
   })
 }
@@ -475,20 +487,20 @@ test "a ranking has ten rows by default" {
     report("web1", age: 1, "78 0\n{list}")
     rows = List.filled_by(10, at => "{at + 1} certain {12 - at} {12 - at} /p{12 - at}")
     question = "{each("top", "risers")} minutes=1 until={minutes_ago(1)}"
-    expect ask(question)[2..] == rows + ["others 0 2"]
+    expect ask(question)[3..] == rows + ["others 0 2"]
   })
 }
 
 test "no leader is certain if a path that is on no list could be busier" {
   with_fleet(fleet, () => {
     for host in ["web1", "web2", "web3"] { report(host, age: 1, "19 9\n10 /{host}") }
-    expect ask("top minutes=1 limit=1")[1..] == ["missing", "1+ unsure 10 28 /web1", "others 0 28"]
+    expect ask("top minutes=1 limit=1")[2..] == ["missing", "1+ unsure 10 28 /web1", "others 0 28"]
   })
 }
 
 test "with no reports there are no leaders, and every host is missing" {
   with_fleet(fleet, () => {
-    expect ask("top") == ["requests 0", "missing web1:5 web2:5 web3:5", "others 0 0"]
+    expect ask("top")[1..] == ["requests 0", "missing web1:5 web2:5 web3:5", "others 0 0"]
   })
 }
 
@@ -496,7 +508,7 @@ test "an answer that is too large is refused, and not cut short" {
   with_fleet(fleet, () => {
     for age in 1..=70 { report("web1", age, "1 0\n1 /{"{age}".pad_end(1000, 'x')}") }
     expect send("ann", "top minutes=99 limit=70").starts_with("error too_large ")
-    expect ask("top minutes=99 limit=50").size == 53
+    expect ask("top minutes=99 limit=50").size == 54
   })
 }
 
@@ -505,7 +517,7 @@ test "risers are ranked by how much they have surely grown" {
     report("web1", age: 3, "1000 10\n500 /home\n300 /old")
     report("web1", age: 2, "1000 20\n510 /home\n200 /new")
     report("web2", age: 2, "0 0")
-    expect ask("risers minutes=1") == [
+    expect ask("risers minutes=1")[1..] == [
       "requests 2000",
       "missing web2:1 web3:2",
       "1 certain 190 200 /new",
@@ -513,7 +525,7 @@ test "risers are ranked by how much they have surely grown" {
       "3+ unsure -300 -280 /old",
       "others -10 20",
     ]
-    expect ask("risers minutes=60 limit=1")[2] == "1 certain 1010 1010 /home"
+    expect ask("risers minutes=60 limit=1")[3] == "1 certain 1010 1010 /home"
     expect send("ann", "risers minutes={each(61, Int.max_value())}").starts_with("error too_old ")
   })
 }
@@ -635,7 +647,7 @@ test "of machines that share a token and send at once, one is counted and the ot
 
     winner = replies.find("ok counted {last}\n") else panic("none was counted")
     expect replies.count(text => text == "ok conflict {last}\n") == 2
-    expect ask("count /a minutes=1")
+    expect ask("count /a minutes=1")[1..]
       == ["requests {winner}", "missing web1:1", "conflicts 1 web1", "count {winner} {winner} /a"]
   })
 }
@@ -645,42 +657,40 @@ fn report_europe() {
   report("eu2", age: 1, "20 3\n12 /c\n4 /a")
 }
 
-// Asks about the last finished minute, and returns the answer's lines with bars between them.
-fn ask_latest(question: Str) -> Text {
-  last = minutes_ago(1)
-  findings("{question} minutes=1 until={last}", "ok minutes {last} {last}\n").join(" | ")
-}
-
 test "a question about some of the hosts is answered from their own lists" {
   with_fleet(regions, ["--host-paths", "2"], () => {
+    (scope, window) = last_minute()
     report_europe()
-    expect ask_latest("top")
-      == "requests 50 | missing us1:1 | 1 certain 18 18 /c | "
+    expect ask("top {scope}").join(" | ")
+      == "{window} | requests 50 | missing us1:1 | 1 certain 18 18 /c | "
         + "2 certain 14 14 /a | 3 certain 6 9 /b | 4+ unsure 2 5 /d | others 0 4"
-    expect ask_latest("top hosts=eu*,eu1")
-      == "requests 50 | missing | hosts 2 | "
+    expect ask("top hosts=eu*,eu1 {scope}").join(" | ")
+      == "{window} | requests 50 | missing | hosts 2 | "
         + "1-2 unsure 14 14 /a | 1-2 unsure 12 18 /c | 3+ unsure 6 9 /b | others 0 9"
-    expect ask_latest("count /c hosts=eu1,us1")
-      == "requests 30 | missing us1:1 | hosts 2 | count 0 6 /c"
-    expect ask_latest("compare /a /c hosts=eu1")
-      == "requests 30 | missing | hosts 1 | count 10 10 /a | count 0 6 /c | order ahead"
+    expect ask("count /c hosts=eu1,us1 {scope}").join(" | ")
+      == "{window} | requests 30 | missing us1:1 | hosts 2 | count 0 6 /c"
+    expect ask("compare /a /c hosts=eu1 {scope}").join(" | ")
+      == "{window} | requests 30 | missing | hosts 1 | count 10 10 /a | count 0 6 /c | order ahead"
   })
 }
 
 test "a conflict in a path that wasn't kept still counts, but only if its host is chosen" {
   with_fleet(regions, ["--host-paths", "2"], () => {
+    (scope, window) = last_minute()
     report_europe()
     report("us1", age: 1, "5 0\n5 /c")
     again = "report {minutes_ago(1)} 30 1\n10 /a\n6 /c\n6 /b\n3 /d\nend"
     expect send("eu1", again) == "ok conflict {minutes_ago(1)}\n"
-    expect ask_latest("count /a hosts=eu1")
-      == "requests 30 | missing eu1:1 | conflicts 1 eu1 | hosts 1 | count 10 10 /a"
-    expect ask_latest("count /a hosts=eu2") == "requests 20 | missing | hosts 1 | count 4 4 /a"
+    expect ask("count /a hosts=eu1 {scope}").join(" | ")
+      == "{window} | requests 30 | missing eu1:1 | conflicts 1 eu1 | hosts 1 | count 10 10 /a"
+    expect ask("count /a hosts=eu2 {scope}").join(" | ")
+      == "{window} | requests 20 | missing | hosts 1 | count 4 4 /a"
   })
 }
 
 test "a list of hosts is refused if an item is empty or matches no host" {
   with_fleet(regions, ["--host-paths", "2"], () => {
+    (scope, window) = last_minute()
     for list in ["eu", "eu1,ap*", "eu1 hosts=eu", "eu minutes=999"] {
       expect send("ann", "top hosts={list}").starts_with("error unknown_host ")
     }
@@ -692,9 +702,11 @@ test "a list of hosts is refused if an item is empty or matches no host" {
     expect send_raw("ann", concat(["{token("ann")} top hosts=", [0xff]]))
       .starts_with("error unknown_host ")
     expect send("ann", "top hosts=* minutes=121").starts_with("error too_old ")
-    expect ask_latest("top hosts=ap hosts=eu* hosts=us1")
-      == "requests 0 | missing us1:1 | hosts 1 | others 0 0"
-    expect ask_latest("count hosts=eu1").ends_with(" us1:1 | count 0 0 hosts=eu1")
+    expect ask("top hosts=ap hosts=eu* hosts=us1 {scope}").join(" | ")
+      == "{window} | requests 0 | missing us1:1 | hosts 1 | others 0 0"
+    lines = ask("count hosts=eu1 {scope}")
+    expect lines[0] == window
+    expect lines.join(" | ").ends_with(" us1:1 | count 0 0 hosts=eu1")
   })
 }
 
@@ -721,17 +733,17 @@ test "paired risers leave out both reports of a pair if either is lost or in con
       for age in [2, 1] { report(host, age, "110 0\n100 /home\n10 /sale") }
     }
 
-    heading = "ok minutes {last - 3} {last}\n"
-    expect findings("risers minutes=2 until={last}", heading).join(" | ")
-      == "requests 1160 | missing us1:1 | 1 certain 100 100 /home | 2 certain 60 60 /sale | "
-        + "others 0 0"
-    expect findings("risers minutes=2 until={last} paired=yes", heading).join(" | ")
-      == "requests 1050 | missing us1:1 | pairs 5 6 | 1 certain 50 50 /sale | "
+    window = "ok minutes {last - 3} {last}"
+    expect ask("risers minutes=2 until={last}").join(" | ")
+      == "{window} | requests 1160 | missing us1:1 | 1 certain 100 100 /home | "
+        + "2 certain 60 60 /sale | others 0 0"
+    expect ask("risers minutes=2 until={last} paired=yes").join(" | ")
+      == "{window} | requests 1050 | missing us1:1 | pairs 5 6 | 1 certain 50 50 /sale | "
         + "2+ unsure 0 0 /home | others 0 0"
 
     expect send("eu2", "report {last} 0 0\nend") == "ok conflict {last}\n"
-    expect findings("risers paired=yes hosts=eu* minutes=2 until={last}", heading).join(" | ")
-      == "requests 630 | missing eu2:1 | conflicts 1 eu2 | hosts 2 | pairs 3 4 | "
+    expect ask("risers paired=yes hosts=eu* minutes=2 until={last}").join(" | ")
+      == "{window} | requests 630 | missing eu2:1 | conflicts 1 eu2 | hosts 2 | pairs 3 4 | "
         + "1 certain 30 30 /sale | 2+ unsure 0 0 /home | others 0 0"
     expect send("ann", "risers paired=yes hosts=us1 minutes=1 until={last - 2}") == """
       ok minutes {last - 3} {last - 2}
@@ -756,7 +768,7 @@ test "only risers can be paired, and only by yes" {
       expect send("ann", "risers paired{value}").starts_with("error bad_arguments ")
     }
 
-    expect ask("risers paired=yes paired=yes")[2] == "pairs 0 15"
+    expect ask("risers paired=yes paired=yes")[3] == "pairs 0 15"
   })
 }
 
@@ -772,8 +784,8 @@ test "steady traffic never surely rises or falls in paired risers, whichever rep
 
     lines = ask("risers paired=yes minutes=2")
     used = [0, 1, 2, 3].count(at => (lost >> at) % 2 == 0 and (lost >> (at + 4)) % 2 == 0)
-    expect lines[2] == "pairs {used} 4" and lines.size == 4 + used + min(used, 1)
-    for line in lines[3..] {
+    expect lines[3] == "pairs {used} 4" and lines.size == 5 + used + min(used, 1)
+    for line in lines[4..] {
       words = line.words().list()
       bounds = if words[0] == "others" { words[1..] } else { words[2..] }
       expect number(bounds[0]) <= 0 <= number(bounds[1])
@@ -783,14 +795,16 @@ test "steady traffic never surely rises or falls in paired risers, whichever rep
 
 test "where ranks the hosts that reported, by their requests for a path" {
   with_fleet(regions, ["--host-paths", "2"], () => {
+    (scope, window) = last_minute()
     report_europe()
-    expect ask_latest("where /c")
-      == "requests 50 | missing us1:1 | 1 certain 12 12 eu2 | 2+ unsure 0 6 eu1 | others 0 0"
+    expect ask("where /c {scope}").join(" | ")
+      == "{window} | requests 50 | missing us1:1 | "
+        + "1 certain 12 12 eu2 | 2+ unsure 0 6 eu1 | others 0 0"
     report("us1", age: 1, "5 0\n5 /c")
-    expect ask_latest("where /c limit=2")
-      == "requests 55 | missing | 1 certain 12 12 eu2 | 2+ unsure 5 5 us1 | others 0 6"
-    expect ask_latest("where /c hosts=us1")
-      == "requests 5 | missing | hosts 1 | 1 certain 5 5 us1 | others 0 0"
+    expect ask("where /c limit=2 {scope}").join(" | ")
+      == "{window} | requests 55 | missing | 1 certain 12 12 eu2 | 2+ unsure 5 5 us1 | others 0 6"
+    expect ask("where /c hosts=us1 {scope}").join(" | ")
+      == "{window} | requests 5 | missing | hosts 1 | 1 certain 5 5 us1 | others 0 0"
     expect send("eu1", "where /c").starts_with("error forbidden ")
     expect send("ann", each("where", "where /c limit=0")).starts_with("error bad_arguments ")
   })
@@ -803,7 +817,7 @@ test "where adds up each host's minutes, and shows a tie in order of name with n
     report("eu2", age: 5, "4 0\n4 /a")
     report("eu1", age: 6, "9 0\n9 /a")
     expect send("us1", "report {minutes_ago(1)} 0 0\nend").starts_with("ok conflict ")
-    expect ask("where /a").join(" | ")
+    expect ask("where /a")[1..].join(" | ")
       == "requests 14 | missing eu1:5 eu2:3 us1:5 | "
         + "conflicts 1 us1 | 1-2 unsure 7 7 eu2 | 1-2 unsure 7 7 us1 | others 0 0"
   })
@@ -820,7 +834,7 @@ test "--host-paths changes no other answer, even if paths are forgotten" (sent: 
 
       risers = "risers minutes=1 until={minutes_ago(1)}"
       questions = ["top", risers, "count /a", "section /a", "compare /b /c"]
-      heard.push(questions.flat_map(each => ask(each)))
+      heard.push(questions.flat_map(each => copy ask(each)[1..]))
     })
   }
 
@@ -841,9 +855,8 @@ test "a host that wasn't chosen changes no answer, even if it floods the merged 
       questions = [
         "top", "risers", "risers paired=yes", "count /c", "section /c", "compare /a /c", "where /c",
       ]
-      heard.push(
-        questions.flat_map(question => ask("{question} hosts=eu* minutes=1 until={minutes_ago(1)}"))
-      )
+      scope = "hosts=eu* minutes=1 until={minutes_ago(1)}"
+      heard.push(questions.flat_map(question => copy ask("{question} {scope}")[1..]))
     })
   }
 
@@ -856,6 +869,7 @@ fn report_api_on_eu1() {
 
 test "a section is all the paths that start with its prefix, byte for byte" {
   with_fleet(regions, ["--host-paths", "10"], () => {
+    (scope, window) = last_minute()
     report_api_on_eu1()
     report("eu2", age: 1, "50 0\n30 /api/users\n12 /home\n6 /API/users\n2 /api/*")
     for (question, line) in [
@@ -867,11 +881,12 @@ test "a section is all the paths that start with its prefix, byte for byte" {
       ("count /api/*", "count 2 2 /api/*"),
       ("count /api", "count 5 5 /api"),
     ] {
-      expect ask_latest(question) == "requests 150 | missing us1:1 | {line}"
+      expect ask("{question} {scope}").join(" | ")
+        == "{window} | requests 150 | missing us1:1 | {line}"
     }
 
-    expect ask_latest("section /api/ hosts=eu2,us1")
-      == "requests 50 | missing us1:1 | hosts 2 | section 32 32 /api/"
+    expect ask("section /api/ hosts=eu2,us1 {scope}").join(" | ")
+      == "{window} | requests 50 | missing us1:1 | hosts 2 | section 32 32 /api/"
 
     last = minutes_ago(1)
     report("eu1", age: 2, "9 0\n7 /api/orders\n2 /home")
@@ -915,8 +930,10 @@ test "a section is refused as a count is" {
 
 test "a section needs --host-paths only for hosts=" {
   with_fleet(regions, () => {
+    (scope, window) = last_minute()
     report_api_on_eu1()
-    expect ask_latest("section /api/") == "requests 100 | missing eu2:1 us1:1 | section 65 65 /api/"
+    expect ask("section /api/ {scope}").join(" | ")
+      == "{window} | requests 100 | missing eu2:1 us1:1 | section 65 65 /api/"
     expect send("ann", "section /api/ hosts=eu1 minutes=1 until={minutes_ago(1)}")
       .starts_with("error not_kept ")
   })
@@ -966,20 +983,20 @@ test "a full minute keeps its busiest paths, even if the hosts have raised their
   with_fleet(ten_hosts, () => {
     report_with_raised_cutoffs()
     top = ask("top minutes=1 limit=3")
-    (home, cart) = (bounds_in(top[2], "/home"), bounds_in(top[3], "/cart"))
-    expect top[0] == "requests 80000"
+    (home, cart) = (bounds_in(top[3], "/home"), bounds_in(top[4], "/cart"))
+    expect top[1] == "requests 80000"
     expect 19_921 <= home.0 <= 20_000 and 9921 <= cart.0 <= 10_000
-    expect bounds_in(ask("count /home minutes=1")[2], "/home") == home
-    expect bounds_in(ask("count /cart minutes=1")[2], "/cart") == cart
-    expect bounds_in(ask("section /home minutes=1")[2], "/home").0 == home.0
+    expect bounds_in(ask("count /home minutes=1")[3], "/home") == home
+    expect bounds_in(ask("count /cart minutes=1")[3], "/cart") == cart
+    expect bounds_in(ask("section /home minutes=1")[3], "/home").0 == home.0
   })
 }
 
 test "raised cutoffs leave the busiest paths exact if the paths fit" {
   with_fleet(ten_hosts, ["--paths", "20000"], () => {
     report_with_raised_cutoffs()
-    expect ask("count /home minutes=1")[2] == "count 20000 20000 /home"
-    expect ask("count /cart minutes=1")[2] == "count 10000 10000 /cart"
+    expect ask("count /home minutes=1")[3] == "count 20000 20000 /home"
+    expect ask("count /cart minutes=1")[3] == "count 10000 10000 /cart"
   })
 }
 
@@ -991,9 +1008,9 @@ test "a path that every host lists below its cutoff outlasts paths that are each
     }
 
     count = ask("count /home minutes=1")
-    (lower, upper) = bounds_in(count[2], "/home")
-    expect count[0] == "requests 500" and 85 <= lower <= 210 <= upper
-    expect bounds_in(ask("top minutes=1")[2], "/home") == (lower, upper)
+    (lower, upper) = bounds_in(count[3], "/home")
+    expect count[1] == "requests 500" and 85 <= lower <= 210 <= upper
+    expect bounds_in(ask("top minutes=1")[3], "/home") == (lower, upper)
   })
 }
 
@@ -1006,17 +1023,14 @@ fn report_with_five_hosts_late() {
   }
 }
 
-// Returns a whole answer, with bars between its lines.
-fn whole_answer(question: Str) -> Text { send("ann", question).lines().join(" | ") }
-
 test "plain risers leave out the minute that hosts are still reporting" {
   with_fleet(ten_hosts, ["--host-paths", "5"], () => {
     report_with_five_hosts_late()
     last = minutes_ago(1)
     heading = "ok minutes {last - 10} {last - 1} | requests 103340 | missing"
-    rows = "1 certain 3200 3200 /home | 2 certain 40 40 /rare | others 0 0 | end"
-    expect whole_answer("risers") == "{heading} | {rows}"
-    expect whole_answer("risers hosts=*") == "{heading} | hosts 10 | {rows}"
+    rows = "1 certain 3200 3200 /home | 2 certain 40 40 /rare | others 0 0"
+    expect ask("risers").join(" | ") == "{heading} | {rows}"
+    expect ask("risers hosts=*").join(" | ") == "{heading} | hosts 10 | {rows}"
   })
 }
 
@@ -1024,11 +1038,12 @@ test "other questions, and risers with until or paired, take in the last finishe
   with_fleet(ten_hosts, ["--host-paths", "5"], () => {
     report_with_five_hosts_late()
     last = minutes_ago(1)
-    expect whole_answer("risers until={last}")
+    expect ask("risers until={last}").join(" | ")
       == "ok minutes {last - 9} {last} | requests 98740 | missing h5:1 h6:1 h7:1 h8:1 h9:1 | "
-        + "1 certain 40 40 /rare | 2+ unsure -1400 -1400 /home | others 0 0 | end"
-    expect findings("risers paired=yes", "ok minutes {last - 9} {last}\n")[2..4]
-      == ["pairs 45 50", "1 certain 3600 3600 /home"]
+        + "1 certain 40 40 /rare | 2+ unsure -1400 -1400 /home | others 0 0"
+    paired = ask("risers paired=yes")
+    expect paired[0] == "ok minutes {last - 9} {last}"
+    expect paired[3..5] == ["pairs 45 50", "1 certain 3600 3600 /home"]
     for question in ["top", "count /home", "where /home", "section /", "compare /home /rare"] {
       expect send("ann", question).starts_with("ok minutes {last - 4} {last}\n")
     }
@@ -1056,7 +1071,7 @@ test "steady traffic doesn't move in plain risers, whichever hosts are still to 
     }
 
     lines = ask("risers minutes={minutes} {option}")
-    expect lines.last_items(2) == ["1+ unsure 0 0 /a", "others 0 0"] and lines[1] == "missing"
+    expect lines.last_items(2) == ["1+ unsure 0 0 /a", "others 0 0"] and lines[2] == "missing"
   })
 }
 
@@ -1134,11 +1149,10 @@ fn checked_ranking(lines: [Text], facts: [Fact], widest: Int) -> List<Row> {
   rows
 }
 
-// Returns the lines between an answer's heading and its end.
-fn findings(question: Str, heading: Str) -> List<Text> {
-  text = send("ann", question)
-  expect text.first_bytes(heading.size) == heading and text.ends_with("\nend\n")
-  text.trim_prefix(heading).trim_suffix("end\n").lines().map(line => copy line)
+// Checks the lines that an answer begins with, and returns the rest.
+fn after_heading(lines: [Text], heading: [Text]) -> List<Text> {
+  expect lines.first_items(heading.size) == heading
+  copy lines[heading.size..]
 }
 
 // Asks `count`, `section`, `compare` and `top`, which also have to agree with each other.
@@ -1150,7 +1164,7 @@ fn check_counts(expected: Model, round: Round, capacity: Int) {
   facts = expected.counts(first, last)
   widest = expected.widest(first, last, capacity)
 
-  lines = site.flat_map(path => findings("count {path} {scope}", heading))
+  lines = site.flat_map(path => after_heading(ask("count {path} {scope}"), heading))
   counts = lines.map(line => checked_row(line, facts, widest))
   expect counts.map(row => row.path) == [0, 1, 2, 3, 4, 5, 6]
   most_lost = expected.most_lost(first, last, capacity)
@@ -1160,7 +1174,7 @@ fn check_counts(expected: Model, round: Round, capacity: Int) {
   lower = round.section.paths.sum(path => counts[path].lower)
   outside = counts.sum(row => row.lower) - lower
   upper = facts.sum(fact => fact.truth) - outside
-  expect findings("section {round.section.prefix} {scope}", heading)
+  expect after_heading(ask("section {round.section.prefix} {scope}"), heading)
     == ["section {lower} {upper} {round.section.prefix}"]
   expect lower <= section.least <= section.truth <= section.most <= upper
 
@@ -1168,10 +1182,10 @@ fn check_counts(expected: Model, round: Round, capacity: Int) {
   var order = "order overlap"
   if counts[left].lower > counts[right].upper { order = "order ahead" }
   if counts[left].upper < counts[right].lower { order = "order behind" }
-  expect findings("compare {site[left]} {site[right]} {scope}", heading)
+  expect after_heading(ask("compare {site[left]} {site[right]} {scope}"), heading)
     == [lines[left], lines[right], order]
 
-  top = findings("top limit={round.limit} {scope}", heading)
+  top = after_heading(ask("top limit={round.limit} {scope}"), heading)
   rows = checked_ranking(top, facts, widest)
   expect rows.size <= round.limit and rows.all(row => counts.has(row))
   for other in counts.filter(row => row.lower > 0 and not rows.has(row)) {
@@ -1203,7 +1217,7 @@ fn check_risers(expected: Model, round: Round, capacity: Int) {
   facts = expected.rises(first, last)
 
   question = "risers limit={round.limit} {scope}"
-  risers = findings(question, expected.heading(first, last))
+  risers = after_heading(ask(question), expected.heading(first, last))
   rows = checked_ranking(risers, facts, expected.widest(first, last, capacity))
   expect rows.size <= round.limit
   if expected.fits(first, last, capacity) { expect risers == exact_ranking(facts, round.limit) }
@@ -1211,11 +1225,11 @@ fn check_risers(expected: Model, round: Round, capacity: Int) {
 
 // Returns the hosts that a round chooses, its option, and the line that this adds to an answer. If
 // it names no host, there's no option and so all are chosen.
-fn Round.choice(self) -> ([Bool; 3], Text, Text) {
+fn Round.choice(self) -> ([Bool; 3], Text, List<Text>) {
   names = fleet.filter(name => @chosen[fleet.find(name) else panic("not in the fleet")])
-  if names.is_empty() { return ([true; 3], "", "") }
+  if names.is_empty() { return ([true; 3], "", []) }
   list = if names.size == fleet.size { "web2,w*" } else { names.reversed().join(",") }
-  (@chosen, "hosts={list}", "hosts {names.size}\n")
+  (@chosen, "hosts={list}", ["hosts {names.size}"])
 }
 
 // Answers from the hosts' own lists are always exact, however few paths the merged minutes keep.
@@ -1231,22 +1245,22 @@ fn check_own_counts(all: Model, round: Round, host_paths: ListSize) {
   hosts = expected.by_host(left, first, last)
   expect hosts.all(fact => fact.least <= fact.truth <= fact.most)
   limit = 1 + round.limit % 3
-  expect findings("where {site[left]} limit={limit} {scope}", heading)
+  expect after_heading(ask("where {site[left]} limit={limit} {scope}"), heading)
     == exact_ranking(hosts, limit, fleet)
   if option.is_empty() { return }
 
   facts = expected.counts(first, last)
   lines = List.filled_by(site.size, at => "count {facts[at].least} {facts[at].most} {site[at]}")
-  expect findings("count {site[left]} {scope}", heading) == [lines[left]]
+  expect after_heading(ask("count {site[left]} {scope}"), heading) == [lines[left]]
 
   section = expected.section(round.section, first, last)
-  expect findings("section {round.section.prefix} {scope}", heading)
+  expect after_heading(ask("section {round.section.prefix} {scope}"), heading)
     == ["section {section.least} {section.most} {round.section.prefix}"]
 
   var order = "order overlap"
   if facts[left].least > facts[right].most { order = "order ahead" }
   if facts[left].most < facts[right].least { order = "order behind" }
-  expect findings("compare {site[left]} {site[right]} {scope}", heading)
+  expect after_heading(ask("compare {site[left]} {site[right]} {scope}"), heading)
     == [lines[left], lines[right], order]
   check_exact_ranking("top {scope}", heading, facts, round.limit)
 }
@@ -1258,8 +1272,8 @@ fn check_paired_risers(all: Model, round: Round, host_paths: ListSize) {
 
   paired = expected.paired(first, last)
   possible = chosen.count(is_chosen => is_chosen) * (last - first + 1) / 2
-  pairs_line = "pairs {paired.filed.size / 2} {possible}\n"
-  heading = expected.heading_for(chosen, used: paired, first, last) + hosts_line + pairs_line
+  pairs_line = "pairs {paired.filed.size / 2} {possible}"
+  heading = expected.heading_for(chosen, used: paired, first, last) + hosts_line + [pairs_line]
   question = "risers {option} {scope} paired=yes"
   check_exact_ranking(question, heading, paired.rises(first, last), round.limit)
 }
@@ -1274,8 +1288,8 @@ fn check_own_risers(all: Model, round: Round, host_paths: ListSize) {
   check_exact_ranking("risers {option} {scope}", heading, expected.rises(first, last), round.limit)
 }
 
-fn check_exact_ranking(question: Str, heading: Str, facts: [Fact], limit: Int) {
-  lines = findings("{question} limit={limit}", heading)
+fn check_exact_ranking(question: Str, heading: [Text], facts: [Fact], limit: Int) {
+  lines = after_heading(ask("{question} limit={limit}"), heading)
   expect lines == exact_ranking(facts, limit)
   _ = checked_ranking(lines, facts, widest: Int.max_value())
 }

@@ -104,12 +104,12 @@ pub fn Model.paired(self, first: Int, last: Int) -> Model {
 }
 
 // The lines that begin every answer.
-pub fn Model.heading(self, first: Int, last: Int) -> Text {
+pub fn Model.heading(self, first: Int, last: Int) -> List<Text> {
   @heading_for([true; 3], used: self, first, last)
 }
 
 // The same, if the model has just the `chosen` hosts' reports, and only those in `used` count.
-pub fn Model.heading_for(self, chosen: [Bool], used: Model, first: Int, last: Int) -> Text {
+pub fn Model.heading_for(self, chosen: [Bool], used: Model, first: Int, last: Int) -> List<Text> {
   received = @during(first, last)
   in_conflict = @filed.filter(each => first <= each.minute <= last and each.is_in_conflict)
   var missing = "missing", concerned = List<Text>()
@@ -120,12 +120,13 @@ pub fn Model.heading_for(self, chosen: [Bool], used: Model, first: Int, last: In
     if conflicts > 0 { concerned.push(name) }
   }
 
+  requests = used.during(first, last).sum(traffic => traffic.total())
+  var lines: List<Text> = ["ok minutes {first} {last}", "requests {requests}", missing]
   if not in_conflict.is_empty() {
-    missing.add("\nconflicts {in_conflict.size} {concerned.first_items(3).join(" ")}")
+    lines.push("conflicts {in_conflict.size} {concerned.first_items(3).join(" ")}")
   }
 
-  requests = used.during(first, last).sum(traffic => traffic.total())
-  "ok minutes {first} {last}\nrequests {requests}\n{missing}\n"
+  lines
 }
 
 // There is a fact for each path of `site`.
