@@ -335,5 +335,5 @@ Of every datagram:
 - That the choice of refusal tells a host or a stranger nothing about the counts.
 - The memory and the time that the process really takes, and the largest sizes, in test/load.py.
 
-src/main.tests also runs the server on made-up traffic while its clock jumps both ways, and checks
-every kind of answer against the plain model in src/model.tests.
+src/scenes/traffic.tests also runs the server on made-up traffic while its clock jumps both ways,
+and checks every kind of answer against the plain model in src/model.tests.

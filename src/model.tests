@@ -1,5 +1,5 @@
-// A slow, plain model of the server, for main.tests. It keeps every report beside the true traffic
-// behind it, and shares no code with the server.
+// A slow, plain model of the server, for scenes/traffic.tests. It keeps every report beside the
+// true traffic behind it, and shares no code with the server.
 
 // No host ever serves the last of these.
 pub const site = ["/a", "/a/b", "/ab", "/b", "/b/a", "/c", "/never"]
