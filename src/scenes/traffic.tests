@@ -38,7 +38,38 @@ data Round {
   section: Section,
 }
 
+// Returns the first and the last minute of a round's counts, and the options that ask for them.
+fn Round.counts_window(self) -> (Int, Int, Text) {
+  last = minutes_ago(min(@until, history + 1 - @minutes))
+  (last - @minutes + 1, last, "minutes={@minutes} until={last}")
+}
+
+// The same, for its risers.
+fn Round.risers_window(self, is_paired: Bool = false) -> (Int, Int, Text) {
+  minutes = 1 + @minutes % 2
+  last = if @risers_have_until {
+    minutes_ago(min(@until, history + 1 - 2 * minutes))
+  } else {
+    model.end_of_risers(minutes, is_paired, now: minutes_ago(0))
+  }
+
+  until = if @risers_have_until { "until={last}" } else { "" }
+  (last - 2 * minutes + 1, last, "minutes={minutes} {until}")
+}
+
+// Returns the hosts that a round chooses, its option, and the line that this adds to an answer. If
+// it names no host, there's no option and so all are chosen.
+fn Round.choice(self) -> ([Bool; 3], Text, List<Text>) {
+  names = fleet.filter(name => @chosen[fleet.find(name) else panic("not in the fleet")])
+  if names.is_empty() { return ([true; 3], "", []) }
+  list = if names.size == fleet.size { "web2,w*" } else { names.reversed().join(",") }
+  (@chosen, "hosts={list}", ["hosts {names.size}"])
+}
+
+// `path` is a position in `site`.
 data Row { lower: Int, upper: Int, path: Int }
+
+fn Row.count_line(self) -> Text { "count {@lower} {@upper} {site[@path]}" }
 
 // Reads the `LOWER UPPER PATH` that ends a line, and checks it against what is known of that path.
 fn checked_row(line: Str, facts: [Fact], widest: Int) -> Row {
@@ -83,11 +114,23 @@ fn after_heading(lines: [Text], heading: [Text]) -> List<Text> {
   copy lines[heading.size..]
 }
 
+fn check_compare(left: Row, right: Row, scope: Str, heading: [Text]) {
+  var order = "order overlap"
+  if left.lower > right.upper { order = "order ahead" }
+  if left.upper < right.lower { order = "order behind" }
+  expect after_heading(ask("compare {site[left.path]} {site[right.path]} {scope}"), heading)
+    == [left.count_line(), right.count_line(), order]
+}
+
+fn check_exact_ranking(question: Str, heading: [Text], facts: [Fact], limit: Int) {
+  lines = after_heading(ask("{question} limit={limit}"), heading)
+  expect lines == exact_ranking(facts, limit)
+  _ = checked_ranking(lines, facts, widest: Int.max_value())
+}
+
 // Asks `count`, `section`, `compare` and `top`, which also have to agree with each other.
 fn check_counts(expected: Model, round: Round, capacity: Int) {
-  last = minutes_ago(min(round.until, history + 1 - round.minutes))
-  first = last - round.minutes + 1
-  scope = "minutes={round.minutes} until={last}"
+  (first, last, scope) = round.counts_window()
   heading = expected.heading(first, last)
   facts = expected.counts(first, last)
   widest = expected.widest(first, last, capacity)
@@ -95,6 +138,7 @@ fn check_counts(expected: Model, round: Round, capacity: Int) {
   lines = site.flat_map(path => after_heading(ask("count {path} {scope}"), heading))
   counts = lines.map(line => checked_row(line, facts, widest))
   expect counts.map(row => row.path) == [0, 1, 2, 3, 4, 5, 6]
+  expect lines == counts.map(row => row.count_line())
   most_lost = expected.most_lost(first, last, capacity)
   expect counts.all(row => facts[row.path].least - row.lower <= most_lost)
 
@@ -106,12 +150,7 @@ fn check_counts(expected: Model, round: Round, capacity: Int) {
     == ["section {lower} {upper} {round.section.prefix}"]
   expect lower <= section.least <= section.truth <= section.most <= upper
 
-  (left, right) = round.compared
-  var order = "order overlap"
-  if counts[left].lower > counts[right].upper { order = "order ahead" }
-  if counts[left].upper < counts[right].lower { order = "order behind" }
-  expect after_heading(ask("compare {site[left]} {site[right]} {scope}"), heading)
-    == [lines[left], lines[right], order]
+  check_compare(counts[round.compared.0], counts[round.compared.1], scope, heading)
 
   top = after_heading(ask("top limit={round.limit} {scope}"), heading)
   rows = checked_ranking(top, facts, widest)
@@ -127,19 +166,6 @@ fn check_counts(expected: Model, round: Round, capacity: Int) {
   }
 }
 
-// Returns the first and the last minute of a round's risers, and the options that ask for them.
-fn Round.risers_window(self, is_paired: Bool = false) -> (Int, Int, Text) {
-  minutes = 1 + @minutes % 2
-  last = if @risers_have_until {
-    minutes_ago(min(@until, history + 1 - 2 * minutes))
-  } else {
-    model.end_of_risers(minutes, is_paired, now: minutes_ago(0))
-  }
-
-  until = if @risers_have_until { "until={last}" } else { "" }
-  (last - 2 * minutes + 1, last, "minutes={minutes} {until}")
-}
-
 fn check_risers(expected: Model, round: Round, capacity: Int) {
   (first, last, scope) = round.risers_window()
   facts = expected.rises(first, last)
@@ -151,22 +177,12 @@ fn check_risers(expected: Model, round: Round, capacity: Int) {
   if expected.fits(first, last, capacity) { expect risers == exact_ranking(facts, round.limit) }
 }
 
-// Returns the hosts that a round chooses, its option, and the line that this adds to an answer. If
-// it names no host, there's no option and so all are chosen.
-fn Round.choice(self) -> ([Bool; 3], Text, List<Text>) {
-  names = fleet.filter(name => @chosen[fleet.find(name) else panic("not in the fleet")])
-  if names.is_empty() { return ([true; 3], "", []) }
-  list = if names.size == fleet.size { "web2,w*" } else { names.reversed().join(",") }
-  (@chosen, "hosts={list}", ["hosts {names.size}"])
-}
-
 // Answers from the hosts' own lists are always exact, however few paths the merged minutes keep.
 fn check_own_counts(all: Model, round: Round, host_paths: ListSize) {
   (chosen, option, hosts_line) = round.choice()
   expected = all.own_lists(chosen, host_paths)
-  last = minutes_ago(min(round.until, history + 1 - round.minutes))
-  first = last - round.minutes + 1
-  scope = "{option} minutes={round.minutes} until={last}"
+  (first, last, window_options) = round.counts_window()
+  scope = "{option} {window_options}"
   heading = expected.heading_for(chosen, used: expected, first, last) + hosts_line
   (left, right) = round.compared
 
@@ -178,18 +194,17 @@ fn check_own_counts(all: Model, round: Round, host_paths: ListSize) {
   if option.is_empty() { return }
 
   facts = expected.counts(first, last)
-  lines = List.filled_by(site.size, at => "count {facts[at].least} {facts[at].most} {site[at]}")
-  expect after_heading(ask("count {site[left]} {scope}"), heading) == [lines[left]]
+  counts = List.filled_by(site.size, path => {
+    Row { lower: facts[path].least, upper: facts[path].most, path }
+  })
+
+  expect after_heading(ask("count {site[left]} {scope}"), heading) == [counts[left].count_line()]
 
   section = expected.section(round.section, first, last)
   expect after_heading(ask("section {round.section.prefix} {scope}"), heading)
     == ["section {section.least} {section.most} {round.section.prefix}"]
 
-  var order = "order overlap"
-  if facts[left].least > facts[right].most { order = "order ahead" }
-  if facts[left].most < facts[right].least { order = "order behind" }
-  expect after_heading(ask("compare {site[left]} {site[right]} {scope}"), heading)
-    == [lines[left], lines[right], order]
+  check_compare(counts[left], counts[right], scope, heading)
   check_exact_ranking("top {scope}", heading, facts, round.limit)
 }
 
@@ -214,12 +229,6 @@ fn check_own_risers(all: Model, round: Round, host_paths: ListSize) {
 
   heading = expected.heading_for(chosen, used: expected, first, last) + hosts_line
   check_exact_ranking("risers {option} {scope}", heading, expected.rises(first, last), round.limit)
-}
-
-fn check_exact_ranking(question: Str, heading: [Text], facts: [Fact], limit: Int) {
-  lines = after_heading(ask("{question} limit={limit}"), heading)
-  expect lines == exact_ranking(facts, limit)
-  _ = checked_ranking(lines, facts, widest: Int.max_value())
 }
 
 test "replies agree with the true traffic" (
