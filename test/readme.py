@@ -6,7 +6,7 @@ import string
 import subprocess
 import urllib.parse
 
-from load import fleet, running
+from server import fleet, running
 
 README = (pathlib.Path(__file__).resolve().parent.parent / "README.md").read_text(encoding="utf-8")
 CHARACTERS = [chr(code) for code in range(0x110000) if not 0xD800 <= code <= 0xDFFF]
