@@ -147,3 +147,34 @@ test "an answer that is too large is refused, and not cut short" {
     expect ask("top minutes=99 limit=50").size == 54
   })
 }
+
+test "the default window is refused, and not shortened, if the history is shorter" {
+  with_fleet(["a"], ["--history", "3"], () => {
+    last = minutes_ago(1)
+    report("a", age: 0, "4 0\n4 /x")
+    expect send("ann", "top").starts_with("error too_old ")
+    expect ask("top minutes=3").join(" | ")
+      == "ok minutes {last - 2} {last} | requests 0 | missing a:3 | others 0 0"
+    expect ask("top minutes=4 until={last + 1}").join(" | ")
+      == "ok minutes {last - 2} {last + 1} | requests 4 | missing a:3 | "
+        + "1 certain 4 4 /x | others 0 0"
+  })
+}
+
+test "a question with several faults is refused for the first" {
+  long = "/".repeat(1025)
+  with_fleet(["a", "b"], ["--host-paths", "5"], () => {
+    for (caller, request, reason) in [
+      ("ann", "compare {long}", "bad_arguments"),
+      ("ann", "where /x hosts=nobody limit=0", "bad_arguments"),
+      ("ann", "compare /x {long} limit=1", "bad_path"),
+      ("ann", "where {long} limit=0", "bad_path"),
+      ("ann", "section {long} hosts=nobody", "bad_path"),
+      ("ann", "risers hosts=nobody minutes=61", "unknown_host"),
+      ("a", "count", "forbidden"),
+      ("a", "top\nx", "bad_arguments"),
+    ] {
+      expect send(caller, request).starts_with("error {reason} ")
+    }
+  })
+}

@@ -139,3 +139,18 @@ test "steady traffic never surely rises or falls in paired risers, whichever rep
     }
   })
 }
+
+test "plain risers use the hosts' own lists only if hosts are chosen" {
+  with_fleet(["a", "b"], ["--host-paths", "1"], () => {
+    window = "ok minutes {minutes_ago(3)} {minutes_ago(2)}"
+    report("a", age: 3, "20 2\n10 /x\n6 /y")
+    report("a", age: 2, "40 3\n25 /y\n9 /x")
+    report("b", age: 2, "50 0\n50 /x")
+    expect ask("risers minutes=1 hosts=a").join(" | ")
+      == "{window} | requests 60 | missing | hosts 1 | "
+        + "1 certain 19 25 /y | 2+ unsure -10 -1 /x | others -6 9"
+    expect ask("risers minutes=1").join(" | ")
+      == "{window} | requests 110 | missing b:1 | "
+        + "1 certain 49 49 /x | 2 certain 19 19 /y | others -2 3"
+  })
+}

@@ -99,3 +99,18 @@ test "a path that every host lists below its cutoff outlasts paths that are each
     expect bounds_in(ask("top minutes=1")[3], "/home") == (lower, upper)
   })
 }
+
+test "which path a full minute keeps can depend on the order of the reports" {
+  is_early = each(true, false)
+  with_fleet(["a", "b", "c", "d"], ["--paths", "1"], () => {
+    if is_early { report("a", age: 1, "10 0\n10 /early") }
+    for host in ["b", "c", "d"] { report(host, age: 1, "4 0\n4 /{host}") }
+    if is_early {
+      expect ask("top minutes=1")[3..] == ["1+ unsure 4 12 /d", "others 0 10"]
+      expect ask("count /early minutes=1")[3..] == ["count 0 10 /early"]
+    } else {
+      report("a", age: 1, "10 0\n10 /early")
+      expect ask("top minutes=1")[3..] == ["1 certain 10 14 /early", "others 0 8"]
+    }
+  })
+}
