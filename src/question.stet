@@ -132,30 +132,21 @@ pub proof fn reported_paths_can_be_named(sent: Report, left: Text, right: Text) 
   claim is_well_formed(:where, [left.bytes]) and is_well_formed(:section, [left.bytes])
 }
 
-pub fn parse_count(arguments: [[u8]]) -> Question fails Refusal {
-  [path, ..] = arguments else fail :bad_arguments
-  Question { topic: :count(parse_path(path)), scope: parse_scope(arguments[1..]) }
-}
+// Reads the words after a command. Its paths come first, and the rest are options.
+pub fn parse(command: Command, arguments: [[u8]]) -> Question fails Refusal {
+  (topic, paths): (Topic, Int) = match (command, arguments) {
+    (:count, [path, ..]) => (:count(parse_path(path)), 1)
+    (:section, [prefix, ..]) => (:section(parse_path(prefix)), 1)
+    (:compare, [left, right, ..]) => (:compare(parse_path(left), parse_path(right)), 2)
+    (:top, _) => (:top, 0)
+    (:risers, _) => (:risers, 0)
+    (:where, [path, ..]) => (:where(parse_path(path)), 1)
+    (:count | :section | :compare | :where | :now | :report, _) => fail :bad_arguments
+  }
 
-pub fn parse_section(arguments: [[u8]]) -> Question fails Refusal {
-  [prefix, ..] = arguments else fail :bad_arguments
-  Question { topic: :section(parse_path(prefix)), scope: parse_scope(arguments[1..]) }
-}
-
-pub fn parse_compare(arguments: [[u8]]) -> Question fails Refusal {
-  [left, right, ..] = arguments else fail :bad_arguments
-  topic = Topic.compare(parse_path(left), parse_path(right))
-  Question { topic, scope: parse_scope(arguments[2..]) }
-}
-
-pub fn parse_ranking(take topic: Topic, arguments: [[u8]]) -> Question fails Refusal {
-  scope = parse_scope(arguments, has_limit: true, can_pair: topic is :risers)
+  has_limit = topic is :top | :risers | :where(_)
+  scope = parse_scope(arguments[paths..], has_limit, can_pair: topic is :risers)
   Question { topic, scope }
-}
-
-pub fn parse_where(arguments: [[u8]]) -> Question fails Refusal {
-  [path, ..] = arguments else fail :bad_arguments
-  Question { topic: :where(parse_path(path)), scope: parse_scope(arguments[1..], has_limit: true) }
 }
 
 fn parse_path(word: [u8]) -> SitePath fails Refusal {
@@ -163,8 +154,7 @@ fn parse_path(word: [u8]) -> SitePath fails Refusal {
 }
 
 // Each option is NAME=VALUE.
-fn parse_scope(options: [[u8]], has_limit: Bool = false, can_pair: Bool = false) -> Scope
-    fails Refusal {
+fn parse_scope(options: [[u8]], has_limit: Bool, can_pair: Bool) -> Scope fails Refusal {
   claim succeeds == are_options(options, has_limit, can_pair)
   claim if succeeds { result.is_set_by(options) }
 

@@ -130,12 +130,7 @@ fn Service.run(edit self, caller: Caller, asked: Request, now: ClockMinute) -> T
     (:now, _) => if asked.arguments.is_empty() { reply.now(now) } else { fail :bad_arguments }
     (:report, :host(name)) => @take_report(name, asked, now)
     (:report, :operator) | (_, :host(_)) => fail :forbidden
-    (:count, :operator) => @ask(question.parse_count(asked.arguments), now)
-    (:section, :operator) => @ask(question.parse_section(asked.arguments), now)
-    (:compare, :operator) => @ask(question.parse_compare(asked.arguments), now)
-    (:top, :operator) => @ask(question.parse_ranking(:top, asked.arguments), now)
-    (:risers, :operator) => @ask(question.parse_ranking(:risers, asked.arguments), now)
-    (:where, :operator) => @ask(question.parse_where(asked.arguments), now)
+    (_, :operator) => @ask(question.parse(command, asked.arguments), now)
   }
 }
 
