@@ -14,7 +14,6 @@ import ./selection { Selection }
 import ./source { Source }
 import ./summary { Summary }
 
-// In a section's entry, `path` is the prefix.
 pub type Findings =
   | count(Entry)
   | section(Entry)
@@ -42,9 +41,9 @@ pub data Answer {
 
 pub spec fn Findings.are_about(self, topic: Topic) -> Bool {
   match topic {
-    :count(path) => self is :count(entry) and entry.path == path
-    :section(prefix) => self is :section(entry) and entry.path == prefix
-    :compare(a, b) => self is :compare(left, right, _) and left.path == a and right.path == b
+    :count(path) => self is :count(entry) and entry.name == path
+    :section(prefix) => self is :section(entry) and entry.name == prefix
+    :compare(a, b) => self is :compare(left, right, _) and left.name == a and right.name == b
     :top => self is :top(_)
     :risers => self is :risers(_)
     :where(_) => self is :where(_)
@@ -56,8 +55,8 @@ pub spec fn admits(bounds: Bounds, reported: Measure, path: Text) -> Bool {
   bounds.lower <= reported.least(path) and reported.most(path) <= bounds.upper
 }
 
-// The paths that are named, each with its bounds.
-pub spec fn Findings.rows(self) -> [Entry] {
+// The rows that are about single paths.
+pub spec fn Findings.path_rows(self) -> [Entry] {
   match self {
     :count(entry) => [entry]
     :compare(left, right, _) => [left, right]
@@ -67,7 +66,7 @@ pub spec fn Findings.rows(self) -> [Entry] {
 }
 
 // The ranking of paths, if there is one.
-pub spec fn Findings.ranking(self) -> Ranking? {
+pub spec fn Findings.path_ranking(self) -> Ranking? {
   match self {
     :count(_) | :section(_) | :compare(_, _, _) | :where(_) => none
     :top(ranked) | :risers(ranked) => ranked
@@ -82,7 +81,7 @@ pub spec fn Answer.measure(self, state: Collector) -> Measure {
 // The reports allow both ends of each row's bounds.
 pub spec fn are_exact(rows: [Entry], reported: Measure) -> Bool {
   every row in rows {
-    row.bounds.lower == reported.least(row.path) and row.bounds.upper == reported.most(row.path)
+    row.bounds.lower == reported.least(row.name) and row.bounds.upper == reported.most(row.name)
   }
 }
 
@@ -111,22 +110,22 @@ pub spec fn leaves_out_fairly(ranked: Ranking, reported: Measure, limit: Int) ->
   }
 }
 
-// A path that has no row is at most `widest` above zero, or above the weakest of `limit` rows.
+// A path that has no row is at most the margin above zero, or above the weakest of `limit` rows.
 pub spec fn hides_nothing_large(ranked: Ranking, reported: Measure, limit: Int) -> Bool {
-  ranked.others.upper <= reported.widest()
+  ranked.others.upper <= reported.margin()
     or (ranked.leaders.size == limit and every leader in ranked.leaders {
-      ranked.others.upper <= leader.bounds.lower + reported.widest()
+      ranked.others.upper <= leader.bounds.lower + reported.margin()
     })
 }
 
-// A path that has no row was listed at most `most_lost` above zero, or above the weakest of `limit`
-// rows. The cutoffs play no part.
+// A path that has no row was listed at most the allowance above zero, or above the weakest of
+// `limit` rows. The cutoffs play no part.
 pub spec fn shows_busiest(ranked: Ranking, reported: Measure, limit: Int) -> Bool {
   every path: Text {
     ranked.shows(path)
-      or reported.least(path) <= reported.most_lost()
+      or reported.least(path) <= reported.allowance()
       or (ranked.leaders.size == limit and every leader in ranked.leaders {
-        reported.least(path) <= leader.bounds.lower + reported.most_lost()
+        reported.least(path) <= leader.bounds.lower + reported.allowance()
       })
   }
 }
@@ -183,10 +182,10 @@ pub fn to(asked: Question, state: Collector, now: ClockMinute) -> Answer fails R
   }
 
   claim if succeeds {
-    every row in result.findings.rows() { admits(row.bounds, result.measure(state), row.path) }
+    every row in result.findings.path_rows() { admits(row.bounds, result.measure(state), row.name) }
   }
 
-  claim if succeeds and result.findings.ranking() is some(ranked) {
+  claim if succeeds and result.findings.path_ranking() is some(ranked) {
     every path: Text {
       ranked.shows(path) or admits(ranked.others, result.measure(state), path)
     }
@@ -199,24 +198,26 @@ pub fn to(asked: Question, state: Collector, now: ClockMinute) -> Answer fails R
 
   // If no path had to be forgotten, the bounds are exactly what the reports allow.
   claim if succeeds and result.measure(state).fits() {
-    are_exact(result.findings.rows(), result.measure(state))
+    are_exact(result.findings.path_rows(), result.measure(state))
   }
 
-  claim if succeeds and result.measure(state).fits() and result.findings.ranking() is some(ranked) {
+  claim if succeeds
+      and result.measure(state).fits()
+      and result.findings.path_ranking() is some(ranked) {
     has_exact_others(ranked, result.measure(state))
   }
 
   // However much was forgotten, there's a limit to how wide a row's bounds are.
   claim if succeeds {
-    every row in result.findings.rows() {
-      0 <= row.bounds.upper - row.bounds.lower <= result.measure(state).widest()
+    every row in result.findings.path_rows() {
+      0 <= row.bounds.upper - row.bounds.lower <= result.measure(state).margin()
     }
   }
 
   // However high the cutoffs, there's a limit to how far a count is below what was listed.
   claim if succeeds and asked.topic is not :risers {
-    every row in result.findings.rows() {
-      result.measure(state).least(row.path) - row.bounds.lower <= result.measure(state).most_lost()
+    every row in result.findings.path_rows() {
+      result.measure(state).least(row.name) - row.bounds.lower <= result.measure(state).allowance()
     }
   }
 
@@ -225,23 +226,24 @@ pub fn to(asked: Question, state: Collector, now: ClockMinute) -> Answer fails R
   }
 
   claim if succeeds and result.findings is :count(entry) {
-    entry.bounds.lower == result.used.later.lower(state, entry.path)
+    entry.bounds.lower == result.used.later.lower(state, entry.name)
   }
 
   // A section has the requests that are known to be in it, and may have any that aren't known to be
   // outside it.
   claim if succeeds and result.findings is :section(entry) {
     from = result.used.later
-    entry.bounds.lower == from.known(state, entry.path, is_inside: true)
-      and entry.bounds.upper == result.requests - from.known(state, entry.path, is_inside: false)
+    entry.bounds.lower == from.side_lower(state, entry.name, is_inside: true)
+      and entry.bounds.upper
+        == result.requests - from.side_lower(state, entry.name, is_inside: false)
       and 0 <= entry.bounds.lower <= entry.bounds.upper <= result.requests
   }
 
   // A ranking's rows are different paths, in order, and each was on some host's list.
-  claim if succeeds and result.findings.ranking() is some(ranked) {
-    ranked.leaders.all_distinct(leader => leader.path)
+  claim if succeeds and result.findings.path_ranking() is some(ranked) {
+    ranked.leaders.all_distinct(leader => leader.name)
       and ranking.are_in_order(ranked.leaders)
-      and every leader in ranked.leaders { result.measure(state).is_listed(leader.path) }
+      and every leader in ranked.leaders { result.measure(state).is_listed(leader.name) }
   }
 
   // They're the strongest of the paths that are stored, and as many as the limit allows.
@@ -257,17 +259,17 @@ pub fn to(asked: Question, state: Collector, now: ClockMinute) -> Answer fails R
   }
 
   // What is stored could be the wrong paths, so the reports have to bear the ranking out too.
-  claim if succeeds and result.findings.ranking() is some(ranked) {
+  claim if succeeds and result.findings.path_ranking() is some(ranked) {
     leaves_out_fairly(ranked, result.measure(state), asked.scope.limit)
   }
 
-  claim if succeeds and result.findings.ranking() is some(ranked) {
+  claim if succeeds and result.findings.path_ranking() is some(ranked) {
     hides_nothing_large(ranked, result.measure(state), asked.scope.limit)
   }
 
   // `where` ranks the chosen hosts that reported, by their own counts for the path that it names.
   claim if succeeds and asked.topic is :where(path) and result.findings is :where(ranked) {
-    ranked.leaders.all_distinct(row => row.path)
+    ranked.leaders.all_distinct(row => row.name)
       and ranking.are_in_order(ranked.leaders)
       and (every row in ranked.leaders { row.bounds.lower <= row.bounds.upper })
       and breakdown.has_exact_rows(ranked, state, result.chosen, result.window, path)
@@ -296,7 +298,7 @@ pub fn to(asked: Question, state: Collector, now: ClockMinute) -> Answer fails R
   findings: Findings = match asked.topic {
     :count(path) => :count(entry_for(state, used.later, path))
     :section(prefix) => {
-      :section(Entry { path: prefix, bounds: used.later.section_bounds(state, prefix) })
+      :section(Entry { name: prefix, bounds: used.later.section_bounds(state, prefix) })
     }
     :compare(left_path, right_path) => {
       left = entry_for(state, used.later, left_path)
@@ -308,7 +310,7 @@ pub fn to(asked: Question, state: Collector, now: ClockMinute) -> Answer fails R
       proof measure.ceilings_are_limited(reported, summary.ceiling, 0)
       ranked = Ranking.of(summary.estimates(), asked.scope.limit)
       prove every row in ranked.leaders {
-        reported.least(row.path) - row.bounds.lower <= reported.most_lost()
+        reported.least(row.name) - row.bounds.lower <= reported.allowance()
       }
 
       :top(ranked)
@@ -355,7 +357,7 @@ fn entry_for(state: Collector, from: Source, path: Text) -> Entry {
   found = from.bounds(state, path)
   spec reported = Measure { state, later: from, earlier: none }
   proof measure.ceilings_are_limited(reported, found.upper - found.lower, 0)
-  Entry { path, bounds: found }
+  Entry { name: path, bounds: found }
 }
 
 // Nobody reads an answer without hearing of a chosen host whose reports differed in its window.

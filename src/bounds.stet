@@ -7,7 +7,7 @@ pub spec fn Bounds.covers(self, inner: Bounds) -> Bool {
   @lower <= inner.lower and inner.upper <= @upper
 }
 
-pub data Entry { path: Text, bounds: Bounds }
+pub data Entry { name: Text, bounds: Bounds }
 
 pub type Order = ahead | behind | overlap
 
@@ -28,7 +28,7 @@ pub fn Bounds.compare(self, other: Bounds) -> Order {
   if @is_ahead_of(other) { :ahead } else if other.is_ahead_of(self) { :behind } else { :overlap }
 }
 
-// Bounds for every path. `rest` is for each one that isn't `known`.
-pub data Estimates { known: Map<Text, Bounds>, rest: Bounds }
+// Bounds for every name. `rest` is for each one that isn't `named`.
+pub data Estimates { named: Map<Text, Bounds>, rest: Bounds }
 
-pub spec fn Estimates.for_path(self, path: Text) -> Bounds { @known.get(path) else @rest }
+pub spec fn Estimates.for_name(self, name: Text) -> Bounds { @named.get(name) else @rest }

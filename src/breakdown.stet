@@ -1,4 +1,4 @@
-// Ranks hosts by their requests for one path. In this ranking, an entry's `path` is a host's name.
+// Ranks hosts by their requests for one path.
 import ./bounds { Bounds, Estimates }
 import ./choice { are_positions }
 import ./collector { Collector, Window }
@@ -46,7 +46,7 @@ pub spec fn has_exact_rows(
 ) -> Bool {
   every row in ranked.leaders {
     any host in hosts {
-      state.hosts.get(host) == row.path and is_exact(row.bounds, state, host, window, path)
+      state.hosts.get(host) == row.name and is_exact(row.bounds, state, host, window, path)
     }
   }
 }
@@ -90,15 +90,15 @@ pub fn rank_hosts(
   limit: Size,
 ) -> Ranking {
   proved require are_positions(hosts, state.hosts.size) and state.host_paths > 0
-  claim result.leaders.all_distinct(row => row.path) and ranking.are_in_order(result.leaders)
+  claim result.leaders.all_distinct(row => row.name) and ranking.are_in_order(result.leaders)
   claim every row in result.leaders { row.bounds.lower <= row.bounds.upper }
   claim has_exact_rows(result, state, hosts, window, path)
   claim if state.hosts.all_distinct(name => name) {
     leaves_out_fairly(result, state, hosts, window, path, limit)
   }
 
-  known = bounds_by_name(state, hosts, window, path)
-  Ranking.of(Estimates { known, rest: Bounds { lower: 0, upper: 0 } }, limit)
+  named = bounds_by_name(state, hosts, window, path)
+  Ranking.of(Estimates { named, rest: Bounds { lower: 0, upper: 0 } }, limit)
 }
 
 fn bounds_by_name(state: Collector, hosts: [Int], window: Window, path: Text) -> Map<Text, Bounds> {
@@ -118,12 +118,12 @@ fn bounds_by_name(state: Collector, hosts: [Int], window: Window, path: Text) ->
     }
   }
 
-  var known = Map<Text, Bounds>()
+  var named = Map<Text, Bounds>()
   for host in hosts {
-    if host_bounds(state, host, window, path) is some(found) { known[state.hosts[host]] = found }
+    if host_bounds(state, host, window, path) is some(found) { named[state.hosts[host]] = found }
   }
 
-  known
+  named
 }
 
 // Returns none if the host has no counted report in the window.

@@ -8,6 +8,9 @@ import ./summary { Summary }
 
 pub const max_history = 1440
 
+// A window may have the whole history, and the current minute too.
+pub const max_window = max_history + 1
+
 // Any minute that the clock can show.
 pub type ClockMinute = Int where -(1 << 40) <= it <= 1 << 40
 
@@ -15,7 +18,7 @@ pub type History = Int where 1 <= it <= max_history
 pub type Receipt = counted | duplicate | conflict
 
 // A run of minutes, which stops just before `end`.
-pub data Window { first: Int, end: Int } where 1 <= end - first <= max_history + 1
+pub data Window { first: Int, end: Int } where 1 <= end - first <= max_window
 
 // A host, and the number of minutes in a window for which some of its traffic may be left out. In
 // `conflicts` of those its reports differed, and for the rest it has no report.
@@ -331,9 +334,9 @@ pub fn Collector.bounds(self, window: Window, path: Text) -> Bounds {
 
 // Reads each minute's paths where they are, so it needs no memory.
 pub fn Collector.section_bounds(self, window: Window, prefix: Text) -> Bounds {
-  claim result.lower == window.minutes().sum(number => @merged(number).known(prefix, true))
+  claim result.lower == window.minutes().sum(number => @merged(number).side_lower(prefix, true))
   claim result.upper
-    == @requests(window) - window.minutes().sum(number => @merged(number).known(prefix, false))
+    == @requests(window) - window.minutes().sum(number => @merged(number).side_lower(prefix, false))
   claim 0 <= result.lower <= result.upper <= @requests(window)
 
   var lower = 0, upper = 0
@@ -342,8 +345,8 @@ pub fn Collector.section_bounds(self, window: Window, prefix: Text) -> Bounds {
     spec requests = passed.sum(done => minute.requests(@reports(done)))
 
     invariant 0 <= lower <= upper <= requests <= (number - window.first) * max_hosts * max_count
-    invariant lower == passed.sum(done => @merged(done).known(prefix, true))
-    invariant upper == requests - passed.sum(done => @merged(done).known(prefix, false))
+    invariant lower == passed.sum(done => @merged(done).side_lower(prefix, true))
+    invariant upper == requests - passed.sum(done => @merged(done).side_lower(prefix, false))
 
     slot = @slots[@slot_for(number)]
     if slot.number != number { continue }

@@ -37,13 +37,13 @@ pub spec fn Measure.requests(self) -> Int {
 }
 
 // How many of the requests that were listed for a path may be lost by forgetting it.
-pub spec fn Measure.most_lost(self) -> Int { @requests() / (@state.capacity + 1) }
+pub spec fn Measure.allowance(self) -> Int { @requests() / (@state.capacity + 1) }
 
 // How far apart a path's bounds may be: what the hosts cut, and what forgetting can add to that.
-pub spec fn Measure.widest(self) -> Int {
+pub spec fn Measure.margin(self) -> Int {
   opaque
 
-  @most_unlisted() - @least_unlisted() + @requests() / (@state.capacity + 1)
+  @most_unlisted() - @least_unlisted() + @allowance()
 }
 
 // `later` and `earlier` are the ceilings of the sources' summaries.
@@ -58,5 +58,5 @@ pub proof fn ceilings_are_limited(reported: Measure, later: Int, earlier: Int) {
     earlier == 0
   }
 
-  claim later + earlier <= reported.widest()
+  claim later + earlier <= reported.margin()
 }

@@ -72,7 +72,7 @@ pub type Minute {
   // Forgetting has taken at most total / (capacity + 1) off a count, or added that to the ceiling.
   claim every path: Text { least(@reports, path) <= @summary.most_listed(path) }
   claim @summary.cutoffs == cutoffs(@reports)
-  claim @summary.forgotten * (@capacity + 1) <= @summary.total - @summary.excess()
+  claim @summary.forgotten * (@capacity + 1) <= @summary.total - @summary.leads()
 
   // A host that is absent has no report, and the others have exactly one.
   claim every host, status in @statuses {

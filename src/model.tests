@@ -193,13 +193,13 @@ pub fn Model.fits(self, first: Int, last: Int, capacity: Int) -> Bool {
 }
 
 // How far a path's lower bound may be below what was listed for it.
-pub fn Model.most_lost(self, first: Int, last: Int, capacity: Int) -> Int {
+pub fn Model.allowance(self, first: Int, last: Int, capacity: Int) -> Int {
   @during(first, last).sum(traffic => traffic.total()) / (capacity + 1)
 }
 
 // How far apart a path's bounds may be, however much was forgotten.
-pub fn Model.widest(self, first: Int, last: Int, capacity: Int) -> Int {
-  @during(first, last).sum(traffic => traffic.cutoff()) + @most_lost(first, last, capacity)
+pub fn Model.margin(self, first: Int, last: Int, capacity: Int) -> Int {
+  @during(first, last).sum(traffic => traffic.cutoff()) + @allowance(first, last, capacity)
 }
 
 // The rows and the `others` line of a ranking, if nothing was forgotten. The last fact is never

@@ -1,22 +1,22 @@
 // What a rank guarantees. answer.stet and truth.stet apply these lemmas to real answers.
 part of ranking
 
-// Every path's value is within the bounds that the ranking gives it.
+// Every name's value is within the bounds that the ranking gives it.
 pub spec fn Ranking.admits(self, value: fn(Text) -> Int) -> Bool {
-  (every leader in @leaders { leader.bounds.has(value(leader.path)) })
-    and every path: Text { @shows(path) or @others.has(value(path)) }
+  (every leader in @leaders { leader.bounds.has(value(leader.name)) })
+    and every name: Text { @shows(name) or @others.has(value(name)) }
 }
 
 // However ties are broken, these values give the leader a place that is within its rank.
 pub spec fn Ranking.is_within_rank(self, leader: Entry, value: fn(Text) -> Int) -> Bool {
   rank = @rank(leader.bounds)
-  if rank.best > 1 + @leaders.count(other => value(other.path) > value(leader.path)) {
+  if rank.best > 1 + @leaders.count(other => value(other.name) > value(leader.name)) {
     return false
   }
 
   worst = rank.worst else return true
-  @leaders.count(other => value(other.path) >= value(leader.path)) <= worst
-    and every path: Text { @shows(path) or value(path) < value(leader.path) }
+  @leaders.count(other => value(other.name) >= value(leader.name)) <= worst
+    and every name: Text { @shows(name) or value(name) < value(leader.name) }
 }
 
 pub proof fn ranks_hold(ranking: Ranking, leader: Entry, value: fn(Text) -> Int) {
@@ -24,7 +24,7 @@ pub proof fn ranks_hold(ranking: Ranking, leader: Entry, value: fn(Text) -> Int)
   claim ranking.is_within_rank(leader, value)
 }
 
-// Ranks never put a leader ahead of another path whose bounds overlap its own.
+// Ranks never put a leader ahead of another name whose bounds overlap its own.
 pub spec fn Ranking.orders_no_overlap(self) -> Bool {
   every first in @leaders {
     if @rank(first.bounds).worst is some(worst) {

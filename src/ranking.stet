@@ -1,17 +1,17 @@
-// Picks the leading paths, and says how certain the place of each one is.
+// Picks the leading paths or hosts, and says how certain the place of each one is.
 part rank_proofs
 
 import ./bounds { Bounds, Entry, Estimates }
 import ./partial_sort { sort_first }
 
-// The places that a path could really have, counting from 1. It has no `worst` if a path that isn't
+// The places that a name could really have, counting from 1. It has no `worst` if a name that isn't
 // shown could match it, since there may be any number of those.
 pub data Rank { best: Int, worst: Int? }
 
-// `others` is for each path that isn't a leader.
+// `others` is for each name that isn't a leader.
 pub data Ranking { leaders: List<Entry>, others: Bounds }
 
-// By lower bound and then by upper bound, highest first, and then by path.
+// By lower bound and then by upper bound, highest first, and then by name.
 pub spec fn are_in_order(entries: [Entry]) -> Bool {
   every at, entry in entries {
     every above in entries[..at] {
@@ -20,42 +20,42 @@ pub spec fn are_in_order(entries: [Entry]) -> Bool {
       } else if above.bounds.upper != entry.bounds.upper {
         above.bounds.upper > entry.bounds.upper
       } else {
-        above.path <= entry.path
+        above.name <= entry.name
       }
     }
   }
 }
 
-// The leaders are the known paths with the highest lower bounds, and as many as the limit allows.
+// The leaders are the named ones with the highest lower bounds, and as many as the limit allows.
 pub spec fn Ranking.has_strongest(self, estimates: Estimates, limit: Int) -> Bool {
-  @leaders.size == min(limit, estimates.known.size)
-    and (every leader in @leaders { estimates.known.get(leader.path) == leader.bounds })
-    and every path, bounds in estimates.known {
-      @shows(path) or every leader in @leaders { leader.bounds.lower >= bounds.lower }
+  @leaders.size == min(limit, estimates.named.size)
+    and (every leader in @leaders { estimates.named.get(leader.name) == leader.bounds })
+    and every name, bounds in estimates.named {
+      @shows(name) or every leader in @leaders { leader.bounds.lower >= bounds.lower }
     }
 }
 
-// Takes the `limit` paths with the highest lower bounds.
+// Takes the `limit` names with the highest lower bounds.
 pub fn Ranking.of(take estimates: Estimates, limit: Size) -> Ranking {
   claim result.has_strongest(estimates, limit)
-  claim result.leaders.all_distinct(leader => leader.path) and are_in_order(result.leaders)
-  claim result.leaders.size == limit or every path, _ in estimates.known { result.shows(path) }
-  claim every path: Text {
-    result.shows(path) or result.others.covers(estimates.for_path(path))
+  claim result.leaders.all_distinct(leader => leader.name) and are_in_order(result.leaders)
+  claim result.leaders.size == limit or every name, _ in estimates.named { result.shows(name) }
+  claim every name: Text {
+    result.shows(name) or result.others.covers(estimates.for_name(name))
   }
 
   // `others` is no wider than it has to be.
-  claim result.others.lower == estimates.rest.lower or any path, bounds in estimates.known {
-    not result.shows(path) and result.others.lower == bounds.lower
+  claim result.others.lower == estimates.rest.lower or any name, bounds in estimates.named {
+    not result.shows(name) and result.others.lower == bounds.lower
   }
 
-  claim result.others.upper == estimates.rest.upper or any path, bounds in estimates.known {
-    not result.shows(path) and result.others.upper == bounds.upper
+  claim result.others.upper == estimates.rest.upper or any name, bounds in estimates.named {
+    not result.shows(name) and result.others.upper == bounds.upper
   }
 
-  Estimates { known, rest } = take estimates
+  Estimates { named, rest } = take estimates
   var others = rest
-  var entries = leaders_first(known, limit)
+  var entries = leaders_first(named, limit)
   shown = min(limit, entries.size)
   for at in shown..entries.size {
     invariant others.covers(rest)
@@ -69,11 +69,11 @@ pub fn Ranking.of(take estimates: Estimates, limit: Size) -> Ranking {
   Ranking { leaders: entries, others }
 }
 
-fn leaders_first(take known: Map<Text, Bounds>, limit: Size) -> List<Entry> {
-  claim result.size == known.size and result.all_distinct(entry => entry.path)
-  claim every entry in result { known.get(entry.path) == entry.bounds }
-  claim every path, _ in known {
-    any entry in result { entry.path == path }
+fn leaders_first(take named: Map<Text, Bounds>, limit: Size) -> List<Entry> {
+  claim result.size == named.size and result.all_distinct(entry => entry.name)
+  claim every entry in result { named.get(entry.name) == entry.bounds }
+  claim every name, _ in named {
+    any entry in result { entry.name == name }
   }
 
   claim are_in_order(result[..min(limit, result.size)])
@@ -82,16 +82,16 @@ fn leaders_first(take known: Map<Text, Bounds>, limit: Size) -> List<Entry> {
   }
 
   var entries = List<Entry>()
-  for (path, bounds) in take known.into_list() { entries.push(Entry { path, bounds }) }
+  for (name, bounds) in take named.into_list() { entries.push(Entry { name, bounds }) }
   sort_first(edit entries, limit, (a, b) => {
-    (b.bounds.lower, b.bounds.upper, a.path[..]) < (a.bounds.lower, a.bounds.upper, b.path[..])
+    (b.bounds.lower, b.bounds.upper, a.name[..]) < (a.bounds.lower, a.bounds.upper, b.name[..])
   })
 
   entries
 }
 
-pub spec fn Ranking.shows(self, path: Text) -> Bool {
-  any leader in @leaders { leader.path == path }
+pub spec fn Ranking.shows(self, name: Text) -> Bool {
+  any leader in @leaders { leader.name == name }
 }
 
 // Returns the rank of a leader that has these bounds.

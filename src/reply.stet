@@ -2,7 +2,7 @@
 // hosts.
 import ./answer { Answer }
 import ./bounds { Entry }
-import ./collector { Absence, Receipt }
+import ./collector { Absence, Receipt, max_window }
 import ./ranking { Rank, Ranking }
 import ./refusal { Refusal }
 
@@ -15,9 +15,9 @@ const max_missing_size = 48_000
 // This is shorter than any request that gets it, so forging a sender can't amplify a flood.
 pub const bad_token = "error bad_token\n"
 
-// Whether an answer has room to name all of these hosts at once.
+// Whether an answer has room to name all of these hosts as missing from the longest window.
 pub fn can_name(hosts: [Text]) -> Bool {
-  hosts.map(host => " {host}:1441").join("").size <= max_missing_size
+  hosts.map(host => " {host}:{max_window}").join("").size <= max_missing_size
 }
 
 pub fn refused(refusal: Refusal) -> Text { "error {refusal.name} {refusal.explanation}\n" }
@@ -56,7 +56,7 @@ fn conflicts_line(missing: [Absence]) -> Text {
 }
 
 fn entry_line(label: Str, entry: Entry) -> Text {
-  "{label} {entry.bounds.lower} {entry.bounds.upper} {entry.path}\n"
+  "{label} {entry.bounds.lower} {entry.bounds.upper} {entry.name}\n"
 }
 
 fn ranking_lines(ranked: Ranking) -> Text {

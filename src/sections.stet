@@ -29,7 +29,7 @@ pub proof fn sections_add_up_counts(
 
   if to(asked, state, now) returns found
       and found.used.later.is_covered_by(paths, state, prefix, is_inside: true) {
-    source.known_adds_up(found.used.later, state, prefix, true, paths)
+    source.side_adds_up(found.used.later, state, prefix, true, paths)
     prove every path in paths { counted(path) == found.used.later.lower(state, path) } by {
       count_uses_same_reports(prefix, path, scope, state, now)
     }
@@ -62,8 +62,8 @@ pub proof fn sections_are_exact(
   claim if to(asked, state, now) returns found
       and found.findings is :section(entry)
       and found.used.later.fits(state)
-      and found.used.later.is_covered_by(inside, state, entry.path, is_inside: true)
-      and found.used.later.is_covered_by(outside, state, entry.path, is_inside: false) {
+      and found.used.later.is_covered_by(inside, state, entry.name, is_inside: true)
+      and found.used.later.is_covered_by(outside, state, entry.name, is_inside: false) {
     entry.bounds.lower == inside.sum(path => found.used.later.least(state, path))
       and entry.bounds.upper
         == found.requests - outside.sum(path => found.used.later.least(state, path))
@@ -72,11 +72,11 @@ pub proof fn sections_are_exact(
   if to(asked, state, now) returns found
       and found.findings is :section(entry)
       and found.used.later.fits(state)
-      and found.used.later.is_covered_by(inside, state, entry.path, is_inside: true)
-      and found.used.later.is_covered_by(outside, state, entry.path, is_inside: false) {
+      and found.used.later.is_covered_by(inside, state, entry.name, is_inside: true)
+      and found.used.later.is_covered_by(outside, state, entry.name, is_inside: false) {
     from = found.used.later
-    source.known_adds_up(from, state, entry.path, true, inside)
-    source.known_adds_up(from, state, entry.path, false, outside)
+    source.side_adds_up(from, state, entry.name, true, inside)
+    source.side_adds_up(from, state, entry.name, false, outside)
     prove every path: Text { from.lower(state, path) == from.least(state, path) } by {
       source.lowers_follow_reports(from, state, path)
     }
@@ -123,8 +123,8 @@ pub proof fn sections_are_true(
 ) {
   claim if to(asked, state, now) returns found
       and found.findings is :section(entry)
-      and found.used.later.is_covered_by(inside, state, entry.path, is_inside: true)
-      and found.used.later.is_covered_by(outside, state, entry.path, is_inside: false)
+      and found.used.later.is_covered_by(inside, state, entry.name, is_inside: true)
+      and found.used.later.is_covered_by(outside, state, entry.name, is_inside: false)
       and are_honest(state, found.used.later, served)
       and have_honest_totals(state, found.used.later, served, inside + outside) {
     entry.bounds.has(inside.sum(path => true_count(state, found.used.later, served, path)))
@@ -132,18 +132,18 @@ pub proof fn sections_are_true(
 
   if to(asked, state, now) returns found
       and found.findings is :section(entry)
-      and found.used.later.is_covered_by(inside, state, entry.path, is_inside: true)
-      and found.used.later.is_covered_by(outside, state, entry.path, is_inside: false)
+      and found.used.later.is_covered_by(inside, state, entry.name, is_inside: true)
+      and found.used.later.is_covered_by(outside, state, entry.name, is_inside: false)
       and are_honest(state, found.used.later, served)
       and have_honest_totals(state, found.used.later, served, inside + outside) {
     from = found.used.later
-    known_is_true(state, from, served, entry.path, true, inside)
-    known_is_true(state, from, served, entry.path, false, outside)
+    side_is_true(state, from, served, entry.name, true, inside)
+    side_is_true(state, from, served, entry.name, false, outside)
     requests_cover_true_counts(state, from, served, inside + outside)
   }
 }
 
-proof fn known_is_true(
+proof fn side_is_true(
   state: Collector,
   from: Source,
   served: fn(Int, Int, Text) -> Int,
@@ -153,10 +153,10 @@ proof fn known_is_true(
 ) {
   require are_honest(state, from, served) and is_kept(state, from)
   require from.is_covered_by(paths, state, prefix, is_inside)
-  claim from.known(state, prefix, is_inside)
+  claim from.side_lower(state, prefix, is_inside)
     <= paths.sum(path => true_count(state, from, served, path))
 
-  source.known_adds_up(from, state, prefix, is_inside, paths)
+  source.side_adds_up(from, state, prefix, is_inside, paths)
   true_counts_are_allowed(state, from, served)
   prove every path in paths {
     from.lower(state, path) <= true_count(state, from, served, path)

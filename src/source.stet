@@ -1,6 +1,6 @@
 // The reports that an answer's counts come from.
 import ./bounds { Bounds }
-import ./collector { Collector, Window, max_history }
+import ./collector { Collector, Window, max_window }
 import ./minute { max_hosts }
 import ./report { max_count }
 import ./summary { Summary }
@@ -8,7 +8,7 @@ import ./summary { Summary }
 // A host's position in the fleet, and a minute.
 pub data HostMinute { host: Int, number: Int }
 
-pub type HostMinutes = List<HostMinute> where it.size <= max_hosts * (max_history + 1)
+pub type HostMinutes = List<HostMinute> where it.size <= max_hosts * max_window
 
 // The whole fleet's merged reports for a window, or some of the hosts' own lists.
 pub type Source = fleet(Window) | lists(HostMinutes)
@@ -77,12 +77,13 @@ pub proof fn lowers_follow_reports(from: Source, state: Collector, path: Text) {
 }
 
 // The sum of those for the paths in a section, or else for the paths outside it.
-pub spec fn Source.known(self, state: Collector, prefix: Text, is_inside: Bool) -> Int {
+pub spec fn Source.side_lower(self, state: Collector, prefix: Text, is_inside: Bool) -> Int {
   opaque
 
   match self {
-    :fleet(window) => window.minutes().sum(number => state.merged(number).known(prefix, is_inside))
-    :lists(used) => used.sum(each => each.list(state).known(prefix, is_inside))
+    :fleet(window) =>
+      window.minutes().sum(number => state.merged(number).side_lower(prefix, is_inside))
+    :lists(used) => used.sum(each => each.list(state).side_lower(prefix, is_inside))
   }
 }
 
@@ -101,7 +102,7 @@ pub spec fn Source.is_covered_by(
   }
 }
 
-pub proof fn known_adds_up(
+pub proof fn side_adds_up(
   from: Source,
   state: Collector,
   prefix: Text,
@@ -109,37 +110,38 @@ pub proof fn known_adds_up(
   paths: [Text],
 ) {
   require from.is_covered_by(paths, state, prefix, is_inside)
-  claim from.known(state, prefix, is_inside) == paths.sum(path => from.lower(state, path))
+  claim from.side_lower(state, prefix, is_inside) == paths.sum(path => from.lower(state, path))
 
   match from {
     :fleet(window) => {
       prove every number in window.minutes() {
-        state.merged(number).known(prefix, is_inside)
+        state.merged(number).side_lower(prefix, is_inside)
           == paths.sum(path => state.merged(number).lower(path))
       } by {
-        summary.known_adds_up(state.merged(number), prefix, is_inside, paths)
+        summary.side_adds_up(state.merged(number), prefix, is_inside, paths)
       }
 
       sum_by_rows_or_columns(
         window.minutes(),
         paths,
         (number, path) => state.merged(number).lower(path),
-        number => state.merged(number).known(prefix, is_inside),
+        number => state.merged(number).side_lower(prefix, is_inside),
         path => from.lower(state, path),
       )
     }
     :lists(used) => {
       prove every each in used {
-        each.list(state).known(prefix, is_inside) == paths.sum(path => each.list(state).lower(path))
+        each.list(state).side_lower(prefix, is_inside)
+          == paths.sum(path => each.list(state).lower(path))
       } by {
-        summary.known_adds_up(each.list(state), prefix, is_inside, paths)
+        summary.side_adds_up(each.list(state), prefix, is_inside, paths)
       }
 
       sum_by_rows_or_columns(
         used,
         paths,
         (each, path) => each.list(state).lower(path),
-        each => each.list(state).known(prefix, is_inside),
+        each => each.list(state).side_lower(prefix, is_inside),
         path => from.lower(state, path),
       )
     }
@@ -171,8 +173,8 @@ pub fn Source.bounds(self, state: Collector, path: Text) -> Bounds {
 }
 
 pub fn Source.section_bounds(self, state: Collector, prefix: Text) -> Bounds {
-  claim result.lower == @known(state, prefix, is_inside: true)
-  claim result.upper == @requests(state) - @known(state, prefix, is_inside: false)
+  claim result.lower == @side_lower(state, prefix, is_inside: true)
+  claim result.upper == @requests(state) - @side_lower(state, prefix, is_inside: false)
   claim 0 <= result.lower <= result.upper <= @requests(state)
 
   match self {
@@ -242,8 +244,8 @@ fn add_bounds(state: Collector, used: HostMinutes, path: Text) -> Bounds {
 
 fn add_section_bounds(state: Collector, used: HostMinutes, prefix: Text) -> Bounds {
   spec source = Source.lists(used)
-  claim result.lower == source.known(state, prefix, true)
-  claim result.upper == source.requests(state) - source.known(state, prefix, false)
+  claim result.lower == source.side_lower(state, prefix, true)
+  claim result.upper == source.requests(state) - source.side_lower(state, prefix, false)
   claim 0 <= result.lower <= result.upper <= source.requests(state)
 
   var lower = 0, upper = 0
@@ -251,8 +253,8 @@ fn add_section_bounds(state: Collector, used: HostMinutes, prefix: Text) -> Boun
     spec requests = used[..at].sum(done => done.list(state).total)
 
     invariant 0 <= lower <= upper <= requests <= at * max_count
-    invariant lower == used[..at].sum(done => done.list(state).known(prefix, true))
-    invariant upper == requests - used[..at].sum(done => done.list(state).known(prefix, false))
+    invariant lower == used[..at].sum(done => done.list(state).side_lower(prefix, true))
+    invariant upper == requests - used[..at].sum(done => done.list(state).side_lower(prefix, false))
 
     found = state.list(each.host, each.number)?.section_bounds(prefix) else continue
     lower += found.lower

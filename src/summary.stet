@@ -59,13 +59,13 @@ pub spec fn Summary.keeps(self, path: Text) -> Bool { @tallies.has(path) }
 
 // The sum of the leads. Each request adds at most 1 to this, and raising `forgotten` uses it up,
 // which is why forgetting can only cost so much.
-pub spec fn Summary.excess(self) -> Int {
+pub spec fn Summary.leads(self) -> Int {
   claim result >= 0
 
-  excess_of(@tallies)
+  leads_of(@tallies)
 }
 
-spec fn excess_of(tallies: Map<Text, Tally>) -> Int {
+spec fn leads_of(tallies: Map<Text, Tally>) -> Int {
   tallies.entry_list().sum(entry => entry.value.lead)
 }
 
@@ -74,7 +74,7 @@ pub fn Summary.new() -> Summary { Summary {} }
 pub fn Summary.of(report: Report) -> Summary {
   claim result.total == report.total and result.ceiling == report.cutoff
   claim result.cutoffs == report.cutoff and result.forgotten == 0
-  claim result.excess() <= report.total
+  claim result.leads() <= report.total
   claim every path: Text { result.keeps(path) == report.counts.has(path) }
   claim every path: Text {
     result.lower(path) == report.least(path) and result.upper(path) == report.most(path)
@@ -84,7 +84,7 @@ pub fn Summary.of(report: Report) -> Summary {
 
   var tallies = Map<Text, Tally>()
   for path, count in report.counts {
-    invariant excess_of(tallies) + _rest.entry_list().sum(entry => entry.value) <= report.total
+    invariant leads_of(tallies) + _rest.entry_list().sum(entry => entry.value) <= report.total
     invariant lowers_of(tallies) + _rest.entry_list().sum(entry => entry.value) <= report.total
     invariant every each: Text {
       if report.counts.get(each) is some(listed) and not _rest.has(each) {
@@ -216,15 +216,15 @@ pub spec fn is_in_section(path: Text, prefix: Text) -> Bool {
 }
 
 // The sum of the lower bounds of the paths in a section, or else of those outside it.
-pub spec fn Summary.known(self, prefix: Text, is_inside: Bool) -> Int {
+pub spec fn Summary.side_lower(self, prefix: Text, is_inside: Bool) -> Int {
   opaque
 
   claim @size() > 0 or result == 0
 
-  known_of(@tallies.entry_list(), prefix, is_inside)
+  side_lower_of(@tallies.entry_list(), prefix, is_inside)
 }
 
-spec fn known_of(entries: [MapEntry<Text, Tally>], prefix: Text, is_inside: Bool) -> Int {
+spec fn side_lower_of(entries: [MapEntry<Text, Tally>], prefix: Text, is_inside: Bool) -> Int {
   entries.sum(entry => {
     if is_in_section(entry.key, prefix) == is_inside { entry.value.lower } else { 0 }
   })
@@ -237,13 +237,13 @@ pub spec fn are_on_side(paths: [Text], prefix: Text, is_inside: Bool) -> Bool {
 }
 
 // Paths that aren't kept add nothing, so any list of one side's paths that has the others will do.
-pub proof fn known_adds_up(summary: Summary, prefix: Text, is_inside: Bool, paths: [Text]) {
+pub proof fn side_adds_up(summary: Summary, prefix: Text, is_inside: Bool, paths: [Text]) {
   require are_on_side(paths, prefix, is_inside)
   require every path: Text {
     if summary.keeps(path) and is_in_section(path, prefix) == is_inside { paths.has(path) }
   }
 
-  claim summary.known(prefix, is_inside) == paths.sum(path => summary.lower(path))
+  claim summary.side_lower(prefix, is_inside) == paths.sum(path => summary.lower(path))
 
   entries = summary.tallies.entry_list()
 
@@ -273,8 +273,8 @@ pub proof fn known_adds_up(summary: Summary, prefix: Text, is_inside: Bool, path
 // since any number of paths may be under it. So the section may have had every request that isn't
 // known to be for a path outside it.
 pub fn Summary.section_bounds(self, prefix: Text) -> Bounds {
-  claim result.lower == @known(prefix, is_inside: true)
-  claim result.upper == @total - @known(prefix, is_inside: false)
+  claim result.lower == @side_lower(prefix, is_inside: true)
+  claim result.upper == @total - @side_lower(prefix, is_inside: false)
   claim 0 <= result.lower <= result.upper <= @total
 
   var lower = 0, upper = @total
@@ -282,8 +282,8 @@ pub fn Summary.section_bounds(self, prefix: Text) -> Bounds {
     spec unread = _rest.entry_list()
 
     invariant 0 <= lower and lower + unread.sum(entry => entry.value.lower) <= upper <= @total
-    invariant lower + known_of(unread, prefix, true) == @known(prefix, true)
-    invariant upper - known_of(unread, prefix, false) == @total - @known(prefix, false)
+    invariant lower + side_lower_of(unread, prefix, true) == @side_lower(prefix, true)
+    invariant upper - side_lower_of(unread, prefix, false) == @total - @side_lower(prefix, false)
 
     if path.starts_with(prefix) { lower += tally.lower } else { upper -= tally.lower }
   }
@@ -293,18 +293,18 @@ pub fn Summary.section_bounds(self, prefix: Text) -> Bounds {
 
 pub fn Summary.estimates(self) -> Estimates {
   claim result.rest.lower == 0 and result.rest.upper == @ceiling
-  claim result.known.size == @size()
-  claim every path: Text { result.known.has(path) == @keeps(path) }
+  claim result.named.size == @size()
+  claim every path: Text { result.named.has(path) == @keeps(path) }
   claim every path: Text {
-    result.for_path(path).lower == @lower(path) and result.for_path(path).upper == @upper(path)
+    result.for_name(path).lower == @lower(path) and result.for_name(path).upper == @upper(path)
   }
 
-  var known = Map<Text, Bounds>()
+  var named = Map<Text, Bounds>()
   for path, tally in @tallies {
-    known[path] = Bounds { lower: tally.lower, upper: @ceiling + tally.surplus }
+    named[path] = Bounds { lower: tally.lower, upper: @ceiling + tally.surplus }
   }
 
-  Estimates { known, rest: Bounds { lower: 0, upper: @ceiling } }
+  Estimates { named, rest: Bounds { lower: 0, upper: @ceiling } }
 }
 
 // Adds the other summary's requests to this one's. No precision is lost.
@@ -313,7 +313,7 @@ pub fn Summary.merge(edit self, other: Summary) {
   claim @total == old @total + other.total and @ceiling == old @ceiling + other.ceiling
   claim @forgotten == old @forgotten + other.forgotten and @cutoffs == old @cutoffs + other.cutoffs
   claim @size() >= max((old self).size(), other.size())
-  claim @excess() <= (old self).excess() + other.excess()
+  claim @leads() <= (old self).leads() + other.leads()
   claim every path: Text {
     @keeps(path) == ((old self).keeps(path) or other.keeps(path))
   }
@@ -325,8 +325,8 @@ pub fn Summary.merge(edit self, other: Summary) {
   }
 
   for path, added in other.tallies {
-    invariant excess_of(@tallies) + _rest.entry_list().sum(entry => entry.value.lead)
-      <= (old self).excess() + other.excess()
+    invariant leads_of(@tallies) + _rest.entry_list().sum(entry => entry.value.lead)
+      <= (old self).leads() + other.leads()
     invariant lowers_of(@tallies) + _rest.entry_list().sum(entry => entry.value.lower)
       <= @total + other.total
     invariant every each: Text {
@@ -370,7 +370,7 @@ pub fn Summary.shrink(edit self, capacity: Size) {
   claim every path: Text { @upper(path) >= (old self).upper(path) }
   claim every path: Text { @most_listed(path) >= (old self).most_listed(path) }
   claim every path: Text { not @keeps(path) or (old self).keeps(path) }
-  claim (@forgotten - old @forgotten) * (capacity + 1) <= (old self).excess() - @excess()
+  claim (@forgotten - old @forgotten) * (capacity + 1) <= (old self).leads() - @leads()
   claim if (old self).size() <= capacity { identical(self, old self) }
 
   if @tallies.size <= capacity { return }
@@ -394,7 +394,7 @@ pub fn Summary.shrink(edit self, capacity: Size) {
     }
 
     // The path that had that lead is gone, and those that will be kept are at least as strong.
-    invariant excess_of(@tallies) + lead <= (old self).excess()
+    invariant leads_of(@tallies) + lead <= (old self).leads()
     invariant every other, tally in @tallies { dropped.has(other) or lead <= tally.lead }
 
     invariant every done in 0..at { not @tallies.has(dropped[done]) }
@@ -418,7 +418,7 @@ pub fn Summary.shrink(edit self, capacity: Size) {
     tally.lead -= lead
   }
 
-  proof lowering_uses_excess(kept, @tallies, lead)
+  proof lowering_uses_leads(kept, @tallies, lead)
 
   // Nothing changes for the paths that were kept.
   prove every path: Text { @tallies.has(path) == kept.has(path) }
@@ -430,13 +430,13 @@ pub fn Summary.shrink(edit self, capacity: Size) {
   }
 }
 
-proof fn lowering_uses_excess(before: Map<Text, Tally>, after: Map<Text, Tally>, lead: Int) {
+proof fn lowering_uses_leads(before: Map<Text, Tally>, after: Map<Text, Tally>, lead: Int) {
   require after.size == before.size
   require every at, entry in before.entry_list() {
     after.entry_list()[at].value.lead == entry.value.lead - lead
   }
 
-  claim excess_of(after) == excess_of(before) - lead * before.size
+  claim leads_of(after) == leads_of(before) - lead * before.size
 }
 
 // Part of a tally, and its position in the map.
@@ -461,25 +461,25 @@ fn weakest(tallies: Map<Text, Tally>, count: Int) -> List<Text> {
 // Bounds on how much each path's count has grown since `earlier`.
 pub fn Summary.rises_since(self, earlier: Summary) -> Estimates {
   claim result.rest.lower == -earlier.ceiling and result.rest.upper == @ceiling
-  claim result.known.size >= max(@size(), earlier.size())
+  claim result.named.size >= max(@size(), earlier.size())
   claim every path: Text {
-    result.known.has(path) == (@keeps(path) or earlier.keeps(path))
+    result.named.has(path) == (@keeps(path) or earlier.keeps(path))
   }
 
   claim every path: Text {
-    result.for_path(path).lower == @lower(path) - earlier.upper(path)
+    result.for_name(path).lower == @lower(path) - earlier.upper(path)
   }
 
   claim every path: Text {
-    result.for_path(path).upper == @upper(path) - earlier.lower(path)
+    result.for_name(path).upper == @upper(path) - earlier.lower(path)
   }
 
-  var known = Map<Text, Bounds>()
-  for path, _ in @tallies { known[path] = @rise_of(path, earlier) }
-  for path, _ in earlier.tallies { known[path] = @rise_of(path, earlier) }
-  proof size_is_at_most(self, known.keys())
-  proof size_is_at_most(earlier, known.keys())
-  Estimates { known, rest: Bounds { lower: -earlier.ceiling, upper: @ceiling } }
+  var named = Map<Text, Bounds>()
+  for path, _ in @tallies { named[path] = @rise_of(path, earlier) }
+  for path, _ in earlier.tallies { named[path] = @rise_of(path, earlier) }
+  proof size_is_at_most(self, named.keys())
+  proof size_is_at_most(earlier, named.keys())
+  Estimates { named, rest: Bounds { lower: -earlier.ceiling, upper: @ceiling } }
 }
 
 fn Summary.rise_of(self, path: Str, earlier: Summary) -> Bounds {

@@ -65,14 +65,14 @@ pub proof fn answers_are_true(
 ) {
   claim if to(asked, state, now) returns found
       and is_honestly_reported(found.measure(state), served) {
-    every row in found.findings.rows() {
-      row.bounds.has(true_value(found.measure(state), served, row.path))
+    every row in found.findings.path_rows() {
+      row.bounds.has(true_value(found.measure(state), served, row.name))
     }
   }
 
   claim if to(asked, state, now) returns found
       and is_honestly_reported(found.measure(state), served)
-      and found.findings.ranking() is some(ranked) {
+      and found.findings.path_ranking() is some(ranked) {
     ranked.admits(path => true_value(found.measure(state), served, path))
       and every leader in ranked.leaders {
         ranked.is_within_rank(leader, path => true_value(found.measure(state), served, path))
@@ -88,7 +88,7 @@ pub proof fn answers_are_true(
       reported.least(path) <= true_value(reported, served, path) <= reported.most(path)
     }
 
-    if found.findings.ranking() is some(ranked) {
+    if found.findings.path_ranking() is some(ranked) {
       prove ranked.admits(path => true_value(reported, served, path))
       prove every leader in ranked.leaders {
         ranked.is_within_rank(leader, path => true_value(reported, served, path))

@@ -72,21 +72,21 @@ data Row { lower: Int, upper: Int, path: Int }
 fn Row.count_line(self) -> Text { "count {@lower} {@upper} {site[@path]}" }
 
 // Reads the `LOWER UPPER PATH` that ends a line, and checks it against what is known of that path.
-fn checked_row(line: Str, facts: [Fact], widest: Int) -> Row {
+fn checked_row(line: Str, facts: [Fact], margin: Int) -> Row {
   [lower, upper, path] = line.words().list().last_items(3) else panic("a bad row")
   at = site.find(path) else panic("an unknown path")
   row = Row { lower: number(lower), upper: number(upper), path: at }
   expect row.lower <= facts[at].least <= facts[at].truth <= facts[at].most <= row.upper
-  expect row.upper - row.lower <= widest
+  expect row.upper - row.lower <= margin
   row
 }
 
 // Checks what has to hold even if paths were forgotten.
-fn checked_ranking(lines: [Text], facts: [Fact], widest: Int) -> List<Row> {
+fn checked_ranking(lines: [Text], facts: [Fact], margin: Int) -> List<Row> {
   var rows = List<Row>(), shown = Set<Int>()
   for line in lines[..lines.size - 1] {
     [rank, certainty, _, _, _] = line.words().list()[..] else panic("a bad row")
-    row = checked_row(line, facts, widest)
+    row = checked_row(line, facts, margin)
     expect shown.add(row.path) and facts[row.path].is_listed
     rows.push(row)
 
@@ -125,7 +125,7 @@ fn check_compare(left: Row, right: Row, scope: Str, heading: [Text]) {
 fn check_exact_ranking(question: Str, heading: [Text], facts: [Fact], limit: Int) {
   lines = after_heading(ask("{question} limit={limit}"), heading)
   expect lines == exact_ranking(facts, limit)
-  _ = checked_ranking(lines, facts, widest: Int.max_value())
+  _ = checked_ranking(lines, facts, margin: Int.max_value())
 }
 
 // Asks `count`, `section`, `compare` and `top`, which also have to agree with each other.
@@ -133,14 +133,14 @@ fn check_counts(expected: Model, round: Round, capacity: Int) {
   (first, last, scope) = round.counts_window()
   heading = expected.heading(first, last)
   facts = expected.counts(first, last)
-  widest = expected.widest(first, last, capacity)
+  margin = expected.margin(first, last, capacity)
 
   lines = site.flat_map(path => after_heading(ask("count {path} {scope}"), heading))
-  counts = lines.map(line => checked_row(line, facts, widest))
+  counts = lines.map(line => checked_row(line, facts, margin))
   expect counts.map(row => row.path) == [0, 1, 2, 3, 4, 5, 6]
   expect lines == counts.map(row => row.count_line())
-  most_lost = expected.most_lost(first, last, capacity)
-  expect counts.all(row => facts[row.path].least - row.lower <= most_lost)
+  allowance = expected.allowance(first, last, capacity)
+  expect counts.all(row => facts[row.path].least - row.lower <= allowance)
 
   section = expected.section(round.section, first, last)
   lower = round.section.paths.sum(path => counts[path].lower)
@@ -153,7 +153,7 @@ fn check_counts(expected: Model, round: Round, capacity: Int) {
   check_compare(counts[round.compared.0], counts[round.compared.1], scope, heading)
 
   top = after_heading(ask("top limit={round.limit} {scope}"), heading)
-  rows = checked_ranking(top, facts, widest)
+  rows = checked_ranking(top, facts, margin)
   expect rows.size <= round.limit and rows.all(row => counts.has(row))
   for other in counts.filter(row => row.lower > 0 and not rows.has(row)) {
     expect rows.size == round.limit and rows.all(row => row.lower >= other.lower)
@@ -172,7 +172,7 @@ fn check_risers(expected: Model, round: Round, capacity: Int) {
 
   question = "risers limit={round.limit} {scope}"
   risers = after_heading(ask(question), expected.heading(first, last))
-  rows = checked_ranking(risers, facts, expected.widest(first, last, capacity))
+  rows = checked_ranking(risers, facts, expected.margin(first, last, capacity))
   expect rows.size <= round.limit
   if expected.fits(first, last, capacity) { expect risers == exact_ranking(facts, round.limit) }
 }
