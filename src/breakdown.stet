@@ -3,7 +3,7 @@ import ./bounds { Bounds, Estimates }
 import ./choice { are_positions }
 import ./collector { Collector, Window }
 import ./ranking { Ranking }
-import ./report { max_count }
+import ./source { HostMinute, Source }
 
 // The fewest and the most requests for a path that one host's lists allow.
 pub spec fn least(state: Collector, host: Int, window: Window, path: Text) -> Int {
@@ -134,20 +134,8 @@ fn host_bounds(state: Collector, host: Int, window: Window, path: Text) -> Bound
     is_exact(found, state, host, window, path) and 0 <= found.lower <= found.upper
   }
 
-  var lower = 0, upper = 0, has_list = false
-  for number in window.first..window.end {
-    invariant 0 <= lower <= upper <= (number - window.first) * max_count
-    invariant has_list == any done in window.first..number { state.has_report(host, done) }
-    invariant lower
-      == range_list(window.first, number).sum(done => state.list(host, done)?.lower(path) else 0)
-    invariant upper
-      == range_list(window.first, number).sum(done => state.list(host, done)?.upper(path) else 0)
-
-    found = state.list(host, number)?.bounds(path) else continue
-    lower += found.lower
-    upper += found.upper
-    has_list = true
-  }
-
-  if has_list { Bounds { lower, upper } } else { none }
+  is_absent = every number in window.first..window.end { state.status(host, number) == :absent }
+  if is_absent { return none }
+  lists = List.filled_by(window.size(), at => HostMinute { host, number: window.first + at })
+  Source.lists(lists).bounds(state, path)
 }

@@ -1,9 +1,8 @@
 // The server's whole state, which is a ring of the latest minutes.
-import ./bounds { Bounds }
 import ./choice { are_positions }
 import ./minute { Minute, Received, Status, max_hosts }
 import ./refusal { Refusal }
-import ./report { Report, max_count }
+import ./report { Report }
 import ./summary { Summary }
 
 pub const max_history = 1440
@@ -77,6 +76,12 @@ pub fn Collector.new(
 
 fn Collector.slot_for(self, number: Int) -> Int { number.floor_mod(@history + 1) }
 
+// Returns none if the minute's slot holds another one.
+fn Collector.find(self, number: Int) -> read Minute? {
+  slot = @slots[@slot_for(number)]
+  if slot.number == number { slot } else { none }
+}
+
 // The reports that were received for a minute.
 pub spec fn Collector.reports(self, number: Int) -> [Received] {
   slot = @slots[number.floor_mod(@history + 1)]
@@ -103,14 +108,19 @@ pub fn Collector.status(self, host: Size, number: Int) -> Status {
   claim (result != :absent) == @has_report(host, number)
   claim (result == :in_conflict) == @has_conflict(host, number)
 
-  slot = @slots[@slot_for(number)]
-  if slot.number == number { slot.statuses[host] } else { :absent }
+  @find(number)?.statuses[host] else :absent
+}
+
+// The whole fleet's merged reports for a minute.
+pub fn Collector.summary(self, number: Int) -> read Summary? {
+  claim identical(result else Summary(), @merged(number))
+
+  @find(number)?.summary
 }
 
 // A host's own list for a minute, if its report was counted and lists are kept.
 pub fn Collector.list(self, host: Int, number: Int) -> read Summary? {
-  slot = @slots[@slot_for(number)]
-  if slot.number == number { slot.lists.get(host) } else { none }
+  @find(number)?.lists.get(host)
 }
 
 // Each counted report has its own list, which is that report's busiest paths, and there are no
@@ -239,6 +249,8 @@ pub fn Window.tail(self, size: Int) -> Window {
   Window { first: @end - size, end: @end }
 }
 
+pub fn Window.size(self) -> Size { @end - @first }
+
 pub spec fn Window.minutes(self) -> [Int] { range_list(@first, @end) }
 
 // The fewest and the most requests for a path that the reports in a window allow.
@@ -265,189 +277,6 @@ pub spec fn Collector.is_listed(self, window: Window, path: Text) -> Bool {
 // No minute's reports list more different paths than the collector keeps.
 pub spec fn Collector.fits(self, window: Window) -> Bool {
   every number in window.first..window.end { minute.fits(@reports(number), @capacity) }
-}
-
-pub fn Collector.count_requests(self, window: Window) -> Int {
-  claim result == @requests(window)
-
-  var total = 0
-  for number in window.first..window.end {
-    invariant 0 <= total <= (number - window.first) * max_hosts * max_count
-    invariant total == range_list(window.first, number).sum(done => minute.requests(@reports(done)))
-
-    slot = @slots[@slot_for(number)]
-    if slot.number == number { total += slot.summary.total }
-  }
-
-  total
-}
-
-// Looks one path up in each minute, which is far cheaper than a summary of them all.
-pub fn Collector.bounds(self, window: Window, path: Text) -> Bounds {
-  claim result.lower <= @least(window, path) and @most(window, path) <= result.upper
-  claim result.lower == window.minutes().sum(number => @merged(number).lower(path))
-  claim result.lower <= result.upper
-  claim (result.upper - result.lower - @cutoffs(window)) * (@capacity + 1) <= @requests(window)
-  claim (@least(window, path) - result.lower) * (@capacity + 1) <= @requests(window)
-  claim if @fits(window) {
-    result.lower == @least(window, path) and result.upper == @most(window, path)
-  }
-
-  var lower = 0, upper = 0
-  for number in window.first..window.end {
-    invariant 0 <= lower <= upper <= (number - window.first) * max_hosts * max_count
-    invariant lower == range_list(window.first, number).sum(done => @merged(done).lower(path))
-    invariant lower
-      <= range_list(window.first, number).sum(done => minute.least(@reports(done), path))
-    invariant upper
-      >= range_list(window.first, number).sum(done => minute.most(@reports(done), path))
-
-    invariant (
-      upper - lower - range_list(window.first, number).sum(done => minute.cutoffs(@reports(done)))
-    ) * (@capacity + 1)
-      <= range_list(window.first, number).sum(done => minute.requests(@reports(done)))
-
-    invariant (
-      range_list(window.first, number).sum(done => minute.least(@reports(done), path)) - lower
-    ) * (@capacity + 1)
-      <= range_list(window.first, number).sum(done => minute.requests(@reports(done)))
-
-    invariant if @fits(window) {
-      lower == range_list(window.first, number).sum(done => minute.least(@reports(done), path))
-        and upper == range_list(window.first, number).sum(done => minute.most(@reports(done), path))
-    }
-
-    slot = @slots[@slot_for(number)]
-    if slot.number != number { continue }
-    found = slot.summary.bounds(path)
-    prove (found.upper - found.lower - minute.cutoffs(slot.reports)) * (@capacity + 1)
-      <= minute.requests(slot.reports)
-    prove (minute.least(slot.reports, path) - found.lower) * (@capacity + 1)
-      <= minute.requests(slot.reports)
-
-    lower += found.lower
-    upper += found.upper
-  }
-
-  Bounds { lower, upper }
-}
-
-// Reads each minute's paths where they are, so it needs no memory.
-pub fn Collector.section_bounds(self, window: Window, prefix: Text) -> Bounds {
-  claim result.lower == window.minutes().sum(number => @merged(number).side_lower(prefix, true))
-  claim result.upper
-    == @requests(window) - window.minutes().sum(number => @merged(number).side_lower(prefix, false))
-  claim 0 <= result.lower <= result.upper <= @requests(window)
-
-  var lower = 0, upper = 0
-  for number in window.first..window.end {
-    spec passed = range_list(window.first, number)
-    spec requests = passed.sum(done => minute.requests(@reports(done)))
-
-    invariant 0 <= lower <= upper <= requests <= (number - window.first) * max_hosts * max_count
-    invariant lower == passed.sum(done => @merged(done).side_lower(prefix, true))
-    invariant upper == requests - passed.sum(done => @merged(done).side_lower(prefix, false))
-
-    slot = @slots[@slot_for(number)]
-    if slot.number != number { continue }
-    found = slot.summary.section_bounds(prefix)
-    lower += found.lower
-    upper += found.upper
-  }
-
-  Bounds { lower, upper }
-}
-
-pub fn Collector.summarize(self, window: Window) -> Summary {
-  claim result.total == @requests(window)
-  claim every path: Text { result.lower(path) <= @least(window, path) }
-  claim every path: Text { result.upper(path) >= @most(window, path) }
-  claim every path: Text {
-    @least(window, path) <= result.lower(path) + result.forgotten
-  }
-
-  claim result.ceiling <= @cutoffs(window) + result.forgotten
-  claim result.forgotten * (@capacity + 1) <= @requests(window)
-  claim every path: Text { not result.keeps(path) or @is_listed(window, path) }
-  claim if @fits(window) or result.size() < @capacity {
-    every path: Text { result.keeps(path) or not @is_listed(window, path) }
-  }
-
-  claim if @fits(window) {
-    result.ceiling == @cutoffs(window)
-      and (every path: Text { result.lower(path) == @least(window, path) })
-      and (every path: Text { result.upper(path) == @most(window, path) })
-  }
-
-  var merged = Summary()
-  for number in window.first..window.end {
-    // A whole fleet's whole history fits in a summary.
-    invariant merged.total <= (number - window.first) * max_hosts * max_count
-    invariant merged.total
-      == range_list(window.first, number).sum(done => minute.requests(@reports(done)))
-
-    invariant every path: Text {
-      merged.lower(path)
-        <= range_list(window.first, number).sum(done => minute.least(@reports(done), path))
-    }
-
-    invariant every path: Text {
-      merged.upper(path)
-        >= range_list(window.first, number).sum(done => minute.most(@reports(done), path))
-    }
-
-    invariant every path: Text {
-      merged.most_listed(path)
-        >= range_list(window.first, number).sum(done => minute.least(@reports(done), path))
-    }
-
-    invariant merged.cutoffs
-      == range_list(window.first, number).sum(done => minute.cutoffs(@reports(done)))
-    invariant merged.forgotten * (@capacity + 1) <= merged.total
-
-    invariant every path: Text {
-      not merged.keeps(path)
-        or any done in window.first..number { minute.is_listed(@reports(done), path) }
-    }
-
-    invariant if @fits(window) or merged.size() < @capacity {
-      every done in window.first..number {
-        every path: Text {
-          merged.keeps(path) or not minute.is_listed(@reports(done), path)
-        }
-      }
-    }
-
-    invariant if @fits(window) {
-      merged.ceiling == range_list(window.first, number).sum(done => minute.cutoffs(@reports(done)))
-    }
-
-    invariant if @fits(window) {
-      every path: Text {
-        merged.lower(path)
-          == range_list(window.first, number).sum(done => minute.least(@reports(done), path))
-      }
-    }
-
-    invariant if @fits(window) {
-      every path: Text {
-        merged.upper(path)
-          == range_list(window.first, number).sum(done => minute.most(@reports(done), path))
-      }
-    }
-
-    slot = @slots[@slot_for(number)]
-    if slot.number != number { continue }
-
-    // Without this step, it takes a long search to show that only listed paths are kept.
-    prove every path: Text {
-      not slot.summary.keeps(path) or minute.is_listed(@reports(number), path)
-    }
-
-    merged.merge(slot.summary)
-  }
-
-  merged
 }
 
 // Whatever counts the hosts really had for a path, they add up to something between `least` and

@@ -1,4 +1,5 @@
 import ./samples { between, listing }
+import ./source { Source }
 
 fn two_hosts() -> Collector { Collector(["a", "b"], history: 3, capacity: 10) }
 
@@ -66,9 +67,9 @@ test "a window adds up its own minutes, and names who is missing from them" {
   _ = collector.accept(1, 99, listing([("/x", 1)]), now: 100)
 
   window = collector.window(last: 99, size: 2, now: 100)
-  expect collector.summarize(window).bounds("/x") == between(21, 24)
-  expect collector.bounds(window, "/x") == between(21, 24)
-  expect collector.count_requests(window) == 33
+  expect Source.fleet(window).summarize(collector).bounds("/x") == between(21, 24)
+  expect Source.fleet(window).bounds(collector, "/x") == between(21, 24)
+  expect Source.fleet(window).count_requests(collector) == 33
   expect collector.absences([0, 1], window) == [Absence { host: "b", minutes: 1, conflicts: 0 }]
   expect collector.absences([0, 1], collector.window(last: 99, size: 1, now: 100)).is_empty()
 }
@@ -78,8 +79,9 @@ test "an expired minute isn't taken for the one that shares its slot" {
   _ = collector.accept(0, 99, listing([("/x", 5)]), now: 100)
 
   window = collector.window(last: 104, size: 4, now: 104)
-  expect collector.summarize(window).bounds("/x") == between(0, 0)
-  expect collector.bounds(window, "/x") == between(0, 0) and collector.count_requests(window) == 0
+  expect Source.fleet(window).summarize(collector).bounds("/x") == between(0, 0)
+  expect Source.fleet(window).bounds(collector, "/x") == between(0, 0)
+    and Source.fleet(window).count_requests(collector) == 0
   expect collector.absences([0, 1], window).map(absence => absence.minutes) == [4, 4]
 }
 
@@ -137,7 +139,9 @@ test "whatever the cutoffs, forgetting takes at most requests / (capacity + 1) o
     requests += filed.total
     for path, count in filed.counts { listed.get_or_insert(path, 0) += count }
     for path, count in listed {
-      expect 0 <= count - collector.bounds(window, path).lower <= requests / (capacity + 1)
+      expect 0
+        <= count - Source.fleet(window).bounds(collector, path).lower
+        <= requests / (capacity + 1)
     }
   }
 }

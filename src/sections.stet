@@ -78,7 +78,7 @@ pub proof fn sections_are_exact(
     source.side_adds_up(from, state, entry.name, true, inside)
     source.side_adds_up(from, state, entry.name, false, outside)
     prove every path: Text { from.lower(state, path) == from.least(state, path) } by {
-      source.lowers_follow_reports(from, state, path)
+      source.bounds_follow_reports(from, state, path)
     }
   }
 }
@@ -161,7 +161,7 @@ proof fn side_is_true(
   prove every path in paths {
     from.lower(state, path) <= true_count(state, from, served, path)
   } by {
-    source.lowers_follow_reports(from, state, path)
+    source.bounds_follow_reports(from, state, path)
   }
 }
 

@@ -1,4 +1,6 @@
-// The reports that an answer's counts come from.
+// The reports that an answer's counts come from, and adding up their summaries.
+part source_proofs
+
 import ./bounds { Bounds }
 import ./collector { Collector, Window, max_window }
 import ./minute { max_hosts }
@@ -61,30 +63,53 @@ pub spec fn Source.fits(self, state: Collector) -> Bool {
   }
 }
 
-// A path's lower bound. It's below `least` if the path had to be forgotten.
-pub spec fn Source.lower(self, state: Collector, path: Text) -> Int {
+// What is stored of the source: a summary for each of the fleet's minutes, or for each list.
+pub spec fn Source.summaries(self, state: Collector) -> [Summary] {
   opaque
 
+  claim result.size == @size()
+
+  // A whole fleet's whole history fits in a summary, so adding it up never overflows.
+  claim result.sum(each => each.total) == @requests(state)
+    and 0 <= @requests(state) <= summary.max_total
+
+  proof totals_follow_reports(self, state)
+
   match self {
-    :fleet(window) => window.minutes().sum(number => state.merged(number).lower(path))
-    :lists(used) => used.sum(each => each.list(state).lower(path))
+    :fleet(window) => window.minutes().map(number => state.merged(number))
+    :lists(used) => used.map(each => each.list(state))
   }
 }
 
-pub proof fn lowers_follow_reports(from: Source, state: Collector, path: Text) {
-  claim from.lower(state, path) <= from.least(state, path)
-  claim if from.fits(state) { from.lower(state, path) == from.least(state, path) }
+// A path's lower bound. It's below `least` if the path had to be forgotten.
+pub spec fn Source.lower(self, state: Collector, path: Text) -> Int {
+  @summaries(state).sum(each => each.lower(path))
+}
+
+pub spec fn Source.upper(self, state: Collector, path: Text) -> Int {
+  @summaries(state).sum(each => each.upper(path))
+}
+
+// These bounds admit every count that the reports allow. Forgetting has widened them by at most the
+// allowance, and not at all if the paths fit.
+pub spec fn Source.is_bounded_by(
+  self,
+  state: Collector,
+  path: Text,
+  lower: Int,
+  upper: Int,
+) -> Bool {
+  (least, most) = (@least(state, path), @most(state, path))
+  lower <= least
+    and most <= upper
+    and (upper - lower - @cutoffs(state)) * (state.capacity + 1) <= @requests(state)
+    and least - lower <= @requests(state) / (state.capacity + 1)
+    and (not @fits(state) or (lower == least and upper == most))
 }
 
 // The sum of those for the paths in a section, or else for the paths outside it.
 pub spec fn Source.side_lower(self, state: Collector, prefix: Text, is_inside: Bool) -> Int {
-  opaque
-
-  match self {
-    :fleet(window) =>
-      window.minutes().sum(number => state.merged(number).side_lower(prefix, is_inside))
-    :lists(used) => used.sum(each => each.list(state).side_lower(prefix, is_inside))
-  }
+  @summaries(state).sum(each => each.side_lower(prefix, is_inside))
 }
 
 // These are different paths on one side of a section, and they include each listed one.
@@ -112,83 +137,109 @@ pub proof fn side_adds_up(
   require from.is_covered_by(paths, state, prefix, is_inside)
   claim from.side_lower(state, prefix, is_inside) == paths.sum(path => from.lower(state, path))
 
-  match from {
-    :fleet(window) => {
-      prove every number in window.minutes() {
-        state.merged(number).side_lower(prefix, is_inside)
-          == paths.sum(path => state.merged(number).lower(path))
-      } by {
-        summary.side_adds_up(state.merged(number), prefix, is_inside, paths)
-      }
+  summaries = from.summaries(state)
+  summaries_keep_listed_paths(from, state)
+  prove every each in summaries {
+    each.side_lower(prefix, is_inside) == paths.sum(path => each.lower(path))
+  } by {
+    summary.side_adds_up(each, prefix, is_inside, paths)
+  }
 
-      sum_by_rows_or_columns(
-        window.minutes(),
-        paths,
-        (number, path) => state.merged(number).lower(path),
-        number => state.merged(number).side_lower(prefix, is_inside),
-        path => from.lower(state, path),
-      )
-    }
-    :lists(used) => {
-      prove every each in used {
-        each.list(state).side_lower(prefix, is_inside)
-          == paths.sum(path => each.list(state).lower(path))
-      } by {
-        summary.side_adds_up(each.list(state), prefix, is_inside, paths)
-      }
+  sum_by_rows_or_columns(
+    summaries,
+    paths,
+    (each, path) => each.lower(path),
+    each => each.side_lower(prefix, is_inside),
+    path => from.lower(state, path),
+  )
+}
 
-      sum_by_rows_or_columns(
-        used,
-        paths,
-        (each, path) => each.list(state).lower(path),
-        each => each.list(state).side_lower(prefix, is_inside),
-        path => from.lower(state, path),
-      )
-    }
+// The number of its summaries.
+pub fn Source.size(self) -> Size {
+  match self {
+    :fleet(window) => window.size()
+    :lists(used) => used.size
+  }
+}
+
+// One of its summaries, or none if nothing is stored for it.
+pub fn Source.summary(self, state: Collector, at: Int) -> read Summary? {
+  proved require 0 <= at < @size()
+  claim identical(result else Summary(), @summaries(state)[at])
+
+  match self {
+    :fleet(window) => state.summary(window.first + at)
+    :lists(used) => state.list(used[at].host, used[at].number)
   }
 }
 
 pub fn Source.count_requests(self, state: Collector) -> Int {
   claim result == @requests(state) and 0 <= result <= summary.max_total
 
-  match self {
-    :fleet(window) => state.count_requests(window)
-    :lists(used) => add_totals(state, used)
+  var total = 0
+  for at in 0..@size() {
+    invariant 0 <= total and total == @summaries(state)[..at].sum(done => done.total)
+
+    if @summary(state, at) is some(each) { total += each.total }
   }
+
+  total
 }
 
+// Looks one path up in each summary, which is far cheaper than merging them.
 pub fn Source.bounds(self, state: Collector, path: Text) -> Bounds {
-  claim result.lower <= @least(state, path) and @most(state, path) <= result.upper
-  claim result.lower == @lower(state, path) and result.lower <= result.upper
-  claim (result.upper - result.lower - @cutoffs(state)) * (state.capacity + 1) <= @requests(state)
-  claim @least(state, path) - result.lower <= @requests(state) / (state.capacity + 1)
-  claim if @fits(state) {
-    result.lower == @least(state, path) and result.upper == @most(state, path)
-  }
+  claim @is_bounded_by(state, path, result.lower, result.upper)
+  claim result.lower == @lower(state, path) and 0 <= result.lower <= result.upper
 
-  match self {
-    :fleet(window) => state.bounds(window, path)
-    :lists(used) => add_bounds(state, used, path)
-  }
+  proof bounds_follow_reports(self, state, path)
+  found = @add_bounds(state, each => each.bounds(path))
+  prove found.lower == @lower(state, path) and found.upper == @upper(state, path)
+  found
 }
 
+// Reads each summary's paths where they are, so it needs no memory.
 pub fn Source.section_bounds(self, state: Collector, prefix: Text) -> Bounds {
   claim result.lower == @side_lower(state, prefix, is_inside: true)
   claim result.upper == @requests(state) - @side_lower(state, prefix, is_inside: false)
   claim 0 <= result.lower <= result.upper <= @requests(state)
 
-  match self {
-    :fleet(window) => state.section_bounds(window, prefix)
-    :lists(used) => add_section_bounds(state, used, prefix)
+  @add_bounds(state, each => each.section_bounds(prefix))
+}
+
+// Adds up bounds on some of each summary's requests.
+fn Source.add_bounds(self, state: Collector, bounds_in: fn(Summary) -> Bounds) -> Bounds {
+  proved require every each: Summary {
+    0 <= bounds_in(each).lower <= bounds_in(each).upper <= each.total
   }
+
+  claim result.lower == @summaries(state).sum(each => bounds_in(each).lower)
+  claim result.upper == @summaries(state).sum(each => bounds_in(each).upper)
+  claim 0 <= result.lower <= result.upper <= @requests(state)
+
+  var lower = 0, upper = 0
+  for at in 0..@size() {
+    spec done = @summaries(state)[..at]
+
+    invariant 0 <= lower <= upper <= done.sum(each => each.total)
+    invariant lower == done.sum(each => bounds_in(each).lower)
+    invariant upper == done.sum(each => bounds_in(each).upper)
+
+    found = bounds_in(@summary(state, at) else continue)
+    lower += found.lower
+    upper += found.upper
+  }
+
+  Bounds { lower, upper }
 }
 
 pub fn Source.summarize(self, state: Collector) -> Summary {
-  claim every path: Text { result.lower(path) <= @least(state, path) }
-  claim every path: Text { result.upper(path) >= @most(state, path) }
+  claim result.total == @requests(state)
   claim (result.ceiling - @cutoffs(state)) * (state.capacity + 1) <= @requests(state)
+  claim if @fits(state) { result.ceiling == @cutoffs(state) }
   claim every path: Text {
-    @least(state, path) - result.lower(path) <= @requests(state) / (state.capacity + 1)
+    @is_bounded_by(state, path, result.lower(path), result.upper(path))
+  } by {
+    bounds_follow_reports(self, state, path)
   }
 
   claim every path: Text { not result.keeps(path) or @is_listed(state, path) }
@@ -196,98 +247,18 @@ pub fn Source.summarize(self, state: Collector) -> Summary {
     every path: Text { result.keeps(path) or not @is_listed(state, path) }
   }
 
-  claim if @fits(state) {
-    result.ceiling == @cutoffs(state)
-      and (every path: Text { result.lower(path) == @least(state, path) })
-      and (every path: Text { result.upper(path) == @most(state, path) })
-  }
-
-  match self {
-    :fleet(window) => state.summarize(window)
-    :lists(used) => merge_lists(state, used)
-  }
-}
-
-fn add_totals(state: Collector, used: HostMinutes) -> Int {
-  claim result == Source.lists(used).requests(state) and 0 <= result <= used.size * max_count
-
-  var total = 0
-  for at, each in used {
-    invariant 0 <= total <= at * max_count
-    invariant total == used[..at].sum(done => done.list(state).total)
-
-    if state.list(each.host, each.number) is some(list) { total += list.total }
-  }
-
-  total
-}
-
-fn add_bounds(state: Collector, used: HostMinutes, path: Text) -> Bounds {
-  spec source = Source.lists(used)
-  claim result.lower == source.least(state, path) and result.upper == source.most(state, path)
-  claim 0 <= result.upper - result.lower <= source.cutoffs(state)
-
-  var lower = 0, upper = 0
-  for at, each in used {
-    invariant 0 <= lower <= upper <= at * max_count
-    invariant lower == used[..at].sum(done => done.list(state).lower(path))
-    invariant upper == used[..at].sum(done => done.list(state).upper(path))
-    invariant upper - lower <= used[..at].sum(done => done.list(state).ceiling)
-
-    found = state.list(each.host, each.number)?.bounds(path) else continue
-    lower += found.lower
-    upper += found.upper
-  }
-
-  Bounds { lower, upper }
-}
-
-fn add_section_bounds(state: Collector, used: HostMinutes, prefix: Text) -> Bounds {
-  spec source = Source.lists(used)
-  claim result.lower == source.side_lower(state, prefix, true)
-  claim result.upper == source.requests(state) - source.side_lower(state, prefix, false)
-  claim 0 <= result.lower <= result.upper <= source.requests(state)
-
-  var lower = 0, upper = 0
-  for at, each in used {
-    spec requests = used[..at].sum(done => done.list(state).total)
-
-    invariant 0 <= lower <= upper <= requests <= at * max_count
-    invariant lower == used[..at].sum(done => done.list(state).side_lower(prefix, true))
-    invariant upper == requests - used[..at].sum(done => done.list(state).side_lower(prefix, false))
-
-    found = state.list(each.host, each.number)?.section_bounds(prefix) else continue
-    lower += found.lower
-    upper += found.upper
-  }
-
-  Bounds { lower, upper }
-}
-
-fn merge_lists(state: Collector, used: HostMinutes) -> Summary {
-  spec source = Source.lists(used)
-  claim result.ceiling == source.cutoffs(state)
-  claim every path: Text { result.lower(path) == source.least(state, path) }
-  claim every path: Text { result.upper(path) == source.most(state, path) }
-  claim every path: Text { result.keeps(path) == source.is_listed(state, path) }
-
   var merged = Summary()
-  for at, each in used {
-    invariant merged.total <= at * max_count
-    invariant merged.ceiling == used[..at].sum(done => done.list(state).ceiling)
-    invariant every path: Text {
-      merged.lower(path) == used[..at].sum(done => done.list(state).lower(path))
-    }
+  for at in 0..@size() {
+    invariant merged.is_sum_of(@summaries(state)[..at])
 
-    invariant every path: Text {
-      merged.upper(path) == used[..at].sum(done => done.list(state).upper(path))
-    }
+    proof first_totals_fit(@summaries(state), at)
+    if @summary(state, at) is some(each) { merged.merge(each) }
+  }
 
-    invariant every path: Text {
-      merged.keeps(path) == any done in 0..at { used[done].list(state).keeps(path) }
-    }
-
-    if state.list(each.host, each.number) is some(list) { merged.merge(list) }
+  proof ceilings_follow_reports(self, state)
+  proof summaries_keep_listed_paths(self, state)
+  prove every path: Text {
+    merged.lower(path) == @lower(state, path) and merged.upper(path) == @upper(state, path)
   }
 
   merged

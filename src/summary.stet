@@ -307,6 +307,18 @@ pub fn Summary.estimates(self) -> Estimates {
   Estimates { named, rest: Bounds { lower: 0, upper: @ceiling } }
 }
 
+// It's what merging these summaries gives.
+pub spec fn Summary.is_sum_of(self, summaries: [Summary]) -> Bool {
+  @total == summaries.sum(each => each.total)
+    and @ceiling == summaries.sum(each => each.ceiling)
+    and (every path: Text { @lower(path) == summaries.sum(each => each.lower(path)) })
+    and (every path: Text { @upper(path) == summaries.sum(each => each.upper(path)) })
+    and (every path: Text {
+      @keeps(path) == any each in summaries { each.keeps(path) }
+    })
+    and every each in summaries { each.size() <= @size() }
+}
+
 // Adds the other summary's requests to this one's. No precision is lost.
 pub fn Summary.merge(edit self, other: Summary) {
   proved require @total + other.total <= max_total
