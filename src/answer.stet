@@ -26,7 +26,7 @@ pub type Findings =
 // conflict.
 pub data Pairs { used: Int, possible: Int }
 
-// `requests` is the total of the reports that are `used`. `hosts` says how many were `chosen`, if
+// `requests` is the total of the reports that are `used`. `hosts` says how many were chosen, if
 // the question made a choice.
 pub data Answer {
   window: Window,
@@ -35,7 +35,6 @@ pub data Answer {
   hosts: Int?,
   pairs: Pairs?,
   findings: Findings,
-  chosen: ProofOnly<List<Int>>,
   used: ProofOnly<Selection>,
 }
 
@@ -74,9 +73,7 @@ pub spec fn Findings.path_ranking(self) -> Ranking? {
 }
 
 // What an answer's bounds are about.
-pub spec fn Answer.measure(self, state: Collector) -> Measure {
-  Measure { state, later: @used.later, earlier: @used.earlier }
-}
+pub spec fn Answer.measure(self, state: Collector) -> Measure { @used.measure(state) }
 
 // The reports allow both ends of each row's bounds.
 pub spec fn are_exact(rows: [Entry], reported: Measure) -> Bool {
@@ -132,37 +129,14 @@ pub spec fn shows_busiest(ranked: Ranking, reported: Measure, limit: Int) -> Boo
 
 pub fn to(asked: Question, state: Collector, now: ClockMinute) -> Answer fails Refusal {
   // The answer is to the question that was asked, and is given whenever the settings allow.
-  spec span = asked.scope.minutes * (if asked.topic is :risers { 2 } else { 1 })
-  spec last = asked.scope.until else (now - 1)
-  claim succeeds
-    == (now - state.history <= last + 1 - span
-      and last <= now
-      and (state.host_paths > 0 or not asked.needs_lists())
-      and choice.is_known(state.hosts, asked.scope.hosts))
-
-  // Plain risers end a minute sooner if the history has room, so that never gets them refused.
-  spec is_sooner = asked.topic is :risers
-    and asked.scope.until is none
-    and not asked.scope.is_paired
-    and now - state.history <= last - span
+  claim succeeds == selection.is_answerable(asked, state, now)
   claim if succeeds {
-    result.window.end == last + 1 - Int(is_sooner)
-      and result.window.first == result.window.end - span
+    result.used.is_for(asked, state, now) and result.window == result.used.window
   }
 
   claim if succeeds { result.findings.are_about(asked.topic) }
-
-  // It covers the chosen hosts, and no others.
   claim if succeeds {
-    choice.are_chosen(result.chosen, state.hosts, asked.scope.hosts)
-  }
-
-  claim if succeeds {
-    result.used.is_for(asked, state, result.chosen, result.window)
-  }
-
-  claim if succeeds {
-    state.are_absences(result.chosen, result.window, result.missing)
+    state.are_absences(result.used.hosts, result.window, result.missing)
   }
 
   claim if succeeds { result.requests == result.measure(state).requests() }
@@ -170,7 +144,7 @@ pub fn to(asked: Question, state: Collector, now: ClockMinute) -> Answer fails R
     if asked.scope.hosts is none {
       result.hosts is none
     } else {
-      result.hosts == result.chosen.size
+      result.hosts == result.used.hosts.size
     }
   }
 
@@ -178,7 +152,7 @@ pub fn to(asked: Question, state: Collector, now: ClockMinute) -> Answer fails R
   claim if succeeds and result.pairs is some(pairs) {
     result.used.later is :lists(later)
       and pairs.used == later.size
-      and pairs.possible == result.chosen.size * asked.scope.minutes
+      and pairs.possible == result.used.hosts.size * asked.scope.minutes
   }
 
   claim if succeeds {
@@ -251,11 +225,9 @@ pub fn to(asked: Question, state: Collector, now: ClockMinute) -> Answer fails R
     ranked.has_strongest(result.used.later.summarize(state).estimates(), asked.scope.limit)
   }
 
-  claim if succeeds
-      and result.findings is :risers(ranked)
-      and result.used.earlier is some(earlier) {
+  claim if succeeds and result.findings is :risers(ranked) {
     after = result.used.later.summarize(state)
-    ranked.has_strongest(after.rises_since(earlier.summarize(state)), asked.scope.limit)
+    ranked.has_strongest(after.rises_since(result.used.earlier.summarize(state)), asked.scope.limit)
   }
 
   // What is stored could be the wrong paths, so the reports have to bear the ranking out too.
@@ -272,10 +244,10 @@ pub fn to(asked: Question, state: Collector, now: ClockMinute) -> Answer fails R
     ranked.leaders.all_distinct(row => row.name)
       and ranking.are_in_order(ranked.leaders)
       and (every row in ranked.leaders { row.bounds.lower <= row.bounds.upper })
-      and breakdown.has_exact_rows(ranked, state, result.chosen, result.window, path)
+      and breakdown.has_exact_rows(ranked, state, result.used.hosts, result.window, path)
       and if state.hosts.all_distinct(name => name) {
         breakdown.leaves_out_fairly(
-          ranked, state, result.chosen, result.window, path, asked.scope.limit,
+          ranked, state, result.used.hosts, result.window, path, asked.scope.limit,
         )
       } else {
         true
@@ -285,16 +257,8 @@ pub fn to(asked: Question, state: Collector, now: ClockMinute) -> Answer fails R
   // Reports wait while a question is answered, so only a ranking of paths may merge them.
   claim asked.topic is :top | :risers or Summary.merge never called
 
-  if asked.needs_lists() and state.host_paths == 0 { fail :not_kept }
-  chosen = choice.choose(state.hosts, asked.scope.hosts)
-
-  // Risers compare the latest minutes with as many before them. A host that is missing from either
-  // half distorts them, so the window covers both.
-  minutes = asked.scope.minutes
-  size = if asked.topic is :risers { minutes.checked_mul(2) else fail :too_old } else { minutes }
-  window = state.window(last_minute(asked, size, state.history, now), size, now)
-  used = Selection(asked, state, chosen, window)
-  spec reported = Measure { state, later: used.later, earlier: used.earlier }
+  used = Selection(asked, state, now)
+  spec reported = used.measure(state)
   findings: Findings = match asked.topic {
     :count(path) => :count(entry_for(state, used.later, path))
     :section(prefix) => {
@@ -316,46 +280,35 @@ pub fn to(asked: Question, state: Collector, now: ClockMinute) -> Answer fails R
       :top(ranked)
     }
     :risers => {
-      earlier = used.earlier?.summarize(state) else panic("risers have two windows")
+      earlier = used.earlier.summarize(state)
       later = used.later.summarize(state)
       proof measure.ceilings_are_limited(reported, later.ceiling, earlier.ceiling)
       :risers(Ranking.of(later.rises_since(earlier), asked.scope.limit))
     }
-    :where(path) => :where(breakdown.rank_hosts(state, chosen, window, path, asked.scope.limit))
+    :where(path) =>
+      :where(breakdown.rank_hosts(state, used.hosts, used.window, path, asked.scope.limit))
   }
 
   pairs: Pairs? = if asked.scope.is_paired and used.later is :lists(later) {
-    Pairs { used: later.size, possible: chosen.size * minutes }
+    Pairs { used: later.size, possible: used.hosts.size * asked.scope.minutes }
   } else {
     none
   }
 
   Answer {
-    window,
+    window: used.window,
     requests: used.count_requests(state),
-    missing: state.absences(chosen, window),
-    hosts: if asked.scope.hosts is none { none } else { chosen.size },
+    missing: state.absences(used.hosts, used.window),
+    hosts: if asked.scope.hosts is none { none } else { used.hosts.size },
     pairs,
     findings,
-    chosen: proof_only(chosen),
     used: proof_only(used),
-  }
-}
-
-// Hosts are still reporting the last finished minute, which would pass for a fall in risers that
-// aren't paired. So those leave it out, unless their `size` minutes need the whole history.
-fn last_minute(asked: Question, size: Int, history: Int, now: ClockMinute) -> Int {
-  if asked.scope.until is some(until) { return until }
-  if asked.topic is :risers and not asked.scope.is_paired and size < history {
-    now - 2
-  } else {
-    now - 1
   }
 }
 
 fn entry_for(state: Collector, from: Source, path: Text) -> Entry {
   found = from.bounds(state, path)
-  spec reported = Measure { state, later: from, earlier: none }
+  spec reported = Measure { state, later: from, earlier: :lists([]) }
   proof measure.ceilings_are_limited(reported, found.upper - found.lower, 0)
   Entry { name: path, bounds: found }
 }
@@ -394,7 +347,7 @@ pub proof fn risers_wait_for_reports(asked: Question, state: Collector, now: Clo
   claim if to(asked, state, now) returns found { found.missing.is_empty() }
 
   if to(asked, state, now) returns found {
-    prove every host in found.chosen { state.minutes_missed(host, found.window) == 0 }
+    prove every host in found.used.hosts { state.minutes_missed(host, found.window) == 0 }
     prove if found.missing.size > 0 { found.missing[0].minutes > 0 }
   }
 }

@@ -2,39 +2,31 @@
 import ./collector { Collector }
 import ./source { Source }
 
-// A path's requests in the `later` reports, less those in the `earlier` ones if there are any.
-pub spec data Measure { state: Collector, later: Source, earlier: Source? }
+// A path's requests in the `later` reports, less those in the `earlier` ones.
+pub spec data Measure { state: Collector, later: Source, earlier: Source }
 
 // The lowest and the highest values that the reports allow.
 pub spec fn Measure.least(self, path: Text) -> Int {
-  before = if @earlier is some(earlier) { earlier.most(@state, path) } else { 0 }
-  @later.least(@state, path) - before
+  @later.least(@state, path) - @earlier.most(@state, path)
 }
 
 pub spec fn Measure.most(self, path: Text) -> Int {
-  before = if @earlier is some(earlier) { earlier.least(@state, path) } else { 0 }
-  @later.most(@state, path) - before
+  @later.most(@state, path) - @earlier.least(@state, path)
 }
 
 // The same, for a path that no host listed.
-pub spec fn Measure.least_unlisted(self) -> Int {
-  if @earlier is some(earlier) { -earlier.cutoffs(@state) } else { 0 }
-}
+pub spec fn Measure.least_unlisted(self) -> Int { -@earlier.cutoffs(@state) }
 
 pub spec fn Measure.most_unlisted(self) -> Int { @later.cutoffs(@state) }
 
 pub spec fn Measure.is_listed(self, path: Text) -> Bool {
-  @later.is_listed(@state, path) or (@earlier is some(earlier) and earlier.is_listed(@state, path))
+  @later.is_listed(@state, path) or @earlier.is_listed(@state, path)
 }
 
 // No path had to be forgotten.
-pub spec fn Measure.fits(self) -> Bool {
-  @later.fits(@state) and if @earlier is some(earlier) { earlier.fits(@state) } else { true }
-}
+pub spec fn Measure.fits(self) -> Bool { @later.fits(@state) and @earlier.fits(@state) }
 
-pub spec fn Measure.requests(self) -> Int {
-  @later.requests(@state) + if @earlier is some(earlier) { earlier.requests(@state) } else { 0 }
-}
+pub spec fn Measure.requests(self) -> Int { @later.requests(@state) + @earlier.requests(@state) }
 
 // How many of the requests that were listed for a path may be lost by forgetting it.
 pub spec fn Measure.allowance(self) -> Int { @requests() / (@state.capacity + 1) }
@@ -52,11 +44,7 @@ pub proof fn ceilings_are_limited(reported: Measure, later: Int, earlier: Int) {
   spec shares = state.capacity + 1
 
   require (later - reported.later.cutoffs(state)) * shares <= reported.later.requests(state)
-  require if reported.earlier is some(from) {
-    (earlier - from.cutoffs(state)) * shares <= from.requests(state)
-  } else {
-    earlier == 0
-  }
+  require (earlier - reported.earlier.cutoffs(state)) * shares <= reported.earlier.requests(state)
 
   claim later + earlier <= reported.margin()
 }

@@ -16,9 +16,10 @@ pub type Topic =
 
 pub type Limit = Int where 1 <= it <= 1000
 
-// The window has `minutes` minutes. Its last is `until`, or else the one that just finished.
-// A ranking shows at most `limit` rows. `hosts` is the list that chooses some of the fleet. If
-// `is_paired`, risers use a host's report only beside its partner in the other window.
+// A question's options. Its window has `minutes` minutes, and selection.stet says which is the last
+// if there's no `until`. A ranking shows at most `limit` rows. `hosts` is the list that chooses
+// some of the fleet. If `is_paired`, risers use a host's report only beside its partner in the
+// other window.
 pub data Scope {
   minutes: Int = 5,
   until: Int? = none,

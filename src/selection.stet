@@ -1,12 +1,45 @@
-// Picks the reports that a question is answered from.
+// Picks the hosts, the minutes and the reports that a question is answered from.
+part risers
+
 import ./choice { are_positions }
-import ./collector { Collector, Window }
+import ./collector { ClockMinute, Collector, Window }
+import ./measure { Measure }
 import ./minute { max_hosts }
-import ./question { Question }
+import ./question { Question, Scope }
+import ./refusal { Refusal }
 import ./source { HostMinute, HostMinutes, Source }
 
-// A path's count is its requests in `later`, less those in `earlier` if there is one.
-pub data Selection { later: Source, earlier: Source? }
+// `hosts` are positions in the fleet. A path's value is its requests in `later`, less those in
+// `earlier`, which has no reports unless the question is `risers`.
+pub data Selection { hosts: List<Int>, window: Window, later: Source, earlier: Source }
+
+pub spec fn Selection.measure(self, state: Collector) -> Measure {
+  Measure { state, later: @later, earlier: @earlier }
+}
+
+// The number of minutes that an answer covers.
+spec fn span_of(asked: Question) -> Int {
+  asked.scope.minutes * (if asked.topic is :risers { 2 } else { 1 })
+}
+
+// The settings allow an answer to this question.
+pub spec fn is_answerable(asked: Question, state: Collector, now: Int) -> Bool {
+  last = asked.scope.until else (now - 1)
+  now - state.history <= last + 1 - span_of(asked)
+    and last <= now
+    and (state.host_paths > 0 or not asked.needs_lists())
+    and choice.is_known(state.hosts, asked.scope.hosts)
+}
+
+// Plain risers end a minute sooner if the history has room, so that never gets them refused.
+pub spec fn is_window_for(window: Window, asked: Question, state: Collector, now: Int) -> Bool {
+  last = asked.scope.until else (now - 1)
+  is_sooner = asked.topic is :risers
+    and asked.scope.until is none
+    and not asked.scope.is_paired
+    and now - state.history <= last - span_of(asked)
+  window.end == last + 1 - Int(is_sooner) and window.first == window.end - span_of(asked)
+}
 
 // It has each of these hosts' counted reports in the window once, and no others.
 pub spec fn are_counted(
@@ -23,34 +56,6 @@ pub spec fn are_counted(
   }
 }
 
-// `earlier` has each report in the window's first half that is counted and not in conflict, if the
-// same goes for its partner, `minutes` later. `later` has those partners.
-pub spec fn are_paired(
-  earlier: [HostMinute],
-  later: [HostMinute],
-  state: Collector,
-  hosts: [Int],
-  first: Int,
-  minutes: Int,
-) -> Bool {
-  earlier.all_distinct(each => each)
-    and (every each: HostMinute {
-      earlier.has(each)
-        == (hosts.has(each.host)
-          and first <= each.number < first + minutes
-          and is_undisputed(state, each.host, each.number)
-          and is_undisputed(state, each.host, each.number + minutes))
-    })
-    and later.size == earlier.size
-    and every at, each in earlier {
-      later[at].host == each.host and later[at].number == each.number + minutes
-    }
-}
-
-spec fn is_undisputed(state: Collector, host: Int, number: Int) -> Bool {
-  state.has_report(host, number) and not state.has_conflict(host, number)
-}
-
 spec fn covers(
   from: Source,
   asked: Question,
@@ -65,61 +70,30 @@ spec fn covers(
   }
 }
 
-// These are the reports that the protocol prescribes, for the chosen hosts and the whole window.
-pub spec fn Selection.is_for(
-  self,
-  asked: Question,
-  state: Collector,
-  hosts: [Int],
-  window: Window,
-) -> Bool {
-  if asked.topic is not :risers {
-    return @earlier is none and covers(@later, asked, state, hosts, window)
-  }
-
-  minutes = asked.scope.minutes
-  if window.end - window.first != 2 * minutes { return false }
-  if asked.scope.is_paired {
-    return @earlier is some(:lists(before))
-      and @later is :lists(after)
-      and are_paired(before, after, state, hosts, window.first, minutes)
-  }
-
-  @earlier is some(earlier)
-    and covers(earlier, asked, state, hosts, window.head(minutes))
-    and covers(@later, asked, state, hosts, window.tail(minutes))
+// These are the reports that the protocol prescribes, for its hosts and its whole window.
+pub spec fn Selection.has_reports_for(self, asked: Question, state: Collector) -> Bool {
+  if asked.topic is :risers { return @has_halves_for(asked, state) }
+  covers(@later, asked, state, @hosts, @window) and @earlier is :lists(before) and before.size == 0
 }
 
-pub fn Selection.new(asked: Question, state: Collector, hosts: [Int], window: Window) -> Selection {
-  proved require are_positions(hosts, state.hosts.size)
-  proved require asked.topic is not :risers or window.end - window.first == 2 * asked.scope.minutes
-  claim result.is_for(asked, state, hosts, window)
-
-  if asked.topic is not :risers {
-    return Selection { later: source_for(asked, state, hosts, window), earlier: none }
-  }
-
-  minutes = asked.scope.minutes
-  if asked.scope.is_paired { return paired(state, hosts, window, minutes) }
-  Selection {
-    later: source_for(asked, state, hosts, window.tail(minutes)),
-    earlier: source_for(asked, state, hosts, window.head(minutes)),
-  }
+pub spec fn Selection.is_for(self, asked: Question, state: Collector, now: Int) -> Bool {
+  choice.are_chosen(@hosts, state.hosts, asked.scope.hosts)
+    and is_window_for(@window, asked, state, now)
+    and @has_reports_for(asked, state)
 }
 
-fn paired(state: Collector, hosts: [Int], window: Window, minutes: Int) -> Selection {
-  proved require are_positions(hosts, state.hosts.size) and window.end - window.first == 2 * minutes
-  claim result.earlier is some(:lists(before))
-    and result.later is :lists(after)
-    and are_paired(before, after, state, hosts, window.first, minutes)
+pub fn Selection.new(asked: Question, state: Collector, now: ClockMinute) -> Selection
+    fails Refusal {
+  claim succeeds == is_answerable(asked, state, now)
+  claim if succeeds { result.is_for(asked, state, now) }
 
-  earlier = counted(state, hosts, window.head(minutes)).filter(each => {
-    state.status(each.host, each.number) == :reported
-      and state.status(each.host, each.number + minutes) == :reported
-  })
+  if asked.needs_lists() and state.host_paths == 0 { fail :not_kept }
+  hosts = choice.choose(state.hosts, asked.scope.hosts)
+  if asked.topic is :risers { return select_halves(asked, state, hosts, now) }
 
-  later = earlier.map(each => HostMinute { host: each.host, number: each.number + minutes })
-  Selection { later: :lists(later), earlier: :lists(earlier) }
+  window = state.window(asked.scope.until else (now - 1), asked.scope.minutes, now)
+  later = source_for(asked, state, hosts, window)
+  Selection { hosts, window, later, earlier: :lists([]) }
 }
 
 fn source_for(asked: Question, state: Collector, hosts: [Int], window: Window) -> Source {
@@ -153,5 +127,5 @@ fn counted(state: Collector, hosts: [Int], window: Window) -> HostMinutes {
 }
 
 pub fn Selection.count_requests(self, state: Collector) -> Int {
-  @later.count_requests(state) + (@earlier?.count_requests(state) else 0)
+  @later.count_requests(state) + @earlier.count_requests(state)
 }

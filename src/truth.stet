@@ -28,11 +28,7 @@ pub spec fn are_honest(state: Collector, from: Source, served: fn(Int, Int, Text
 
 pub spec fn is_honestly_reported(reported: Measure, served: fn(Int, Int, Text) -> Int) -> Bool {
   are_honest(reported.state, reported.later, served)
-    and if reported.earlier is some(earlier) {
-      are_honest(reported.state, earlier, served)
-    } else {
-      true
-    }
+    and are_honest(reported.state, reported.earlier, served)
 }
 
 pub spec fn true_count(
@@ -50,9 +46,8 @@ pub spec fn true_count(
 
 // A path's true count, or its true rise.
 pub spec fn true_value(reported: Measure, served: fn(Int, Int, Text) -> Int, path: Text) -> Int {
-  later = true_count(reported.state, reported.later, served, path)
-  earlier = reported.earlier else return later
-  later - true_count(reported.state, earlier, served, path)
+  true_count(reported.state, reported.later, served, path)
+    - true_count(reported.state, reported.earlier, served, path)
 }
 
 // Every path's true value is within the bounds that an answer gives it, and every row's true place
@@ -81,9 +76,9 @@ pub proof fn answers_are_true(
 
   if to(asked, state, now) returns found and is_honestly_reported(found.measure(state), served) {
     reported = found.measure(state)
-    selected_lists_are_kept(found.used, asked, state, found.chosen, found.window)
+    selected_lists_are_kept(found.used, asked, state)
     true_counts_are_allowed(state, reported.later, served)
-    if reported.earlier is some(earlier) { true_counts_are_allowed(state, earlier, served) }
+    true_counts_are_allowed(state, reported.earlier, served)
     prove every path: Text {
       reported.least(path) <= true_value(reported, served, path) <= reported.most(path)
     }
@@ -143,9 +138,9 @@ pub proof fn steady_paths_never_move(
 
   answers_are_true(asked, state, now, served)
   if to(asked, state, now) returns found and is_steady(served, found.window, asked.scope.minutes) {
-    if found.used.earlier is some(:lists(before)) and found.used.later is :lists(after) {
+    if found.used.earlier is :lists(before) and found.used.later is :lists(after) {
       prove selection.are_paired(
-        before, after, state, found.chosen, found.window.first, asked.scope.minutes,
+        before, after, state, found.used.hosts, found.window.first, asked.scope.minutes,
       )
       prove every each in before {
         found.window.first <= each.number < found.window.end - asked.scope.minutes
@@ -173,24 +168,18 @@ pub spec fn is_steady(served: fn(Int, Int, Text) -> Int, window: Window, minutes
 // Each of a source's lists was kept.
 spec fn is_kept(state: Collector, from: Source) -> Bool {
   :lists(used) = from else return true
-  state.host_paths > 0 and every each in used { state.has_report(each.host, each.number) }
+  every each in used {
+    state.host_paths > 0 and state.has_report(each.host, each.number)
+  }
 }
 
-proof fn selected_lists_are_kept(
-  used: Selection,
-  asked: Question,
-  state: Collector,
-  hosts: [Int],
-  window: Window,
-) {
-  require used.is_for(asked, state, hosts, window)
-    and (state.host_paths > 0 or not asked.needs_lists())
-  claim is_kept(state, used.later)
-  claim if used.earlier is some(earlier) { is_kept(state, earlier) }
+proof fn selected_lists_are_kept(used: Selection, asked: Question, state: Collector) {
+  require used.has_reports_for(asked, state) and (state.host_paths > 0 or not asked.needs_lists())
+  claim is_kept(state, used.later) and is_kept(state, used.earlier)
 
   if asked.topic is :risers
       and asked.scope.is_paired
-      and used.earlier is some(:lists(before))
+      and used.earlier is :lists(before)
       and used.later is :lists(after) {
     prove every at, each in after {
       before.has(before[at]) and state.has_report(each.host, each.number)
