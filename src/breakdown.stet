@@ -82,6 +82,23 @@ pub spec fn is_left_out(ranked: Ranking, state: Collector, host: Int, window: Wi
     and not ranked.shows(name)
 }
 
+// It ranks the chosen hosts that reported, by their own counts for the path.
+pub spec fn is_breakdown(
+  ranked: Ranking,
+  state: Collector,
+  hosts: [Int],
+  window: Window,
+  path: Text,
+  limit: Int,
+) -> Bool {
+  ranked.leaders.all_distinct(row => row.name)
+    and ranking.are_in_order(ranked.leaders)
+    and (every row in ranked.leaders { row.bounds.lower <= row.bounds.upper })
+    and has_exact_rows(ranked, state, hosts, window, path)
+    and (not state.hosts.all_distinct(name => name)
+      or leaves_out_fairly(ranked, state, hosts, window, path, limit))
+}
+
 pub fn rank_hosts(
   state: Collector,
   hosts: [Int],
@@ -90,12 +107,7 @@ pub fn rank_hosts(
   limit: Size,
 ) -> Ranking {
   proved require are_positions(hosts, state.hosts.size) and state.host_paths > 0
-  claim result.leaders.all_distinct(row => row.name) and ranking.are_in_order(result.leaders)
-  claim every row in result.leaders { row.bounds.lower <= row.bounds.upper }
-  claim has_exact_rows(result, state, hosts, window, path)
-  claim if state.hosts.all_distinct(name => name) {
-    leaves_out_fairly(result, state, hosts, window, path, limit)
-  }
+  claim is_breakdown(result, state, hosts, window, path, limit)
 
   named = bounds_by_name(state, hosts, window, path)
   Ranking.of(Estimates { named, rest: Bounds { lower: 0, upper: 0 } }, limit)

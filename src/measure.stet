@@ -1,4 +1,5 @@
 // What the reports say of each path's count or rise. The claims on answers use these terms.
+import ./bounds { Bounds, Entry }
 import ./collector { Collector }
 import ./source { Source }
 
@@ -36,6 +37,25 @@ pub spec fn Measure.margin(self) -> Int {
   opaque
 
   @most_unlisted() - @least_unlisted() + @allowance()
+}
+
+// The bounds admit every count or rise for the path that the reports allow.
+pub spec fn Measure.is_within(self, bounds: Bounds, path: Text) -> Bool {
+  bounds.lower <= @least(path) and @most(path) <= bounds.upper
+}
+
+// A path's row admits all that the reports allow. However much was forgotten, its bounds are at
+// most the margin apart, and if nothing was, they're exact.
+pub spec fn Measure.bears_out(self, row: Entry) -> Bool {
+  @is_within(row.bounds, row.name)
+    and 0 <= row.bounds.upper - row.bounds.lower <= @margin()
+    and (not @fits()
+      or (row.bounds.lower == @least(row.name) and row.bounds.upper == @most(row.name)))
+}
+
+// However high the cutoffs, the row's count is at most the allowance below what was listed.
+pub spec fn Measure.loses_little(self, row: Entry) -> Bool {
+  @least(row.name) - row.bounds.lower <= @allowance()
 }
 
 // `later` and `earlier` are the ceilings of the sources' summaries.

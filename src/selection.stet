@@ -17,6 +17,11 @@ pub spec fn Selection.measure(self, state: Collector) -> Measure {
   Measure { state, later: @later, earlier: @earlier }
 }
 
+// It measures counts, and not rises.
+pub spec fn Selection.has_no_earlier(self) -> Bool {
+  @earlier is :lists(before) and before.size == 0
+}
+
 // The number of minutes that an answer covers.
 spec fn span_of(asked: Question) -> Int {
   asked.scope.minutes * (if asked.topic is :risers { 2 } else { 1 })
@@ -73,7 +78,7 @@ spec fn covers(
 // These are the reports that the protocol prescribes, for its hosts and its whole window.
 pub spec fn Selection.has_reports_for(self, asked: Question, state: Collector) -> Bool {
   if asked.topic is :risers { return @has_halves_for(asked, state) }
-  covers(@later, asked, state, @hosts, @window) and @earlier is :lists(before) and before.size == 0
+  covers(@later, asked, state, @hosts, @window) and @has_no_earlier()
 }
 
 pub spec fn Selection.is_for(self, asked: Question, state: Collector, now: Int) -> Bool {
