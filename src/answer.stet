@@ -1,5 +1,5 @@
 // Answers an operator's question. The claims here tie what is stated to the reports received.
-part truth, sections
+part truth
 
 import ./breakdown
 import ./choice
@@ -7,7 +7,7 @@ import ./collector { Absence, ClockMinute, Collector, Window }
 import ./findings { Findings }
 import ./measure { Measure }
 import ./minute { Received }
-import ./question { Question, Scope, SitePath }
+import ./question { Question, Scope }
 import ./ranking
 import ./refusal { Refusal }
 import ./selection { Selection }

@@ -7,6 +7,7 @@ import ./counts
 import ./leaders
 import ./question { Question, Topic }
 import ./ranking { Ranking }
+import ./sections
 import ./selection { Selection }
 
 pub type Findings =
@@ -34,23 +35,13 @@ pub spec fn Findings.are_right(self, asked: Question, state: Collector, used: Se
   limit = asked.scope.limit
   match self {
     :count(entry) => counts.is_count(entry, reported)
-    :section(entry) => is_section(entry, state, used)
+    :section(entry) => sections.is_section(entry, state, used.later)
     :compare(left, right, order) => counts.is_comparison(left, right, order, reported)
     :top(ranked) => leaders.is_top(ranked, reported, limit)
     :risers(ranked) => leaders.is_risers(ranked, reported, limit)
     :where(ranked) => asked.topic is :where(path)
       and breakdown.is_breakdown(ranked, state, used.hosts, used.window, path, limit)
   }
-}
-
-// A section has the requests that are known to be in it, and may have any that aren't known to be
-// outside it.
-spec fn is_section(entry: Entry, state: Collector, used: Selection) -> Bool {
-  from = used.later
-  entry.bounds.lower == from.side_lower(state, entry.name, is_inside: true)
-    and entry.bounds.upper
-      == from.requests(state) - from.side_lower(state, entry.name, is_inside: false)
-    and 0 <= entry.bounds.lower <= entry.bounds.upper <= from.requests(state)
 }
 
 // The rows that are about single paths.
@@ -81,8 +72,7 @@ pub fn Findings.new(asked: Question, state: Collector, used: Selection) -> Findi
   limit = asked.scope.limit
   match asked.topic {
     :count(path) => :count(counts.count(state, used, path))
-    :section(prefix) =>
-      :section(Entry { name: prefix, bounds: used.later.section_bounds(state, prefix) })
+    :section(prefix) => :section(sections.count(state, used.later, prefix))
     :compare(left_path, right_path) => {
       left = counts.count(state, used, left_path)
       right = counts.count(state, used, right_path)

@@ -1,256 +1,67 @@
-// Ties a section's bounds to the answers that `count` gives, to the reports and to the truth.
-part of answer
+// Bounds on the requests for a section, which is all the paths that start with a prefix.
+//
+// Ceilings are no help here, since any number of paths may be under them. So a section surely had
+// its own paths' lower bounds, and may have had every request but the other paths' lower bounds.
+// section_proofs.stet shows that those are the bounds that `count` gives, and that they're true.
+part section_proofs
 
-import ./report
+import ./bounds { Bounds, Entry }
+import ./collector { Collector }
+import ./source { Source }
+import ./summary { Summary, Tally }
 
-// A section's lower bound is the sum of those that `count` gives for its paths, with the same
-// options. `paths` may be any of its paths that include all those that were listed.
-pub proof fn sections_add_up_counts(
-  prefix: SitePath,
-  scope: Scope,
-  state: Collector,
-  now: ClockMinute,
-  paths: [Text],
-  counted: fn(Text) -> Int,
-) {
-  spec asked = Question { topic: :section(prefix), scope }
+spec fn is_in_section(path: Text, prefix: Text) -> Bool { prefix.bytes.is_prefix_of(path.bytes) }
 
-  require every path in paths {
-    path.size <= report.max_path_size
-      and to(Question { topic: :count(path), scope }, state, now) returns other
-      and other.findings is :count(entry)
-      and counted(path) == entry.bounds.lower
-  }
+// The sum of a summary's lower bounds for the paths in a section, or else for those outside it.
+spec fn stored_on_side(stored: Summary, prefix: Text, is_inside: Bool) -> Int {
+  opaque
 
-  claim if to(asked, state, now) returns found
-      and found.used.later.is_covered_by(paths, state, prefix, is_inside: true) {
-    found.findings is :section(entry) and entry.bounds.lower == paths.sum(path => counted(path))
-  }
+  claim stored.size() > 0 or result == 0
 
-  if to(asked, state, now) returns found
-      and found.used.later.is_covered_by(paths, state, prefix, is_inside: true) {
-    source.side_adds_up(found.used.later, state, prefix, true, paths)
-    prove every path in paths { counted(path) == found.used.later.lower(state, path) } by {
-      count_uses_same_reports(prefix, path, scope, state, now)
-    }
-  }
+  lowers_on_side(stored.tallies.entry_list(), prefix, is_inside)
 }
 
-proof fn count_uses_same_reports(
-  prefix: SitePath,
-  path: SitePath,
-  scope: Scope,
-  state: Collector,
-  now: ClockMinute,
-) {
-  spec section = Question { topic: :section(prefix), scope }
-  spec count = Question { topic: :count(path), scope }
-  claim if to(section, state, now) returns found and to(count, state, now) returns other {
-    other.findings is :count(entry) and entry.bounds.lower == found.used.later.lower(state, path)
-  }
+spec fn lowers_on_side(entries: [MapEntry<Text, Tally>], prefix: Text, is_inside: Bool) -> Int {
+  entries.sum(entry => {
+    if is_in_section(entry.key, prefix) == is_inside { entry.value.lower } else { 0 }
+  })
 }
 
-// If no path had to be forgotten, a section is from the requests that were listed in it, up to all
-// but those that were listed outside it.
-pub proof fn sections_are_exact(
-  asked: Question,
-  state: Collector,
-  now: ClockMinute,
-  inside: [Text],
-  outside: [Text],
-) {
-  claim if to(asked, state, now) returns found
-      and found.findings is :section(entry)
-      and found.used.later.fits(state)
-      and found.used.later.is_covered_by(inside, state, entry.name, is_inside: true)
-      and found.used.later.is_covered_by(outside, state, entry.name, is_inside: false) {
-    entry.bounds.lower == inside.sum(path => found.used.later.least(state, path))
-      and entry.bounds.upper
-        == found.requests - outside.sum(path => found.used.later.least(state, path))
-  }
-
-  if to(asked, state, now) returns found
-      and found.findings is :section(entry)
-      and found.used.later.fits(state)
-      and found.used.later.is_covered_by(inside, state, entry.name, is_inside: true)
-      and found.used.later.is_covered_by(outside, state, entry.name, is_inside: false) {
-    from = found.used.later
-    source.side_adds_up(from, state, entry.name, true, inside)
-    source.side_adds_up(from, state, entry.name, false, outside)
-    prove every path: Text { from.lower(state, path) == from.least(state, path) } by {
-      source.bounds_follow_reports(from, state, path)
-    }
-  }
+// The same, for all of a source's summaries.
+spec fn side_lower(from: Source, state: Collector, prefix: Text, is_inside: Bool) -> Int {
+  from.summaries(state).sum(each => stored_on_side(each, prefix, is_inside))
 }
 
-// A report's total is at least what its host really served for these paths.
-pub spec fn has_honest_total(
-  sent: Received,
-  number: Int,
-  served: fn(Int, Int, Text) -> Int,
-  paths: [Text],
-) -> Bool {
-  paths.sum(path => served(sent.host, number, path)) <= sent.report.total
+pub spec fn is_section(entry: Entry, state: Collector, from: Source) -> Bool {
+  requests = from.requests(state)
+  entry.bounds.lower == side_lower(from, state, entry.name, is_inside: true)
+    and entry.bounds.upper == requests - side_lower(from, state, entry.name, is_inside: false)
+    and 0 <= entry.bounds.lower <= entry.bounds.upper <= requests
 }
 
-pub spec fn have_honest_totals(
-  state: Collector,
-  from: Source,
-  served: fn(Int, Int, Text) -> Int,
-  paths: [Text],
-) -> Bool {
-  match from {
-    :fleet(window) => every number in window.first..window.end {
-      every sent in state.reports(number) { has_honest_total(sent, number, served, paths) }
-    }
-    :lists(used) => every each in used {
-      every sent in state.reports(each.number) {
-        sent.host != each.host or has_honest_total(sent, each.number, served, paths)
-      }
-    }
-  }
+// Reads each summary's paths where they are, so it needs no memory.
+pub fn count(state: Collector, from: Source, prefix: Text) -> Entry {
+  claim result.name == prefix and is_section(result, state, from)
+
+  Entry { name: prefix, bounds: from.add_bounds(state, each => bounds_in(each, prefix)) }
 }
 
-// A section's true count is within its bounds, if the reports and their totals are honest. `inside`
-// has its listed paths and any number of others, so it can have all that were ever served.
-pub proof fn sections_are_true(
-  asked: Question,
-  state: Collector,
-  now: ClockMinute,
-  served: fn(Int, Int, Text) -> Int,
-  inside: [Text],
-  outside: [Text],
-) {
-  claim if to(asked, state, now) returns found
-      and found.findings is :section(entry)
-      and found.used.later.is_covered_by(inside, state, entry.name, is_inside: true)
-      and found.used.later.is_covered_by(outside, state, entry.name, is_inside: false)
-      and are_honest(state, found.used.later, served)
-      and have_honest_totals(state, found.used.later, served, inside + outside) {
-    entry.bounds.has(inside.sum(path => true_count(state, found.used.later, served, path)))
+fn bounds_in(stored: Summary, prefix: Text) -> Bounds {
+  claim result.lower == stored_on_side(stored, prefix, is_inside: true)
+  claim result.upper == stored.total - stored_on_side(stored, prefix, is_inside: false)
+  claim 0 <= result.lower <= result.upper <= stored.total
+
+  var lower = 0, upper = stored.total
+  for path, tally in stored.tallies {
+    spec unread = _rest.entry_list()
+
+    invariant 0 <= lower and lower + unread.sum(entry => entry.value.lower) <= upper <= stored.total
+    invariant lower + lowers_on_side(unread, prefix, true) == stored_on_side(stored, prefix, true)
+    invariant upper - lowers_on_side(unread, prefix, false)
+      == stored.total - stored_on_side(stored, prefix, false)
+
+    if path.starts_with(prefix) { lower += tally.lower } else { upper -= tally.lower }
   }
 
-  if to(asked, state, now) returns found
-      and found.findings is :section(entry)
-      and found.used.later.is_covered_by(inside, state, entry.name, is_inside: true)
-      and found.used.later.is_covered_by(outside, state, entry.name, is_inside: false)
-      and are_honest(state, found.used.later, served)
-      and have_honest_totals(state, found.used.later, served, inside + outside) {
-    from = found.used.later
-    side_is_true(state, from, served, entry.name, true, inside)
-    side_is_true(state, from, served, entry.name, false, outside)
-    requests_cover_true_counts(state, from, served, inside + outside)
-  }
-}
-
-proof fn side_is_true(
-  state: Collector,
-  from: Source,
-  served: fn(Int, Int, Text) -> Int,
-  prefix: Text,
-  is_inside: Bool,
-  paths: [Text],
-) {
-  require are_honest(state, from, served) and is_kept(state, from)
-  require from.is_covered_by(paths, state, prefix, is_inside)
-  claim from.side_lower(state, prefix, is_inside)
-    <= paths.sum(path => true_count(state, from, served, path))
-
-  source.side_adds_up(from, state, prefix, is_inside, paths)
-  true_counts_are_allowed(state, from, served)
-  prove every path in paths {
-    from.lower(state, path) <= true_count(state, from, served, path)
-  } by {
-    source.bounds_follow_reports(from, state, path)
-  }
-}
-
-proof fn requests_cover_true_counts(
-  state: Collector,
-  from: Source,
-  served: fn(Int, Int, Text) -> Int,
-  paths: [Text],
-) {
-  require have_honest_totals(state, from, served, paths) and is_kept(state, from)
-  claim paths.sum(path => true_count(state, from, served, path)) <= from.requests(state)
-
-  match from {
-    :fleet(window) => {
-      prove every number in window.minutes() {
-        served_in(state.reports(number), number, served, paths)
-          <= minute.requests(state.reports(number))
-      } by {
-        totals_cover_minute(state.reports(number), number, served, paths)
-      }
-
-      sum_by_rows_or_columns(
-        window.minutes(),
-        paths,
-        (number, path) => state.reports(number).sum(each => served(each.host, number, path)),
-        number => served_in(state.reports(number), number, served, paths),
-        path => true_count(state, from, served, path),
-      )
-    }
-    :lists(used) => {
-      prove every each in used {
-        paths.sum(path => served(each.host, each.number, path)) <= each.list(state).total
-      } by {
-        total_covers_list(state, each.host, each.number, served, paths)
-      }
-
-      sum_by_rows_or_columns(
-        used,
-        paths,
-        (each, path) => served(each.host, each.number, path),
-        each => paths.sum(path => served(each.host, each.number, path)),
-        path => true_count(state, from, served, path),
-      )
-    }
-  }
-}
-
-// The true requests for these paths, on the hosts that sent these reports for a minute.
-spec fn served_in(
-  reports: [Received],
-  number: Int,
-  served: fn(Int, Int, Text) -> Int,
-  paths: [Text],
-) -> Int {
-  paths.sum(path => reports.sum(each => served(each.host, number, path)))
-}
-
-proof fn totals_cover_minute(
-  reports: [Received],
-  number: Int,
-  served: fn(Int, Int, Text) -> Int,
-  paths: [Text],
-) {
-  require every sent in reports { has_honest_total(sent, number, served, paths) }
-  claim served_in(reports, number, served, paths) <= minute.requests(reports)
-
-  sum_by_rows_or_columns(
-    reports,
-    paths,
-    (each, path) => served(each.host, number, path),
-    each => paths.sum(path => served(each.host, number, path)),
-    path => reports.sum(each => served(each.host, number, path)),
-  )
-}
-
-proof fn total_covers_list(
-  state: Collector,
-  host: Int,
-  number: Int,
-  served: fn(Int, Int, Text) -> Int,
-  paths: [Text],
-) {
-  require state.host_paths > 0 and state.has_report(host, number)
-  require every sent in state.reports(number) {
-    sent.host != host or has_honest_total(sent, number, served, paths)
-  }
-
-  claim state.list(host, number) is some(list)
-    and paths.sum(path => served(host, number, path)) <= list.total
-
-  collector.lists_are_from_reports(state, host, number)
+  Bounds { lower, upper }
 }

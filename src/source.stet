@@ -107,53 +107,6 @@ pub spec fn Source.is_bounded_by(
     and (not @fits(state) or (lower == least and upper == most))
 }
 
-// The sum of those for the paths in a section, or else for the paths outside it.
-pub spec fn Source.side_lower(self, state: Collector, prefix: Text, is_inside: Bool) -> Int {
-  @summaries(state).sum(each => each.side_lower(prefix, is_inside))
-}
-
-// These are different paths on one side of a section, and they include each listed one.
-pub spec fn Source.is_covered_by(
-  self,
-  paths: [Text],
-  state: Collector,
-  prefix: Text,
-  is_inside: Bool,
-) -> Bool {
-  summary.are_on_side(paths, prefix, is_inside) and every path: Text {
-    if @is_listed(state, path) and summary.is_in_section(path, prefix) == is_inside {
-      paths.has(path)
-    }
-  }
-}
-
-pub proof fn side_adds_up(
-  from: Source,
-  state: Collector,
-  prefix: Text,
-  is_inside: Bool,
-  paths: [Text],
-) {
-  require from.is_covered_by(paths, state, prefix, is_inside)
-  claim from.side_lower(state, prefix, is_inside) == paths.sum(path => from.lower(state, path))
-
-  summaries = from.summaries(state)
-  summaries_keep_listed_paths(from, state)
-  prove every each in summaries {
-    each.side_lower(prefix, is_inside) == paths.sum(path => each.lower(path))
-  } by {
-    summary.side_adds_up(each, prefix, is_inside, paths)
-  }
-
-  sum_by_rows_or_columns(
-    summaries,
-    paths,
-    (each, path) => each.lower(path),
-    each => each.side_lower(prefix, is_inside),
-    path => from.lower(state, path),
-  )
-}
-
 // The number of its summaries.
 pub fn Source.size(self) -> Size {
   match self {
@@ -197,17 +150,8 @@ pub fn Source.bounds(self, state: Collector, path: Text) -> Bounds {
   found
 }
 
-// Reads each summary's paths where they are, so it needs no memory.
-pub fn Source.section_bounds(self, state: Collector, prefix: Text) -> Bounds {
-  claim result.lower == @side_lower(state, prefix, is_inside: true)
-  claim result.upper == @requests(state) - @side_lower(state, prefix, is_inside: false)
-  claim 0 <= result.lower <= result.upper <= @requests(state)
-
-  @add_bounds(state, each => each.section_bounds(prefix))
-}
-
 // Adds up bounds on some of each summary's requests.
-fn Source.add_bounds(self, state: Collector, bounds_in: fn(Summary) -> Bounds) -> Bounds {
+pub fn Source.add_bounds(self, state: Collector, bounds_in: fn(Summary) -> Bounds) -> Bounds {
   proved require every each: Summary {
     0 <= bounds_in(each).lower <= bounds_in(each).upper <= each.total
   }

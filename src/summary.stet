@@ -23,7 +23,7 @@ import ./report { Report, max_path_size }
 
 pub const max_total = 1 << 60
 
-data Tally { lower: Int = 0, surplus: Int = 0, lead: Int = 0 }
+pub data Tally { lower: Int = 0, surplus: Int = 0, lead: Int = 0 }
 
 // `total` counts all requests, listed or not.
 pub type Summary {
@@ -31,7 +31,7 @@ pub type Summary {
   pub readonly ceiling: Int = 0,
   pub readonly forgotten: Int = 0,
   pub readonly cutoffs: ProofOnly<Int> = proof_only(0),
-  tallies: Map<Text, Tally> = Map(),
+  pub readonly tallies: Map<Text, Tally> = Map(),
 }
   claim 0 <= @ceiling <= @total <= max_total and 0 <= @forgotten <= @total
   claim every _, tally in @tallies { 0 <= tally.lower <= @ceiling + tally.surplus <= @total }
@@ -131,86 +131,6 @@ pub fn Summary.bounds(self, path: Str) -> Bounds {
 
   tally = @tallies.get(path) else return Bounds { lower: 0, upper: @ceiling }
   Bounds { lower: tally.lower, upper: @ceiling + tally.surplus }
-}
-
-pub spec fn is_in_section(path: Text, prefix: Text) -> Bool {
-  prefix.bytes.is_prefix_of(path.bytes)
-}
-
-// The sum of the lower bounds of the paths in a section, or else of those outside it.
-pub spec fn Summary.side_lower(self, prefix: Text, is_inside: Bool) -> Int {
-  opaque
-
-  claim @size() > 0 or result == 0
-
-  side_lower_of(@tallies.entry_list(), prefix, is_inside)
-}
-
-spec fn side_lower_of(entries: [MapEntry<Text, Tally>], prefix: Text, is_inside: Bool) -> Int {
-  entries.sum(entry => {
-    if is_in_section(entry.key, prefix) == is_inside { entry.value.lower } else { 0 }
-  })
-}
-
-// These paths are different, and are all in the section or else all outside it.
-pub spec fn are_on_side(paths: [Text], prefix: Text, is_inside: Bool) -> Bool {
-  paths.all_distinct(path => path)
-    and every path in paths { is_in_section(path, prefix) == is_inside }
-}
-
-// Paths that aren't kept add nothing, so any list of one side's paths that has the others will do.
-pub proof fn side_adds_up(summary: Summary, prefix: Text, is_inside: Bool, paths: [Text]) {
-  require are_on_side(paths, prefix, is_inside)
-  require every path: Text {
-    if summary.keeps(path) and is_in_section(path, prefix) == is_inside { paths.has(path) }
-  }
-
-  claim summary.side_lower(prefix, is_inside) == paths.sum(path => summary.lower(path))
-
-  entries = summary.tallies.entry_list()
-
-  // Make a table of entries by paths, which has a lower bound where they match. A row adds up to
-  // what its entry gives to this side.
-  prove every entry in entries {
-    paths.sum(path => if entry.key == path { entry.value.lower } else { 0 })
-      == if is_in_section(entry.key, prefix) == is_inside { entry.value.lower } else { 0 }
-  }
-
-  // A column adds up to its path's lower bound.
-  prove every path in paths {
-    entries.sum(entry => if entry.key == path { entry.value.lower } else { 0 })
-      == summary.lower(path)
-  }
-
-  sum_by_rows_or_columns(
-    entries,
-    paths,
-    (entry, path) => if entry.key == path { entry.value.lower } else { 0 },
-    entry => if is_in_section(entry.key, prefix) == is_inside { entry.value.lower } else { 0 },
-    path => summary.lower(path),
-  )
-}
-
-// Bounds on the requests for all the paths that start with `prefix`. The ceiling is no help here,
-// since any number of paths may be under it. So the section may have had every request that isn't
-// known to be for a path outside it.
-pub fn Summary.section_bounds(self, prefix: Text) -> Bounds {
-  claim result.lower == @side_lower(prefix, is_inside: true)
-  claim result.upper == @total - @side_lower(prefix, is_inside: false)
-  claim 0 <= result.lower <= result.upper <= @total
-
-  var lower = 0, upper = @total
-  for path, tally in @tallies {
-    spec unread = _rest.entry_list()
-
-    invariant 0 <= lower and lower + unread.sum(entry => entry.value.lower) <= upper <= @total
-    invariant lower + side_lower_of(unread, prefix, true) == @side_lower(prefix, true)
-    invariant upper - side_lower_of(unread, prefix, false) == @total - @side_lower(prefix, false)
-
-    if path.starts_with(prefix) { lower += tally.lower } else { upper -= tally.lower }
-  }
-
-  Bounds { lower, upper }
 }
 
 pub fn Summary.estimates(self) -> Estimates {

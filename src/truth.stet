@@ -166,7 +166,7 @@ pub spec fn is_steady(served: fn(Int, Int, Text) -> Int, window: Window, minutes
 }
 
 // Each of a source's lists was kept.
-spec fn is_kept(state: Collector, from: Source) -> Bool {
+pub spec fn is_kept(state: Collector, from: Source) -> Bool {
   :lists(used) = from else return true
   every each in used {
     state.host_paths > 0 and state.has_report(each.host, each.number)
@@ -187,7 +187,7 @@ proof fn selected_lists_are_kept(used: Selection, asked: Question, state: Collec
   }
 }
 
-proof fn true_counts_are_allowed(
+pub proof fn true_counts_are_allowed(
   state: Collector,
   from: Source,
   served: fn(Int, Int, Text) -> Int,
