@@ -279,37 +279,6 @@ pub spec fn Collector.fits(self, window: Window) -> Bool {
   every number in window.first..window.end { minute.fits(@reports(number), @capacity) }
 }
 
-// Whatever counts the hosts really had for a path, they add up to something between `least` and
-// `most`, as long as each report was honest. `true_count` takes a host and a minute.
-pub proof fn honest_counts_are_admitted(
-  collector: Collector,
-  window: Window,
-  path: Text,
-  true_count: fn(Int, Int) -> Int,
-) {
-  require every number in window.minutes() {
-    every each in collector.reports(number) {
-      if each.report.counts.get(path) is some(listed) {
-        true_count(each.host, number) == listed
-      } else {
-        0 <= true_count(each.host, number) <= each.report.cutoff
-      }
-    }
-  }
-
-  claim collector.least(window, path)
-    <= window.minutes()
-      .sum(number => collector.reports(number).sum(each => true_count(each.host, number)))
-    <= collector.most(window, path)
-
-  // It holds for each minute, and so for their sum.
-  prove every number in window.minutes() {
-    minute.least(collector.reports(number), path)
-      <= collector.reports(number).sum(each => true_count(each.host, number))
-      <= minute.most(collector.reports(number), path)
-  }
-}
-
 pub spec fn Collector.minutes_missed(self, host: Int, window: Window) -> Int {
   window.minutes().count(number => not @has_report(host, number) or @has_conflict(host, number))
 }

@@ -197,12 +197,7 @@ pub proof fn true_counts_are_allowed(
     from.least(state, path) <= true_count(state, from, served, path) <= from.most(state, path)
   } by {
     if from is :fleet(window) {
-      collector.honest_counts_are_admitted(
-        state,
-        window,
-        path,
-        (host, number) => served(host, number, path),
-      )
+      honest_counts_are_admitted(state, window, served, path)
     } else if from is :lists(used) {
       prove every each in used {
         each.list(state).lower(path)
@@ -213,6 +208,42 @@ pub proof fn true_counts_are_allowed(
       }
     }
   }
+}
+
+// Whatever counts the hosts really had for a path, they add up to something between `least` and
+// `most`, as long as each report was honest.
+proof fn honest_counts_are_admitted(
+  state: Collector,
+  window: Window,
+  served: fn(Int, Int, Text) -> Int,
+  path: Text,
+) {
+  require are_honest(state, :fleet(window), served)
+  claim state.least(window, path)
+    <= true_count(state, :fleet(window), served, path)
+    <= state.most(window, path)
+
+  // It holds for each minute, and so for their sum.
+  prove every number in window.minutes() {
+    minute.least(state.reports(number), path)
+      <= state.reports(number).sum(each => served(each.host, number, path))
+      <= minute.most(state.reports(number), path)
+  }
+}
+
+// The truth is within a report's bounds, and its list's are at least as wide.
+proof fn list_admits_honest_count(
+  list: Summary,
+  sent: Received,
+  limit: Int,
+  number: Int,
+  served: fn(Int, Int, Text) -> Int,
+  path: Text,
+) {
+  require list.is_busiest_of(sent.report, limit) and is_honest(sent, number, served)
+  claim list.lower(path) <= served(sent.host, number, path) <= list.upper(path)
+
+  summary.busiest_covers_report(list, sent.report, limit)
 }
 
 proof fn honest_list_is_true(
@@ -235,10 +266,6 @@ proof fn honest_list_is_true(
       and state.reports(number).first_where(
         sent => sent.host == host and list.is_busiest_of(sent.report, state.host_paths)
       ) is some(sent) {
-    summary.busiest_covers_report(list, sent.report, state.host_paths)
-    prove is_honest(sent, number, served)
-
-    // The truth is within the report's bounds, and the list's are at least as wide.
-    prove sent.report.least(path) <= served(host, number, path) <= sent.report.most(path)
+    list_admits_honest_count(list, sent, state.host_paths, number, served, path)
   }
 }
