@@ -146,8 +146,46 @@ fn host_bounds(state: Collector, host: Int, window: Window, path: Text) -> Bound
     is_exact(found, state, host, window, path) and 0 <= found.lower <= found.upper
   }
 
-  is_absent = every number in window.first..window.end { state.status(host, number) == :absent }
-  if is_absent { return none }
+  // Minutes before its first report aren't read twice.
+  var first = window.first
+  while state.status(host, first) == :absent {
+    invariant window.first <= first < window.end
+    invariant every number in window.first..first { not state.has_report(host, number) }
+
+    first += 1
+    if first == window.end { return none }
+  }
+
+  rest = Window { first, end: window.end }
+  proof silence_adds_nothing(state, host, window, rest, path)
+  add_up_lists(state, host, rest, path)
+}
+
+fn add_up_lists(state: Collector, host: Int, window: Window, path: Text) -> Bounds {
+  claim result.lower == least(state, host, window, path)
+  claim result.upper == most(state, host, window, path) and 0 <= result.lower <= result.upper
+
   lists = List.filled_by(window.size(), at => HostMinute { host, number: window.first + at })
   Source.lists(lists).bounds(state, path)
+}
+
+proof fn silence_adds_nothing(
+  state: Collector,
+  host: Int,
+  window: Window,
+  rest: Window,
+  path: Text,
+) {
+  require window.first <= rest.first and rest.end == window.end
+  require every number in window.first..rest.first { not state.has_report(host, number) }
+  claim least(state, host, window, path) == least(state, host, rest, path)
+  claim most(state, host, window, path) == most(state, host, rest, path)
+
+  prove every number in range_list(window.first, rest.first) {
+    state.list(host, number) is none
+  } by {
+    collector.lists_are_from_reports(state, host, number)
+  }
+
+  prove window.minutes() == range_list(window.first, rest.first) + rest.minutes()
 }

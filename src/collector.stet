@@ -74,7 +74,7 @@ pub fn Collector.new(
   Collector { hosts, history, capacity, host_paths, slots }
 }
 
-fn Collector.slot_for(self, number: Int) -> Int { number.floor_mod(@history + 1) }
+fn Collector.slot_for(self, number: Int) -> Int { number.floor_mod(@slots.size) }
 
 // Returns none if the minute's slot holds another one.
 fn Collector.find(self, number: Int) -> read Minute? {
@@ -103,8 +103,8 @@ pub spec fn Collector.has_conflict(self, host: Int, number: Int) -> Bool {
   slot.number == number and slot.statuses.get(host) == :in_conflict
 }
 
-pub fn Collector.status(self, host: Size, number: Int) -> Status {
-  require host < @hosts.size
+pub fn Collector.status(self, host: Int, number: Int) -> Status {
+  proved require 0 <= host < @hosts.size
   claim (result != :absent) == @has_report(host, number)
   claim (result == :in_conflict) == @has_conflict(host, number)
 

@@ -83,11 +83,14 @@ fn paired(state: Collector, hosts: [Int], window: Window, minutes: Int) -> (Sour
     and result.1 is :lists(after)
     and are_paired(before, after, state, hosts, window.first, minutes)
 
-  earlier = counted(state, hosts, window.head(minutes)).filter(each => {
-    state.status(each.host, each.number) == :reported
-      and state.status(each.host, each.number + minutes) == :reported
-  })
-
+  earlier = counted(state, hosts, window.head(minutes))
+    .filter(each => can_pair(state, each.host, each.number, each.number + minutes))
   later = earlier.map(each => HostMinute { host: each.host, number: each.number + minutes })
   (:lists(earlier), :lists(later))
+}
+
+fn can_pair(state: Collector, host: Int, earlier: Int, later: Int) -> Bool {
+  require 0 <= host < state.hosts.size
+
+  state.status(host, earlier) == :reported and state.status(host, later) == :reported
 }

@@ -116,7 +116,7 @@ pub fn Source.size(self) -> Size {
 }
 
 // One of its summaries, or none if nothing is stored for it.
-pub fn Source.summary(self, state: Collector, at: Int) -> read Summary? {
+pub inline fn Source.summary(self, state: Collector, at: Int) -> read Summary? {
   proved require 0 <= at < @size()
   claim identical(result else Summary(), @summaries(state)[at])
 
