@@ -31,11 +31,6 @@
 ## Other rules
 
 ### Reports
-- Reports are taken in any order, for any minute in the history and for the current one, since a
-  host's clock may be a little fast.
-- A report is refused whole if it lists a path twice, if its counts and its cutoff add up to more
-  than its total, or if it leaves requests out and has a cutoff of 0.
-- A host that served nothing still has to report, with a total of 0, or it's named as missing.
 - A path that is listed with a count of 0 is part of its report, so a report without it differs.
 - In choosing what to forget, a path that joins a full minute is credited with the most that can
   have been listed for it before. So it can push out a path with a higher LOWER, and which paths are
@@ -46,7 +41,7 @@
   the minute that was there, whichever host sent it. After a wrong clock, that may be a minute of
   the history. The one exception is a minute that was replaced by the one `history` + 1 later. If
   the clock steps back, it stays `too_old`, unless it becomes the current or the last finished one.
-- Nothing is saved. A minute that is erased, or lost to a restart, takes its conflicts and the
+- A minute that is erased, or lost to a restart, takes its conflicts and the
   hosts' own lists with it. Each host is then named as missing until it reports that minute again,
   and that report is its first. So a host that was in conflict, and sends either report again, is in
   neither `missing` nor `conflicts`, though its other report is left out.
@@ -67,7 +62,6 @@
   a name that has a comma, or ends in `*`, can only be chosen by a prefix.
 
 ### Answers
-- An answer of over 65,507 bytes is refused as `too_large`. A limit of 15 or less always fits.
 - Bounds that only touch do overlap, so neither of two tied paths is ahead. Rows with the same lower
   bound are sorted by upper bound, highest first, and then by path or host.
 - `risers` ranks by growth in requests, and not by percentage. A path has surely risen only if its
@@ -81,10 +75,7 @@
   may leave out a path that is too long to send, so even a prefix of 1,024 bytes may take in many
   paths, and its section's UPPER can be above `count`'s.
 
-### Tokens, starting and stopping
-- The hosts that have tokens are the fleet. The server doesn't start unless one answer can name them
-  all. That allows 48,000 bytes, at 6 more than its name for each host, or 3,000 hosts with 10-byte
-  names. A name can have at most 255 bytes.
+### Tokens and exit codes
 - Either token setting may also be JSON, as in `{"TOKEN":"NAME"}`. Only there can a token or a name
   hold a colon.
 - A request with a wrong token gets `error bad_token`, if that's shorter than the request. Anything

@@ -1,16 +1,25 @@
 # Busiest Names Across the Fleet
 
-A UDP server that merges many hosts' shortened top lists into one ranking, in fixed memory. Every
-count has a lower and an upper bound, which admit what was cut from each list.
+This server tells a site's operators which paths are the busiest across all of its hosts, which are
+rising fastest, and how sure they can be of that.
+
+Every minute, each host sends the server a *report* over UDP. A report has the host's total number
+of requests, a list of its busiest paths with their counts, and a *cutoff*, which is the largest
+count that it left out. The server merges the reports in fixed memory. A path that is moderately
+busy everywhere may be on few lists, so every count comes with a lower and an upper bound, and every
+answer names the hosts that failed to report.
 
 ## Try it
+
+Build the server, and start it with three hosts and one operator, who each have a token:
 
     stet build
     export HOST_TOKENS=web1:web1-0123456789ab,web2:web2-0123456789ab,web3:web3-0123456789ab
     export OPERATOR_TOKENS=ann:ann-0123456789abc
     tmp/main --listen 127.0.0.1:9000
 
-Then in another bash:
+Then, in another bash, send reports for two of the hosts and ask for the leaders. web1 says that it
+had 1,000 requests in the last minute, and left out no path that had more than 40.
 
     send() {
       { printf "$1" | dd bs=65507 iflag=fullblock status=none >&3
@@ -33,82 +42,23 @@ The last of those prints this, with your own minute:
     others 0 70
     end
 
-web2 didn't list /cart, but may have had 30 requests for it, so it could be second or third.
+web2 didn't list /cart, but may have had 30 requests for it, so it could be second or third. web3
+sent nothing, so it's named as missing, and its traffic isn't counted.
 
-## Settings
+## What you can rely on
 
-| Setting | Meaning |
-|-|-|
-| `HOST_TOKENS` | `NAME:TOKEN,...` for every host that should report |
-| `OPERATOR_TOKENS` | The same, for those who may ask |
-| `--listen HOST:PORT` | Where datagrams arrive |
-| `--history 120` | How many finished minutes to keep, up to 1,440 |
-| `--paths 1000` | How many paths to keep for each minute, up to 100,000 |
-| `--host-paths 0` | How many paths to keep from each host's own report, up to 1,000 |
+These are proved, for the reports that the server has counted and still holds:
 
-Use random tokens of at least 16 bytes, with no spaces or colons, or the server won't start. They
-travel unencrypted, so keep the server on a network that you trust. This makes a token of 22
-characters, from 16 random bytes:
+- If the hosts report honestly, a path's true count lies within its bounds.
+- One path is put ahead of another only when their bounds don't overlap.
+- Each answer names the hosts that failed to report for one of its minutes.
+- A report that arrives twice is counted once.
+- The number of paths that are stored has a fixed limit, and no datagram makes the server panic. A
+  large ranking can still run it out of memory.
 
-    head -c 16 /dev/urandom | base64 | tr '+/' '-_' | tr -d =
-
-Linux limits each environment variable to 128 KiB (131,072 bytes, with the usual 4 KiB pages), which
-includes its name, the `=` and a closing byte. That leaves 131,059 bytes for `HOST_TOKENS`, and
-131,055 for `OPERATOR_TOKENS`. With any more, launching fails with "Argument list too long". Each
-caller takes its name, its token and 2 more bytes, or 6 in JSON. So 3,000 hosts with 10-byte names
-take 102,000 bytes with that command's tokens, but don't fit with tokens of 32 hex digits.
-
-A full minute forgets paths that were listed little, and widens their bounds to match. A path's
-LOWER, in `count` or in its row of `top`, is at most `requests` / (`--paths` + 1) below the sum of
-the counts that were listed for it in the window. That holds whatever the cutoffs are, and in
-whatever order the reports arrive. With the default `--paths`, it's under 0.1% of `requests`.
-
-At the default settings and with every path different, the server took 27 MB for 40-byte paths and
-133 MB for the longest. `top` or `risers` over that whole history doubled or tripled those figures,
-and took up to a quarter of a second. Both grow with the window's minutes × `paths`: two hours of
-100,000 paths took 12 seconds. Nothing limits a ranking's time or memory. Reports wait meanwhile,
-and if the server runs out of memory, the whole history is lost.
-
-`count` and `compare` are quick at any size. A report of 1,000 paths took 1 ms, and 5 ms with
-`--paths 100000`. Each host also takes 9 bytes a minute, which is 39 MB for 3,000 hosts over a day.
-
-`section` reads every stored path of its window, whatever the prefix, but merges nothing and takes
-no more memory. Over two hours at the default settings it took 1 ms, or 15 ms with the longest
-paths. Two hours of 100,000 paths took 0.13 s.
-
-The server does one thing at a time. About 1 MB of datagrams can wait their turn, and any more are
-lost. So hosts should spread their reports over the minute, and have to send them again.
-
-### Choosing `--host-paths`
-
-`hosts=`, `paired=yes` and `where` are answered from the hosts' own lists alone. With
-`--host-paths N`, a counted report's list has its total and its N busiest paths, and a tie goes to
-the first in byte order. Its cutoff is the larger of the report's and the highest count dropped.
-`--paths` doesn't affect these lists, and N affects no other answer. If N is 0, no list is kept, and
-those three are refused as `not_kept`.
-
-The lists take up to about hosts × (`history` + 1) × (110 + N × (100 + a path's length)) bytes.
-They get there only as the history fills, so work it out before you start. These were measured with
-40-byte paths, and the questions were about every host and nearly all of those minutes:
-
-| Hosts | Minutes | N | Whole server | `count`, `where` | `section` | `top`, `risers` |
-|-|-|-|-|-|-|-|
-| 40 | 110 | 100 | 80 MB | 1 ms | 8 ms | 10 ms |
-| 40 | 110 | 1,000 | 540 MB | 2 ms | 40 ms | 0.2 s |
-| 3,000 | 1,400 | 1 | 980 MB | 0.3 s, 0.7 s | 0.3 s | 0.3 s |
-
-- `count`, `compare` and `where` take time in proportion to the chosen hosts × the minutes, and
-  `section`, `top` and `risers` to that × N. Reports wait meanwhile.
-- A question borrows 16 bytes or more for each list that it uses. A ranking of paths also needs room
-  for each different one. With every path different, the first row's took 0.2 s and 100 MB more.
-- A report of 1,000 paths took a third longer with N at 100, and three quarters longer at 1,000.
-- Each item of `hosts=` is compared with each name. Naming 3,000 hosts took 20 ms, and a datagram
-  full of items took 1.2 s with 6,000 hosts.
-
-Choose the largest N that you have memory for, but no more than the paths that a host reports, where
-nothing is dropped. A path that isn't among a host's N busiest is known only to be between 0 and
-that list's cutoff. So N should be well above the `limit` that you use, and should reach down to the
-smallest surge that you want to find. If `top hosts=*` has much wider bounds than `top`, raise it.
+Reading the text of a report, printing an answer, the network, the settings, and the real time and
+memory are only tested. [What's proved](#whats-proved) and [What's only tested](#whats-only-tested)
+have the full lists.
 
 ## Protocol
 
@@ -126,10 +76,20 @@ down. A refusal is `error CODE explanation`, and changes nothing.
 | `TOKEN where PATH` | operator | The hosts, ranked by their requests for that path |
 | `TOKEN now` | either | `ok now MINUTE`, by the server's clock |
 
-CUTOFF is the largest count that the host left out, or 0 if it left out nothing. A path is up to
-1,024 bytes of UTF-8, without the characters that are listed under Paths below. A host should escape
-or shorten any other before it counts requests, or leave it out and raise its cutoff. It should send
-a report again, after a random pause, until it gets a reply.
+### Reports
+
+TOTAL counts all of the host's requests in that minute, and may be up to 10,000,000,000. CUTOFF is
+the largest count that the host left out, or 0 if it left out nothing. A report is refused whole if
+it lists a path twice, if its counts and its cutoff add up to more than its total, or if it leaves
+requests out and has a cutoff of 0.
+
+A host that served nothing still has to report, with a total of 0, or it's named as missing. Reports
+are taken in any order, for any minute in the history and for the current one. A host should send a
+report again, after a random pause, until it gets a reply.
+
+A path is up to 1,024 bytes of UTF-8, without the characters that are listed under Paths below. A
+host should escape or shorten any other before it counts requests, or leave it out and raise its
+cutoff.
 
 Only a host's first report for a minute is counted. A later one is a `duplicate`, and changes
 nothing, if it has the same total, cutoff, paths and counts, in any order and with any spacing. Any
@@ -138,17 +98,25 @@ first report stands, but that host's minute is in conflict for as long as the mi
 Reports are compared by a 64-bit fingerprint, so the odds that a different one passes as a duplicate
 by chance are 1 in 2^64, or about 18 billion billion. A host could craft such a pair on purpose.
 
-A question is one line. It may end with `minutes=N` (5 by default) and `until=MINUTE` (by default,
-the last finished minute). `top`, `risers` and `where` also take `limit=N` (10 by default, and up to
-1,000).
+### Questions
 
-Hosts are usually still reporting the last finished minute, and the server can't tell a late host
-from a dead one. So without `until` or `paired=yes`, `risers` ends at the minute before that, with
-or without `hosts=`. If its windows fit in the history only by ending at the last finished minute,
-they end there, as for `risers minutes=60` at the default settings. A report that is later still, or
-any late one in that case, can cause a false fall. Its host is named as missing.
+A question is one line, and may end with options:
 
-Two more options need `--host-paths`:
+| Option | For | Meaning |
+|-|-|-|
+| `minutes=N` | all | The window has N minutes, or 5 by default. `risers` compares two such windows. |
+| `until=MINUTE` | all | The window ends with this minute. The defaults are below. |
+| `limit=N` | `top`, `risers`, `where` | There are at most N rows. N is 10 by default, and up to 1,000. |
+| `hosts=LIST` | all | The answer covers only some hosts. |
+| `paired=yes` | `risers` | A report is used only if its partner in the other window is too. |
+
+Without `until`, a window ends with the last finished minute, except that `risers` without
+`paired=yes` ends one minute sooner if the history has room. That's because hosts are usually still
+reporting the last finished minute, and the server can't tell a late host from a dead one. There's
+no room for `risers minutes=60` at the default settings, for instance. A report that is late for a
+minute of the window can cause a false fall, and its host is named as missing.
+
+`where`, `hosts=` and `paired=yes` need the server's `--host-paths` setting.
 
 - `hosts=LIST` makes any question cover only some hosts, as in `top hosts=eu*,us1`. An item is a
   name, or a prefix and then `*`. An empty one is `bad_arguments`, and one that matches no host is
@@ -158,7 +126,10 @@ Two more options need `--host-paths`:
   and neither is in conflict. `requests`, rows and bounds then cover only the reports that are used,
   while `missing` and `conflicts` stay as they were.
 
-In an answer:
+### Answers
+
+An answer begins with `ok minutes` and ends with `end`. One of over 65,507 bytes is refused as
+`too_large`, but a limit of 15 or less always fits.
 
 - `ok minutes FIRST LAST`, `requests` and `missing` cover the window, or both windows for `risers`.
   `missing` has `HOST:N` for each host that has no report, or is in conflict, for N of those
@@ -224,6 +195,93 @@ If a host had 100 requests, and listed 30 for /api/users and 20 for /home, `sect
 far apart for the same options. Longer lists narrow them, if `--paths` has room for those, or
 `--host-paths` with `hosts=`.
 
+## Running the server
+
+| Setting | Meaning |
+|-|-|
+| `HOST_TOKENS` | `NAME:TOKEN,...` for every host that should report |
+| `OPERATOR_TOKENS` | The same, for those who may ask |
+| `--listen HOST:PORT` | Where datagrams arrive |
+| `--history 120` | How many finished minutes to keep, up to 1,440 |
+| `--paths 1000` | How many paths to keep for each minute, up to 100,000 |
+| `--host-paths 0` | How many paths to keep from each host's own report, up to 1,000 |
+
+Nothing is saved, so a restart loses the whole history.
+
+### Tokens and the fleet
+
+The hosts that have tokens are the fleet. The server doesn't start unless one answer can name them
+all. That allows 48,000 bytes, at 6 more than its name for each host, or 3,000 hosts with 10-byte
+names. A name can have at most 255 bytes.
+
+Use random tokens of at least 16 bytes, with no spaces or colons, or the server won't start. They
+travel unencrypted, so keep the server on a network that you trust. This makes a token of 22
+characters, from 16 random bytes:
+
+    head -c 16 /dev/urandom | base64 | tr '+/' '-_' | tr -d =
+
+Linux limits each environment variable to 128 KiB (131,072 bytes, with the usual 4 KiB pages), which
+includes its name, the `=` and a closing byte. That leaves 131,059 bytes for `HOST_TOKENS`, and
+131,055 for `OPERATOR_TOKENS`. With any more, launching fails with "Argument list too long". Each
+caller takes its name, its token and 2 more bytes, or 6 in JSON. So 3,000 hosts with 10-byte names
+take 102,000 bytes with that command's tokens, but don't fit with tokens of 32 hex digits.
+
+### Choosing `--paths`
+
+A full minute forgets paths that were listed little, and widens their bounds to match. A path's
+LOWER, in `count` or in its row of `top`, is at most `requests` / (`--paths` + 1) below the sum of
+the counts that were listed for it in the window. That holds whatever the cutoffs are, and in
+whatever order the reports arrive. With the default `--paths`, it's under 0.1% of `requests`.
+
+### Memory and time
+
+At the default settings and with every path different, the server took 27 MB for 40-byte paths and
+133 MB for the longest. `top` or `risers` over that whole history doubled or tripled those figures,
+and took up to a quarter of a second. Both grow with the window's minutes × `paths`: two hours of
+100,000 paths took 12 seconds. Nothing limits a ranking's time or memory. Reports wait meanwhile,
+and if the server runs out of memory, the whole history is lost.
+
+`count` and `compare` are quick at any size. A report of 1,000 paths took 1 ms, and 5 ms with
+`--paths 100000`. Each host also takes 9 bytes a minute, which is 39 MB for 3,000 hosts over a day.
+
+`section` reads every stored path of its window, whatever the prefix, but merges nothing and takes
+no more memory. Over two hours at the default settings it took 1 ms, or 15 ms with the longest
+paths. Two hours of 100,000 paths took 0.13 s.
+
+The server does one thing at a time. About 1 MB of datagrams can wait their turn, and any more are
+lost. So hosts should spread their reports over the minute, and have to send them again.
+
+### Choosing `--host-paths`
+
+`hosts=`, `paired=yes` and `where` are answered from the hosts' own lists alone. With
+`--host-paths N`, a counted report's list has its total and its N busiest paths, and a tie goes to
+the first in byte order. Its cutoff is the larger of the report's and the highest count dropped.
+`--paths` doesn't affect these lists, and N affects no other answer. If N is 0, no list is kept, and
+those three are refused as `not_kept`.
+
+The lists take up to about hosts × (`history` + 1) × (110 + N × (100 + a path's length)) bytes.
+They get there only as the history fills, so work it out before you start. These were measured with
+40-byte paths, and the questions were about every host and nearly all of those minutes:
+
+| Hosts | Minutes | N | Whole server | `count`, `where` | `section` | `top`, `risers` |
+|-|-|-|-|-|-|-|
+| 40 | 110 | 100 | 80 MB | 1 ms | 8 ms | 10 ms |
+| 40 | 110 | 1,000 | 540 MB | 2 ms | 40 ms | 0.2 s |
+| 3,000 | 1,400 | 1 | 980 MB | 0.3 s, 0.7 s | 0.3 s | 0.3 s |
+
+- `count`, `compare` and `where` take time in proportion to the chosen hosts × the minutes, and
+  `section`, `top` and `risers` to that × N. Reports wait meanwhile.
+- A question borrows 16 bytes or more for each list that it uses. A ranking of paths also needs room
+  for each different one. With every path different, the first row's took 0.2 s and 100 MB more.
+- A report of 1,000 paths took a third longer with N at 100, and three quarters longer at 1,000.
+- Each item of `hosts=` is compared with each name. Naming 3,000 hosts took 20 ms, and a datagram
+  full of items took 1.2 s with 6,000 hosts.
+
+Choose the largest N that you have memory for, but no more than the paths that a host reports, where
+nothing is dropped. A path that isn't among a host's N busiest is known only to be between 0 and
+that list's cutoff. So N should be well above the `limit` that you use, and should reach down to the
+smallest surge that you want to find. If `top hosts=*` has much wider bounds than `top`, raise it.
+
 ## What's proved
 
 These are about the reports that the server has counted and still holds. So a *true count* leaves
@@ -239,7 +297,7 @@ a restart or a jump in the clock (see NOTES.md).
 - With `hosts=`, `paired=yes` or `where`, the paths always fit, but the listed counts and the
   cutoffs are those of the hosts' own lists, as cut down to `--host-paths`.
 
-Of the paths in `count`, `compare`, `top` and `risers`:
+### The paths in `count`, `compare`, `top` and `risers`
 
 - If the reports are honest, every path's true count or rise lies within its bounds, whether it was
   listed, cut by a host or forgotten here, and every row's true place is within its rank.
@@ -257,7 +315,7 @@ Of the paths in `count`, `compare`, `top` and `risers`:
   Otherwise `compare` gives the order. A row is `certain` if it overlaps no other row and is ahead
   of `others`.
 
-Of every answer:
+### Every answer
 
 - `missing` names each host that has no report, or is in conflict, for some minute of the window,
   and no other. Each of their conflicts in that window is counted once. With `hosts=`, this covers
@@ -265,21 +323,22 @@ Of every answer:
 - `requests` is the sum of the totals in the reports that it uses. Without `hosts=` or `paired=yes`,
   those are all of the window's.
 
-Of `risers` without `until` or `paired=yes`:
+### `risers` without `until` or `paired=yes`
 
 - It's refused for its window only if that wouldn't fit by ending at the last finished minute.
 - If the history is longer than its two windows, and every host has reported each minute of it
   before the last finished one with no conflict, no host is missing.
 
-Of a section's bounds, which may be more than the margin apart:
+### A section's bounds
 
 - LOWER is the sum of the lower bounds that `count` gives for its paths, with the same options.
-- If the reports are honest, and no total is below what its host really served, they hold the
+- If the reports are honest, and no total is below what its host really served, the bounds hold the
   section's true count, however many of its paths were cut by a host or forgotten here.
-- They're in order, and between 0 and `requests`. If the paths fit, LOWER is exactly the requests
-  that were listed in the section, and UPPER is `requests` less those that were listed outside it.
+- They're in order and between 0 and `requests`, but may be more than the margin apart. If the paths
+  fit, LOWER is exactly the requests that were listed in the section, and UPPER is `requests` less
+  those that were listed outside it.
 
-Of the answers from the hosts' own lists:
+### Answers from the hosts' own lists
 
 - Each list is its host's counted report, cut down as described above.
 - The chosen hosts are exactly those that an item matches. An answer uses each of their lists in its
@@ -293,7 +352,7 @@ Of the answers from the hosts' own lists:
   that reported is left out only if there are `limit` rows whose lower bounds are at least as high.
   `others` has the highest upper bound of those hosts.
 
-Of every datagram:
+### Every datagram
 
 - Once a host's report has been read as valid, it's filed under the host whose token it carries, for
   the minute that it names, unless that minute hasn't begun or has expired. The reply names that
@@ -316,6 +375,8 @@ Of every datagram:
   memory, as on a large `top` or `risers`.
 
 ## What's only tested
+
+These are tested, and not proved:
 
 - Reading a report: that a valid one is accepted, and that its list and counts are read correctly.
   Its numbers and paths are checked as it arrives.

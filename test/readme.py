@@ -1,9 +1,11 @@
 #!/usr/bin/env python3
-"""Checks what README.md says about paths and tokens against the built server."""
+"""Checks README.md's example, and what it says about paths and tokens, on the built server."""
+import os
 import pathlib
 import re
 import string
 import subprocess
+import textwrap
 import urllib.parse
 
 from server import fleet, running
@@ -28,6 +30,24 @@ def sample(word):
 
 def reply_to_path(server, path):
     return server.send("web", f"report {server.now} 1 0\n1 {path}\nend")
+
+
+def the_example_runs_as_shown():
+    """Only the program's path, the port and the minute differ."""
+    section = README.split("## Try it")[1].split("\n## ")[0]
+    section = re.sub(r"\b9000\b", os.environ["PORT"], section)
+    blocks = re.findall(r"(?:^    .*\n)+", section, re.MULTILINE)
+    start, client, shown = map(textwrap.dedent, blocks)
+    start = start.removeprefix("stet build\n").replace("tmp/main", 'exec "$PROGRAM"')
+    with subprocess.Popen(["bash", "-c", start], stdout=subprocess.PIPE, text=True) as process:
+        try:
+            assert process.stdout.readline().startswith("listening on ")
+            printed = subprocess.check_output(["bash", "-c", client], text=True, timeout=30)
+        finally:
+            process.kill()
+    minute = printed.split()[2]
+    answer = shown.replace(shown.split()[2], minute)
+    assert printed == f"ok counted {minute}\n" * 2 + answer, printed
 
 
 def a_path_may_have_exactly_the_characters_that_are_not_listed():
@@ -72,6 +92,7 @@ def the_largest_fleet_starts_with_the_tokens_that_are_suggested():
 
 
 if __name__ == "__main__":
+    the_example_runs_as_shown()
     a_path_may_have_exactly_the_characters_that_are_not_listed()
     escaped_urls_are_taken_and_look_different()
     the_largest_fleet_starts_with_the_tokens_that_are_suggested()
