@@ -149,9 +149,6 @@ fn host_bounds(state: Collector, host: Int, window: Window, path: Text) -> Bound
   // Minutes before its first report aren't read twice.
   var first = window.first
   while state.status(host, first) == :absent {
-    invariant window.first <= first < window.end
-    invariant every number in window.first..first { not state.has_report(host, number) }
-
     first += 1
     if first == window.end { return none }
   }

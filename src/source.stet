@@ -115,7 +115,8 @@ pub fn Source.size(self) -> Size {
   }
 }
 
-// One of its summaries, or none if nothing is stored for it.
+// One of its summaries, or none if nothing is stored for it. It's inline because a call would add
+// about a tenth to the loops below.
 pub inline fn Source.summary(self, state: Collector, at: Int) -> read Summary? {
   proved require 0 <= at < @size()
   claim identical(result else Summary(), @summaries(state)[at])

@@ -1,6 +1,7 @@
 // Carries what minute.stet claims of one minute's summary over to the sum of a source's summaries.
 part of source
 
+// A sum over a source's summaries is one over its minutes, or over its lists.
 proof fn sum_by_case(from: Source, state: Collector, part: fn(Summary) -> Int) {
   claim from.summaries(state).sum(each => part(each)) == match from {
     :fleet(window) => window.minutes().sum(number => part(state.merged(number)))
@@ -15,19 +16,14 @@ proof fn totals_follow_reports(from: Source, state: Collector) {
 
   claim 0 <= from.requests(state) <= summary.max_total
 
-  match from {
-    :fleet(window) => {
-      prove every number in window.minutes() {
-        state.merged(number).total == minute.requests(state.reports(number))
-      }
+  if from is :fleet(window) {
+    prove every number in window.minutes() {
+      state.merged(number).total == minute.requests(state.reports(number))
+    }
 
-      prove every number in window.minutes() { state.merged(number).total <= max_hosts * max_count }
-      prove window.minutes().sum(number => state.merged(number).total)
-        <= window.minutes().size * max_hosts * max_count
-    }
-    :lists(used) => {
-      prove every each in used { each.list(state).total <= max_count }
-    }
+    prove every number in window.minutes() { state.merged(number).total <= max_hosts * max_count }
+    prove window.minutes().sum(number => state.merged(number).total)
+      <= window.minutes().size * max_hosts * max_count
   }
 }
 
@@ -126,6 +122,7 @@ proof fn minutes_follow_reports(state: Collector, window: Window, path: Text) {
   }
 }
 
+// Only listed paths are kept, and all of them are unless some minute had to forget.
 pub proof fn summaries_keep_listed_paths(from: Source, state: Collector) {
   spec summaries = from.summaries(state)
   spec has_room = from.fits(state) or every each in summaries { each.size() < state.capacity }
@@ -143,15 +140,6 @@ pub proof fn summaries_keep_listed_paths(from: Source, state: Collector) {
     :fleet(window) => {
       prove every number in window.first..window.end {
         identical(summaries[number - window.first], state.merged(number))
-      }
-
-      prove if has_room {
-        every number in window.first..window.end {
-          every path: Text {
-            not minute.is_listed(state.reports(number), path)
-              or summaries[number - window.first].keeps(path)
-          }
-        }
       }
     }
     :lists(used) => {

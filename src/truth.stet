@@ -231,7 +231,6 @@ proof fn honest_counts_are_admitted(
   }
 }
 
-// The truth is within a report's bounds, and its list's are at least as wide.
 proof fn list_admits_honest_count(
   list: Summary,
   sent: Received,
@@ -243,6 +242,7 @@ proof fn list_admits_honest_count(
   require list.is_busiest_of(sent.report, limit) and is_honest(sent, number, served)
   claim list.lower(path) <= served(sent.host, number, path) <= list.upper(path)
 
+  // The truth is within the report's bounds, and the list's are at least as wide.
   summary.busiest_covers_report(list, sent.report, limit)
 }
 
